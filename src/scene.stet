@@ -1,0 +1,14 @@
+// What the artists made, and what they allow.
+import ./units { Seconds, Share, Term, max_term }
+
+// The length of each frame of a loop, in order, as a number of the layer's units.
+pub type Frames = List<Term> where it.size >= 1 and it.sum() <= max_term
+
+// How far a loop's length may move, either way. A locked layer keeps each frame's length too.
+pub type Stretch = locked | up_to(Share)
+
+// `unit` is a millisecond, one frame at some rate, or one screen refresh.
+pub data Layer { name: Text, frames: Frames, unit: Seconds, stretch: Stretch }
+
+// Each fitted frame lasts a whole number of ticks, and the fitted scene lasts `limit` at most.
+pub data Scene { tick: Seconds, limit: Seconds, layers: List<Layer> }

@@ -1,0 +1,152 @@
+// Reads a scene file, whose format README.md describes.
+import unicode
+import ./scene { Frames, Layer, Scene, Stretch }
+import ./units { Seconds, Term, max_term }
+
+// `line` is none for something that's missing from the whole file.
+pub data Mistake { line: Int?, message: Text }
+
+// What's wrong with the line that's being read.
+data BadLine { message: Text }
+
+// This keeps a slip of the keyboard from filling memory. A loop can have any number of repeats.
+const max_repeat = 9999
+
+data Timing { frames: Frames, unit: Seconds }
+data LayerDraft { name: Text, line: Int, timing: Timing? = none, stretch: Stretch? = none }
+data Draft { tick: Seconds? = none, limit: Seconds? = none, layers: List<LayerDraft> = [] }
+
+pub fn parse(contents: [u8]) -> Scene {
+  var draft = Draft {}, line = 0
+  for bytes in (contents.strip_prefix("\u{feff}") else contents).split('\n') {
+    line += 1
+    draft.read_line(bytes.cut('#').0, line) catch e {
+      message = match e {
+        BadLine(bad) => bad.message
+        units.Problem(problem) => "{problem.message}"
+      }
+
+      fail Mistake { line, message }
+    }
+  }
+
+  draft.finish()
+}
+
+fn Draft.read_line(edit self, bytes: [u8], line: Int) {
+  text = bytes.utf8() else fail BadLine { message: "the file has to be saved as UTF-8" }
+  words = unicode.words(text).list()
+  keyword = words.first() else return
+  rest = words[1..].join(" ")
+  match keyword {
+    "tick" => set_once(edit @tick, units.parse_tick(rest), "the scene already has a tick")
+    "limit" => set_once(edit @limit, units.parse_duration(rest), "the scene already has a limit")
+    "layer" => @begin_layer(rest, line)
+    "lengths" => @set_timing(parse_timing(words[1..]))
+    "stretch" => @set_stretch(:up_to(units.parse_percent(rest)))
+    "locked" if rest.is_empty() => @set_stretch(:locked)
+    "locked" => fail BadLine { message: "expected nothing after `locked`" }
+    else => fail BadLine { message: "expected tick, limit, layer, lengths, stretch or locked" }
+  }
+}
+
+fn set_once<T: Owned>(edit slot: T?, take value: T, message: Str) {
+  if slot is not none { fail BadLine { message } }
+  slot = value
+}
+
+fn Draft.begin_layer(edit self, written_name: Str, line: Int) {
+  name = unicode.nfc(written_name)
+  if name.is_empty() { fail BadLine { message: "the layer needs a name" } }
+  if name.char_list().any(c => c.is_unsafe_to_print()) {
+    fail BadLine { message: "the layer's name has a control character in it" }
+  }
+
+  if @layers.any(layer => layer.name == name) {
+    fail BadLine { message: "there's already a layer named \"{name}\"" }
+  }
+
+  @layers.push(LayerDraft { name, line })
+}
+
+const no_layer_yet = "expected a `layer` line before this one"
+
+fn Draft.set_timing(edit self, take timing: Timing) {
+  edit layer = @layers.last() else fail BadLine { message: no_layer_yet }
+  set_once(edit layer.timing, timing, "the layer already has its lengths")
+}
+
+fn Draft.set_stretch(edit self, stretch: Stretch) {
+  edit layer = @layers.last() else fail BadLine { message: no_layer_yet }
+  set_once(edit layer.stretch, stretch, "the layer already has a `stretch` or `locked` line")
+}
+
+// Reads words such as "120 4x80 ms" or "1 1 2 at 12fps".
+fn parse_timing(words: [Str]) -> Timing {
+  if words.find("at") is some(at) {
+    return Timing {
+      frames: parse_frames(words[..at]),
+      unit: units.parse_rate(words[at + 1..].join(" ")),
+    }
+  }
+
+  if words.last() != "ms" {
+    fail BadLine { message: "expected the lengths to end with their unit: ` ms`, or ` at 12fps`" }
+  }
+
+  Timing { frames: parse_frames(words[..words.size - 1]), unit: units.millisecond }
+}
+
+fn parse_frames(words: [Str]) -> Frames {
+  var frames = List<Term>(), total = 0
+  for word in words {
+    (count, length) = parse_run(word) else fail BadLine {
+      message: "\"{word}\" isn't a length: expected a whole number above 0, or a repeat like 8x100",
+    }
+
+    if count > max_repeat {
+      fail BadLine { message: "one repeat makes at most {max_repeat} frames, so write several" }
+    }
+
+    if length > (max_term - total) / count {
+      fail BadLine { message: "the loop is too long to calculate with exactly" }
+    }
+
+    total += count * length
+    frames.grow_by(count, length)
+  }
+
+  if frames.is_empty() {
+    fail BadLine { message: "the layer needs at least one frame" }
+  }
+
+  frames
+}
+
+// Reads "100" or "8x100" as a number of frames and the length of each.
+fn parse_run(word: Str) -> (Int, Int)? {
+  (first, second) = word.cut('x')
+  length = second else return (1, try parse_positive(first))
+  (try parse_positive(first), try parse_positive(length))
+}
+
+fn parse_positive(digits: Str) -> Int? {
+  number = try Int.of(try digits.to_u64())
+  if number > 0 { number } else { none }
+}
+
+fn Draft.finish(self) -> Scene {
+  tick = @tick else fail missing("the scene needs a tick, such as `tick 10ms` or `tick 60hz`")
+  limit = @limit else fail missing("the scene needs a limit, such as `limit 10s`")
+  if @layers.is_empty() { fail missing("the scene needs at least one layer") }
+  Scene { tick, limit, layers: @layers.map(layer => layer.finish()) }
+}
+
+fn missing(message: Str) -> Mistake { Mistake { line: none, message } }
+
+fn LayerDraft.finish(self) -> Layer {
+  timing = @timing else fail Mistake { line: @line, message: "the layer needs a `lengths` line" }
+  stretch = @stretch
+    else fail Mistake { line: @line, message: "the layer needs a `stretch` or `locked` line" }
+  Layer { name: @name, frames: timing.frames, unit: timing.unit, stretch }
+}
