@@ -1,0 +1,80 @@
+// Exact lengths of time of any size, since a few loops can take centuries to come back together.
+import big { Nat }
+import ./scene { Layer }
+import ./units { Seconds }
+
+// `numerator / denominator` seconds.
+pub type Span { numerator: Nat, denominator: Nat }
+
+pub fn Span.of(count: Int, unit: Seconds) -> Span {
+  require count >= 0
+
+  Span { numerator: nat(count).mul(nat(unit.numerator)), denominator: nat(unit.denominator) }
+}
+
+// Returns the time after which these layers, as drawn, are first all at their start again.
+pub fn repeat_time(layers: [Layer]) -> Span {
+  require not layers.is_empty()
+
+  // For fractions in lowest terms, the least common multiple is that of the numerators, over the
+  // greatest common divisor of the denominators.
+  var numerator = nat(1), denominator = Nat.zero()
+  for layer in layers {
+    one_loop = Span.of(layer.frames.sum(), layer.unit).in_lowest_terms()
+    numerator = numerator.mul(quotient(one_loop.numerator, one_loop.numerator.gcd(numerator)))
+    denominator = denominator.gcd(one_loop.denominator)
+  }
+
+  Span { numerator, denominator }
+}
+
+fn Span.in_lowest_terms(self) -> Span {
+  common = @numerator.gcd(@denominator)
+  Span { numerator: quotient(@numerator, common), denominator: quotient(@denominator, common) }
+}
+
+// Returns the number of milliseconds, rounded to three places, as in "83.333".
+pub fn Span.milliseconds(self) -> Text { thousandths(@rounded(1_000_000)) }
+
+table LargeUnit | milliseconds: Int | one: Str | many: Str {
+  year          | 31_536_000_000    | "year"   | "years"
+  day           | 86_400_000        | "day"    | "days"
+  hour          | 3_600_000         | "h"      | "h"
+  minute        | 60_000            | "min"    | "min"
+}
+
+// Prints as "83.333 ms", "8.4 s" or "2 days 3 h 0.5 s".
+pub Span is Shown {
+  fn text(self) -> Text {
+    if @numerator.compare(@denominator) < 0 { return "{@milliseconds()} ms" }
+
+    var parts = List<Text>(), rest = @rounded(1000)
+    for unit in LargeUnit.all {
+      division = divide(rest, nat(unit.milliseconds))
+      count = division.quotient
+      if not count.is_zero() {
+        parts.push("{count} {if count == nat(1) { unit.one } else { unit.many }}")
+      }
+
+      rest = division.remainder
+    }
+
+    if not rest.is_zero() { parts.push("{thousandths(rest)} s") }
+    parts.join(" ")
+  }
+}
+
+// Returns the nearest whole number of steps, where a second has `steps_per_second`.
+fn Span.rounded(self, steps_per_second: Int) -> Nat {
+  quotient(@numerator.mul(nat(2 * steps_per_second)).add(@denominator), @denominator.shl(1))
+}
+
+fn thousandths(count: Nat) -> Text {
+  digits = count.decimal().pad_start(4, '0')
+  point = digits.size - 3
+  "{digits[..point]}.{digits[point..]}".without_trailing_zeros()
+}
+
+fn nat(number: Int) -> Nat { Nat.from_u64(u64(number)) }
+fn quotient(a: Nat, b: Nat) -> Nat { divide(a, b).quotient }
+fn divide(a: Nat, b: Nat) -> big.NatDivision { a.div_rem(b) else panic("no divisor here is zero") }
