@@ -1,0 +1,41 @@
+fn menu(shortest: Int, take scores: List<Score>) -> Menu { Menu { shortest, scores } }
+
+test "a larger limit allows a gentler fit" {
+  menus = [menu(6, [9, 0, 4]), menu(4, [0])]
+  expect best_length(menus, 7) is none
+  expect best_length(menus, 8) == 8
+  expect best_length(menus, 27) == 8
+  expect best_length(menus, 28) == 28
+}
+
+test "of equal scores, the shorter scene and the shorter period win" {
+  expect best_length([menu(4, [1, 0, 1]), menu(2, [0])], 9) == 4
+  expect menu(4, [1, 0, 1]).best_period(12) == 4
+  expect menu(4, [1, 0, 1]).best_period(7) is none
+}
+
+test "the search stops at a fit that can't be beaten" {
+  expect best_length([menu(101, [0, 5]), menu(103, [2])], Int.max_value()) == 101 * 103
+  expect best_length([menu(101, [])], Int.max_value()) is none
+}
+
+type Period = Int where 1 <= it <= 9
+type SmallScore = Int where 0 <= it <= 5
+type SmallMenu = (Period, SmallScore, SmallScore, SmallScore)
+type Limit = Int where 0 <= it <= 90
+
+test "matches a trial of every combination" (a: SmallMenu, b: SmallMenu, limit: Limit) {
+  var fits = List<(Int, Int)>()
+  for length in 1..=limit {
+    for i, first_score in [a.1, a.2, a.3] {
+      for j, second_score in [b.1, b.2, b.3] {
+        if length % (a.0 + i) == 0 and length % (b.0 + j) == 0 {
+          fits.push((first_score + second_score, length))
+        }
+      }
+    }
+  }
+
+  menus = [menu(a.0, [a.1, a.2, a.3]), menu(b.0, [b.1, b.2, b.3])]
+  expect best_length_in_blocks(menus, limit, each(1, 7, 100)) == fits.min().map(fit => fit.1)
+}
