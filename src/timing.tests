@@ -1,0 +1,65 @@
+import ./scene_file
+
+fn layer(lengths: Str, stretch: Str) -> Layer {
+  scene_file.parse("tick 1ms\nlimit 1s\nlayer a\nlengths {lengths}\n{stretch}").layers[0]
+}
+
+fn menu_of(lengths: Str, stretch: Str, tick: Str, limit: Int = 1000) -> Menu {
+  menu(layer(lengths, stretch), units.parse_tick(tick), limit)
+}
+
+fn periods(lengths: Str, stretch: Str, tick: Str, limit: Int = 1000) -> (Int, Int) {
+  offered = menu_of(lengths, stretch, tick, limit)
+  (offered.shortest, offered.shortest + offered.scores.size - 1)
+}
+
+test "the stretch is allowed either way, right up to its edge" {
+  expect periods("4x250 ms", "stretch 5%", "10ms") == (95, 105)
+  expect periods("4x250 ms", "stretch 4.999%", "10ms") == (96, 104)
+  expect periods("8x1 at 12fps", "stretch 10%", "60hz") == (36, 44)
+}
+
+test "a period has room for every frame, and is within the limit" {
+  expect periods("4x10 ms", "stretch 100%", "10ms") == (4, 8)
+  expect periods("4x250 ms", "stretch 5%", "10ms", limit: 97) == (95, 97)
+}
+
+test "a locked layer has one timing" {
+  expect menu_of("1 2 at 12fps", "locked", "60hz") == Menu { shortest: 15, scores: [0] }
+  expect frame_ticks(layer("1 2 at 12fps", "locked"), units.parse_tick("60hz"), 15) == [5, 10]
+}
+
+test "a stretch of 0% keeps the loop's length, but lets frames be rounded" {
+  expect periods("3x1 at 12fps", "stretch 0%", "10ms") == (25, 25)
+  expect frame_ticks(layer("3x1 at 12fps", "stretch 0%"), units.parse_tick("10ms"), 25) == [9, 8, 8]
+}
+
+test "a layer that can't fit says why" {
+  expect menu_of("3 1 2 at 12fps", "locked", "10ms") fails :locked_between_ticks(1)
+  expect menu_of("105 ms", "stretch 1%", "10ms") fails :no_whole_period
+  expect menu_of("10x5 ms", "stretch 20%", "10ms") fails :more_frames_than_ticks
+  expect menu_of("200 ms", each("locked", "stretch 1%"), "10ms", limit: 19) fails :longer_than_limit
+}
+
+test "a score is the mean squared relative change" {
+  percent_squared = score_scale / 10_000
+  expect menu_of("100 ms", "stretch 10%", "10ms").scores
+    == [100 * percent_squared, 0, 100 * percent_squared]
+  expect menu_of("100 100 ms", "stretch 5%", "10ms").scores
+    == [50 * percent_squared, 0, 50 * percent_squared]
+}
+
+test "the same stretch scores the same, however many frames share it" {
+  expect menu_of("7x30 ms", "stretch 33.4%", "10ms").scores[0]
+    == menu_of("210 ms", "stretch 33.4%", "10ms").scores[0]
+}
+
+test "the largest numbers don't overflow" {
+  expect periods("1 999999999 at 0.000000001hz", "stretch 99.9999999%", "1000000000s", 3) == (2, 3)
+  expect periods("1 999999999 at 999999999hz", "stretch 100%", "0.999999937s") == (2, 2)
+  expect menu_of(
+    "1000000000 at 0.000000001hz",
+    "stretch 0.0000001%",
+    "1000000000hz",
+  ) fails :longer_than_limit
+}
