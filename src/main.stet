@@ -2,9 +2,10 @@
 import cli
 import io
 import system
+import ./fit
+import ./report
 import ./scene { Scene }
 import ./scene_file
-import ./span
 
 // Finds small timing changes that make a scene's animation loops repeat together sooner.
 data Options {
@@ -14,7 +15,7 @@ data Options {
 Options is cli.Cli { scene as "SCENE" }
 
 // The ways that a run can fail. Each one holds the message for the user.
-type Failure = bad_input(Text) | write_failed(Text)
+type Failure = no_fit(Text) | bad_input(Text) | write_failed(Text)
 
 fn read_scene(file: cli.File?) -> Scene {
   contents = io.reader_or_stdin(file?.path()).read_all() catch e { fail Failure.bad_input("{e}") }
@@ -26,9 +27,8 @@ fn read_scene(file: cli.File?) -> Scene {
 
 fn run(options: Options) {
   scene = read_scene(options.scene)
-  io.with_stdout(add => {
-    add("As drawn, the scene repeats every {span.repeat_time(scene.layers)}.\n")
-  }) catch e {
+  fitted = fit.fit(scene) catch _ { fail Failure.no_fit("no length fits") }
+  io.with_stdout(add => add(report.describe_fit(scene, fitted))) catch e {
     fail Failure.write_failed("the output is incomplete: {e}")
   }
 }
@@ -41,6 +41,7 @@ fn main() -> u8 {
   options = cli.read<Options>("loopfit") catch e { return cli.report(e) }
   run(options) catch failure {
     return match failure {
+      :no_fit(message) => report_error(1, message)
       :bad_input(message) => report_error(2, message)
       :write_failed(message) => report_error(3, message)
     }

@@ -12,13 +12,28 @@ const pair = """
     locked
   """
 
+const pair_report = """
+  As drawn, the scene repeats every 6.2 s.
+  Fitted, it repeats every 600 ms (60 ticks of 10 ms).
+
+  mar: 2 loops of 300 ms, was 310 ms (-3.23%, may stretch 5%)
+    frame  was ms  now ms  ticks  change
+    1         100     100     10
+    2         210     200     20  -4.76%
+
+  pássaro: 3 loops of 200 ms (locked)
+    frame  was ms  now ms  ticks  change
+    1-2       100     100     10
+
+  """
+
 fn with_tool(steps: fn()) {
   scenarios.run(main, autostart: false, files: [("pair", pair)], steps)
 }
 
 test "a scene comes from a file or from standard input" with scenarios {
   with_tool(() => {
-    expected = CommandResult { stdout: "As drawn, the scene repeats every 6.2 s.\n" }
+    expected = CommandResult { stdout: pair_report }
     expect run_command("pair") == expected
     expect run_command("", input: pair) == expected
   })

@@ -108,3 +108,11 @@ fn frame_score(length: Term, ticks: Int, loop_length: Int, steps: Steps) -> i128
 fn layer_score(frames_total: i128) -> Score {
   (frames_total + frame_precision / 2) / frame_precision
 }
+
+// Returns how much longer `ticks` is than `length` of the layer's units, as 0.05 for 5% longer.
+// It's 0 only if they're exactly the same.
+pub fn relative_change(layer: Layer, tick: Seconds, length: Int, ticks: Int) -> F64 {
+  steps = steps_for(layer, tick)
+  drawn = length * steps.per_unit
+  F64(ticks * steps.per_tick - drawn) / F64(drawn)
+}
