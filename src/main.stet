@@ -1,7 +1,6 @@
 // loopfit [SCENE]
 import cli
 import io
-import system
 import ./fit
 import ./report
 import ./scene { Scene }
@@ -27,14 +26,18 @@ fn read_scene(file: cli.File?) -> Scene {
 
 fn run(options: Options) {
   scene = read_scene(options.scene)
-  fitted = fit.fit(scene) catch _ { fail Failure.no_fit("no length fits") }
+  fitted = fit.fit(scene) catch reason {
+    fail Failure.no_fit(report.describe_no_fit(scene, reason))
+  }
+
   io.with_stdout(add => add(report.describe_fit(scene, fitted))) catch e {
     fail Failure.write_failed("the output is incomplete: {e}")
   }
 }
 
 fn report_error(exit_code: u8, message: Str) -> u8 {
-  io.report(exit_code, "loopfit: {system.unquoted_line(message)}")
+  io.print_error("loopfit: {message}")
+  exit_code
 }
 
 fn main() -> u8 {

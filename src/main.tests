@@ -39,6 +39,18 @@ test "a scene comes from a file or from standard input" with scenarios {
   })
 }
 
+test "a scene that nothing fits exits with 1" with scenarios {
+  with_tool(() => {
+    stderr = """
+      loopfit: no length up to 1 s fits everyone's allowed stretch
+        Each layer fits by itself, but not all together. Raise the limit, or allow more stretch.
+
+      """
+    expect run_command("", input: pair.replace("5%", "1%"))
+      == CommandResult { exit_code: 1, stderr }
+  })
+}
+
 test "input that can't be used exits with 2" with scenarios {
   with_tool(() => {
     expect run_command("x")

@@ -1,9 +1,9 @@
-// Puts a fit into words.
+// Puts a fit, or the lack of one, into words.
 import unicode
-import ./fit { Fit, FittedLayer }
+import ./fit { Fit, FittedLayer, NoFit }
 import ./scene { Layer, Scene, Stretch }
 import ./span { Span }
-import ./timing
+import ./timing { Obstacle }
 import ./units { Seconds }
 
 pub fn describe_fit(scene: Scene, fitted: Fit) -> Text {
@@ -46,6 +46,49 @@ fn frame_table(layer: Layer, ticks: [Int], tick: Seconds) -> Text {
   }
 
   unicode.format_table(rows, [:left, :left, :right, :right, :right, :right])
+}
+
+// Says that nothing fits, and then what's in the way.
+pub fn describe_no_fit(scene: Scene, no_fit: NoFit) -> Text {
+  reasons = match no_fit {
+    :layers_blocked(blocked) =>
+      blocked.map(each => describe_obstacle(scene.layers[each.layer], each.obstacle, scene.tick))
+    :no_shared_length => [describe_clash(scene)]
+  }
+
+  var text = "no length up to {Span.of(1, scene.limit)} fits everyone's allowed stretch"
+  for reason in reasons { text.add("\n  {reason}") }
+  text
+}
+
+fn describe_obstacle(layer: Layer, obstacle: Obstacle, tick: Seconds) -> Text {
+  drawn = Span.of(layer.frames.sum(), layer.unit)
+  ticks = "ticks of {Span.of(1, tick)}"
+  reason = match obstacle {
+    :locked_between_ticks(frame) => {
+      length = Span.of(layer.frames[frame], layer.unit)
+      "frame {frame + 1} lasts {length}, which can't be made of whole {ticks}. Try another tick."
+    }
+    :no_whole_period =>
+      "its loop of {drawn} can't be made of whole {ticks}. Try a finer tick, or more stretch."
+    :more_frames_than_ticks =>
+      "its loop of {drawn} has too few {ticks} to give one to each frame. Try a finer tick."
+    :longer_than_limit => "its loop of {drawn} can't be played once within the limit."
+  }
+
+  "{layer.name} ({allowance(layer.stretch)}): {reason}"
+}
+
+fn describe_clash(scene: Scene) -> Text {
+  locked = scene.layers.filter(layer => layer.stretch is :locked)
+  if not locked.is_empty() {
+    wait = span.repeat_time(locked)
+    if wait.is_longer_than(Span.of(1, scene.limit)) {
+      return "The locked layers alone take {wait} to repeat. Raise the limit, or unlock one."
+    }
+  }
+
+  "Each layer fits by itself, but not all together. Raise the limit, or allow more stretch."
 }
 
 fn allowance(stretch: Stretch) -> Text {

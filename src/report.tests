@@ -27,3 +27,37 @@ test "a report compares each frame with how it was drawn" {
 
     """
 }
+
+// Returns the lines that follow "no length fits".
+fn reasons(layers: Str) -> List<Text> {
+  drawn = scene_file.parse("tick 10ms; limit 1s; {layers}".replace(";", "\n"))
+  _ = fit.fit(drawn) catch no_fit {
+    return describe_no_fit(drawn, no_fit).lines()[1..].map(line => "{line.trim()}")
+  }
+
+  []
+}
+
+test "each blocked layer gets its own reason" {
+  expect reasons("""
+    layer a; lengths 3 1 at 12fps; locked
+    layer fine; lengths 100 ms; locked
+    layer b; lengths 105 ms; stretch 1%
+    layer c; lengths 10x5 ms; stretch 20%
+    layer d; lengths 2000 ms; stretch 5%
+    """)
+    == [
+      "a (locked): frame 2 lasts 83.333 ms, which can't be made of whole ticks of 10 ms. Try another tick.",
+      "b (may stretch 1%): its loop of 105 ms can't be made of whole ticks of 10 ms. Try a finer tick, or more stretch.",
+      "c (may stretch 20%): its loop of 50 ms has too few ticks of 10 ms to give one to each frame. Try a finer tick.",
+      "d (may stretch 5%): its loop of 2 s can't be played once within the limit.",
+    ]
+}
+
+test "locked layers are blamed only when they clash by themselves" {
+  expect reasons("layer a; lengths 300 ms; locked; layer b; lengths 700 ms; locked")
+    == ["The locked layers alone take 2.1 s to repeat. Raise the limit, or unlock one."]
+  first = each("locked", "stretch 0%")
+  expect reasons("layer a; lengths 1000 ms; {first}; layer b; lengths 700 ms; stretch 5%")
+    == ["Each layer fits by itself, but not all together. Raise the limit, or allow more stretch."]
+}

@@ -28,6 +28,10 @@ pub fn repeat_time(layers: [Layer]) -> Span {
   Span { numerator, denominator }
 }
 
+pub fn Span.is_longer_than(self, other: Span) -> Bool {
+  @numerator.mul(other.denominator).compare(other.numerator.mul(@denominator)) > 0
+}
+
 fn Span.in_lowest_terms(self) -> Span {
   common = @numerator.gcd(@denominator)
   Span { numerator: quotient(@numerator, common), denominator: quotient(@denominator, common) }
