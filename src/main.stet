@@ -5,6 +5,7 @@ import ./fit
 import ./report
 import ./scene { Scene }
 import ./scene_file
+import ./sheet_text
 
 // Finds small timing changes that make a scene's animation loops repeat together sooner.
 data Options {
@@ -30,7 +31,11 @@ fn run(options: Options) {
     fail Failure.no_fit(report.describe_no_fit(scene, reason))
   }
 
-  io.with_stdout(add => add(report.describe_fit(scene, fitted))) catch e {
+  io.with_stdout(add => {
+    add(report.describe_fit(scene, fitted))
+    add("\nWhich frames show when:\n")
+    sheet_text.write_table(scene, fitted, add)
+  }) catch e {
     fail Failure.write_failed("the output is incomplete: {e}")
   }
 }

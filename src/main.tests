@@ -27,13 +27,26 @@ const pair_report = """
 
   """
 
+const pair_table = """
+
+  Which frames show when:
+    at tick  at ms  for ticks  for ms  mar  pássaro
+          0      0         10     100    1        1
+         10    100         10     100    2        2
+         20    200         10     100    2        1
+         30    300         10     100    1        2
+         40    400         10     100    2        1
+         50    500         10     100    2        2
+
+  """
+
 fn with_tool(steps: fn()) {
   scenarios.run(main, autostart: false, files: [("pair", pair)], steps)
 }
 
 test "a scene comes from a file or from standard input" with scenarios {
   with_tool(() => {
-    expected = CommandResult { stdout: pair_report }
+    expected = CommandResult { stdout: pair_report + pair_table }
     expect run_command("pair") == expected
     expect run_command("", input: pair) == expected
   })

@@ -36,8 +36,8 @@ fn frame_table(layer: Layer, ticks: [Int], tick: Seconds) -> Text {
     rows.push([
       "",
       if first == at { "{at + 1}" } else { "{first + 1}-{at + 1}" },
-      Span.of(length, layer.unit).milliseconds(),
-      Span.of(ticks[at], tick).milliseconds(),
+      span.milliseconds_for_column(length, layer.unit),
+      span.milliseconds_for_column(ticks[at], tick),
       "{ticks[at]}",
       if change == 0.0 { "" } else { signed_percent(change) },
     ])

@@ -16,14 +16,14 @@ test "a report compares each frame with how it was drawn" {
     Fitted, it repeats every 500 ms (30 ticks of 16.667 ms).
 
     vento: 1 loop of 500 ms, was 510 ms (-1.96%, may stretch 2.5%)
-      frame  was ms  now ms  ticks  change
-      1-2       100     100      6
-      3         110     100      6  -9.09%
-      4-5       100     100      6
+      frame  was ms   now ms  ticks  change
+      1-2       100  100.000      6
+      3         110  100.000      6  -9.09%
+      4-5       100  100.000      6
 
     sol: 1 loop of 500 ms (locked)
-      frame  was ms  now ms  ticks  change
-      1         500     500     30
+      frame   was ms   now ms  ticks  change
+      1      500.000  500.000     30
 
     """
 }

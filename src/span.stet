@@ -37,8 +37,12 @@ fn Span.in_lowest_terms(self) -> Span {
   Span { numerator: quotient(@numerator, common), denominator: quotient(@denominator, common) }
 }
 
-// Returns the number of milliseconds, rounded to three places, as in "83.333".
-pub fn Span.milliseconds(self) -> Text { thousandths(@rounded(1_000_000)) }
+// Returns the number of milliseconds in `count` units. Unless the unit is whole milliseconds, it
+// always has three places, as in "83.333" and "50.000", so that a column of them lines up.
+pub fn milliseconds_for_column(count: Int, unit: Seconds) -> Text {
+  text = thousandths(Span.of(count, unit).rounded(1_000_000))
+  if unit.numerator * 1000 % unit.denominator == 0 { text.without_trailing_zeros() } else { text }
+}
 
 table LargeUnit | milliseconds: Int | one: Str | many: Str {
   year          | 31_536_000_000    | "year"   | "years"
@@ -50,7 +54,9 @@ table LargeUnit | milliseconds: Int | one: Str | many: Str {
 // Prints as "83.333 ms", "8.4 s" or "2 days 3 h 0.5 s".
 pub Span is Shown {
   fn text(self) -> Text {
-    if @numerator.compare(@denominator) < 0 { return "{@milliseconds()} ms" }
+    if @numerator.compare(@denominator) < 0 {
+      return "{thousandths(@rounded(1_000_000)).without_trailing_zeros()} ms"
+    }
 
     var parts = List<Text>(), rest = @rounded(1000)
     for unit in LargeUnit.all {
@@ -63,7 +69,7 @@ pub Span is Shown {
       rest = division.remainder
     }
 
-    if not rest.is_zero() { parts.push("{thousandths(rest)} s") }
+    if not rest.is_zero() { parts.push("{thousandths(rest).without_trailing_zeros()} s") }
     parts.join(" ")
   }
 }
@@ -76,7 +82,7 @@ fn Span.rounded(self, steps_per_second: Int) -> Nat {
 fn thousandths(count: Nat) -> Text {
   digits = count.decimal().pad_start(4, '0')
   point = digits.size - 3
-  "{digits[..point]}.{digits[point..]}".without_trailing_zeros()
+  "{digits[..point]}.{digits[point..]}"
 }
 
 fn nat(number: Int) -> Nat { Nat.from_u64(u64(number)) }

@@ -15,6 +15,12 @@ test "a span is printed in units that suit its size" {
   expect shown(24 * 367, "1h") == "1 year 2 days"
 }
 
+test "a column has decimal places only if its unit needs them" {
+  expect milliseconds_for_column(10, units.parse_tick("10ms")) == "100"
+  expect milliseconds_for_column(0, units.parse_tick("10ms")) == "0"
+  expect milliseconds_for_column(3, units.parse_tick("60hz")) == "50.000"
+}
+
 test "loops in different units repeat together" {
   expect "{repeat_time([layer(8, "12fps")])}" == "666.667 ms"
   expect "{repeat_time([layer(8, "12fps"), layer(40, "60hz")])}" == "666.667 ms"
@@ -24,7 +30,7 @@ test "loops in different units repeat together" {
 
 test "a wait that no Int holds is still exact" {
   layers = [1009, 1013, 1019, 1021, 1031, 1033, 1039].map(length => layer(length, "1ms"))
-  expect repeat_time(layers).milliseconds() == "1176725248561336814651"
+  expect "{repeat_time(layers).rounded(1000)}" == "1176725248561336814651"
 }
 
 type Small = Int where 1 <= it <= 12

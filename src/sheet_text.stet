@@ -1,0 +1,46 @@
+// Writes out the combined sheet.
+import unicode
+import ./fit { Fit }
+import ./scene { Scene }
+import ./sheet { Row }
+import ./span
+
+// Writes a table for the terminal. The widths are worked out first, so that no row has to be kept.
+pub fn write_table<E>(scene: Scene, fitted: Fit, add: fn([u8]) fails E) {
+  headings = column_headings(scene)
+  var widths = widest_cells(scene, fitted)
+  for at, heading in headings { widths[at] = max(widths[at], unicode.display_width(heading)) }
+
+  add(aligned(headings, widths))
+  sheet.each_row(fitted, row => add(aligned(cells(row, scene), widths)))
+}
+
+fn column_headings(scene: Scene) -> List<Text> {
+  timing: List<Text> = ["at tick", "at ms", "for ticks", "for ms"]
+  timing + scene.layers.map(layer => layer.name)
+}
+
+fn cells(row: Row, scene: Scene) -> List<Text> {
+  timing: List<Text> = [
+    "{row.start}",
+    span.milliseconds_for_column(row.start, scene.tick),
+    "{row.ticks}",
+    span.milliseconds_for_column(row.ticks, scene.tick),
+  ]
+
+  timing + row.frames.map(frame => "{frame + 1}")
+}
+
+// Measures a row whose numbers are at least as large as any real row's.
+fn widest_cells(scene: Scene, fitted: Fit) -> List<Int> {
+  longest_frame = fitted.layers[0].ticks.max() else panic("a loop has a frame")
+  last_frames = fitted.layers.map(layer => Size(layer.ticks.size - 1))
+  largest = Row { start: fitted.length, ticks: longest_frame, frames: last_frames }
+  cells(largest, scene).map(cell => Int(cell.size))
+}
+
+fn aligned(row: [Text], widths: [Int]) -> Text {
+  var line = ""
+  for at, cell in row { line.add("  {unicode.pad_start(cell, widths[at])}") }
+  line + "\n"
+}
