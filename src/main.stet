@@ -1,7 +1,7 @@
-// loopfit [SCENE]
+// loopfit SCENE [--csv FILE]
 import cli
 import io
-import ./fit
+import ./fit { Fit }
 import ./report
 import ./scene { Scene }
 import ./scene_file
@@ -9,34 +9,55 @@ import ./sheet_text
 
 // Finds small timing changes that make a scene's animation loops repeat together sooner.
 data Options {
-  scene: cli.File?,  // the scene file, or else standard input
+  scene: cli.FileOrDash,  // the scene file, or - for standard input
+  csv: cli.File?,         // save the sheet to this file, and don't print it
 }
 
-Options is cli.Cli { scene as "SCENE" }
+Options is cli.Cli { scene as "SCENE", csv as "--csv FILE" }
 
 // The ways that a run can fail. Each one holds the message for the user.
 type Failure = no_fit(Text) | bad_input(Text) | write_failed(Text)
 
-fn read_scene(file: cli.File?) -> Scene {
-  contents = io.reader_or_stdin(file?.path()).read_all() catch e { fail Failure.bad_input("{e}") }
+fn read_scene(file: cli.FileOrDash) -> Scene {
+  contents = io.reader_or_stdin(file.path()).read_all() catch e { fail Failure.bad_input("{e}") }
   scene_file.parse(contents) catch mistake {
     place = if mistake.line is some(line) { "line {line}: " } else { "" }
     fail Failure.bad_input("{place}{mistake.message}")
   }
 }
 
-fn run(options: Options) {
-  scene = read_scene(options.scene)
-  fitted = fit.fit(scene) catch reason {
-    fail Failure.no_fit(report.describe_no_fit(scene, reason))
+fn refuse_to_overwrite_scene(options: Options) {
+  scene_path = options.scene.path() else return
+  csv = options.csv else return
+  is_same = io.is_same_file(scene_path, csv.path()) catch e { fail Failure.bad_input("{e}") }
+  if is_same {
+    fail Failure.bad_input("--csv names the scene file, which would be overwritten")
+  }
+}
+
+fn write_fit(scene: Scene, fitted: Fit, csv: Path?) {
+  if csv is not none {
+    io.save_or_print(csv, add => sheet_text.write_csv(scene, fitted, add))
   }
 
   io.with_stdout(add => {
     add(report.describe_fit(scene, fitted))
-    add("\nWhich frames show when:\n")
-    sheet_text.write_table(scene, fitted, add)
-  }) catch e {
-    fail Failure.write_failed("the output is incomplete: {e}")
+    if csv is none {
+      add("\nWhich frames show when:\n")
+      sheet_text.write_table(scene, fitted, add)
+    }
+  })
+}
+
+fn run(options: Options) {
+  scene = read_scene(options.scene)
+  refuse_to_overwrite_scene(options)
+  fitted = fit.fit(scene) catch reason {
+    fail Failure.no_fit(report.describe_no_fit(scene, reason))
+  }
+
+  write_fit(scene, fitted, options.csv?.path()) catch e {
+    fail Failure.write_failed("can't write: {e}")
   }
 }
 

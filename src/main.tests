@@ -1,5 +1,8 @@
 // These tests run the real main on a simulated machine.
-import server/scenarios { CommandResult, run_command, start_command }
+import csv
+import server/scenarios {
+  CommandResult, check_all_or_nothing, read_file, run_command, start_command, write_file,
+}
 
 const pair = """
   tick 10ms
@@ -48,7 +51,7 @@ test "a scene comes from a file or from standard input" with scenarios {
   with_tool(() => {
     expected = CommandResult { stdout: pair_report + pair_table }
     expect run_command("pair") == expected
-    expect run_command("", input: pair) == expected
+    expect run_command("-", input: pair) == expected
   })
 }
 
@@ -59,7 +62,7 @@ test "a scene that nothing fits exits with 1" with scenarios {
         Each layer fits by itself, but not all together. Raise the limit, or allow more stretch.
 
       """
-    expect run_command("", input: pair.replace("5%", "1%"))
+    expect run_command("-", input: pair.replace("5%", "1%"))
       == CommandResult { exit_code: 1, stderr }
   })
 }
@@ -68,9 +71,9 @@ test "input that can't be used exits with 2" with scenarios {
   with_tool(() => {
     expect run_command("x")
       == CommandResult { exit_code: 2, stderr: "loopfit: \"x\": no such file or folder\n" }
-    expect run_command("", input: "tick 1ms\nlayer")
+    expect run_command("-", input: "tick 1ms\nlayer")
       == CommandResult { exit_code: 2, stderr: "loopfit: line 2: the layer needs a name\n" }
-    expect run_command("", input: "tick 1ms\nlimit 1s")
+    expect run_command("-", input: "tick 1ms\nlimit 1s")
       == CommandResult { exit_code: 2, stderr: "loopfit: the scene needs at least one layer\n" }
   })
 }
@@ -80,5 +83,49 @@ test "a reader that goes away ends the tool with 141" with scenarios {
     process = start_command("pair")
     process.close_output()
     expect process.wait_for_exit(1m) == 141
+  })
+}
+
+fn saved_rows(path: Str) -> List<Text> {
+  text = read_file(path) else panic("the sheet wasn't saved")
+  csv.rows(text, ',').map(row => row.join("|"))
+}
+
+test "--csv saves the sheet in place of printing it" with scenarios {
+  with_tool(() => {
+    expect run_command("pair --csv sheet") == CommandResult { stdout: pair_report }
+    expect saved_rows("sheet") == [
+      "at tick|at ms|for ticks|for ms|mar|pássaro",
+      "0|0|10|100|1|1",
+      "10|100|10|100|2|2",
+      "20|200|10|100|2|1",
+      "30|300|10|100|1|2",
+      "40|400|10|100|2|1",
+      "50|500|10|100|2|2",
+    ]
+  })
+}
+
+test "a layer's name can't split a column or run as a formula" with scenarios {
+  with_tool(() => {
+    expect run_command("- --csv sheet", input: pair.replace("mar", "=1,\"2\"")).exit_code == 0
+    expect saved_rows("sheet")[0] == "at tick|at ms|for ticks|for ms|'=1,\"2\"|pássaro"
+  })
+}
+
+test "a run that fails leaves the files alone" with scenarios {
+  with_tool(() => {
+    write_file("sheet", "old")
+    expect run_command("- --csv sheet", input: pair.replace("5%", "1%")).exit_code == 1
+    expect run_command("pair --csv ./pair").exit_code == 2
+    expect run_command("pair --csv nowhere/sheet").exit_code == 3
+    expect read_file("sheet") == "old" and read_file("pair") == pair
+  })
+}
+
+test "whatever fails, the saved sheet is the old one or the new one" with scenarios {
+  with_tool(() => {
+    write_file("sheet", "old")
+    check_all_or_nothing("pair --csv sheet")
   })
 }

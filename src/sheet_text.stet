@@ -1,4 +1,5 @@
 // Writes out the combined sheet.
+import csv
 import unicode
 import ./fit { Fit }
 import ./scene { Scene }
@@ -13,6 +14,17 @@ pub fn write_table<E>(scene: Scene, fitted: Fit, add: fn([u8]) fails E) {
 
   add(aligned(headings, widths))
   sheet.each_row(fitted, row => add(aligned(cells(row, scene), widths)))
+}
+
+pub fn write_csv<E>(scene: Scene, fitted: Fit, add: fn([u8]) fails E) {
+  add("\u{feff}")  // Without this mark, Excel garbles the accents in layers' names.
+  var writer = csv.Writer.for_people(',')
+  writer.write_row(column_headings(scene))
+  add(writer.take_text())
+  sheet.each_row(fitted, row => {
+    writer.write_row(cells(row, scene))
+    add(writer.take_text())
+  })
 }
 
 fn column_headings(scene: Scene) -> List<Text> {
