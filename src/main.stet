@@ -1,4 +1,4 @@
-// loopfit SCENE [--csv FILE]
+// loopfit SCENE [--tick TICK] [--limit TIME] [--csv FILE]
 import cli
 import io
 import ./fit { Fit }
@@ -6,14 +6,19 @@ import ./report
 import ./scene { Scene }
 import ./scene_file
 import ./sheet_text
+import ./units
 
 // Finds small timing changes that make a scene's animation loops repeat together sooner.
 data Options {
   scene: cli.FileOrDash,  // the scene file, or - for standard input
+  tick: Text?,            // use this tick, such as 10ms or 60hz, and not the file's
+  limit: Text?,           // use this limit, such as 8s or 2min, and not the file's
   csv: cli.File?,         // save the sheet to this file, and don't print it
 }
 
-Options is cli.Cli { scene as "SCENE", csv as "--csv FILE" }
+Options is cli.Cli {
+  scene as "SCENE", tick as "--tick TICK", limit as "--limit TIME", csv as "--csv FILE"
+}
 
 // The ways that a run can fail. Each one holds the message for the user.
 type Failure = no_fit(Text) | bad_input(Text) | write_failed(Text)
@@ -23,6 +28,18 @@ fn read_scene(file: cli.FileOrDash) -> Scene {
   scene_file.parse(contents) catch mistake {
     place = if mistake.line is some(line) { "line {line}: " } else { "" }
     fail Failure.bad_input("{place}{mistake.message}")
+  }
+}
+
+fn apply_options(edit scene: Scene, options: Options) {
+  if options.tick is some(text) {
+    scene.tick = units.parse_tick(text) catch e { fail Failure.bad_input("--tick: {e.message}") }
+  }
+
+  if options.limit is some(text) {
+    scene.limit = units.parse_duration(text) catch e {
+      fail Failure.bad_input("--limit: {e.message}")
+    }
   }
 }
 
@@ -50,7 +67,8 @@ fn write_fit(scene: Scene, fitted: Fit, csv: Path?) {
 }
 
 fn run(options: Options) {
-  scene = read_scene(options.scene)
+  var scene = read_scene(options.scene)
+  apply_options(edit scene, options)
   refuse_to_overwrite_scene(options)
   fitted = fit.fit(scene) catch reason {
     fail Failure.no_fit(report.describe_no_fit(scene, reason))

@@ -55,6 +55,19 @@ test "a scene comes from a file or from standard input" with scenarios {
   })
 }
 
+test "options replace the file's tick and limit" with scenarios {
+  with_tool(() => {
+    expect run_command("pair --limit 1min").stdout.contains("every 6.2 s (620 ticks of 10 ms)")
+    expect run_command("pair --tick 60hz").stdout.contains("every 600 ms (36 ticks of 16.667 ms)")
+    expect run_command("pair --tick 0ms") == CommandResult {
+      exit_code: 2,
+      stderr: "loopfit: --tick: the amount has to be more than zero\n",
+    }
+
+    expect run_command("pair --limit 60hz").exit_code == 2
+  })
+}
+
 test "a scene that nothing fits exits with 1" with scenarios {
   with_tool(() => {
     stderr = """
