@@ -72,7 +72,7 @@ test "a scene that nothing fits exits with 1" with scenarios {
   with_tool(() => {
     stderr = """
       loopfit: no length up to 1 s fits everyone's allowed stretch
-        Each layer fits by itself, but not all together. Raise the limit, or allow more stretch.
+        Each layer fits by itself, but not all together. Try a longer limit, more stretch or a finer tick.
 
       """
     expect run_command("-", input: pair.replace("5%", "1%"))

@@ -88,7 +88,7 @@ fn describe_clash(scene: Scene) -> Text {
     }
   }
 
-  "Each layer fits by itself, but not all together. Raise the limit, or allow more stretch."
+  "Each layer fits by itself, but not all together. Try a longer limit, more stretch or a finer tick."
 }
 
 fn allowance(stretch: Stretch) -> Text {

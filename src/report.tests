@@ -58,6 +58,7 @@ test "locked layers are blamed only when they clash by themselves" {
   expect reasons("layer a; lengths 300 ms; locked; layer b; lengths 700 ms; locked")
     == ["The locked layers alone take 2.1 s to repeat. Raise the limit, or unlock one."]
   first = each("locked", "stretch 0%")
-  expect reasons("layer a; lengths 1000 ms; {first}; layer b; lengths 700 ms; stretch 5%")
-    == ["Each layer fits by itself, but not all together. Raise the limit, or allow more stretch."]
+  expect reasons("layer a; lengths 1000 ms; {first}; layer b; lengths 700 ms; stretch 5%") == [
+    "Each layer fits by itself, but not all together. Try a longer limit, more stretch or a finer tick.",
+  ]
 }
