@@ -27,3 +27,10 @@ expect_text err 'no such file or folder'
 
 expect_exit 0 "$PROGRAM" --help
 expect_text out usage
+
+# The built program may write the file that --csv names.
+expect_exit 0 "$PROGRAM" scene --csv sheet.csv
+expect_text sheet.csv '10,100,10,100,2'
+
+expect_exit 1 "$PROGRAM" - --limit 199ms < scene
+expect_text err 'no length up to 199 ms fits'
