@@ -1,7 +1,9 @@
 // Fits a whole scene.
-import ./scene { Scene }
+import ./rules { allows, is_seamless, is_within_limit }
+import ./scene { Layer, Scene }
 import ./search { Menu }
-import ./timing { Obstacle }
+import ./timing { Obstacle, allows_period }
+import ./units { Seconds }
 
 // `ticks` has the new length of each frame, and the scene plays them `loops` times.
 pub data FittedLayer { ticks: List<Int>, loops: Int }
@@ -14,13 +16,42 @@ pub type NoFit = layers_blocked(List<Blocked>) | no_shared_length
 // `layer` is a position in the scene.
 pub data Blocked { layer: Size, obstacle: Obstacle }
 
+// The layer keeps to what its artist allows, and its whole loops take exactly `length` ticks.
+spec fn fills(fitted: FittedLayer, layer: Layer, tick: Seconds, length: Int) -> Bool {
+  allows(layer, tick, fitted.ticks)
+    and fitted.loops >= 1
+    and fitted.loops * fitted.ticks.sum() == length
+}
+
 pub fn fit(scene: Scene) -> Fit {
+  claim if succeeds {
+    is_within_limit(scene, result.length)
+      and result.layers.size == scene.layers.size
+      and every at in 0..scene.layers.size {
+        fills(result.layers[at], scene.layers[at], scene.tick, result.length)
+      }
+  }
+
+  // It gives up only if there's no fit at all.
+  claim if fails {
+    every length: Int, timings: List<List<Int>> { not is_seamless(scene, length, timings) }
+  }
+
   limit = limit_in_ticks(scene)
   menus = menus_for(scene, limit)
-  length = search.best_length(menus, limit) else fail NoFit.no_shared_length
+  length = search.best_length(menus, limit) else {
+    prove every other: Int, timings: List<List<Int>> { not is_seamless(scene, other, timings) } by {
+      menus_miss_nothing(scene, limit, menus, other, timings)
+    }
+
+    fail NoFit.no_shared_length
+  }
 
   var layers = List<FittedLayer>()
   for at, layer in scene.layers {
+    invariant layers.size == at
+    invariant every done in 0..at { fills(layers[done], scene.layers[done], scene.tick, length) }
+
     period = menus[at].best_period(length) else panic("every layer divides the chosen length")
     ticks = timing.frame_ticks(layer, scene.tick, period)
     layers.push(FittedLayer { ticks, loops: length / period })
@@ -30,14 +61,35 @@ pub fn fit(scene: Scene) -> Fit {
 }
 
 fn limit_in_ticks(scene: Scene) -> Int {
+  claim is_limit(scene, result)
+
   scene.limit.numerator * scene.tick.denominator / (scene.limit.denominator * scene.tick.numerator)
 }
 
 // Goes on past a blocked layer, so that all of them can be mended at once.
 fn menus_for(scene: Scene, limit: Int) -> List<Menu> {
+  proved require is_limit(scene, limit)
+  claim if succeeds { are_menus(scene, limit, result) }
+  claim if fails {
+    every length: Int, timings: List<List<Int>> { not is_seamless(scene, length, timings) }
+  }
+
   var menus = List<Menu>(), blocked = List<Blocked>()
   for at, layer in scene.layers {
+    invariant if blocked.is_empty() {
+      menus.size == at
+        and every done in 0..at { is_menu(scene.layers[done], scene.tick, limit, menus[done]) }
+    } else {
+      every length: Int, timings: List<List<Int>> { not is_seamless(scene, length, timings) }
+    }
+
     menu = timing.menu(layer, scene.tick, limit) catch obstacle {
+      prove every length: Int, timings: List<List<Int>> {
+        not is_seamless(scene, length, timings)
+      } by {
+        period_of_a_fit(scene, limit, length, timings, at)
+      }
+
       blocked.push(Blocked { layer: at, obstacle })
       continue
     }
@@ -47,4 +99,58 @@ fn menus_for(scene: Scene, limit: Int) -> List<Menu> {
 
   if not blocked.is_empty() { fail NoFit.layers_blocked(blocked) }
   menus
+}
+
+spec fn is_limit(scene: Scene, limit: Int) -> Bool {
+  every length: Int { is_within_limit(scene, length) == (1 <= length <= limit) }
+}
+
+spec fn is_menu(layer: Layer, tick: Seconds, limit: Int, menu: Menu) -> Bool {
+  every period: Int {
+    menu.offers(period) == (period <= limit and allows_period(layer, tick, period))
+  }
+}
+
+spec fn are_menus(scene: Scene, limit: Int, menus: [Menu]) -> Bool {
+  menus.size == scene.layers.size
+    and every at in 0..menus.size { is_menu(scene.layers[at], scene.tick, limit, menus[at]) }
+}
+
+proof fn period_of_a_fit(scene: Scene, limit: Int, length: Int, timings: [List<Int>], at: Int) {
+  require is_limit(scene, limit),
+    0 <= at < scene.layers.size,
+    Int.min_value() <= length <= Int.max_value()
+  claim if is_seamless(scene, length, timings) {
+    1 <= timings[at].sum() <= length <= limit
+      and allows_period(scene.layers[at], scene.tick, timings[at].sum())
+  }
+
+  if is_seamless(scene, length, timings) {
+    timing.period_is_allowed(scene.layers[at], scene.tick, timings[at])
+  }
+}
+
+proof fn menus_miss_nothing(
+  scene: Scene,
+  limit: Int,
+  menus: [Menu],
+  length: Int,
+  timings: [List<Int>],
+) {
+  require is_limit(scene, limit),
+    are_menus(scene, limit, menus),
+    Int.min_value() <= length <= Int.max_value()
+  claim if is_seamless(scene, length, timings) {
+    search.total_score(menus, length, menus.size) is not none
+  }
+
+  if is_seamless(scene, length, timings) {
+    prove every at in 0..menus.size {
+      search.least_score(menus[at], length, menus[at].scores.size) is not none
+    } by {
+      period_of_a_fit(scene, limit, length, timings, at)
+      prove menus[at].offers(timings[at].sum())
+      search.offer_has_score(menus[at], length, timings[at].sum(), menus[at].scores.size)
+    }
+  }
 }

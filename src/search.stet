@@ -13,11 +13,6 @@ pub spec fn Menu.offers(self, period: Int) -> Bool {
 // The least score among the menu's first `count` periods that divide `length`.
 pub spec fn least_score(menu: Menu, length: Int, count: Int) -> Int? {
   claim if result is some(least) { menu.scores.has(least) }
-  claim every at in 0..count {
-    if count <= menu.scores.size and length % (menu.shortest + at) == 0 {
-      result is some(least) and least <= menu.scores[at]
-    }
-  }
 
   if count <= 0 or count > menu.scores.size { return none }
   earlier = least_score(menu, length, count - 1)
@@ -220,3 +215,13 @@ fn mark_multiples(edit least: [Score?], first: Int, period: Int, score: Score) {
 }
 
 fn lower(so_far: Score?, score: Score) -> Score { min(so_far else score, score) }
+
+pub proof fn offer_has_score(menu: Menu, length: Int, period: Int, count: Int) {
+  require menu.offers(period),
+    length % period == 0,
+    period - menu.shortest < count <= menu.scores.size
+  claim least_score(menu, length, count) is some(least)
+    and least <= menu.scores[period - menu.shortest]
+
+  if period - menu.shortest < count - 1 { offer_has_score(menu, length, period, count - 1) }
+}

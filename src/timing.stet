@@ -1,6 +1,7 @@
 // Works out the timings that one layer allows, and how disruptive each is. A period is the length
 // of one loop, in ticks.
 import ./dealing { Dealer }
+import ./rules { allows, is_near, is_within_stretch, lasts_exactly }
 import ./scene { Layer }
 import ./search { Menu, Score }
 import ./units { Seconds, Share, Term }
@@ -22,8 +23,32 @@ fn steps_for(layer: Layer, tick: Seconds) -> Steps {
   }
 }
 
+// Some timing that the layer allows adds up to `period`.
+pub spec fn allows_period(layer: Layer, tick: Seconds, period: Int) -> Bool {
+  match layer.stretch {
+    :locked =>
+      is_on_ticks(layer, tick) and lasts_exactly(period, tick, layer.frames.sum(), layer.unit)
+    :up_to(share) => period >= layer.frames.size and is_within_stretch(period, tick, layer, share)
+  }
+}
+
+pub spec fn is_on_ticks(layer: Layer, tick: Seconds) -> Bool {
+  every length in layer.frames {
+    length * (layer.unit.numerator * tick.denominator) % (tick.numerator * layer.unit.denominator)
+      == 0
+  }
+}
+
 // Lists every period up to `limit` that the layer allows.
 pub fn menu(layer: Layer, tick: Seconds, limit: Int) -> Menu {
+  claim if succeeds {
+    every period: Int {
+      result.offers(period) == (period <= limit and allows_period(layer, tick, period))
+    }
+  } else {
+    every period in 1..=limit { not allows_period(layer, tick, period) }
+  }
+
   steps = steps_for(layer, tick)
   match layer.stretch {
     :locked => Menu { shortest: locked_period(layer, steps, limit), scores: [0] }
@@ -36,9 +61,17 @@ pub fn menu(layer: Layer, tick: Seconds, limit: Int) -> Menu {
 
 // Returns the ticks of each frame, for one of the periods in the layer's menu.
 pub fn frame_ticks(layer: Layer, tick: Seconds, period: Int) -> List<Int> {
+  proved require allows_period(layer, tick, period)
+  claim allows(layer, tick, result) and result.sum() == period
+
   steps = steps_for(layer, tick)
   match layer.stretch {
-    :locked => layer.frames.map(length => Int(length * steps.per_unit / steps.per_tick))
+    :locked => {
+      ticks = layer.frames.map(length => Int(length * steps.per_unit / steps.per_tick))
+      proof sums_agree(ticks, layer.frames, steps.per_tick, steps.per_unit)
+      proof scaling_keeps_order(ticks.sum(), period, steps.per_tick)
+      ticks
+    }
     :up_to(_) => dealing.share_out(layer.frames, period)
   }
 }
@@ -48,17 +81,38 @@ fn locked_period(layer: Layer, steps: Steps, limit: Int) -> Int {
     if length * steps.per_unit % steps.per_tick != 0 { fail Obstacle.locked_between_ticks(frame) }
   }
 
+  proof sum_is_multiple(layer.frames, steps.per_unit, steps.per_tick)
   period = layer.frames.sum() * steps.per_unit / steps.per_tick
   if period > limit { fail Obstacle.longer_than_limit }
   Int(period)
 }
 
+spec fn can_stretch_to(period: Int, layer: Layer, steps: Steps, share: Share) -> Bool {
+  period >= layer.frames.size
+    and is_near(period * steps.per_tick, layer.frames.sum() * steps.per_unit, share)
+}
+
 // Returns the shortest period and the longest.
 fn stretched_periods(layer: Layer, steps: Steps, share: Share, limit: Int) -> (Int, Int) {
+  claim if succeeds {
+    1 <= result.0 <= result.1 and every period: Int {
+      (result.0 <= period <= result.1)
+        == (period <= limit and can_stretch_to(period, layer, steps, share))
+    }
+  } else {
+    every period in 1..=limit { not can_stretch_to(period, layer, steps, share) }
+  }
+
   drawn = layer.frames.sum() * steps.per_unit
   divisor = steps.per_tick * share.denominator
   most_shrunk = (drawn * (share.denominator - share.numerator) + divisor - 1) / divisor
   most_stretched = drawn * (share.denominator + share.numerator) / divisor
+  prove every period: Int {
+    (most_shrunk <= period <= most_stretched) == is_near(period * steps.per_tick, drawn, share)
+  } by {
+    rounding_inward(period, steps.per_tick, drawn, share)
+  }
+
   if most_stretched < layer.frames.size { fail Obstacle.more_frames_than_ticks }
   if most_stretched < most_shrunk { fail Obstacle.no_whole_period }
 
@@ -75,6 +129,9 @@ const frame_precision: i128 = 1_000_000
 
 // Each period's ticks differ from the last one's in a single frame, so only that is scored again.
 fn score_periods(layer: Layer, steps: Steps, shortest: Int, longest: Int) -> List<Score> {
+  require shortest <= longest
+  claim result.size == longest - shortest + 1
+
   var dealer = Dealer.new(layer.frames)
   for _ in layer.frames.size..shortest { _ = dealer.deal() }
 
@@ -115,4 +172,58 @@ pub fn relative_change(layer: Layer, tick: Seconds, length: Int, ticks: Int) -> 
   steps = steps_for(layer, tick)
   drawn = length * steps.per_unit
   F64(ticks * steps.per_tick - drawn) / F64(drawn)
+}
+
+// Timings that last equally long frame by frame last equally long in all.
+proof fn sums_agree(ticks: [Int], frames: [Term], per_tick: Int, per_unit: Int) {
+  require ticks.size == frames.size
+  require every at in 0..ticks.size { ticks[at] * per_tick == frames[at] * per_unit }
+  claim ticks.sum() * per_tick == frames.sum() * per_unit
+
+  if ticks.size > 0 {
+    sums_agree(ticks[..ticks.size - 1], frames[..ticks.size - 1], per_tick, per_unit)
+  }
+}
+
+pub proof fn period_is_allowed(layer: Layer, tick: Seconds, ticks: [Int]) {
+  require allows(layer, tick, ticks)
+  claim allows_period(layer, tick, ticks.sum())
+
+  if layer.stretch is :locked {
+    sums_agree(
+      ticks,
+      layer.frames,
+      tick.numerator * layer.unit.denominator,
+      layer.unit.numerator * tick.denominator,
+    )
+  }
+}
+
+// Rounding the stretch's edges inward keeps just the whole periods that are between them.
+proof fn rounding_inward(period: Int, per_tick: Int, drawn: Int, share: Share) {
+  require per_tick >= 1, drawn >= 0
+
+  spec divisor = per_tick * share.denominator
+  spec low = drawn * (share.denominator - share.numerator) + divisor - 1
+  spec high = drawn * (share.denominator + share.numerator)
+  claim (low / divisor <= period <= high / divisor) == is_near(period * per_tick, drawn, share)
+
+  quotient_bound(low, divisor, period + 1)
+  quotient_bound(high, divisor, period)
+}
+
+proof fn sum_is_multiple(frames: [Term], per_unit: Int, per_tick: Int) {
+  require per_unit >= 1, per_tick >= 1, every length in frames { length * per_unit % per_tick == 0 }
+  claim frames.sum() * per_unit % per_tick == 0
+
+  if frames.last() is some(last) {
+    spec rest = frames[..frames.size - 1]
+    sum_is_multiple(rest, per_unit, per_tick)
+    division_is_unique(
+      frames.sum() * per_unit,
+      per_tick,
+      rest.sum() * per_unit / per_tick + last * per_unit / per_tick,
+      0,
+    )
+  }
 }

@@ -1,0 +1,47 @@
+// What a fit has to be, in the spec's terms. Only claims use these, and their arithmetic is exact.
+import ./scene { Layer, Scene }
+import ./units { Seconds, Share }
+
+// `ticks` ticks last exactly as long as `length` units.
+pub spec fn lasts_exactly(ticks: Int, tick: Seconds, length: Int, unit: Seconds) -> Bool {
+  ticks * (tick.numerator * unit.denominator) == length * (unit.numerator * tick.denominator)
+}
+
+// A loop of `period` ticks differs from the layer as drawn by `share` of it at most.
+pub spec fn is_within_stretch(period: Int, tick: Seconds, layer: Layer, share: Share) -> Bool {
+  drawn = layer.frames.sum() * (layer.unit.numerator * tick.denominator)
+  fitted = period * (tick.numerator * layer.unit.denominator)
+  is_near(fitted, drawn, share)
+}
+
+pub spec fn is_near(fitted: Int, drawn: Int, share: Share) -> Bool {
+  (fitted - drawn) * share.denominator <= drawn * share.numerator
+    and (drawn - fitted) * share.denominator <= drawn * share.numerator
+}
+
+// The layer's artist would accept `ticks` as the lengths of its frames, in order.
+pub spec fn allows(layer: Layer, tick: Seconds, ticks: [Int]) -> Bool {
+  ticks.size == layer.frames.size and every count in ticks { count >= 1 } and match layer.stretch {
+    :locked => every at in 0..ticks.size {
+      lasts_exactly(ticks[at], tick, layer.frames[at], layer.unit)
+    }
+    :up_to(share) => is_within_stretch(ticks.sum(), tick, layer, share)
+  }
+}
+
+pub spec fn is_within_limit(scene: Scene, length: Int) -> Bool {
+  length >= 1
+    and length * (scene.limit.denominator * scene.tick.numerator)
+      <= scene.limit.numerator * scene.tick.denominator
+}
+
+// A scene of `length` ticks loops cleanly, if each layer plays its entry in `timings`.
+pub spec fn is_seamless(scene: Scene, length: Int, timings: [List<Int>]) -> Bool {
+  is_within_limit(scene, length)
+    and timings.size == scene.layers.size
+    and every at in 0..timings.size {
+      allows(scene.layers[at], scene.tick, timings[at])
+        and timings[at].sum() >= 1
+        and length % timings[at].sum() == 0
+    }
+}
