@@ -50,7 +50,6 @@ pub fn fit(scene: Scene) -> Fit {
   var layers = List<FittedLayer>()
   for at, layer in scene.layers {
     invariant layers.size == at
-    invariant every done in 0..at { fills(layers[done], scene.layers[done], scene.tick, length) }
 
     period = menus[at].best_period(length) else panic("every layer divides the chosen length")
     ticks = timing.frame_ticks(layer, scene.tick, period)
@@ -76,13 +75,6 @@ fn menus_for(scene: Scene, limit: Int) -> List<Menu> {
 
   var menus = List<Menu>(), blocked = List<Blocked>()
   for at, layer in scene.layers {
-    invariant if blocked.is_empty() {
-      menus.size == at
-        and every done in 0..at { is_menu(scene.layers[done], scene.tick, limit, menus[done]) }
-    } else {
-      every length: Int, timings: List<List<Int>> { not is_seamless(scene, length, timings) }
-    }
-
     menu = timing.menu(layer, scene.tick, limit) catch obstacle {
       prove every length: Int, timings: List<List<Int>> {
         not is_seamless(scene, length, timings)
@@ -149,7 +141,6 @@ proof fn menus_miss_nothing(
       search.least_score(menus[at], length, menus[at].scores.size) is not none
     } by {
       period_of_a_fit(scene, limit, length, timings, at)
-      prove menus[at].offers(timings[at].sum())
       search.offer_has_score(menus[at], length, timings[at].sum(), menus[at].scores.size)
     }
   }

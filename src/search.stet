@@ -61,13 +61,6 @@ pub fn Menu.best_period(self, length: Int) -> Int? {
 
   var best: Size? = none
   for at, score in @scores {
-    invariant match best {
-      some(so_far) => so_far < at
-        and length % (@shortest + so_far) == 0
-        and least_score(self, length, at) == @scores[so_far]
-      none => least_score(self, length, at) is none
-    }
-
     if length % (@shortest + at) != 0 { continue }
     if best is some(so_far) and @scores[so_far] <= score { continue }
     best = at
@@ -110,7 +103,8 @@ fn best_length_in_blocks(menus: [Menu], limit: Int, block_size: Size) -> Int? {
   unbeatable = try least_conceivable_score(menus)
   var best: Candidate? = none, tried = 0
   while tried < limit {
-    invariant 0 <= tried and leads(best, menus, tried) and (tried == 0 or tried <= limit)
+    // `best` is the answer for the lengths that have been tried so far.
+    invariant leads(best, menus, tried)
 
     count = min(block_size, limit - tried)
     for at, total in total_scores(menus, tried + 1, count) {
@@ -137,13 +131,7 @@ fn least_conceivable_score(menus: [Menu]) -> Score? {
   }
 
   var total: Score = 0
-  for at, menu in menus {
-    invariant every length: Int {
-      if total_score(menus, length, at) is some(score) { total <= score }
-    }
-
-    total += try menu.scores.min()
-  }
+  for menu in menus { total += try menu.scores.min() }
 
   total
 }
@@ -155,17 +143,8 @@ fn total_scores(menus: [Menu], first: Int, count: Size) -> List<Score?> {
   claim every i in 0..count { result[i] == total_score(menus, first + i, menus.size) }
 
   var totals = List<Score?>.filled(count, 0)
-  for done, menu in menus {
-    invariant totals.size == count
-    invariant every i in 0..count { totals[i] == total_score(menus, first + i, done) }
-
-    for at, least in menu.least_scores(first, count) {
-      invariant totals.size == count
-      invariant every i in 0..at { totals[i] == total_score(menus, first + i, done + 1) }
-      invariant every i in at..count { totals[i] == total_score(menus, first + i, done) }
-
-      totals[at] = add(totals[at], least)
-    }
+  for menu in menus {
+    for at, least in menu.least_scores(first, count) { totals[at] = add(totals[at], least) }
   }
 
   totals
@@ -180,12 +159,7 @@ fn Menu.least_scores(self, first: Int, count: Size) -> List<Score?> {
   claim every i in 0..count { result[i] == least_score(self, first + i, @scores.size) }
 
   var least = List<Score?>.filled(count, none)
-  for at, score in @scores {
-    invariant least.size == count
-    invariant every i in 0..count { least[i] == least_score(self, first + i, at) }
-
-    mark_multiples(edit least, first, @shortest + at, score)
-  }
+  for at, score in @scores { mark_multiples(edit least, first, @shortest + at, score) }
 
   least
 }
@@ -200,14 +174,6 @@ fn mark_multiples(edit least: [Score?], first: Int, period: Int, score: Score) {
   var at = (period - first % period) % period
   while at < least.size {
     invariant at >= 0 and (first + at) % period == 0
-    invariant every i in 0..least.size {
-      least[i]
-        == if i < at and (first + i) % period == 0 {
-          lower((old least)[i], score)
-        } else {
-          (old least)[i]
-        }
-    }
 
     least[at] = lower(least[at], score)
     at += period

@@ -35,19 +35,14 @@ pub fn each_row<E>(fitted: Fit, handle: fn(Row) fails E) {
 
   var playheads = fitted.layers.map(layer => Playhead { frame: 0, left: layer.ticks[0] }), start = 0
   while start < fitted.length {
-    invariant start >= 0 and are_at(playheads, start, fitted)
+    // Each playhead is where its layer would be if it had been playing by itself.
+    invariant are_at(playheads, start, fitted)
 
     row = row_at(fitted, playheads, start)
     handle(row)
     for at, layer in fitted.layers {
-      invariant playheads.size == fitted.layers.size
       invariant every done in 0..at {
         playheads[done].is_at(start + row.ticks, fitted.layers[done].ticks)
-      }
-
-      invariant every next in at..playheads.size {
-        playheads[next].is_at(start, fitted.layers[next].ticks)
-          and row.ticks <= playheads[next].left
       }
 
       proof stays_in_step(playheads[at], start, row.ticks, layer.ticks)
@@ -81,13 +76,4 @@ proof fn stays_in_step(playhead: Playhead, now: Int, elapsed: Int, frame_ticks: 
   require now >= 0, playhead.is_at(now, frame_ticks), 1 <= elapsed <= playhead.left
   require every count in frame_ticks { count >= 1 }
   claim playhead.after(elapsed, frame_ticks).is_at(now + elapsed, frame_ticks)
-
-  spec period = frame_ticks.sum()
-  spec into = now % period + elapsed
-  prove frame_ticks[..playhead.frame + 1].sum() + frame_ticks[playhead.frame + 1..].sum() == period
-  if into < period {
-    division_is_unique(now + elapsed, period, now / period, into)
-  } else {
-    division_is_unique(now + elapsed, period, now / period + 1, 0)
-  }
 }

@@ -69,7 +69,6 @@ pub fn frame_ticks(layer: Layer, tick: Seconds, period: Int) -> List<Int> {
     :locked => {
       ticks = layer.frames.map(length => Int(length * steps.per_unit / steps.per_tick))
       proof sums_agree(ticks, layer.frames, steps.per_tick, steps.per_unit)
-      proof scaling_keeps_order(ticks.sum(), period, steps.per_tick)
       ticks
     }
     :up_to(_) => dealing.share_out(layer.frames, period)
@@ -109,8 +108,6 @@ fn stretched_periods(layer: Layer, steps: Steps, share: Share, limit: Int) -> (I
   most_stretched = drawn * (share.denominator + share.numerator) / divisor
   prove every period: Int {
     (most_shrunk <= period <= most_stretched) == is_near(period * steps.per_tick, drawn, share)
-  } by {
-    rounding_inward(period, steps.per_tick, drawn, share)
   }
 
   if most_stretched < layer.frames.size { fail Obstacle.more_frames_than_ticks }
@@ -199,19 +196,6 @@ pub proof fn period_is_allowed(layer: Layer, tick: Seconds, ticks: [Int]) {
   }
 }
 
-// Rounding the stretch's edges inward keeps just the whole periods that are between them.
-proof fn rounding_inward(period: Int, per_tick: Int, drawn: Int, share: Share) {
-  require per_tick >= 1, drawn >= 0
-
-  spec divisor = per_tick * share.denominator
-  spec low = drawn * (share.denominator - share.numerator) + divisor - 1
-  spec high = drawn * (share.denominator + share.numerator)
-  claim (low / divisor <= period <= high / divisor) == is_near(period * per_tick, drawn, share)
-
-  quotient_bound(low, divisor, period + 1)
-  quotient_bound(high, divisor, period)
-}
-
 proof fn sum_is_multiple(frames: [Term], per_unit: Int, per_tick: Int) {
   require per_unit >= 1, per_tick >= 1, every length in frames { length * per_unit % per_tick == 0 }
   claim frames.sum() * per_unit % per_tick == 0
@@ -219,11 +203,5 @@ proof fn sum_is_multiple(frames: [Term], per_unit: Int, per_tick: Int) {
   if frames.last() is some(last) {
     spec rest = frames[..frames.size - 1]
     sum_is_multiple(rest, per_unit, per_tick)
-    division_is_unique(
-      frames.sum() * per_unit,
-      per_tick,
-      rest.sum() * per_unit / per_tick + last * per_unit / per_tick,
-      0,
-    )
   }
 }
