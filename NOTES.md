@@ -12,3 +12,17 @@
 4. No loop is stretched or shrunk by more than its artist allows.
 5. The fit that I get is the least disruptive one, and I'm told that nothing fits only when nothing does.
 6. The sheet covers the whole scene with no gap or overlap, and shows each frame for just as long as the fit says.
+
+## Other rules that a user would notice
+- A scene needs `tick` and `limit` lines even if options replace them, and each layer needs `lengths`, and `stretch` or `locked`. Nothing has a default.
+- A locked frame that isn't a whole number of ticks means that nothing fits. It's never rounded.
+- If a frame is much shorter than a tick, it still gets one, and the loop's other frames give up the time.
+- Frames of equal length take spare ticks in an order that spreads them along the loop.
+- Disruption is compared to 18 decimal places for each layer. If two lengths for one loop tie, the shorter wins.
+- Frames are numbered from 1, and ticks from 0. A row of the sheet begins whenever any layer begins a frame.
+- Printed times are rounded to three places. The tick counts are exact. A year is 365 days.
+- A point or a comma in a number is always a decimal mark, and never separates thousands.
+- The file is UTF-8, and `#` starts a comment anywhere, even in a name. No two layers may have the same name.
+- To keep the arithmetic exact, a number has at most 12 digits, and as a fraction of a second its terms are at most a billion, as is the sum of a layer's lengths. Stretch is at most 100%.
+- One repeat, such as `8x100`, makes at most 9,999 frames. A layer may have any number of repeats.
+- The CSV has commas, decimal points and a byte-order mark. It's saved whole or not at all, and never over the file that's named as the scene.
