@@ -27,7 +27,7 @@ The first run prints this, with the other layers and the rest of the sheet:
 ## The scene file
 
     tick 10ms    # Every fitted frame lasts a whole number of ticks: 10ms for a GIF, 60hz for a screen.
-    limit 10s    # The longest scene to try, in ms, s, min or h.
+    limit 20s    # The longest scene to try, in ms, s, min or h.
 
     layer ondas
       lengths 310 310 420 ms      # One whole number for each frame, in order.
