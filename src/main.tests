@@ -142,3 +142,191 @@ test "whatever fails, the saved sheet is the old one or the new one" with scenar
     check_all_or_nothing("pair --csv sheet")
   })
 }
+
+test "a scene that fits as drawn isn't made longer for a gentler fit" with scenarios {
+  input = """
+    tick 10ms
+    limit 20s
+    layer farol
+      lengths 500 500 ms
+      locked
+    layer gaivota
+      lengths 6x1 at 12fps
+      stretch 5%
+    """
+  stdout = """
+    As drawn, the scene repeats every 1 s.
+    Fitted, it repeats every 1 s (100 ticks of 10 ms).
+
+    farol: 1 loop of 1 s (locked)
+      frame  was ms  now ms  ticks  change
+      1-2       500     500     50
+
+    gaivota: 2 loops of 500 ms (may stretch 5%)
+      frame  was ms  now ms  ticks  change
+      1      83.333      90      9  +8.00%
+      2-4    83.333      80      8  -4.00%
+      5      83.333      90      9  +8.00%
+      6      83.333      80      8  -4.00%
+
+    Which frames show when:
+      at tick  at ms  for ticks  for ms  farol  gaivota
+            0      0          9      90      1        1
+            9     90          8      80      1        2
+           17    170          8      80      1        3
+           25    250          8      80      1        4
+           33    330          9      90      1        5
+           42    420          8      80      1        6
+           50    500          9      90      2        1
+           59    590          8      80      2        2
+           67    670          8      80      2        3
+           75    750          8      80      2        4
+           83    830          9      90      2        5
+           92    920          8      80      2        6
+
+    """
+  with_tool(() => {
+    expect run_command("-", input: input) == CommandResult { stdout }
+  })
+}
+
+test "a fit may end exactly on the drawn bound" with scenarios {
+  input = """
+    tick 10ms
+    limit 30s
+    layer vela
+      lengths 2x1 at 12fps
+      stretch 2%
+    layer gaivota
+      lengths 6x1 at 12fps
+      stretch 5%
+    """
+  stdout = """
+    As drawn, the scene repeats every 500 ms.
+    Fitted, it repeats every 510 ms (51 ticks of 10 ms).
+
+    vela: 3 loops of 170 ms, was 166.667 ms (+2.00%, may stretch 2%)
+      frame  was ms  now ms  ticks  change
+      1      83.333      90      9  +8.00%
+      2      83.333      80      8  -4.00%
+
+    gaivota: 1 loop of 510 ms, was 500 ms (+2.00%, may stretch 5%)
+      frame  was ms  now ms  ticks  change
+      1      83.333      90      9  +8.00%
+      2      83.333      80      8  -4.00%
+      3      83.333      90      9  +8.00%
+      4      83.333      80      8  -4.00%
+      5      83.333      90      9  +8.00%
+      6      83.333      80      8  -4.00%
+
+    Which frames show when:
+      at tick  at ms  for ticks  for ms  vela  gaivota
+            0      0          9      90     1        1
+            9     90          8      80     2        2
+           17    170          9      90     1        3
+           26    260          8      80     2        4
+           34    340          9      90     1        5
+           43    430          8      80     2        6
+
+    """
+  with_tool(() => {
+    expect run_command("-", input: input) == CommandResult { stdout }
+  })
+}
+
+test "a fit shorter than the drawn scene beats a gentler one past the bound" with scenarios {
+  input = """
+    tick 10ms
+    limit 30s
+    layer vela
+      lengths 2x1 at 12fps
+      stretch 10%
+    layer ondas
+      lengths 2x250 ms
+      stretch 10%
+    """
+  stdout = """
+    As drawn, the scene repeats every 500 ms.
+    Fitted, it repeats every 480 ms (48 ticks of 10 ms).
+
+    vela: 3 loops of 160 ms, was 166.667 ms (-4.00%, may stretch 10%)
+      frame  was ms  now ms  ticks  change
+      1-2    83.333      80      8  -4.00%
+
+    ondas: 1 loop of 480 ms, was 500 ms (-4.00%, may stretch 10%)
+      frame  was ms  now ms  ticks  change
+      1-2       250     240     24  -4.00%
+
+    Which frames show when:
+      at tick  at ms  for ticks  for ms  vela  ondas
+            0      0          8      80     1      1
+            8     80          8      80     2      1
+           16    160          8      80     1      1
+           24    240          8      80     2      2
+           32    320          8      80     1      2
+           40    400          8      80     2      2
+
+    """
+  with_tool(() => {
+    expect run_command("-", input: input) == CommandResult { stdout }
+  })
+}
+
+test "a locked layer leaves the drawn bound no slack" with scenarios {
+  input = """
+    tick 10ms
+    limit 8s
+    layer luz
+      lengths 2x100 ms
+      locked
+    layer ondas
+      lengths 3x1 at 12fps
+      stretch 20%
+    """
+  stdout = """
+    As drawn, the scene repeats every 1 s.
+    Fitted, it repeats every 1 s (100 ticks of 10 ms).
+
+    luz: 5 loops of 200 ms (locked)
+      frame  was ms  now ms  ticks  change
+      1-2       100     100     10
+
+    ondas: 4 loops of 250 ms (may stretch 20%)
+      frame  was ms  now ms  ticks  change
+      1      83.333      90      9  +8.00%
+      2-3    83.333      80      8  -4.00%
+
+    """
+  with_tool(() => {
+    expect run_command("- --csv sheet.csv", input: input) == CommandResult { stdout }
+  })
+}
+
+test "within the drawn bound, a gentler fit beats a shorter one" with scenarios {
+  input = """
+    tick 60hz
+    limit 10s
+    layer rede
+      lengths 4x110 ms
+      stretch 10%
+    """
+  stdout = """
+    As drawn, the scene repeats every 440 ms.
+    Fitted, it repeats every 466.667 ms (28 ticks of 16.667 ms).
+
+    rede: 1 loop of 466.667 ms, was 440 ms (+6.06%, may stretch 10%)
+      frame  was ms   now ms  ticks  change
+      1-4       110  116.667      7  +6.06%
+
+    Which frames show when:
+      at tick    at ms  for ticks   for ms  rede
+            0    0.000          7  116.667     1
+            7  116.667          7  116.667     2
+           14  233.333          7  116.667     3
+           21  350.000          7  116.667     4
+
+    """
+  with_tool(() => {
+    expect run_command("-", input: input) == CommandResult { stdout }
+  })
+}
