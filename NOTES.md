@@ -8,7 +8,7 @@ None.
 2. No frame disappears or changes order.
 3. A locked layer keeps its exact timing.
 4. No loop is stretched or shrunk by more than its artist allows. Stretch limits the whole loop, so a single frame may change by more.
-5. The fit that I get is the least disruptive one, and I'm told that nothing fits only when nothing does.
+5. I'm never offered a scene longer than the drawn bound when one within it fits. My fit is the least disruptive within the drawn bound, or within the limit if none is that short. I'm told that nothing fits only when no length up to the limit does. The drawn bound is the exact repeat time as drawn, plus the smallest stretch that any layer allows, where a locked layer counts as 0%.
 6. The sheet covers the whole scene with no gap or overlap, and shows each frame for just as long as the fit says.
 7. Every pass of a loop has the same timing.
 8. Disruption is the sum, over the layers, of the mean squared relative change of a layer's frames, with each frame weighted by its length as drawn.

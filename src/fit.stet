@@ -1,7 +1,8 @@
 // Fits a whole scene.
-import ./rules { allows, is_seamless, is_within_limit }
+import ./rules { allows, is_seamless, is_within_drawn_bound, is_within_limit }
 import ./scene { Layer, Scene }
 import ./search { Menu }
+import ./span { repeat_time }
 import ./timing { Obstacle, allows_period }
 import ./units { Seconds }
 
@@ -24,12 +25,23 @@ spec fn fills(fitted: FittedLayer, layer: Layer, tick: Seconds, length: Int) -> 
 }
 
 pub fn fit(scene: Scene) -> Fit {
+  require not scene.layers.is_empty()
   claim if succeeds {
     is_within_limit(scene, result.length)
       and result.layers.size == scene.layers.size
       and every at in 0..scene.layers.size {
         fills(result.layers[at], scene.layers[at], scene.tick, result.length)
       }
+  }
+
+  // It passes the drawn bound only if nothing within that fits.
+  claim if succeeds {
+    every length: Int, timings: List<List<Int>> {
+      if is_seamless(scene, length, timings)
+          and is_within_drawn_bound(scene, repeat_time(scene.layers), length) {
+        is_within_drawn_bound(scene, repeat_time(scene.layers), result.length)
+      }
+    }
   }
 
   // It gives up only if there's no fit at all.

@@ -104,11 +104,26 @@ fn Sketch.least_disruption(self, length: Int, tick: Unit) -> F64? {
 
 const float_error = 0.000_000_000_001
 
+fn is_past_drawn_bound(sketches: [Sketch], tick: Unit, length: Int) -> Bool {
+  loops = sketches.map(sketch => sketch.lengths().sum() * sketch.unit.steps)
+  var repeat = loops[0]
+  while loops.any(steps => repeat % steps != 0) { repeat += loops[0] }
+  sketches.any(sketch => {
+    length * tick.steps * 100 > repeat * (100 + (sketch.allowance.percent else 0))
+  })
+}
+
 // Returns the best length and its disruption.
 fn model_fit(sketches: [Sketch], tick: Unit, limit_ms: Int) -> (Int, F64)? {
   var best: (Int, F64)? = none
   for length in 1..=limit_ms {
     if length * tick.steps * 1000 > limit_ms * 600 { break }
+    if best is some((shorter, _))
+        and not is_past_drawn_bound(sketches, tick, shorter)
+        and is_past_drawn_bound(sketches, tick, length) {
+      break
+    }
+
     least = sketches.filter_map(sketch => sketch.least_disruption(length, tick))
     if least.size < sketches.size { continue }
     total = add_up(least)
@@ -125,10 +140,7 @@ fn add_up(numbers: [F64]) -> F64 {
   total
 }
 
-test "matches a slow model" (a: Sketch, b: Sketch, c: Sketch?, tick: Unit, spare_ms: Limit) {
-  var sketches: List<Sketch> = [a, b]
-  if c is some(third) { sketches.push(third) }
-  limit_ms = 601 - spare_ms  // Generated numbers lean small, and a small limit seldom fits.
+fn expect_as_model(sketches: [Sketch], tick: Unit, limit_ms: Int) {
   var lines = "tick {tick.text}; limit {limit_ms}ms"
   for at, sketch in sketches {
     lengths = sketch.lengths().map(length => "{length}").join(" ")
@@ -149,4 +161,27 @@ test "matches a slow model" (a: Sketch, b: Sketch, c: Sketch?, tick: Unit, spare
   }
 
   expect (total - least).abs() <= float_error
+}
+
+test "matches a slow model" (a: Sketch, b: Sketch, c: Sketch?, tick: Unit, spare_ms: Limit) {
+  var sketches: List<Sketch> = [a, b]
+  if c is some(third) { sketches.push(third) }
+  limit_ms = 601 - spare_ms  // Generated numbers lean small, and a small limit seldom fits.
+  expect_as_model(sketches, tick, limit_ms)
+}
+
+// Generated scenes seldom repeat long before their limit, which is when the drawn bound decides.
+test "matches the model on short loops that repeat early" {
+  var sketches = List<Sketch>()
+  for unit in Unit.all {
+    for allowance in Allowance.all {
+      sketches.push(Sketch { first: 3, second: none, third: none, unit, allowance })
+      sketches.push(Sketch { first: 2, second: 2, third: none, unit, allowance })
+    }
+  }
+
+  tick = each(Unit.all)
+  for a in sketches {
+    for b in sketches { expect_as_model([a, b], tick, 400) }
+  }
 }

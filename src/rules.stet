@@ -1,5 +1,6 @@
 // What a fit has to be, in the spec's terms. Only claims use these, and their arithmetic is exact.
 import ./scene { Layer, Scene }
+import ./span { Span }
 import ./units { Seconds, Share }
 
 // `ticks` ticks last exactly as long as `length` units.
@@ -33,6 +34,19 @@ pub spec fn is_within_limit(scene: Scene, length: Int) -> Bool {
   length >= 1
     and length * (scene.limit.denominator * scene.tick.numerator)
       <= scene.limit.numerator * scene.tick.denominator
+}
+
+// `length` ticks last no longer than `repeat`, the scene's repeat time as drawn, plus the stretch
+// of any one layer.
+pub spec fn is_within_drawn_bound(scene: Scene, repeat: Span, length: Int) -> Bool {
+  fitted = length * (scene.tick.numerator * repeat.denominator.value())
+  drawn = repeat.numerator.value() * scene.tick.denominator
+  every layer in scene.layers {
+    match layer.stretch {
+      :locked => fitted <= drawn
+      :up_to(share) => (fitted - drawn) * share.denominator <= drawn * share.numerator
+    }
+  }
 }
 
 // A scene of `length` ticks loops cleanly, if each layer plays its entry in `timings`.

@@ -4,7 +4,7 @@ import ./scene { Layer }
 import ./units { Seconds }
 
 // `numerator / denominator` seconds.
-pub type Span { numerator: Nat, denominator: Nat }
+pub type Span { pub readonly numerator: Nat, pub readonly denominator: Nat }
 
 pub fn Span.of(count: Int, unit: Seconds) -> Span {
   require count >= 0
