@@ -43,7 +43,13 @@ The first run prints this, with the other layers and the rest of the sheet:
 
 Stretch limits the length of the whole loop. A single frame can change by more, since it's rounded to ticks and gets at least one. `stretch 0%` keeps a loop's length but lets its frames be rounded, which `locked` doesn't. Every pass of a loop has the same timing.
 
-The least disruptive fit is the one with the least sum of squared relative changes, with each frame weighted by its part of its loop. Of equal fits, the shortest scene wins. A higher limit often gives a gentler but longer scene, so set it to the longest that you'd be happy with.
+## Which fit you get
+
+The **drawn bound** is the exact repeat time as drawn, plus the smallest stretch that any layer allows. A locked layer counts as 0%. So 500 ms, with layers at 2% and 5%, gives 510 ms.
+
+If some length fits that's within both the limit and the drawn bound, ends included, you get the least disruptive of those. Otherwise you get the least disruptive fit up to the limit, if there is one.
+
+The least disruptive fit is the one with the least sum of squared relative changes, with each frame weighted by its part of its loop. Of equal fits, the shortest scene wins. A higher limit often gives a gentler but longer scene, up to the drawn bound, so set it to the longest that you'd be happy with.
 
 ## What's proved, and what's tested
 
@@ -51,7 +57,8 @@ Proved, for every scene once it has been read, and for each run that finishes:
 - In a fit, every layer completes a whole number of loops, and the scene is within the limit.
 - Every frame gets a length of at least one tick, locked frames keep their exact length, and every other loop stays within its stretch.
 - It finds no fit only if there is none in whole ticks, with each pass of a loop timed alike.
-- Given the scores for each layer's possible loop lengths, the search returns the scene length with the least total, and the shortest of equals.
+- Given the repeat time as drawn, a fit is longer than the drawn bound only if nothing fits within both that and the limit.
+- Given also the scores for each layer's possible loop lengths, the fit has the least total score within the limit and the drawn bound, or within the limit if none is that short. It's the shortest of equals.
 - Each row of the sheet has the frames that the layers, each played by itself, show for all of that row's ticks.
 
 Only tested:
@@ -60,4 +67,4 @@ Only tested:
 - Reading the file, the repeat time as drawn, the reasons given for no fit, and all printed text and CSV.
 - That extreme numbers don't overflow. That's also checked at run time.
 
-Time grows with the number of ticks in the limit. A dozen layers at 1 ms take about 0.2 s for a limit of an hour, and 6 s for a day.
+Time grows with the number of ticks in the limit, or in the drawn bound if something fits within that. A dozen layers at 1 ms take about 0.2 s for a limit of an hour, and 6 s for a day.

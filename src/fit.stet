@@ -2,7 +2,7 @@
 import ./rules { allows, is_seamless, is_within_drawn_bound, is_within_limit }
 import ./scene { Layer, Scene }
 import ./search { Menu }
-import ./span { repeat_time }
+import ./span { Span, repeat_time }
 import ./timing { Obstacle, allows_period }
 import ./units { Seconds }
 
@@ -44,6 +44,12 @@ pub fn fit(scene: Scene) -> Fit {
     }
   }
 
+  // Within the drawn bound, or else within the limit, no length has a better score.
+  claim if succeeds {
+    limit = limit_in_ticks(scene)
+    is_first_choice(scene, repeat_time(scene.layers), menus_for(scene, limit), limit, result.length)
+  }
+
   // It gives up only if there's no fit at all.
   claim if fails {
     every length: Int, timings: List<List<Int>> { not is_seamless(scene, length, timings) }
@@ -51,12 +57,21 @@ pub fn fit(scene: Scene) -> Fit {
 
   limit = limit_in_ticks(scene)
   menus = menus_for(scene, limit)
-  length = search.best_length(menus, limit) else {
+  length = choose_length(scene, menus, limit) else {
     prove every other: Int, timings: List<List<Int>> { not is_seamless(scene, other, timings) } by {
       menus_miss_nothing(scene, limit, menus, other, timings)
     }
 
     fail NoFit.no_shared_length
+  }
+
+  prove every other: Int, timings: List<List<Int>> {
+    if is_seamless(scene, other, timings)
+        and is_within_drawn_bound(scene, repeat_time(scene.layers), other) {
+      is_within_drawn_bound(scene, repeat_time(scene.layers), length)
+    }
+  } by {
+    menus_miss_nothing(scene, limit, menus, other, timings)
   }
 
   var layers = List<FittedLayer>()
@@ -69,6 +84,19 @@ pub fn fit(scene: Scene) -> Fit {
   }
 
   Fit { length, layers }
+}
+
+// A gentler fit is never a reason to pass the drawn bound.
+fn choose_length(scene: Scene, menus: [Menu], limit: Int) -> Int? {
+  require limit >= 0, not scene.layers.is_empty()
+  claim if result is some(length) {
+    is_first_choice(scene, repeat_time(scene.layers), menus, limit, length)
+  } else {
+    search.has_no_length(menus, limit)
+  }
+
+  bound = span.drawn_bound(scene).whole_ticks(scene.tick, limit)
+  search.best_length(menus, bound) else search.best_length(menus, limit, ruled_out: bound)
 }
 
 fn limit_in_ticks(scene: Scene) -> Int {
@@ -103,6 +131,29 @@ fn menus_for(scene: Scene, limit: Int) -> List<Menu> {
 
   if not blocked.is_empty() { fail NoFit.layers_blocked(blocked) }
   menus
+}
+
+// `length` beats every other up to the limit: by being within the drawn bound, or else by its
+// score, or else by being shorter.
+spec fn is_first_choice(
+  scene: Scene,
+  repeat: Span,
+  menus: [Menu],
+  limit: Int,
+  length: Int,
+) -> Bool {
+  1 <= length <= limit
+    and search.total_score(menus, length, menus.size) is some(score)
+    and every other in 1..=limit {
+      if search.total_score(menus, other, menus.size) is some(rival) {
+        if is_within_drawn_bound(scene, repeat, length)
+            == is_within_drawn_bound(scene, repeat, other) {
+          score < rival or (score == rival and length <= other)
+        } else {
+          is_within_drawn_bound(scene, repeat, length)
+        }
+      }
+    }
 }
 
 spec fn is_limit(scene: Scene, limit: Int) -> Bool {

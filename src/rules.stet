@@ -36,8 +36,8 @@ pub spec fn is_within_limit(scene: Scene, length: Int) -> Bool {
       <= scene.limit.numerator * scene.tick.denominator
 }
 
-// `length` ticks last no longer than `repeat`, the scene's repeat time as drawn, plus the stretch
-// of any one layer.
+// `length` ticks last no longer than `repeat`, the scene's repeat time as drawn, plus the smallest
+// stretch that any layer allows.
 pub spec fn is_within_drawn_bound(scene: Scene, repeat: Span, length: Int) -> Bool {
   fitted = length * (scene.tick.numerator * repeat.denominator.value())
   drawn = repeat.numerator.value() * scene.tick.denominator

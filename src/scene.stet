@@ -7,6 +7,13 @@ pub type Frames = List<Term> where it.size >= 1 and it.sum() <= max_term
 // How far a loop's length may move, either way. A locked layer keeps each frame's length too.
 pub type Stretch = locked | up_to(Share)
 
+pub fn Stretch.share(self) -> Share {
+  match self {
+    :locked => Share { numerator: 0, denominator: 1 }
+    :up_to(share) => share
+  }
+}
+
 // `unit` is a millisecond, one frame at some rate, or one screen refresh.
 pub data Layer { name: Text, frames: Frames, unit: Seconds, stretch: Stretch }
 

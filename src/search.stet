@@ -70,8 +70,9 @@ pub fn Menu.best_period(self, length: Int) -> Int? {
 }
 
 // Returns the length up to `limit` for which the layers' best periods have the least total score.
-// Of equals, it's the shortest.
-pub fn best_length(menus: [Menu], limit: Int) -> Int? {
+// Of equals, it's the shortest. It skips the lengths up to `ruled_out`, none of which may fit.
+pub fn best_length(menus: [Menu], limit: Int, ruled_out: Int = 0) -> Int? {
+  proved require ruled_out >= 0 and has_no_length(menus, ruled_out)
   claim if result is some(length) {
     is_best(menus, limit, length)
   } else {
@@ -80,7 +81,7 @@ pub fn best_length(menus: [Menu], limit: Int) -> Int? {
 
   // Each block costs a division for every period, so wide menus get larger blocks.
   widest = menus.map(menu => menu.scores.size).max() else 0
-  best_length_in_blocks(menus, limit, max(widest / 4, 8192))
+  best_length_in_blocks(menus, limit, max(widest / 4, 8192), ruled_out)
 }
 
 data Candidate { length: Int, score: Score }
@@ -92,8 +93,9 @@ spec fn leads(best: Candidate?, menus: [Menu], tried: Int) -> Bool {
 }
 
 // Tries the lengths a block at a time, so that a large limit doesn't take more memory.
-fn best_length_in_blocks(menus: [Menu], limit: Int, block_size: Size) -> Int? {
+fn best_length_in_blocks(menus: [Menu], limit: Int, block_size: Size, ruled_out: Int = 0) -> Int? {
   require block_size >= 1
+  proved require ruled_out >= 0 and has_no_length(menus, ruled_out)
   claim if result is some(length) {
     is_best(menus, limit, length)
   } else {
@@ -101,7 +103,7 @@ fn best_length_in_blocks(menus: [Menu], limit: Int, block_size: Size) -> Int? {
   }
 
   unbeatable = try least_conceivable_score(menus)
-  var best: Candidate? = none, tried = 0
+  var best: Candidate? = none, tried = ruled_out
   while tried < limit {
     // `best` is the answer for the lengths that have been tried so far.
     invariant leads(best, menus, tried)

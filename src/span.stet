@@ -1,7 +1,8 @@
 // Exact lengths of time of any size, since a few loops can take centuries to come back together.
 import big { Nat }
-import ./scene { Layer }
-import ./units { Seconds }
+import ./rules { is_within_drawn_bound }
+import ./scene { Layer, Scene }
+import ./units { Seconds, Share }
 
 // `numerator / denominator` seconds.
 pub type Span { pub readonly numerator: Nat, pub readonly denominator: Nat }
@@ -26,6 +27,58 @@ pub fn repeat_time(layers: [Layer]) -> Span {
   }
 
   Span { numerator, denominator }
+}
+
+// Returns the repeat time as drawn, plus the smallest stretch that any layer allows.
+pub fn drawn_bound(scene: Scene) -> Span {
+  require not scene.layers.is_empty()
+  claim every length: Int {
+    result.holds(length, scene.tick)
+      == is_within_drawn_bound(scene, repeat_time(scene.layers), length)
+  }
+
+  repeat = repeat_time(scene.layers)
+  least = least_stretch(scene.layers)
+  prove every length: Int {
+    fitted = length * (scene.tick.numerator * repeat.denominator.value())
+    drawn = repeat.numerator.value() * scene.tick.denominator
+    is_within_drawn_bound(scene, repeat, length)
+      == (fitted * least.denominator <= drawn * (least.denominator + least.numerator))
+  } by {
+    least_stretch_decides(scene, repeat, least, length)
+  }
+
+  Span {
+    numerator: repeat.numerator.mul(nat(least.denominator + least.numerator)),
+    denominator: repeat.denominator.mul(nat(least.denominator)),
+  }
+}
+
+fn least_stretch(layers: [Layer]) -> Share {
+  require not layers.is_empty()
+  claim any layer in layers { layer.stretch.share() == result }
+  claim every layer in layers { result.is_at_most(layer.stretch.share()) }
+
+  var least = layers[0].stretch.share()
+  for layer in layers {
+    if not least.is_at_most(layer.stretch.share()) { least = layer.stretch.share() }
+  }
+
+  least
+}
+
+pub spec fn Span.holds(self, ticks: Int, tick: Seconds) -> Bool {
+  ticks * (tick.numerator * @denominator.value()) <= @numerator.value() * tick.denominator
+}
+
+// Returns how many whole ticks this holds, or `limit` if it holds more.
+pub fn Span.whole_ticks(self, tick: Seconds, limit: Int) -> Int {
+  require limit >= 0
+  claim 0 <= result <= limit
+  claim every length in 1..=limit { @holds(length, tick) == (length <= result) }
+
+  ticks = quotient(@numerator.mul(nat(tick.denominator)), @denominator.mul(nat(tick.numerator)))
+  if ticks.to_u64() is some(count) and count < limit { Int(count) } else { limit }
 }
 
 pub fn Span.is_longer_than(self, other: Span) -> Bool {
@@ -88,3 +141,29 @@ fn thousandths(count: Nat) -> Text {
 fn nat(number: Int) -> Nat { Nat.from_u64(u64(number)) }
 fn quotient(a: Nat, b: Nat) -> Nat { divide(a, b).quotient }
 fn divide(a: Nat, b: Nat) -> big.NatDivision { a.div_rem(b) else panic("no divisor here is zero") }
+
+proof fn least_stretch_decides(scene: Scene, repeat: Span, least: Share, length: Int) {
+  require any layer in scene.layers { layer.stretch.share() == least }
+  require every layer in scene.layers { least.is_at_most(layer.stretch.share()) }
+
+  spec fitted = length * (scene.tick.numerator * repeat.denominator.value())
+  spec drawn = repeat.numerator.value() * scene.tick.denominator
+  claim is_within_drawn_bound(scene, repeat, length)
+    == (fitted * least.denominator <= drawn * (least.denominator + least.numerator))
+
+  prove every layer in scene.layers {
+    share = layer.stretch.share()
+    if (fitted - drawn) * least.denominator <= drawn * least.numerator {
+      (fitted - drawn) * share.denominator <= drawn * share.numerator
+    }
+  } by {
+    more_stretch_allows_more(fitted - drawn, drawn, least, layer.stretch.share())
+  }
+}
+
+proof fn more_stretch_allows_more(extra: Int, drawn: Int, less: Share, more: Share) {
+  require drawn >= 0, less.is_at_most(more)
+  claim if extra * less.denominator <= drawn * less.numerator {
+    extra * more.denominator <= drawn * more.numerator
+  }
+}

@@ -12,6 +12,10 @@ pub data Seconds { numerator: Term, denominator: Term }
 // A part of a whole, from none of it to all of it.
 pub data Share { numerator: Int, denominator: Term } where 0 <= numerator <= denominator
 
+pub fn Share.is_at_most(self, other: Share) -> Bool {
+  @numerator * other.denominator <= other.numerator * @denominator
+}
+
 pub const millisecond = Seconds { numerator: 1, denominator: 1000 }
 
 pub table Problem | message: Str {
