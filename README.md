@@ -47,7 +47,7 @@ Stretch limits the length of the whole loop. A single frame can change by more, 
 
 The **drawn bound** is the exact repeat time as drawn, plus the smallest stretch that any layer allows. A locked layer counts as 0%. So 500 ms, with layers at 2% and 5%, gives 510 ms.
 
-If some length fits that's within both the limit and the drawn bound, ends included, you get the least disruptive of those. Otherwise you get the least disruptive fit up to the limit, if there is one.
+If some length fits that's within both the limit and the drawn bound, ends included, you get the least disruptive of those. Otherwise you get the least disruptive fit up to the limit, if there is one. When that's longer than the drawn bound, the report says `Nothing as short as the drawn scene fits in whole ticks.` after its "Fitted" line, and the exit code is still 0.
 
 The least disruptive fit is the one with the least sum of squared relative changes, with each frame weighted by its part of its loop. Of equal fits, the shortest scene wins. A higher limit often gives a gentler but longer scene, up to the drawn bound, so set it to the longest that you'd be happy with.
 

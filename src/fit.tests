@@ -1,6 +1,8 @@
+import ./report
 import ./scene_file
 
-fn fit_of(lines: Str) -> Fit { fit(scene_file.parse(lines.replace(";", "\n"))) }
+fn scene_of(lines: Str) -> Scene { scene_file.parse(lines.replace(";", "\n")) }
+fn fit_of(lines: Str) -> Fit { fit(scene_of(lines)) }
 
 const pair = "layer a; lengths 100 210 ms; stretch 5%; layer b; lengths 2x2 at 20fps; locked"
 
@@ -161,6 +163,8 @@ fn expect_as_model(sketches: [Sketch], tick: Unit, limit_ms: Int) {
   }
 
   expect (total - least).abs() <= float_error
+  expect report.describe_fit(scene_of(lines), found).contains("Nothing as short")
+    == is_past_drawn_bound(sketches, tick, length)
 }
 
 test "matches a slow model" (a: Sketch, b: Sketch, c: Sketch?, tick: Unit, spare_ms: Limit) {

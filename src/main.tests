@@ -330,3 +330,42 @@ test "within the drawn bound, a gentler fit beats a shorter one" with scenarios 
     expect run_command("-", input: input) == CommandResult { stdout }
   })
 }
+
+test "a fit past the drawn bound says that nothing shorter fits" with scenarios {
+  input = """
+    tick 10ms
+    limit 30s
+    layer folhas
+      lengths 2x1 at 8fps
+      stretch 2%
+    layer peixe
+      lengths 4x1 at 12fps
+      stretch 5%
+    """
+  stdout = """
+    As drawn, the scene repeats every 1 s.
+    Fitted, it repeats every 8 s (800 ticks of 10 ms).
+    Nothing as short as the drawn scene fits in whole ticks.
+
+    folhas: 32 loops of 250 ms (may stretch 2%)
+      frame  was ms  now ms  ticks  change
+      1         125     130     13  +4.00%
+      2         125     120     12  -4.00%
+
+    peixe: 25 loops of 320 ms, was 333.333 ms (-4.00%, may stretch 5%)
+      frame  was ms  now ms  ticks  change
+      1-4    83.333      80      8  -4.00%
+
+    """
+  with_tool(() => {
+    expect run_command("- --csv sheet.csv", input: input) == CommandResult { stdout }
+    expect run_command("-", input: input).stdout.starts_with("{stdout}\nWhich frames show when:\n")
+
+    stderr = """
+      loopfit: no length up to 1.5 s fits everyone's allowed stretch
+        Each layer fits by itself, but not all together. Try a longer limit, more stretch or a finer tick.
+
+      """
+    expect run_command("- --limit 1500ms", input: input) == CommandResult { exit_code: 1, stderr }
+  })
+}

@@ -7,9 +7,14 @@ import ./timing { Obstacle }
 import ./units { Seconds }
 
 pub fn describe_fit(scene: Scene, fitted: Fit) -> Text {
+  length = Span.of(fitted.length, scene.tick)
   ticks = "{fitted.length.with_noun("tick")} of {Span.of(1, scene.tick)}"
   var text = "As drawn, the scene repeats every {span.repeat_time(scene.layers)}.\n"
-  text.add("Fitted, it repeats every {Span.of(fitted.length, scene.tick)} ({ticks}).\n")
+  text.add("Fitted, it repeats every {length} ({ticks}).\n")
+  if length.is_longer_than(span.drawn_bound(scene)) {
+    text.add("Nothing as short as the drawn scene fits in whole ticks.\n")
+  }
+
   for at, layer in scene.layers {
     text.add("\n{layer_heading(layer, fitted.layers[at], scene.tick)}\n")
     text.add(frame_table(layer, fitted.layers[at].ticks, scene.tick))
