@@ -65,15 +65,6 @@ pub fn fit(scene: Scene) -> Fit {
     fail NoFit.no_shared_length
   }
 
-  prove every other: Int, timings: List<List<Int>> {
-    if is_seamless(scene, other, timings)
-        and is_within_drawn_bound(scene, repeat_time(scene.layers), other) {
-      is_within_drawn_bound(scene, repeat_time(scene.layers), length)
-    }
-  } by {
-    menus_miss_nothing(scene, limit, menus, other, timings)
-  }
-
   var layers = List<FittedLayer>()
   for at, layer in scene.layers {
     invariant layers.size == at

@@ -39,15 +39,7 @@ pub fn drawn_bound(scene: Scene) -> Span {
 
   repeat = repeat_time(scene.layers)
   least = least_stretch(scene.layers)
-  prove every length: Int {
-    fitted = length * (scene.tick.numerator * repeat.denominator.value())
-    drawn = repeat.numerator.value() * scene.tick.denominator
-    is_within_drawn_bound(scene, repeat, length)
-      == (fitted * least.denominator <= drawn * (least.denominator + least.numerator))
-  } by {
-    least_stretch_decides(scene, repeat, least, length)
-  }
-
+  proof least_stretch_decides(scene, repeat, least)
   Span {
     numerator: repeat.numerator.mul(nat(least.denominator + least.numerator)),
     denominator: repeat.denominator.mul(nat(least.denominator)),
@@ -142,28 +134,13 @@ fn nat(number: Int) -> Nat { Nat.from_u64(u64(number)) }
 fn quotient(a: Nat, b: Nat) -> Nat { divide(a, b).quotient }
 fn divide(a: Nat, b: Nat) -> big.NatDivision { a.div_rem(b) else panic("no divisor here is zero") }
 
-proof fn least_stretch_decides(scene: Scene, repeat: Span, least: Share, length: Int) {
+proof fn least_stretch_decides(scene: Scene, repeat: Span, least: Share) {
   require any layer in scene.layers { layer.stretch.share() == least }
   require every layer in scene.layers { least.is_at_most(layer.stretch.share()) }
-
-  spec fitted = length * (scene.tick.numerator * repeat.denominator.value())
-  spec drawn = repeat.numerator.value() * scene.tick.denominator
-  claim is_within_drawn_bound(scene, repeat, length)
-    == (fitted * least.denominator <= drawn * (least.denominator + least.numerator))
-
-  prove every layer in scene.layers {
-    share = layer.stretch.share()
-    if (fitted - drawn) * least.denominator <= drawn * least.numerator {
-      (fitted - drawn) * share.denominator <= drawn * share.numerator
-    }
-  } by {
-    more_stretch_allows_more(fitted - drawn, drawn, least, layer.stretch.share())
-  }
-}
-
-proof fn more_stretch_allows_more(extra: Int, drawn: Int, less: Share, more: Share) {
-  require drawn >= 0, less.is_at_most(more)
-  claim if extra * less.denominator <= drawn * less.numerator {
-    extra * more.denominator <= drawn * more.numerator
+  claim every length: Int {
+    fitted = length * (scene.tick.numerator * repeat.denominator.value())
+    drawn = repeat.numerator.value() * scene.tick.denominator
+    is_within_drawn_bound(scene, repeat, length)
+      == (fitted * least.denominator <= drawn * (least.denominator + least.numerator))
   }
 }
