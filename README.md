@@ -49,7 +49,7 @@ The **drawn bound** is the exact repeat time as drawn, plus the smallest stretch
 
 If some length fits that's within both the limit and the drawn bound, ends included, you get the least disruptive of those. Otherwise you get the least disruptive fit up to the limit, if there is one. When that's longer than the drawn bound, the report says `Nothing as short as the drawn scene fits in whole ticks.` after its "Fitted" line, and the exit code is still 0.
 
-The least disruptive fit is the one with the least sum of squared relative changes, with each frame weighted by its part of its loop. Of equal fits, the shortest scene wins. A higher limit often gives a gentler but longer scene, up to the drawn bound, so set it to the longest that you'd be happy with.
+The least disruptive fit is the one with the least sum of squared relative changes, with each frame weighted by its part of its loop. Of equal fits, the shortest scene wins. Where the drawn bound doesn't stop it, a higher limit often gives a gentler but longer scene, so set it to the longest that you'd be happy with.
 
 ## What's proved, and what's tested
 
@@ -58,7 +58,7 @@ Proved, for every scene once it has been read, and for each run that finishes:
 - Every frame gets a length of at least one tick, locked frames keep their exact length, and every other loop stays within its stretch.
 - It finds no fit only if there is none in whole ticks, with each pass of a loop timed alike.
 - Given the repeat time as drawn, a fit is longer than the drawn bound only if nothing fits within both that and the limit.
-- Given also the scores for each layer's possible loop lengths, the fit has the least total score within the limit and the drawn bound, or within the limit if none is that short. It's the shortest of equals.
+- Given also the scores for each layer's possible loop lengths, the chosen scene length has the least total within the limit and the drawn bound, or within the limit if none that short fits. It's the shortest of equals.
 - Each row of the sheet has the frames that the layers, each played by itself, show for all of that row's ticks.
 
 Only tested:
