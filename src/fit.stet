@@ -11,6 +11,12 @@ pub data FittedLayer { ticks: List<Int>, loops: Int }
 
 // `length` is in ticks, and `layers` is in the scene's order.
 pub data Fit { length: Int, layers: List<FittedLayer> }
+  where every layer in layers {
+    layer.loops >= 1
+      and layer.ticks.size >= 1
+      and (every count in layer.ticks { count >= 1 })
+      and layer.loops * layer.ticks.sum() == length
+  }
 
 pub type NoFit = layers_blocked(List<Blocked>) | no_shared_length
 

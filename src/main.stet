@@ -5,6 +5,7 @@ import ./fit { Fit }
 import ./report
 import ./scene { Scene }
 import ./scene_file
+import ./sheet
 import ./sheet_text
 import ./units
 
@@ -67,6 +68,15 @@ fn write_fit(scene: Scene, fitted: Fit, csv: Path?) {
 }
 
 fn run(options: Options) {
+  // The report and the sheet are both of the fit that was found, and a run that succeeds plays
+  // the whole sheet, once.
+  claim before report.describe_fit(described, shown) {
+    last fit.fit(solved) returned found and identical(solved, described) and identical(found, shown)
+  }
+
+  claim before sheet.each_row(shown, _) { last fit.fit returned found and identical(found, shown) }
+  claim if succeeds { sheet.each_row returned _ and sheet.each_row.calls.size == 1 }
+
   var scene = read_scene(options.scene)
   apply_options(edit scene, options)
   refuse_to_overwrite_scene(options)
