@@ -36,6 +36,34 @@ pub spec fn is_within_limit(scene: Scene, length: Int) -> Bool {
       <= scene.limit.numerator * scene.tick.denominator
 }
 
+// `numerator / denominator` seconds, however large those are.
+pub spec data Time { numerator: Int, denominator: Int }
+
+// The time is after the start, and is a whole number of each layer's loops as drawn.
+pub spec fn ends_every_loop(time: Time, layers: [Layer]) -> Bool {
+  time.numerator >= 1
+    and time.denominator >= 1
+    and every layer in layers { is_multiple(time, drawn_loop(layer)) }
+}
+
+pub spec fn drawn_loop(layer: Layer) -> Time {
+  Time { numerator: layer.frames.sum() * layer.unit.numerator, denominator: layer.unit.denominator }
+}
+
+pub spec fn is_multiple(time: Time, part: Time) -> Bool {
+  part.numerator * time.denominator >= 1
+    and time.numerator * part.denominator % (part.numerator * time.denominator) == 0
+}
+
+// `repeat` is the first time that ends every loop.
+pub spec fn is_repeat_time(repeat: Time, layers: [Layer]) -> Bool {
+  ends_every_loop(repeat, layers) and every other: Time {
+    if ends_every_loop(other, layers) {
+      repeat.numerator * other.denominator <= other.numerator * repeat.denominator
+    }
+  }
+}
+
 // `length` ticks last no longer than `repeat`, the scene's repeat time as drawn, plus the smallest
 // stretch that any layer allows.
 pub spec fn is_within_drawn_bound(scene: Scene, repeat: Span, length: Int) -> Bool {

@@ -1,6 +1,10 @@
 // Exact lengths of time of any size, since a few loops can take centuries to come back together.
+part proofs/span
+
 import big { Nat }
-import ./rules { is_within_drawn_bound }
+import ./rules {
+  Time, drawn_loop, ends_every_loop, is_multiple, is_repeat_time, is_within_drawn_bound,
+}
 import ./scene { Layer, Scene }
 import ./units { Seconds, Share }
 
@@ -16,17 +20,49 @@ pub fn Span.of(count: Int, unit: Seconds) -> Span {
 // Returns the time after which these layers, as drawn, are first all at their start again.
 pub fn repeat_time(layers: [Layer]) -> Span {
   require not layers.is_empty()
+  claim is_repeat_time(result.time(), layers)
 
-  // For fractions in lowest terms, the least common multiple is that of the numerators, over the
-  // greatest common divisor of the denominators.
-  var numerator = nat(1), denominator = Nat.zero()
-  for layer in layers {
-    one_loop = Span.of(layer.frames.sum(), layer.unit).in_lowest_terms()
-    numerator = numerator.mul(quotient(one_loop.numerator, one_loop.numerator.gcd(numerator)))
-    denominator = denominator.gcd(one_loop.denominator)
+  var repeat = Span.of(layers[0].frames.sum(), layers[0].unit)
+  for at, layer in layers {
+    invariant is_common_multiple(repeat.time(), layers[..max(at, 1)])
+
+    next = repeat.least_common_multiple(Span.of(layer.frames.sum(), layer.unit))
+    proof one_more_layer(layers, at, repeat.time(), next.time())
+    repeat = next
   }
 
-  Span { numerator, denominator }
+  proof divisor_comes_first(repeat.time(), layers)
+  repeat
+}
+
+spec fn Span.time(self) -> Time {
+  Time { numerator: @numerator.value(), denominator: @denominator.value() }
+}
+
+fn Span.least_common_multiple(self, other: Span) -> Span {
+  proved require is_positive(@time()) and is_positive(other.time())
+  claim is_least_common_multiple(result.time(), @time(), other.time())
+
+  // These are the two spans over one denominator.
+  mine = @numerator.mul(other.denominator)
+  theirs = other.numerator.mul(@denominator)
+  times = quotient(theirs, gcd(mine, theirs))
+  proof gcd_gives_least_multiple(@time(), other.time(), times.value())
+  Span { numerator: @numerator.mul(times), denominator: @denominator }
+}
+
+// Nat has a `gcd` of its own, but no claim says what that returns.
+fn gcd(a: Nat, b: Nat) -> Nat {
+  claim result.value() == euclid(a.value(), b.value())
+
+  var kept = copy a, rest = copy b
+  while kept.div_rem(rest) is some(division) {
+    invariant euclid(kept.value(), rest.value()) == euclid(a.value(), b.value())
+
+    kept = replace(edit rest, division.remainder)
+  }
+
+  kept
 }
 
 // Returns the repeat time as drawn, plus the smallest stretch that any layer allows.
@@ -75,11 +111,6 @@ pub fn Span.whole_ticks(self, tick: Seconds, limit: Int) -> Int {
 
 pub fn Span.is_longer_than(self, other: Span) -> Bool {
   @numerator.mul(other.denominator).compare(other.numerator.mul(@denominator)) > 0
-}
-
-fn Span.in_lowest_terms(self) -> Span {
-  common = @numerator.gcd(@denominator)
-  Span { numerator: quotient(@numerator, common), denominator: quotient(@denominator, common) }
 }
 
 // Returns the number of milliseconds in `count` units. Unless the unit is whole milliseconds, it
@@ -133,14 +164,3 @@ fn thousandths(count: Nat) -> Text {
 fn nat(number: Int) -> Nat { Nat.from_u64(u64(number)) }
 fn quotient(a: Nat, b: Nat) -> Nat { divide(a, b).quotient }
 fn divide(a: Nat, b: Nat) -> big.NatDivision { a.div_rem(b) else panic("no divisor here is zero") }
-
-proof fn least_stretch_decides(scene: Scene, repeat: Span, least: Share) {
-  require any layer in scene.layers { layer.stretch.share() == least }
-  require every layer in scene.layers { least.is_at_most(layer.stretch.share()) }
-  claim every length: Int {
-    fitted = length * (scene.tick.numerator * repeat.denominator.value())
-    drawn = repeat.numerator.value() * scene.tick.denominator
-    is_within_drawn_bound(scene, repeat, length)
-      == (fitted * least.denominator <= drawn * (least.denominator + least.numerator))
-  }
-}
