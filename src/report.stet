@@ -1,20 +1,40 @@
 // Puts a fit, or the lack of one, into words.
 import unicode
 import ./fit { Fit, FittedLayer, NoFit }
+import ./rules { is_within_drawn_bound }
 import ./scene { Layer, Scene, Stretch }
 import ./span { Span }
 import ./timing { Obstacle }
 import ./units { Seconds }
 
+const nothing_as_short = "Nothing as short as the drawn scene fits in whole ticks.\n"
+
 pub fn describe_fit(scene: Scene, fitted: Fit) -> Text {
-  length = Span.of(fitted.length, scene.tick)
-  ticks = "{fitted.length.with_noun("tick")} of {Span.of(1, scene.tick)}"
-  var text = "As drawn, the scene repeats every {span.repeat_time(scene.layers)}.\n"
-  text.add("Fitted, it repeats every {length} ({ticks}).\n")
-  if length.is_longer_than(span.drawn_bound(scene)) {
-    text.add("Nothing as short as the drawn scene fits in whole ticks.\n")
+  require not scene.layers.is_empty()
+
+  // The line is there just when the fit is past the drawn bound.
+  claim if is_within_drawn_bound(scene, span.repeat_time(scene.layers), fitted.length) {
+    result == repeat_times(scene, fitted) + describe_layers(scene, fitted)
+  } else {
+    result == repeat_times(scene, fitted) + nothing_as_short + describe_layers(scene, fitted)
   }
 
+  var text = repeat_times(scene, fitted)
+  if Span.of(fitted.length, scene.tick).is_longer_than(span.drawn_bound(scene)) {
+    text.add(nothing_as_short)
+  }
+
+  text + describe_layers(scene, fitted)
+}
+
+fn repeat_times(scene: Scene, fitted: Fit) -> Text {
+  ticks = "{fitted.length.with_noun("tick")} of {Span.of(1, scene.tick)}"
+  "As drawn, the scene repeats every {span.repeat_time(scene.layers)}.\n"
+    + "Fitted, it repeats every {Span.of(fitted.length, scene.tick)} ({ticks}).\n"
+}
+
+fn describe_layers(scene: Scene, fitted: Fit) -> Text {
+  var text = ""
   for at, layer in scene.layers {
     text.add("\n{layer_heading(layer, fitted.layers[at], scene.tick)}\n")
     text.add(frame_table(layer, fitted.layers[at].ticks, scene.tick))
