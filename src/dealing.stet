@@ -8,24 +8,66 @@ import ./units { Term }
 
 data Turn { frame: Size, length: Term, ticks: Int }
 
-pub type Dealer { pub readonly ticks: List<Int>, turns: Heap<Turn> }
-  claim every count in @ticks { count >= 1 }
+// Every frame has a tick, and no frame has one that another deserves more.
+pub spec fn is_fair(frames: [Term], ticks: [Int]) -> Bool {
+  ticks.size == frames.size
+    and (every count in ticks { count >= 1 })
+    and every giver in 0..ticks.size {
+      every taker in 0..ticks.size {
+        ticks[giver] == 1
+          or (2 * ticks[giver] - 1) * frames[taker] <= (2 * ticks[taker] + 1) * frames[giver]
+      }
+    }
+}
+
+pub type Dealer {
+  pub readonly ticks: List<Int>,
+  turns: Heap<Turn>,
+  pub readonly frames: ProofOnly<List<Term>>,
+  turns_by_frame: ProofOnly<List<Turn>>,
+}
+  claim is_fair(@frames, @ticks)
+  // The heap has one turn for each frame, and it's up to date.
+  claim @turns_by_frame.size == @ticks.size and every at, turn in @turns_by_frame {
+    turn.frame == at and turn.length == @frames[at] and turn.ticks == @ticks[at]
+  }
+  claim is_permutation(@turns.items(), @turns_by_frame) and is_heap(@turns.items(), comes_before)
 
 pub fn Dealer.new(frames: Frames) -> Dealer {
-  claim result.ticks.size == frames.size and result.ticks.sum() == frames.size
+  claim result.frames == frames and result.ticks.sum() == frames.size
 
   turns = List.filled_by(frames.size, frame => Turn { frame, length: frames[frame], ticks: 1 })
-  Dealer { ticks: List.filled(frames.size, 1), turns: Heap.of(turns, comes_before) }
+  proof turns_are_ordered(turns)
+  Dealer {
+    ticks: List.filled(frames.size, 1),
+    frames: proof_only(frames),
+    turns_by_frame: proof_only(turns),
+    turns: Heap.of(turns, comes_before),
+  }
 }
 
 // Gives out one more tick, and returns the frame that got it.
 pub fn Dealer.deal(edit self) -> Size {
-  claim @ticks.size == (old @ticks).size and @ticks.sum() == (old @ticks).sum() + 1
+  claim @frames == old @frames and result < @ticks.size
+  claim @ticks == (old @ticks).with_item_at(result, (old @ticks)[result] + 1)
+  claim @ticks.sum() == (old @ticks).sum() + 1
 
   turn = @turns.peek() else panic("a loop has a frame")
   frame = turn.frame
+  spec items = @turns.items()
+  spec before = @ticks
+  prove frame < @ticks.size and @turns_by_frame[frame] == turn
   @ticks[frame] += 1
-  @turns.replace_first(Turn { ..turn, ticks: @ticks[frame] }, comes_before)
+  next = Turn { ..turn, ticks: @ticks[frame] }
+  proof turns_are_ordered(items)
+  proof turns_are_ordered(items.with_item_at(0, next))
+  first = @turns.replace_first(next, comes_before)
+  prove every other in 0..before.size { not comes_before(@turns_by_frame[other], first) } by {
+    prove items.has(@turns_by_frame[other])
+  }
+
+  proof stays_fair(@frames, before, frame)
+  @turns_by_frame = proof_only(@turns_by_frame.with_item_at(frame, next))
   frame
 }
 
@@ -42,10 +84,20 @@ fn comes_before(a: Turn, b: Turn) -> Bool {
 // Returns the ticks of each frame, for a loop of `total` ticks.
 pub fn share_out(frames: Frames, total: Int) -> List<Int> {
   require total >= frames.size
-  claim result.size == frames.size and result.sum() == total
-  claim every count in result { count >= 1 }
+  claim is_fair(frames, result) and result.sum() == total
 
   var dealer = Dealer.new(frames)
   for _ in frames.size..total { _ = dealer.deal() }
   dealer.ticks
+}
+
+proof fn turns_are_ordered(turns: [Turn]) { claim is_strict_weak_order(turns, comes_before) }
+
+proof fn stays_fair(frames: [Term], ticks: [Int], frame: Int) {
+  require is_fair(frames, ticks), 0 <= frame < ticks.size
+  require every other in 0..ticks.size {
+    (2 * ticks[frame] + 1) * frames[other] <= (2 * ticks[other] + 1) * frames[frame]
+  }
+
+  claim is_fair(frames, ticks.with_item_at(frame, ticks[frame] + 1))
 }

@@ -1,5 +1,7 @@
 // Fits a whole scene.
-import ./rules { allows, is_seamless, is_within_drawn_bound, is_within_limit }
+import ./rules {
+  allows, is_gentlest, is_seamless, is_within_drawn_bound, is_within_limit, keeps_rhythm,
+}
 import ./scene { Layer, Scene }
 import ./search { Menu }
 import ./span { Span, repeat_time }
@@ -38,6 +40,14 @@ pub fn fit(scene: Scene) -> Fit {
       and every at in 0..scene.layers.size {
         fills(result.layers[at], scene.layers[at], scene.tick, result.length)
       }
+  }
+
+  // Each length goes to the right frame.
+  claim if succeeds {
+    every at, layer in scene.layers {
+      is_gentlest(layer, scene.tick, result.layers[at].ticks)
+        and keeps_rhythm(layer, result.layers[at].ticks)
+    }
   }
 
   // It passes the drawn bound only if nothing within that fits.

@@ -30,6 +30,47 @@ pub spec fn allows(layer: Layer, tick: Seconds, ticks: [Int]) -> Bool {
   }
 }
 
+// The mean squared relative change of the layer's frames, each weighted by its length as drawn.
+// It's counted in units of 1 / `parts`, and each frame's term is rounded down to one of those.
+pub spec fn disruption(layer: Layer, tick: Seconds, ticks: [Int], parts: Int) -> Int {
+  range_list(0, ticks.size)
+    .sum(at => frame_disruption(layer, tick, at, ticks.get(at) else 0, parts))
+}
+
+// ((fitted - drawn) / drawn)² × drawn / whole, if the frame at `at` lasts `count` ticks.
+pub spec fn frame_disruption(layer: Layer, tick: Seconds, at: Int, count: Int, parts: Int) -> Int {
+  length = layer.frames.get(at) else return 0
+  drawn = length * (layer.unit.numerator * tick.denominator)
+  whole = layer.frames.sum() * (layer.unit.numerator * tick.denominator)
+  change = count * (tick.numerator * layer.unit.denominator) - drawn
+  parts * (change * change) / (drawn * whole)
+}
+
+// A number of parts, however large.
+pub spec data Precision { parts: Int }
+
+// No other timing of the same length disrupts the layer less. That's exact, since the rounding
+// is less than one part for each frame, and the parts may be as small as you like.
+pub spec fn is_gentlest(layer: Layer, tick: Seconds, ticks: [Int]) -> Bool {
+  allows(layer, tick, ticks) and every other: List<Int>, precision: Precision {
+    if allows(layer, tick, other) and other.sum() == ticks.sum() and precision.parts >= 1 {
+      disruption(layer, tick, ticks, precision.parts)
+        <= disruption(layer, tick, other, precision.parts) + ticks.size
+    }
+  }
+}
+
+// A frame that was drawn longer than another never ends up shorter than it, and frames that were
+// drawn alike stay within a tick of each other.
+pub spec fn keeps_rhythm(layer: Layer, ticks: [Int]) -> Bool {
+  ticks.size == layer.frames.size and every one in 0..ticks.size {
+    every other in 0..ticks.size {
+      (if layer.frames[one] > layer.frames[other] { ticks[one] >= ticks[other] })
+        and if layer.frames[one] == layer.frames[other] { ticks[one] <= ticks[other] + 1 }
+    }
+  }
+}
+
 pub spec fn is_within_limit(scene: Scene, length: Int) -> Bool {
   length >= 1
     and length * (scene.limit.denominator * scene.tick.numerator)

@@ -1,7 +1,12 @@
 // Works out the timings that one layer allows, and how disruptive each is. A period is the length
 // of one loop, in ticks.
-import ./dealing { Dealer }
-import ./rules { allows, is_near, is_within_stretch, lasts_exactly }
+part proofs/sharing
+
+import ./dealing { Dealer, is_fair }
+import ./rules {
+  Precision, allows, disruption, frame_disruption, is_gentlest, is_near, is_within_stretch,
+  keeps_rhythm, lasts_exactly,
+}
 import ./scene { Layer }
 import ./search { Menu, Score }
 import ./units { Seconds, Share, Term }
@@ -63,16 +68,22 @@ pub fn menu(layer: Layer, tick: Seconds, limit: Int) -> Menu {
 pub fn frame_ticks(layer: Layer, tick: Seconds, period: Int) -> List<Int> {
   proved require allows_period(layer, tick, period)
   claim allows(layer, tick, result) and result.sum() == period
+  claim is_gentlest(layer, tick, result) and keeps_rhythm(layer, result)
 
   steps = steps_for(layer, tick)
-  match layer.stretch {
+  ticks = match layer.stretch {
     :locked => {
-      ticks = layer.frames.map(length => Int(length * steps.per_unit / steps.per_tick))
-      proof sums_agree(ticks, layer.frames, steps.per_tick, steps.per_unit)
-      ticks
+      exact = layer.frames.map(length => Int(length * steps.per_unit / steps.per_tick))
+      proof sums_agree(exact, layer.frames, steps.per_tick, steps.per_unit)
+      proof exact_is_fair(layer, tick, exact)
+      exact
     }
     :up_to(_) => dealing.share_out(layer.frames, period)
   }
+
+  proof fair_is_gentlest(layer, tick, ticks)
+  proof fair_keeps_rhythm(layer, ticks)
+  ticks
 }
 
 fn locked_period(layer: Layer, steps: Steps, limit: Int) -> Int {
