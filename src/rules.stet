@@ -60,6 +60,14 @@ pub spec fn is_gentlest(layer: Layer, tick: Seconds, ticks: [Int]) -> Bool {
   }
 }
 
+// The layer's disruption to 24 decimal places, which is six more than fits are compared to.
+pub spec fn fine_disruption(layer: Layer, tick: Seconds, ticks: [Int]) -> Int {
+  disruption(layer, tick, ticks, 1_000_000_000_000_000_000_000_000)
+}
+
+// How far that may be from the layer's score: half of the 18th place, and a little for each frame.
+pub spec fn rounding(layer: Layer) -> Int { 500_000 + 3 * layer.frames.size }
+
 // A frame that was drawn longer than another never ends up shorter than it, and frames that were
 // drawn alike stay within a tick of each other.
 pub spec fn keeps_rhythm(layer: Layer, ticks: [Int]) -> Bool {

@@ -1,11 +1,11 @@
 // Works out the timings that one layer allows, and how disruptive each is. A period is the length
 // of one loop, in ticks.
-part proofs/sharing
+part proofs/scores, proofs/sharing
 
 import ./dealing { Dealer, is_fair }
 import ./rules {
-  Precision, allows, disruption, frame_disruption, is_gentlest, is_near, is_within_stretch,
-  keeps_rhythm, lasts_exactly,
+  Precision, allows, disruption, fine_disruption, rounding, frame_disruption, is_gentlest, is_near,
+  is_within_stretch, keeps_rhythm, lasts_exactly,
 }
 import ./scene { Layer }
 import ./search { Menu, Score }
@@ -44,6 +44,22 @@ pub spec fn is_on_ticks(layer: Layer, tick: Seconds) -> Bool {
   }
 }
 
+// To 18 places, `score` is the disruption of the gentlest timings that add up to `period`, and no
+// other such timing has less.
+pub spec fn is_score(score: Int, layer: Layer, tick: Seconds, period: Int) -> Bool {
+  every ticks: List<Int> {
+    if allows(layer, tick, ticks) and ticks.sum() == period {
+      excess = fine_disruption(layer, tick, ticks) - score * 1_000_000
+      excess >= -rounding(layer)
+        and if is_gentlest(layer, tick, ticks) { excess <= rounding(layer) }
+    }
+  }
+}
+
+pub spec fn are_scores(scores: [Score], layer: Layer, tick: Seconds, shortest: Int) -> Bool {
+  every at in 0..scores.size { is_score(scores[at], layer, tick, shortest + at) }
+}
+
 // Lists every period up to `limit` that the layer allows.
 pub fn menu(layer: Layer, tick: Seconds, limit: Int) -> Menu {
   claim if succeeds {
@@ -54,12 +70,18 @@ pub fn menu(layer: Layer, tick: Seconds, limit: Int) -> Menu {
     every period in 1..=limit { not allows_period(layer, tick, period) }
   }
 
+  claim if succeeds { are_scores(result.scores, layer, tick, result.shortest) }
+
   steps = steps_for(layer, tick)
   match layer.stretch {
-    :locked => Menu { shortest: locked_period(layer, steps, limit), scores: [0] }
+    :locked => {
+      period = locked_period(layer, steps, limit)
+      proof locked_scores_nothing(layer, tick, period)
+      Menu { shortest: period, scores: [0] }
+    }
     :up_to(share) => {
       (shortest, longest) = stretched_periods(layer, steps, share, limit)
-      Menu { shortest, scores: score_periods(layer, steps, shortest, longest) }
+      Menu { shortest, scores: score_periods(layer, tick, shortest, longest) }
     }
   }
 }
@@ -136,13 +158,21 @@ pub const score_scale: i128 = 1_000_000_000_000_000_000
 const frame_precision: i128 = 1_000_000
 
 // Each period's ticks differ from the last one's in a single frame, so only that is scored again.
-fn score_periods(layer: Layer, steps: Steps, shortest: Int, longest: Int) -> List<Score> {
+fn score_periods(layer: Layer, tick: Seconds, shortest: Int, longest: Int) -> List<Score> {
   require shortest <= longest
-  claim result.size == longest - shortest + 1
+  proved require layer.stretch is :up_to(_)
+    and shortest >= layer.frames.size
+    and every period in shortest..=longest { allows_period(layer, tick, period) }
+  claim result.size == longest - shortest + 1 and are_scores(result, layer, tick, shortest)
 
   var dealer = Dealer.new(layer.frames)
-  for _ in layer.frames.size..shortest { _ = dealer.deal() }
+  for dealt in layer.frames.size..shortest {
+    invariant dealer.frames == layer.frames and dealer.ticks.sum() == dealt
 
+    _ = dealer.deal()
+  }
+
+  steps = steps_for(layer, tick)
   drawn = layer.frames.sum()
   var by_frame = List.filled_by(
     layer.frames.size,
@@ -150,27 +180,52 @@ fn score_periods(layer: Layer, steps: Steps, shortest: Int, longest: Int) -> Lis
   )
   var total = by_frame.sum()
   var scores: List<Score> = [layer_score(total)]
-  for _ in shortest..longest {
+  prove allows_period(layer, tick, shortest)
+  proof total_is_score(layer, tick, dealer.ticks, by_frame, scores[0])
+  for period in shortest..longest {
+    invariant dealer.frames == layer.frames and dealer.ticks.sum() == period
+    invariant are_frame_scores(by_frame, layer, tick, dealer.ticks) and total == by_frame.sum()
+    invariant scores.size == period - shortest + 1 and are_scores(scores, layer, tick, shortest)
+
     frame = dealer.deal()
     total -= by_frame[frame]
     by_frame[frame] = frame_score(layer.frames[frame], dealer.ticks[frame], drawn, steps)
     total += by_frame[frame]
-    scores.push(layer_score(total))
+    score = layer_score(total)
+    prove are_frame_scores(by_frame, layer, tick, dealer.ticks)
+    prove allows_period(layer, tick, period + 1)
+    proof total_is_score(layer, tick, dealer.ticks, by_frame, score)
+    scores.push(score)
   }
 
   scores
 }
 
 // The square of the frame's relative change, weighted by its part of the loop as drawn.
-fn frame_score(length: Term, ticks: Int, loop_length: Int, steps: Steps) -> i128 {
+fn frame_score(length: Term, ticks: Int, loop_length: Int, steps: Steps) -> Score {
+  proved require loop_length >= 1
+  claim result
+    == rounded_twice(length * steps.per_unit, ticks * steps.per_tick, loop_length * steps.per_unit)
+
   change = (ticks * steps.per_tick - length * steps.per_unit).abs()
-  relative = change.mul_div(score_scale * frame_precision, length * steps.per_unit, :half_up)
+  relative = scaled(change, score_scale * frame_precision, length * steps.per_unit)
+  scaled(relative, change, loop_length * steps.per_unit)
+}
+
+fn scaled(amount: i128, times: i128, divisor: i128) -> i128 {
+  proved require amount >= 0 and times >= 0 and divisor >= 1
+  claim result >= 0 and result == nearest(amount * times, divisor)
+
+  rounded = amount.mul_div(times, divisor, :half_up)
     else panic("a frame is at most twice as long as its loop was")
-  relative.mul_div(change, loop_length * steps.per_unit, :half_up)
-    else panic("a frame is at most twice as long as its loop was")
+  prove 2 * rounded * divisor <= 2 * amount * times + divisor
+  prove 2 * rounded * divisor > 2 * amount * times - divisor
+  rounded
 }
 
 fn layer_score(frames_total: i128) -> Score {
+  claim if frames_total >= 0 { -500_000 <= result * 1_000_000 - frames_total <= 500_000 }
+
   (frames_total + frame_precision / 2) / frame_precision
 }
 

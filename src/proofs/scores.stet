@@ -1,0 +1,162 @@
+// Why a score is the disruption that rules.stet defines, but for rounding.
+part of timing
+
+spec fn nearest(dividend: Int, divisor: Int) -> Int {
+  if divisor >= 1 { (2 * dividend + divisor) / (2 * divisor) } else { 0 }
+}
+
+// What `frame_score` works out, with every length in steps.
+spec fn rounded_twice(drawn: Int, fitted: Int, whole: Int) -> Int {
+  opaque
+
+  change = max(fitted - drawn, drawn - fitted)
+  nearest(nearest(change * (score_scale * frame_precision), drawn) * change, whole)
+}
+
+spec fn are_frame_scores(scores: [Score], layer: Layer, tick: Seconds, ticks: [Int]) -> Bool {
+  per_unit = layer.unit.numerator * tick.denominator
+  per_tick = tick.numerator * layer.unit.denominator
+  scores.size == layer.frames.size and ticks.size == scores.size and every at in 0..scores.size {
+    scores[at] == rounded_twice(
+      layer.frames[at] * per_unit,
+      ticks[at] * per_tick,
+      layer.frames.sum() * per_unit,
+    )
+  }
+}
+
+// The first rounding is off by a half at most, which the second step at most doubles.
+proof fn two_roundings(change: Int, drawn: Int, whole: Int, parts: Int) {
+  require drawn >= 1, whole >= 1, parts >= 1, 0 <= change <= 2 * whole
+
+  spec rounded = nearest(nearest(change * parts, drawn) * change, whole)
+  spec exact = parts * (change * change) / (drawn * whole)
+  claim exact - 1 <= rounded <= exact + 2
+
+  spec relative = nearest(change * parts, drawn)
+  spec first_error = relative * drawn - change * parts
+  spec second_error = rounded * whole - relative * change
+  prove -drawn <= 2 * first_error <= drawn
+  prove relative >= 0
+  prove -whole <= 2 * second_error <= whole
+  scale_both(2 * first_error, drawn, change)
+  scale_both(-drawn, 2 * first_error, change)
+  scale_both(change, 2 * whole, drawn)
+  scale_both(2 * second_error, whole, drawn)
+  scale_both(-whole, 2 * second_error, drawn)
+  prove -3 * (drawn * whole)
+    <= 2 * (rounded * (drawn * whole) - parts * (change * change))
+    <= 3 * (drawn * whole)
+  near_quotient(parts * (change * change), drawn * whole, rounded)
+}
+
+proof fn near_quotient(dividend: Int, divisor: Int, near: Int) {
+  require dividend >= 0,
+    divisor >= 1,
+    -3 * divisor <= 2 * (near * divisor - dividend) <= 3 * divisor
+  claim dividend / divisor - 1 <= near <= dividend / divisor + 2
+}
+
+proof fn frame_is_close(layer: Layer, tick: Seconds, ticks: [Int], scores: [Score], at: Int) {
+  require layer.stretch is :up_to(_),
+    allows(layer, tick, ticks),
+    are_frame_scores(scores, layer, tick, ticks),
+    0 <= at < ticks.size
+
+  spec exact = frame_disruption(layer, tick, at, ticks[at], score_scale * frame_precision)
+  claim exact - 1 <= scores[at] <= exact + 2
+
+  spec per_unit = layer.unit.numerator * tick.denominator
+  spec per_tick = tick.numerator * layer.unit.denominator
+  spec drawn = layer.frames[at] * per_unit
+  spec fitted = ticks[at] * per_tick
+  spec whole = layer.frames.sum() * per_unit
+  scale_both(ticks[at], ticks.sum(), per_tick)
+  scale_both(layer.frames[at], layer.frames.sum(), per_unit)
+  at_most_doubled(ticks.sum() * per_tick, whole, layer.stretch.share())
+  prove exact
+    == score_scale * frame_precision * ((fitted - drawn) * (fitted - drawn)) / (drawn * whole)
+  rounded_twice_is_close(drawn, fitted, whole)
+}
+
+proof fn rounded_twice_is_close(drawn: Int, fitted: Int, whole: Int) {
+  require 1 <= drawn <= whole, 0 <= fitted <= 2 * whole
+
+  spec exact =
+    score_scale * frame_precision * ((fitted - drawn) * (fitted - drawn)) / (drawn * whole)
+  claim exact - 1 <= rounded_twice(drawn, fitted, whole) <= exact + 2
+
+  if fitted >= drawn {
+    two_roundings(fitted - drawn, drawn, whole, score_scale * frame_precision)
+  } else {
+    two_roundings(drawn - fitted, drawn, whole, score_scale * frame_precision)
+  }
+}
+
+proof fn at_most_doubled(fitted: Int, drawn: Int, share: Share) {
+  require drawn >= 0, is_near(fitted, drawn, share)
+  claim fitted <= 2 * drawn
+}
+
+proof fn frames_are_close(layer: Layer, tick: Seconds, ticks: [Int], scores: [Score], count: Int) {
+  require layer.stretch is :up_to(_),
+    allows(layer, tick, ticks),
+    are_frame_scores(scores, layer, tick, ticks),
+    0 <= count <= ticks.size
+
+  spec exact = fine_disruption(layer, tick, ticks[..count])
+  claim exact - count <= scores[..count].sum() <= exact + 2 * count
+
+  if count > 0 {
+    frames_are_close(layer, tick, ticks, scores, count - 1)
+    frame_is_close(layer, tick, ticks, scores, count - 1)
+    last_frame_adds(layer, tick, ticks[..count], score_scale * frame_precision)
+  }
+}
+
+proof fn total_is_score(
+  layer: Layer,
+  tick: Seconds,
+  ticks: List<Int>,
+  by_frame: [Score],
+  score: Int,
+) {
+  require layer.stretch is :up_to(_),
+    allows_period(layer, tick, ticks.sum()),
+    is_fair(layer.frames, ticks)
+  require are_frame_scores(by_frame, layer, tick, ticks)
+  require ticks.size <= 1 << 48, every count in ticks { count <= Int.max_value() }
+  require -500_000 <= score * 1_000_000 - by_frame.sum() <= 500_000
+  claim is_score(score, layer, tick, ticks.sum())
+
+  fair_is_gentlest(layer, tick, ticks)
+  frames_are_close(layer, tick, ticks, by_frame, ticks.size)
+  prove every other: List<Int> {
+    if allows(layer, tick, other) and other.sum() == ticks.sum() {
+      excess = fine_disruption(layer, tick, other) - score * 1_000_000
+      excess >= -rounding(layer)
+        and if is_gentlest(layer, tick, other) { excess <= rounding(layer) }
+    }
+  } by {
+    spec fine = Precision { parts: score_scale * frame_precision }
+    prove disruption(layer, tick, ticks, fine.parts)
+      <= disruption(layer, tick, other, fine.parts) + ticks.size
+    prove if is_gentlest(layer, tick, other) {
+      disruption(layer, tick, other, fine.parts)
+        <= disruption(layer, tick, ticks, fine.parts) + ticks.size
+    }
+  }
+}
+
+proof fn locked_scores_nothing(layer: Layer, tick: Seconds, period: Int) {
+  require layer.stretch is :locked
+  claim is_score(0, layer, tick, period)
+
+  prove every ticks: List<Int> {
+    if allows(layer, tick, ticks) { fine_disruption(layer, tick, ticks) == 0 }
+  } by {
+    prove every at in 0..ticks.size {
+      frame_disruption(layer, tick, at, ticks[at], score_scale * frame_precision) == 0
+    }
+  }
+}
