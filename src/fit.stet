@@ -1,11 +1,14 @@
 // Fits a whole scene.
+part proofs/fit
+
 import ./rules {
-  allows, is_gentlest, is_seamless, is_within_drawn_bound, is_within_limit, keeps_rhythm,
+  fine_disruption, is_as_gentle, rounding, scene_disruption, allows, is_gentlest, is_seamless,
+  is_within_drawn_bound, is_within_limit, keeps_rhythm,
 }
 import ./scene { Layer, Scene }
 import ./search { Menu }
 import ./span { Span, repeat_time }
-import ./timing { Obstacle, allows_period }
+import ./timing { Obstacle, allows_period, are_scores, is_score }
 import ./units { Seconds }
 
 // `ticks` has the new length of each frame, and the scene plays them `loops` times.
@@ -30,6 +33,13 @@ spec fn fills(fitted: FittedLayer, layer: Layer, tick: Seconds, length: Int) -> 
   allows(layer, tick, fitted.ticks)
     and fitted.loops >= 1
     and fitted.loops * fitted.ticks.sum() == length
+}
+
+spec fn Fit.timings(self) -> [List<Int>] { @layers.map(layer => layer.ticks) }
+
+// A length past the drawn bound competes only with a `chosen` one that's past it too.
+spec fn is_rival(scene: Scene, repeat: Span, length: Int, chosen: Int) -> Bool {
+  is_within_drawn_bound(scene, repeat, length) or not is_within_drawn_bound(scene, repeat, chosen)
 }
 
 pub fn fit(scene: Scene) -> Fit {
@@ -60,10 +70,24 @@ pub fn fit(scene: Scene) -> Fit {
     }
   }
 
-  // Within the drawn bound, or else within the limit, no length has a better score.
+  // Within the drawn bound, or else within the limit, no fit is less disruptive.
+  claim if succeeds {
+    every length: Int, timings: List<List<Int>> {
+      if is_seamless(scene, length, timings)
+          and is_rival(scene, repeat_time(scene.layers), length, result.length) {
+        is_as_gentle(scene, result.timings(), timings)
+      }
+    }
+  }
+
+  // Of lengths with the same score, it has the shortest, and so does each loop.
   claim if succeeds {
     limit = limit_in_ticks(scene)
-    is_first_choice(scene, repeat_time(scene.layers), menus_for(scene, limit), limit, result.length)
+    menus = menus_for(scene, limit)
+    is_first_choice(scene, repeat_time(scene.layers), menus, limit, result.length)
+      and every at in 0..menus.size {
+        is_pick(menus[at], result.length, result.layers[at].ticks.sum())
+      }
   }
 
   // It gives up only if there's no fit at all.
@@ -84,13 +108,25 @@ pub fn fit(scene: Scene) -> Fit {
   var layers = List<FittedLayer>()
   for at, layer in scene.layers {
     invariant layers.size == at
+    invariant every done in 0..at { is_pick(menus[done], length, layers[done].ticks.sum()) }
 
     period = menus[at].best_period(length) else panic("every layer divides the chosen length")
     ticks = timing.frame_ticks(layer, scene.tick, period)
     layers.push(FittedLayer { ticks, loops: length / period })
   }
 
-  Fit { length, layers }
+  fitted = Fit { length, layers }
+  prove every other: Int, timings: List<List<Int>> {
+    if is_seamless(scene, other, timings)
+        and is_rival(scene, repeat_time(scene.layers), other, length) {
+      is_as_gentle(scene, fitted.timings(), timings)
+    }
+  } by {
+    rival_scores_its_own(scene, limit, menus, other, timings, menus.size)
+    picks_score_their_own(scene, limit, menus, fitted, menus.size)
+  }
+
+  fitted
 }
 
 // A gentler fit is never a reason to pass the drawn bound.
@@ -163,12 +199,18 @@ spec fn is_first_choice(
     }
 }
 
+// Of the periods that divide `length`, this has the least score, and is the shortest that does.
+spec fn is_pick(menu: Menu, length: Int, period: Int) -> Bool {
+  menu.beats_shorter(period, length)
+    and search.least_score(menu, length, menu.scores.size) == menu.scores[period - menu.shortest]
+}
+
 spec fn is_limit(scene: Scene, limit: Int) -> Bool {
   every length: Int { is_within_limit(scene, length) == (1 <= length <= limit) }
 }
 
 spec fn is_menu(layer: Layer, tick: Seconds, limit: Int, menu: Menu) -> Bool {
-  every period: Int {
+  are_scores(menu.scores, layer, tick, menu.shortest) and every period: Int {
     menu.offers(period) == (period <= limit and allows_period(layer, tick, period))
   }
 }
@@ -176,42 +218,4 @@ spec fn is_menu(layer: Layer, tick: Seconds, limit: Int, menu: Menu) -> Bool {
 spec fn are_menus(scene: Scene, limit: Int, menus: [Menu]) -> Bool {
   menus.size == scene.layers.size
     and every at in 0..menus.size { is_menu(scene.layers[at], scene.tick, limit, menus[at]) }
-}
-
-proof fn period_of_a_fit(scene: Scene, limit: Int, length: Int, timings: [List<Int>], at: Int) {
-  require is_limit(scene, limit),
-    0 <= at < scene.layers.size,
-    Int.min_value() <= length <= Int.max_value()
-  claim if is_seamless(scene, length, timings) {
-    1 <= timings[at].sum() <= length <= limit
-      and allows_period(scene.layers[at], scene.tick, timings[at].sum())
-  }
-
-  if is_seamless(scene, length, timings) {
-    timing.period_is_allowed(scene.layers[at], scene.tick, timings[at])
-  }
-}
-
-proof fn menus_miss_nothing(
-  scene: Scene,
-  limit: Int,
-  menus: [Menu],
-  length: Int,
-  timings: [List<Int>],
-) {
-  require is_limit(scene, limit),
-    are_menus(scene, limit, menus),
-    Int.min_value() <= length <= Int.max_value()
-  claim if is_seamless(scene, length, timings) {
-    search.total_score(menus, length, menus.size) is not none
-  }
-
-  if is_seamless(scene, length, timings) {
-    prove every at in 0..menus.size {
-      search.least_score(menus[at], length, menus[at].scores.size) is not none
-    } by {
-      period_of_a_fit(scene, limit, length, timings, at)
-      search.offer_has_score(menus[at], length, timings[at].sum(), menus[at].scores.size)
-    }
-  }
 }

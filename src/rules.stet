@@ -68,6 +68,23 @@ pub spec fn fine_disruption(layer: Layer, tick: Seconds, ticks: [Int]) -> Int {
 // How far that may be from the layer's score: half of the 18th place, and a little for each frame.
 pub spec fn rounding(layer: Layer) -> Int { 500_000 + 3 * layer.frames.size }
 
+// The sum of the layers' disruption, if each plays its entry in `timings`.
+pub spec fn scene_disruption(scene: Scene, timings: [List<Int>]) -> Int {
+  range_list(0, timings.size).sum(at => {
+    if scene.layers.get(at) is some(layer) and timings.get(at) is some(ticks) {
+      fine_disruption(layer, scene.tick, ticks)
+    } else {
+      0
+    }
+  })
+}
+
+// `timings` disrupts the scene no more than `rivals` does, but for the rounding of both.
+pub spec fn is_as_gentle(scene: Scene, timings: [List<Int>], rivals: [List<Int>]) -> Bool {
+  scene_disruption(scene, timings)
+    <= scene_disruption(scene, rivals) + 2 * scene.layers.sum(layer => rounding(layer))
+}
+
 // A frame that was drawn longer than another never ends up shorter than it, and frames that were
 // drawn alike stay within a tick of each other.
 pub spec fn keeps_rhythm(layer: Layer, ticks: [Int]) -> Bool {

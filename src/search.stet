@@ -10,6 +10,13 @@ pub spec fn Menu.offers(self, period: Int) -> Bool {
   @shortest <= period < @shortest + @scores.size
 }
 
+// Every shorter period that divides `length` has a worse score than `period`.
+pub spec fn Menu.beats_shorter(self, period: Int, length: Int) -> Bool {
+  @offers(period) and every at in 0..period - @shortest {
+    if length % (@shortest + at) == 0 { @scores[at] > @scores[period - @shortest] }
+  }
+}
+
 // The least score among the menu's first `count` periods that divide `length`.
 pub spec fn least_score(menu: Menu, length: Int, count: Int) -> Int? {
   claim if result is some(least) { menu.scores.has(least) }
@@ -58,6 +65,8 @@ pub fn Menu.best_period(self, length: Int) -> Int? {
       and least_score(self, length, @scores.size) == @scores[period - @shortest]
     none => least_score(self, length, @scores.size) is none
   }
+
+  claim if result is some(period) { @beats_shorter(period, length) }
 
   var best: Size? = none
   for at, score in @scores {
