@@ -1,7 +1,7 @@
 # Notes
 
 ## Open questions about the spec
-None.
+Should two scene lengths whose disruption is exactly equal always tie, so that the shorter wins? Each layer's disruption is rounded to 18 places before they're added, and that can split such a tie. At 60 Hz with a limit of 1067ms, layers of `2 2 5` and `6 4 3` at 12fps and 50% get 52 ticks, though 51 is exactly as gentle. It happened in 2 of about 80,000 small random scenes. The rounding is kept for now, since the fit is no more disruptive, and exact ties would take fractions of any size in the search.
 
 ## Rules that must always hold
 1. Every layer completes a whole number of loops in the scene, and the scene is no longer than the limit.

@@ -1,0 +1,122 @@
+// A slow model of the spec, which shares nothing with the program. It counts in steps of 1/3000 s,
+// and tries every length, every number of loops and every way to share the ticks.
+
+pub type Rate = Int where it >= 1 and 3000 % it == 0
+
+// Each frame lasts its length in 1/`rate` s. A layer without a `percent` is locked.
+pub data LayerSketch { lengths: List<Int>, rate: Rate, percent: Int? }
+
+pub data Sketch { layers: List<LayerSketch>, tick_rate: Rate, limit_ms: Int }
+
+// One way to play a layer, or the whole scene. `score` is its disruption to 18 decimal places.
+pub data Choice { ticks: Int, score: i128 }
+
+// `loops` has each layer's best loops for a scene of this length. Any but the first is a tie.
+pub data Candidate { length: Int, score: i128, loops: List<List<Choice>> }
+
+pub fn Sketch.file(self) -> Text {
+  var text = "tick {@tick_rate}hz\nlimit {@limit_ms}ms\n"
+  for at, layer in @layers {
+    lengths = layer.lengths.map(length => "{length}").join(" ")
+    unit = if layer.rate == 1000 { "ms" } else { "at {layer.rate}fps" }
+    stretch = if layer.percent is some(percent) { "stretch {percent}%" } else { "locked" }
+    text.add("layer l{at}\nlengths {lengths} {unit}\n{stretch}\n")
+  }
+
+  text
+}
+
+pub fn Sketch.tick(self) -> Int { 3000 / @tick_rate }
+pub fn Sketch.limit(self) -> Int { @limit_ms * 3 / @tick() }
+pub fn LayerSketch.drawn(self) -> List<Int> { @lengths.map(length => length * 3000 / @rate) }
+
+// Returns the first multiple of all the numbers.
+fn common_multiple(numbers: [Int]) -> Int {
+  var common = 1
+  for number in numbers {
+    step = common
+    while common % number != 0 { common += step }
+  }
+
+  common
+}
+
+pub fn Sketch.repeat(self) -> Int { common_multiple(@layers.map(layer => layer.drawn().sum())) }
+
+pub fn Sketch.is_past_drawn_bound(self, length: Int) -> Bool {
+  repeat = @repeat()
+  @layers.any(layer => length * @tick() * 100 > repeat * (100 + (layer.percent else 0)))
+}
+
+// Returns change² / drawn, times `common` to keep it whole, or none if the frame can't be so long.
+fn LayerSketch.frame_cost(self, drawn: Int, fitted: Int, common: Int) -> Int? {
+  if fitted <= 0 or (@percent is none and fitted != drawn) { return none }
+  (fitted - drawn) * (fitted - drawn) * (common / drawn)
+}
+
+// Returns the disruption that a sum of frames' costs comes to, or none if the loop is out of reach.
+fn LayerSketch.score(self, cost: Int, fitted: Int) -> i128? {
+  drawn = @drawn().sum()
+  if (fitted - drawn).abs() * 100 > drawn * (@percent else 0) { return none }
+  whole = i128(drawn) * common_multiple(@drawn())
+  (i128(cost) * 2_000_000_000_000_000_000 + whole) / (2 * whole)
+}
+
+// Returns none if the layer doesn't allow these ticks.
+pub fn LayerSketch.score_of(self, ticks: [Int], tick: Int) -> i128? {
+  if ticks.size != @lengths.size { return none }
+  common = common_multiple(@drawn())
+  var cost = 0
+  for at, drawn in @drawn() { cost += try @frame_cost(drawn, ticks[at] * tick, common) }
+  @score(cost, ticks.sum() * tick)
+}
+
+// Returns every loop that the layer allows, shortest first, with the score of its best sharing.
+pub fn LayerSketch.choices(self, tick: Int) -> List<Choice> {
+  most = @drawn().sum() * (100 + (@percent else 0)) / 100 / tick
+  common = common_multiple(@drawn())
+
+  // `least[ticks]` is the least that the frames so far can cost, if they take that many ticks.
+  var least = List<Int?>.filled(most + 1, none)
+  least[0] = 0
+  for drawn in @drawn() {
+    var next = List<Int?>.filled(most + 1, none)
+    for count in 1..=most {
+      cost = @frame_cost(drawn, count * tick, common) else continue
+      for earlier in 0..=most - count {
+        total = cost + (least[earlier] else continue)
+        next[earlier + count] = min(total, next[earlier + count] else total)
+      }
+    }
+
+    least = next
+  }
+
+  var choices = List<Choice>()
+  for ticks, best in least {
+    if best is some(cost) and @score(cost, ticks * tick) is some(score) {
+      choices.push(Choice { ticks, score })
+    }
+  }
+
+  choices
+}
+
+// Returns every length that fits, best first.
+pub fn Sketch.candidates(self) -> List<Candidate> {
+  menus = @layers.map(layer => layer.choices(@tick()))
+  var found = List<Candidate>()
+  for length in 1..=@limit() {
+    loops = menus.map(choices => best_loops(choices, length))
+    if loops.any(best => best.is_empty()) { continue }
+    found.push(Candidate { length, score: loops.map(best => best[0].score).sum(), loops })
+  }
+
+  found.sorted_by(fit => (@is_past_drawn_bound(fit.length), fit.score, fit.length))
+}
+
+fn best_loops(choices: [Choice], length: Int) -> List<Choice> {
+  whole = choices.filter(choice => length % choice.ticks == 0)
+  least = whole.map(choice => choice.score).min()
+  whole.filter(choice => choice.score == least)
+}
