@@ -1,3 +1,4 @@
+import random
 import ./model { Candidate, LayerSketch, Rate, Sketch }
 import ./report
 import ./scene_file
@@ -133,4 +134,75 @@ test "matches the model on short loops that repeat early" {
       expect_as_model(Sketch { layers: [a, b], tick_rate: tick.rate, limit_ms: 400 })
     }
   }
+}
+
+test "matches the model on larger scenes" (seed: u64) {
+  var rng = random.new(seed)
+  expect_as_model(model.random_sketch(edit rng))
+}
+
+// What a scene has to be like, for a mistake in one of the rules to show.
+type Situation =
+  | a_layer_fits_nothing
+  | layers_clash
+  | fit_is_on_limit
+  | fit_is_past_bound
+  | fit_is_between_repeat_and_bound
+  | gentler_fit_is_past_bound
+  | shorter_fit_is_rougher
+  | lengths_tie
+  | loops_tie
+  | loop_is_at_its_full_stretch
+  | layer_is_locked
+  | frame_is_under_half_a_tick
+  | loop_has_a_dozen_frames
+  | scene_has_four_layers
+
+fn Situation.is_in(self, sketch: Sketch, candidates: [Candidate]) -> Bool {
+  tick = sketch.tick()
+  best = candidates.first() else {
+    is_blocked =
+      sketch.layers.any(layer => layer.choices(tick).all(choice => choice.ticks > sketch.limit()))
+    return self == if is_blocked { :a_layer_fits_nothing } else { :layers_clash }
+  }
+
+  is_past_bound = sketch.is_past_drawn_bound(best.length)
+  match self {
+    :a_layer_fits_nothing | :layers_clash => false
+    :fit_is_on_limit => best.length == sketch.limit()
+    :fit_is_past_bound => is_past_bound
+    :fit_is_between_repeat_and_bound => not is_past_bound and best.length * tick > sketch.repeat()
+    :gentler_fit_is_past_bound => candidates.any(other => other.score < best.score)
+    :shorter_fit_is_rougher => candidates.any(other => other.length < best.length)
+    :lengths_tie => candidates.get(1) is some(next)
+      and next.score == best.score
+      and sketch.is_past_drawn_bound(next.length) == is_past_bound
+    :loops_tie => best.loops.any(choices => choices.size > 1)
+    :loop_is_at_its_full_stretch => any at, layer in sketch.layers {
+      drawn = layer.drawn().sum()
+      layer.percent is some(percent)
+        and percent > 0
+        and (best.loops[at][0].ticks * tick - drawn).abs() * 100 == drawn * percent
+    }
+    :layer_is_locked => sketch.layers.any(layer => layer.percent is none)
+    :frame_is_under_half_a_tick =>
+      sketch.layers.any(layer => layer.drawn().any(length => 2 * length < tick))
+    :loop_has_a_dozen_frames => sketch.layers.any(layer => layer.lengths.size >= 12)
+    :scene_has_four_layers => sketch.layers.size >= 4
+  }
+}
+
+// Agreeing with the model says nothing of a rule that no scene reaches, so this counts them.
+test "the model is matched on many scenes in which each rule decides" {
+  set_time_limit(120s)
+  var rng = random.new(1), counts = Map<Situation, Int>()
+  for _ in 0..4000 {
+    sketch = model.random_sketch(edit rng)
+    candidates = expect_as_model(sketch)
+    for situation in Situation.all {
+      if situation.is_in(sketch, candidates) { counts.increment(situation) }
+    }
+  }
+
+  expect Situation.all.filter(situation => (counts.get(situation) else 0) < 20) == []
 }

@@ -1,5 +1,6 @@
 // A slow model of the spec, which shares nothing with the program. It counts in steps of 1/3000 s,
 // and tries every length, every number of loops and every way to share the ticks.
+import random
 
 pub type Rate = Int where it >= 1 and 3000 % it == 0
 
@@ -119,4 +120,33 @@ fn best_loops(choices: [Choice], length: Int) -> List<Choice> {
   whole = choices.filter(choice => length % choice.ticks == 0)
   least = whole.map(choice => choice.score).min()
   whole.filter(choice => choice.score == least)
+}
+
+// Returns a scene of up to 5 layers and 16 frames each. Some scenes have short loops at one rate,
+// which repeat early and not on a tick, since that's when the drawn bound decides.
+pub fn random_sketch(edit rng: random.Rng) -> Sketch {
+  tick_rate: Rate = pick(edit rng, [24, 30, 50, 60, 100])
+  is_brief = rng.below(3) == 0
+  most_frames = if is_brief { 2 } else { pick(edit rng, [2, 4, 8, 16]) }
+  var layers = List<LayerSketch>()
+  for _ in 0..=rng.below(if is_brief { 3 } else { 5 }) {
+    rate = if is_brief {
+      12
+    } else {
+      pick(edit rng, [tick_rate, tick_rate, 12, 24, 60, 100, 1000])
+    }
+
+    percent = pick<Int?>(edit rng, [none, 0, 2, 5, 10, 10, 20, 25, 50, 100])
+    size = if rate == 1000 { pick(edit rng, [7, 10, 15]) } else { 1 }
+    longest = if is_brief { 2 } else { pick(edit rng, [2, 4, 9]) }
+    var lengths = List<Int>()
+    for _ in 0..=rng.below(most_frames) { lengths.push((1 + rng.below(longest)) * size) }
+    layers.push(LayerSketch { lengths, rate, percent })
+  }
+
+  Sketch { layers, tick_rate, limit_ms: 100 * (1 + rng.below(40)) }
+}
+
+fn pick<T: Copy + Owned>(edit rng: random.Rng, options: [T]) -> T {
+  options[rng.below(options.size)]
 }
