@@ -1,8 +1,10 @@
 // These tests run the real main on a simulated machine.
 import csv
+import random
 import server/scenarios {
   CommandResult, check_all_or_nothing, read_file, run_command, start_command, write_file,
 }
+import ./model { LayerSketch, Sketch }
 
 const pair = """
   tick 10ms
@@ -368,4 +370,93 @@ test "a fit past the drawn bound says that nothing shorter fits" with scenarios 
       """
     expect run_command("- --limit 1500ms", input: input) == CommandResult { exit_code: 1, stderr }
   })
+}
+
+// The proofs begin after the file is read, and end before the text is written. This goes from the
+// one to the other, and judges the numbers that an artist would copy.
+test "what's printed and saved is the model's fit, frame by frame" (seed: u64) with scenarios {
+  var rng = random.new(seed), sketch = model.random_sketch(edit rng)
+  while sketch.candidates().is_empty() { sketch = model.random_sketch(edit rng) }
+  best = sketch.candidates()[0]
+  with_tool(() => {
+    printed = run_command("-", input: sketch.file())
+    expect printed.exit_code == 0
+    sections = printed.stdout.split_text("\n\n").map(section => section.lines())
+    expect sections.size == sketch.layers.size + 2
+    expect sections[0][1].contains("({best.length} tick")
+    expect sections[0].size == if sketch.is_past_drawn_bound(best.length) { 3 } else { 2 }
+
+    var timings = List<List<Int>>()
+    for at, layer in sketch.layers {
+      one_loop = best.loops[at][0]
+      expect sections[at + 1][0].starts_with("l{at}: {best.length / one_loop.ticks} loop")
+      ticks = read_frames(sections[at + 1][2..], layer, sketch.tick())
+      expect ticks.sum() == one_loop.ticks
+        and layer.score_of(ticks, sketch.tick()) == one_loop.score
+      timings.push(ticks)
+    }
+
+    rows = sections[sections.size - 1][1..].map(line => line.words().list().join("|"))
+    expect rows[0] == "at|tick|at|ms|for|ticks|for|ms|{names(sketch)}"
+    expect_sheet(rows[1..], timings, best.length, sketch.tick())
+
+    expect run_command("- --csv sheet", input: sketch.file()).exit_code == 0
+    expect saved_rows("sheet") == ["at tick|at ms|for ticks|for ms|{names(sketch)}"] + rows[1..]
+  })
+}
+
+fn names(sketch: Sketch) -> Text { List.filled_by(sketch.layers.size, at => "l{at}").join("|") }
+fn number(text: Str) -> Int { text.to_int() else panic("expected a whole number") }
+
+// `text` is this many of the model's steps, in milliseconds and to three places.
+fn is_milliseconds(text: Str, steps: Int) -> Bool {
+  text.to_float() is some(shown) and shown.to_fixed(3) == (F64(steps) / 3.0).to_fixed(3)
+}
+
+// Returns the ticks of each frame in a layer's table, which has to list every frame once, in order.
+fn read_frames(lines: [Str], layer: LayerSketch, tick: Int) -> List<Int> {
+  var ticks = List<Int>()
+  for line in lines {
+    cells = line.words().list()
+    (first, last) = cells[0].cut('-')
+    expect number(first) == ticks.size + 1
+    count = number(cells[3])
+    for frame in number(first)..=number(last else first) {
+      drawn = layer.drawn()[frame - 1]
+      expect is_milliseconds(cells[1], drawn) and is_milliseconds(cells[2], count * tick)
+      expect (cells.size == 4) == (drawn == count * tick)
+      ticks.push(count)
+    }
+  }
+
+  ticks
+}
+
+// Plays the layers a tick at a time, and expects a row each time that one of them begins a frame.
+fn expect_sheet(rows: [Text], timings: [List<Int>], length: Int, tick: Int) {
+  var starts = List<Int>(), shown = List<Text>()
+  for now in 0..length {
+    places = timings.map(ticks => {
+      var frame = 0, into = now % ticks.sum()
+      while into >= ticks[frame] {
+        into -= ticks[frame]
+        frame += 1
+      }
+
+      (frame, into)
+    })
+
+    if places.all(((_, into)) => into > 0) { continue }
+    starts.push(now)
+    shown.push(places.map(((frame, _)) => "{frame + 1}").join("|"))
+  }
+
+  expect rows.size == starts.size
+  for at, start in starts {
+    ticks = (starts.get(at + 1) else length) - start
+    cells = rows[at].split('|').list()
+    expect number(cells[0]) == start and is_milliseconds(cells[1], start * tick)
+    expect number(cells[2]) == ticks and is_milliseconds(cells[3], ticks * tick)
+    expect cells[4..].join("|") == shown[at]
+  }
 }
