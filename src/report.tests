@@ -1,4 +1,7 @@
+import ./scene { Frames }
 import ./scene_file
+import ./sheet_text
+import ./units { Share, Term }
 
 test "a report compares each frame with how it was drawn" {
   drawn = scene_file.parse("""
@@ -61,4 +64,43 @@ test "locked layers are blamed only when they clash by themselves" {
   expect reasons("layer a; lengths 1000 ms; {first}; layer b; lengths 700 ms; stretch 5%") == [
     "Each layer fits by itself, but not all together. Try a longer limit, more stretch or a finer tick.",
   ]
+}
+
+// Every term is at one end of its range, or is a large prime. The limit is a few ticks, or as near
+// to that as a limit can be, since the time that a fit takes grows with it.
+test "no mix of extreme numbers overflows" {
+  terms: List<Term> = [1, 3, 999_999_937, 1_000_000_000]
+  times = terms.flat_map(numerator => terms.map(denominator => Seconds { numerator, denominator }))
+  frames =
+    each<Frames>([1], [1, 2], [1_000_000_000], [1, 999_999_999], [499_999_993, 1, 500_000_006])
+  stretch = each(
+    Stretch.locked,
+    :up_to(Share { numerator: 1, denominator: 1_000_000_000 }),
+    :up_to(Share { numerator: 999_999_999, denominator: 1_000_000_000 }),
+    :up_to(Share { numerator: 1, denominator: 1 }),
+  )
+  var fits = 0
+  for tick in times {
+    limit = Seconds {
+      numerator: min(tick.numerator * 12, 1_000_000_000),
+      denominator: max(tick.denominator / 3, 1),
+    }
+
+    for unit in times {
+      layer = Layer { name: "a", frames, unit, stretch }
+      drawn = Scene { tick, limit, layers: [layer, Layer { ..layer, frames: frames.reversed() }] }
+      fitted = fit.fit(drawn) catch no_fit {
+        expect describe_no_fit(drawn, no_fit).starts_with("no length up to")
+        continue
+      }
+
+      text = describe_fit(drawn, fitted)
+      expect not text.contains("NaN") and not text.contains("inf")
+      sheet_text.write_table(drawn, fitted, _ => {})
+      fits += 1
+    }
+  }
+
+  // A locked frame of 1 beside one of millions takes millions of ticks.
+  expect (fits == 0) == (stretch is :locked and frames.size > 1 and frames.sum() > 3)
 }
