@@ -2,8 +2,8 @@
 part proofs/fit
 
 import ./rules {
-  fine_disruption, is_as_gentle, rounding, scene_disruption, allows, is_gentlest, is_seamless,
-  is_within_drawn_bound, is_within_limit, keeps_rhythm,
+  allows, fine_disruption, is_as_gentle, is_gentlest, is_seamless, is_within_drawn_bound,
+  is_within_limit, keeps_rhythm, rounding, scene_disruption,
 }
 import ./scene { Layer, Scene }
 import ./search { Menu }
@@ -108,7 +108,6 @@ pub fn fit(scene: Scene) -> Fit {
   var layers = List<FittedLayer>()
   for at, layer in scene.layers {
     invariant layers.size == at
-    invariant every done in 0..at { is_pick(menus[done], length, layers[done].ticks.sum()) }
 
     period = menus[at].best_period(length) else panic("every layer divides the chosen length")
     ticks = timing.frame_ticks(layer, scene.tick, period)

@@ -56,11 +56,7 @@ fn gcd(a: Nat, b: Nat) -> Nat {
   claim result.value() == euclid(a.value(), b.value())
 
   var kept = copy a, rest = copy b
-  while kept.div_rem(rest) is some(division) {
-    invariant euclid(kept.value(), rest.value()) == euclid(a.value(), b.value())
-
-    kept = replace(edit rest, division.remainder)
-  }
+  while kept.div_rem(rest) is some(division) { kept = replace(edit rest, division.remainder) }
 
   kept
 }

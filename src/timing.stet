@@ -4,8 +4,8 @@ part proofs/scores, proofs/sharing
 
 import ./dealing { Dealer, is_fair }
 import ./rules {
-  Precision, allows, disruption, fine_disruption, rounding, frame_disruption, is_gentlest, is_near,
-  is_within_stretch, keeps_rhythm, lasts_exactly,
+  Precision, allows, disruption, fine_disruption, frame_disruption, is_gentlest, is_near,
+  is_within_stretch, keeps_rhythm, lasts_exactly, rounding,
 }
 import ./scene { Layer }
 import ./search { Menu, Score }
@@ -104,7 +104,6 @@ pub fn frame_ticks(layer: Layer, tick: Seconds, period: Int) -> List<Int> {
   }
 
   proof fair_is_gentlest(layer, tick, ticks)
-  proof fair_keeps_rhythm(layer, ticks)
   ticks
 }
 

@@ -80,8 +80,6 @@ proof fn rival_scores_its_own(
       scene.tick,
       period,
     )
-    prove menus[at].scores[period - menus[at].shortest] * 1_000_000
-      <= fine_disruption(scene.layers[at], scene.tick, timings[at]) + rounding(scene.layers[at])
     last_layer_adds(scene, timings, count)
   }
 }
@@ -108,8 +106,6 @@ proof fn picks_score_their_own(scene: Scene, limit: Int, menus: [Menu], fitted: 
       scene.tick,
       period,
     )
-    prove fine_disruption(scene.layers[at], scene.tick, fitted.layers[at].ticks)
-      <= menus[at].scores[period - menus[at].shortest] * 1_000_000 + rounding(scene.layers[at])
     last_layer_adds(scene, fitted.timings(), count)
   }
 }

@@ -36,25 +36,16 @@ proof fn two_roundings(change: Int, drawn: Int, whole: Int, parts: Int) {
   spec relative = nearest(change * parts, drawn)
   spec first_error = relative * drawn - change * parts
   spec second_error = rounded * whole - relative * change
+
+  // Each rounding is to the nearest whole number.
   prove -drawn <= 2 * first_error <= drawn
-  prove relative >= 0
   prove -whole <= 2 * second_error <= whole
   scale_both(2 * first_error, drawn, change)
-  scale_both(-drawn, 2 * first_error, change)
-  scale_both(change, 2 * whole, drawn)
-  scale_both(2 * second_error, whole, drawn)
-  scale_both(-whole, 2 * second_error, drawn)
-  prove -3 * (drawn * whole)
-    <= 2 * (rounded * (drawn * whole) - parts * (change * change))
-    <= 3 * (drawn * whole)
-  near_quotient(parts * (change * change), drawn * whole, rounded)
 }
 
-proof fn near_quotient(dividend: Int, divisor: Int, near: Int) {
-  require dividend >= 0,
-    divisor >= 1,
-    -3 * divisor <= 2 * (near * divisor - dividend) <= 3 * divisor
-  claim dividend / divisor - 1 <= near <= dividend / divisor + 2
+proof fn scale_both(less: Int, more: Int, factor: Int) {
+  require less <= more, factor >= 0
+  claim less * factor <= more * factor
 }
 
 proof fn frame_is_close(layer: Layer, tick: Seconds, ticks: [Int], scores: [Score], at: Int) {
@@ -71,11 +62,7 @@ proof fn frame_is_close(layer: Layer, tick: Seconds, ticks: [Int], scores: [Scor
   spec drawn = layer.frames[at] * per_unit
   spec fitted = ticks[at] * per_tick
   spec whole = layer.frames.sum() * per_unit
-  scale_both(ticks[at], ticks.sum(), per_tick)
-  scale_both(layer.frames[at], layer.frames.sum(), per_unit)
   at_most_doubled(ticks.sum() * per_tick, whole, layer.stretch.share())
-  prove exact
-    == score_scale * frame_precision * ((fitted - drawn) * (fitted - drawn)) / (drawn * whole)
   rounded_twice_is_close(drawn, fitted, whole)
 }
 
@@ -131,21 +118,6 @@ proof fn total_is_score(
 
   fair_is_gentlest(layer, tick, ticks)
   frames_are_close(layer, tick, ticks, by_frame, ticks.size)
-  prove every other: List<Int> {
-    if allows(layer, tick, other) and other.sum() == ticks.sum() {
-      excess = fine_disruption(layer, tick, other) - score * 1_000_000
-      excess >= -rounding(layer)
-        and if is_gentlest(layer, tick, other) { excess <= rounding(layer) }
-    }
-  } by {
-    spec fine = Precision { parts: score_scale * frame_precision }
-    prove disruption(layer, tick, ticks, fine.parts)
-      <= disruption(layer, tick, other, fine.parts) + ticks.size
-    prove if is_gentlest(layer, tick, other) {
-      disruption(layer, tick, other, fine.parts)
-        <= disruption(layer, tick, ticks, fine.parts) + ticks.size
-    }
-  }
 }
 
 proof fn locked_scores_nothing(layer: Layer, tick: Seconds, period: Int) {

@@ -41,16 +41,51 @@ spec fn weight(layer: Layer, tick: Seconds, price: Price) -> Int {
   price.denominator * per_unit * (layer.frames.sum() * per_unit)
 }
 
+// These lemmas carry the price from one frame's squared ticks, to its squared change, to its
+// disruption, and then to the whole loop's.
 proof fn squares_pay(price: Price, length: Int, count: Int, other: Int) {
   require price.denominator >= 1, count >= 1, other >= 1, is_right_at(price, length, count)
   claim price.numerator * length * (other - count)
     <= price.denominator * (other * other - count * count)
+}
 
-  if other > count {
-    prove price.numerator * length <= (other + count) * price.denominator
-  } else if other < count {
-    prove price.numerator * length >= (other + count) * price.denominator
-  }
+proof fn changes_pay(
+  price: Price,
+  length: Int,
+  count: Int,
+  other: Int,
+  per_tick: Int,
+  per_unit: Int,
+) {
+  require price.denominator >= 1,
+    count >= 1,
+    other >= 1,
+    per_tick >= 1,
+    is_right_at(price, length, count)
+
+  spec change = count * per_tick - length * per_unit
+  spec other_change = other * per_tick - length * per_unit
+  spec rate = price.numerator * per_tick * per_tick - 2 * price.denominator * per_tick * per_unit
+  claim length * (rate * (other - count))
+    <= price.denominator * (other_change * other_change - change * change)
+
+  squares_pay(price, length, count, other)
+}
+
+proof fn quotients_pay(
+  square: Int,
+  other_square: Int,
+  owed: Int,
+  times: Int,
+  length: Int,
+  rest: Int,
+  parts: Int,
+) {
+  require square >= 0, other_square >= 0, times >= 1, length >= 1, rest >= 1, parts >= 1
+  require length * owed <= times * (other_square - square)
+
+  spec rise = parts * other_square / (length * rest) + 1 - parts * square / (length * rest)
+  claim parts * owed <= times * rest * rise
 }
 
 proof fn frame_pays(
@@ -88,64 +123,6 @@ proof fn frame_pays(
     per_unit * whole,
     parts,
   )
-}
-
-proof fn changes_pay(
-  price: Price,
-  length: Int,
-  count: Int,
-  other: Int,
-  per_tick: Int,
-  per_unit: Int,
-) {
-  require price.denominator >= 1,
-    count >= 1,
-    other >= 1,
-    per_tick >= 1,
-    is_right_at(price, length, count)
-
-  spec change = count * per_tick - length * per_unit
-  spec other_change = other * per_tick - length * per_unit
-  spec rate = price.numerator * per_tick * per_tick - 2 * price.denominator * per_tick * per_unit
-  claim length * (rate * (other - count))
-    <= price.denominator * (other_change * other_change - change * change)
-
-  squares_pay(price, length, count, other)
-  scale_both(
-    price.numerator * length * (other - count),
-    price.denominator * (other * other - count * count),
-    per_tick * per_tick,
-  )
-}
-
-proof fn quotients_pay(
-  square: Int,
-  other_square: Int,
-  owed: Int,
-  times: Int,
-  length: Int,
-  rest: Int,
-  parts: Int,
-) {
-  require square >= 0, other_square >= 0, times >= 1, length >= 1, rest >= 1, parts >= 1
-  require length * owed <= times * (other_square - square)
-
-  spec rise = parts * other_square / (length * rest) + 1 - parts * square / (length * rest)
-  claim parts * owed <= times * rest * rise
-
-  scale_both(length * owed, times * (other_square - square), parts)
-  scale_both(parts * other_square - parts * square, rise * (length * rest), times)
-  cancel(parts * owed, times * rest * rise, length)
-}
-
-proof fn scale_both(less: Int, more: Int, factor: Int) {
-  require less <= more, factor >= 0
-  claim less * factor <= more * factor
-}
-
-proof fn cancel(less: Int, more: Int, factor: Int) {
-  require less * factor <= more * factor, factor >= 1
-  claim less <= more
 }
 
 proof fn frames_pay(
@@ -211,9 +188,4 @@ proof fn exact_is_fair(layer: Layer, tick: Seconds, ticks: [Int]) {
       ticks[giver] * layer.frames[taker] == ticks[taker] * layer.frames[giver]
     }
   }
-}
-
-proof fn fair_keeps_rhythm(layer: Layer, ticks: [Int]) {
-  require is_fair(layer.frames, ticks)
-  claim keeps_rhythm(layer, ticks)
 }

@@ -42,12 +42,10 @@ proof fn euclid_keeps_divisors(a: Int, b: Int, times: Int, divisor: Int) {
   decreases b
   claim times * euclid(a, b) % divisor == 0
 
-  if b > 0 {
-    prove times * (a % b) == divisor * (times * a / divisor - a / b * (times * b / divisor))
-    euclid_keeps_divisors(b, a % b, times, divisor)
-  }
+  if b > 0 { euclid_keeps_divisors(b, a % b, times, divisor) }
 }
 
+// Over one denominator, a × (b / gcd(a, b)) is the least common multiple of a and b.
 proof fn gcd_gives_least_multiple(a: Time, b: Time, times: Int) {
   require is_positive(a), is_positive(b)
   require euclid(a.numerator * b.denominator, b.numerator * a.denominator) >= 1
@@ -66,11 +64,7 @@ proof fn gcd_gives_least_multiple(a: Time, b: Time, times: Int) {
   spec least = Time { numerator: a.numerator * times, denominator: a.denominator }
   euclid_divides(mine, theirs)
   prove theirs == times * common
-  prove times >= 1
-  prove mine == mine / common * common
-  prove mine * times == mine / common * theirs
   is_multiple_by(least, a, times)
-  is_multiple_by(least, b, mine / common)
   prove every other: Time {
     if is_positive(other) and is_multiple(other, a) and is_multiple(other, b) {
       is_multiple(other, least)
@@ -80,16 +74,14 @@ proof fn gcd_gives_least_multiple(a: Time, b: Time, times: Int) {
     spec of_b = count_in(other, b)
     prove other.numerator * a.denominator == of_a * (a.numerator * other.denominator)
     prove other.numerator * b.denominator == of_b * (b.numerator * other.denominator)
-    prove of_a * mine * other.denominator == of_b * theirs * other.denominator
     prove of_a * mine == of_b * theirs
     euclid_keeps_divisors(mine, theirs, of_a, theirs)
     spec of_least = of_a * common / theirs
-    prove of_a * common == of_least * times * common
     prove of_a == of_least * times
-    is_multiple_by(other, least, of_least)
   }
 }
 
+// How many times `part` goes into `time`.
 spec fn count_in(time: Time, part: Time) -> Int {
   time.numerator * part.denominator / max(part.numerator * time.denominator, 1)
 }
@@ -106,10 +98,7 @@ proof fn multiple_of_multiple(a: Time, b: Time, c: Time) {
 
   spec outer = count_in(a, b)
   spec inner = count_in(b, c)
-  prove a.numerator * b.denominator == outer * (b.numerator * a.denominator)
   prove b.numerator * c.denominator == inner * (c.numerator * b.denominator)
-  prove a.numerator * c.denominator * b.denominator
-    == outer * inner * (c.numerator * a.denominator) * b.denominator
   is_multiple_by(a, c, outer * inner)
 }
 
