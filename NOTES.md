@@ -5,7 +5,7 @@ Should two scene lengths whose disruption is exactly equal always tie, so that t
 
 ## Rules that must always hold
 1. Every layer completes a whole number of loops in the scene, and the scene is no longer than the limit.
-2. No frame disappears or changes order.
+2. No frame disappears or changes order, and a frame that was drawn longer than another in its loop never ends up shorter than it.
 3. A locked layer keeps its exact timing.
 4. No loop is stretched or shrunk by more than its artist allows. Stretch limits the whole loop, so a single frame may change by more.
 5. I'm never offered a scene longer than the drawn bound when one within it fits. My fit is the least disruptive within the drawn bound, or within the limit if none is that short. I'm told that nothing fits only when no length up to the limit does. The drawn bound is the exact repeat time as drawn, plus the smallest stretch that any layer allows, where a locked layer counts as 0%.

@@ -49,22 +49,27 @@ The **drawn bound** is the exact repeat time as drawn, plus the smallest stretch
 
 If some length fits that's within both the limit and the drawn bound, ends included, you get the least disruptive of those. Otherwise you get the least disruptive fit up to the limit, if there is one. When that's longer than the drawn bound, the report says `Nothing as short as the drawn scene fits in whole ticks.` after its "Fitted" line, and the exit code is still 0.
 
-The least disruptive fit is the one with the least sum of squared relative changes, with each frame weighted by its part of its loop. Of equal fits, the shortest scene wins. Where the drawn bound doesn't stop it, a higher limit often gives a gentler but longer scene, so set it to the longest that you'd be happy with.
+The least disruptive fit is the one with the least sum of squared relative changes, with each frame weighted by its part of its loop. Each layer's part of that sum is rounded to 18 decimal places, and of fits that are then equal, the shortest scene wins. Where the drawn bound doesn't stop it, a higher limit often gives a gentler but longer scene, so set it to the longest that you'd be happy with.
 
 ## What's proved, and what's tested
 
-Proved, for every scene once it has been read, and for each run that finishes:
+Proved, for every scene once it has been read, and for each run that finishes. src/rules.stet defines the terms.
 - In a fit, every layer completes a whole number of loops, and the scene is within the limit.
 - Every frame gets a length of at least one tick, locked frames keep their exact length, and every other loop stays within its stretch.
+- No other way to share a loop's ticks among its frames is less disruptive. A frame that was drawn longer than another in its loop never ends up shorter than it, and frames drawn alike stay within a tick of each other.
 - It finds no fit only if there is none in whole ticks, with each pass of a loop timed alike.
-- Given the repeat time as drawn, a fit is longer than the drawn bound only if nothing fits within both that and the limit.
-- Given also the scores for each layer's possible loop lengths, the chosen scene length has the least total within the limit and the drawn bound, or within the limit if none that short fits. It's the shortest of equals.
-- Each row of the sheet has the frames that the layers, each played by itself, show for all of that row's ticks.
+- The repeat time as drawn is the first moment at which every layer ends a loop.
+- A fit is longer than the drawn bound only if nothing fits within both that and the limit. The report has the "Nothing as short" line just when it's longer.
+- No fit within the limit and the drawn bound, or within the limit if none is that short, is less disruptive than the frame timings that you get. That's apart from rounding, which is at most 10⁻¹⁸ for each layer and 10⁻²³ for each frame. Of lengths that are equal once they're rounded, the scene has the shortest, and so does each loop.
+- The sheet's rows run from tick 0 to the end of the scene, with no gap or overlap, and the last ends just as every layer ends its last frame. Each row has the frames that the layers, each played by itself, show for all of that row's ticks, and ends only when one of them moves on.
+- The report and the sheet are both made from the fit that was found.
 
-Only tested:
-- That the scores, and the sharing of ticks among frames, really give the least disruption. Small scenes are compared with a model that tries every timing.
-- That the sheet's rows cover the whole scene, with no gap or overlap.
-- Reading the file, the repeat time as drawn, the reasons given for no fit, and all printed text and CSV.
-- That extreme numbers don't overflow. That's also checked at run time.
+The proofs stop where a fit or a row is handed over to be written as text. These are only tested:
+- Reading the file and the options, and all printed text and CSV. Generated scenes are run through the command, and the frame tables and sheets are read back and compared with a slow model.
+- Which of several equal frames get the spare ticks.
+- The reasons given for no fit, the exit codes, and that the CSV is saved whole or not at all.
+- That a run finishes, and that extreme numbers don't overflow. Overflow is also checked at run time, and would stop the run.
+
+The slow model tries every timing. It's also compared with the fit on 4,000 scenes of up to 5 layers and 16 frames each, and that test fails if too few of them reach a rule, such as the drawn bound or a tie.
 
 Time grows with the number of ticks in the limit, or in the drawn bound if something fits within that. A dozen layers at 1 ms take about 0.2 s for a limit of an hour, and 6 s for a day.
