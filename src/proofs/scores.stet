@@ -38,8 +38,7 @@ proof fn two_roundings(change: Int, drawn: Int, whole: Int, parts: Int) {
   spec second_error = rounded * whole - relative * change
 
   // Each rounding is to the nearest whole number.
-  prove -drawn <= 2 * first_error <= drawn
-  prove -whole <= 2 * second_error <= whole
+  prove -drawn <= 2 * first_error <= drawn and -whole <= 2 * second_error <= whole
   scale_both(2 * first_error, drawn, change)
 }
 
