@@ -34,3 +34,8 @@ expect_text sheet.csv '10,100,10,100,2'
 
 expect_exit 1 "$PROGRAM" - --limit 199ms < scene
 expect_text err 'no length up to 199 ms fits'
+
+# The shell may be the one to open the scene.
+cp scene original
+expect_exit 2 "$PROGRAM" - --csv scene < scene
+cmp scene original
