@@ -1,5 +1,6 @@
 // These tests run the real main on a simulated machine.
 import csv
+import file_details
 import random
 import server/scenarios {
   CommandResult, check_all_or_nothing, read_file, run_command, start_command, write_file,
@@ -135,6 +136,31 @@ test "a run that fails leaves the files alone" with scenarios {
     expect run_command("pair --csv ./pair").exit_code == 2
     expect run_command("pair --csv nowhere/sheet").exit_code == 3
     expect read_file("sheet") == "old" and read_file("pair") == pair
+  })
+}
+
+test "however the scene arrives, the sheet isn't saved over any name for it" with scenarios {
+  source = each("-", "pair", "./pair", "soft", "hard")
+  target = each("pair", "./pair", "soft", "hard")
+  with_tool(() => {
+    file_details.make_symlink("pair", "soft")
+    file_details.make_hard_link("pair", "hard")
+    expect run_command("{source} --csv {target}", input: pair) == CommandResult {
+      exit_code: 2,
+      stderr: "loopfit: --csv names the scene file, which would be overwritten\n",
+    }
+
+    expect read_file(target) == pair
+  })
+}
+
+test "any other file is replaced, even one of the scene's size" with scenarios {
+  source = each("-", "pair")
+  size = each(0, pair.size - 1, pair.size, pair.size + 1)
+  with_tool(() => {
+    write_file("sheet", "x".repeat(size))
+    expect run_command("{source} --csv sheet", input: pair) == CommandResult { stdout: pair_report }
+    expect saved_rows("sheet").size == 7
   })
 }
 
