@@ -25,4 +25,4 @@ Should two scene lengths whose disruption is exactly equal always tie, so that t
 - The file is UTF-8, and `#` starts a comment anywhere, even in a name. No two layers may have the same name.
 - To keep the arithmetic exact, a number has at most 12 digits, and as a fraction of a second its terms are at most a billion, as is the sum of a layer's lengths. Stretch is at most 100%.
 - One repeat, such as `8x100`, makes at most 9,999 frames. A layer may have any number of repeats.
-- The CSV has commas, decimal points and a byte-order mark. It's saved whole or not at all, and never over the file that's named as the scene.
+- The CSV has commas, decimal points and a byte-order mark. It's saved whole or not at all, and never over a file that holds exactly the scene that was read, even if that came from standard input.

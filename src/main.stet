@@ -24,9 +24,12 @@ Options is cli.Cli {
 // The ways that a run can fail. Each one holds the message for the user.
 type Failure = no_fit(Text) | bad_input(Text) | write_failed(Text)
 
-fn read_scene(file: cli.FileOrDash) -> Scene {
-  contents = io.reader_or_stdin(file.path()).read_all() catch e { fail Failure.bad_input("{e}") }
-  scene_file.parse(contents) catch mistake {
+fn read_source(file: cli.FileOrDash) -> List<u8> {
+  io.reader_or_stdin(file.path()).read_all() catch e { fail Failure.bad_input("{e}") }
+}
+
+fn parse_scene(source: [u8]) -> Scene {
+  scene_file.parse(source) catch mistake {
     place = if mistake.line is some(line) { "line {line}: " } else { "" }
     fail Failure.bad_input("{place}{mistake.message}")
   }
@@ -44,11 +47,16 @@ fn apply_options(edit scene: Scene, options: Options) {
   }
 }
 
-fn refuse_to_overwrite_scene(options: Options) {
-  scene_path = options.scene.path() else return
-  csv = options.csv else return
-  is_same = io.is_same_file(scene_path, csv.path()) catch e { fail Failure.bad_input("{e}") }
-  if is_same {
+// Only a regular file is read, since a pipe or a terminal would wait for input.
+fn file_holds(path: Path, contents: [u8]) -> Bool {
+  stat = io.stat(path) else return false
+  stat.kind == :file and stat.size == contents.size and io.read(path) == contents
+}
+
+// This goes by what the file holds, since a scene that comes through a pipe has no path to compare.
+fn refuse_to_overwrite_scene(csv: Path, source: [u8]) {
+  is_scene = file_holds(csv, source) catch e { fail Failure.bad_input("{e}") }
+  if is_scene {
     fail Failure.bad_input("--csv names the scene file, which would be overwritten")
   }
 }
@@ -77,16 +85,16 @@ fn run(options: Options) {
   claim before sheet.each_row(shown, _) { last fit.fit returned found and identical(found, shown) }
   claim if succeeds { sheet.each_row returned _ and sheet.each_row.calls.size == 1 }
 
-  var scene = read_scene(options.scene)
+  source = read_source(options.scene)
+  var scene = parse_scene(source)
   apply_options(edit scene, options)
-  refuse_to_overwrite_scene(options)
+  csv = options.csv?.path()
+  if csv is some(path) { refuse_to_overwrite_scene(path, source) }
   fitted = fit.fit(scene) catch reason {
     fail Failure.no_fit(report.describe_no_fit(scene, reason))
   }
 
-  write_fit(scene, fitted, options.csv?.path()) catch e {
-    fail Failure.write_failed("can't write: {e}")
-  }
+  write_fit(scene, fitted, csv) catch e { fail Failure.write_failed("can't write: {e}") }
 }
 
 fn report_error(exit_code: u8, message: Str) -> u8 {

@@ -150,7 +150,7 @@ test "however the scene arrives, the sheet isn't saved over any name for it" wit
       stderr: "loopfit: --csv names the scene file, which would be overwritten\n",
     }
 
-    expect read_file(target) == pair
+    expect [io.read_text("pair"), io.read_text("soft"), io.read_text("hard")] == [pair, pair, pair]
   })
 }
 
