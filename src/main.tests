@@ -139,6 +139,17 @@ test "a run that fails leaves the files alone" with scenarios {
   })
 }
 
+test "a sheet in a folder that I may not enter exits with 3" with scenarios {
+  with_tool(() => {
+    write_file("theirs/sheet", "old")
+    file_details.chmod("theirs", 0)
+    expect run_command("pair --csv theirs/sheet") == CommandResult {
+      exit_code: 3,
+      stderr: "loopfit: can't write: \"theirs/sheet\": access is denied\n",
+    }
+  })
+}
+
 test "however the scene arrives, the sheet isn't saved over any name for it" with scenarios {
   source = each("-", "pair", "./pair", "soft", "hard")
   target = each("pair", "./pair", "soft", "hard")
