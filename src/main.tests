@@ -150,6 +150,25 @@ test "a sheet in a folder that I may not enter exits with 3" with scenarios {
   })
 }
 
+// The scene comes from standard input, so every call to the disk is for the sheet.
+test "whichever call to the disk fails, the scene isn't blamed" with scenarios {
+  failing_call = each(0..30)
+  with_tool(() => {
+    write_file("sheet", "x".repeat(pair.size))
+    scenarios.main_host().edit_disk(disk => { disk.failing_calls = [failing_call] })
+    ended = run_command("- --csv sheet", input: pair)
+    if ended.exit_code == 0 {
+      expect saved_rows("sheet").size == 7
+    } else {
+      expect ended.exit_code == 3 and ended.stderr.contains("loopfit: can't write: ")
+    }
+
+    // The first call is reached, and the last is past the end of the run.
+    if failing_call == 0 { expect ended.exit_code == 3 }
+    if failing_call == 29 { expect ended.exit_code == 0 }
+  })
+}
+
 test "however the scene arrives, the sheet isn't saved over any name for it" with scenarios {
   source = each("-", "pair", "./pair", "soft", "hard")
   target = each("pair", "./pair", "soft", "hard")
