@@ -22,7 +22,7 @@ The first run prints this, with the other layers and the rest of the sheet:
             0      0.000         10  166.667      1        1         1      1
            10    166.667         10  166.667      1        2         1      1
 
-`--tick` and `--limit` replace the file's values, `--csv` saves the sheet in place of printing it, and `-` reads the scene from standard input. The exit code is 0 for a fit, 1 if no length fits (it says what's in the way), 2 for a mistake in the input, and 3 if the sheet can't be saved.
+`--tick` and `--limit` replace the file's values, `--csv` saves the sheet in place of printing it, and `-` reads the scene from standard input. The exit code is 0 for a fit, 1 if no length fits (it says what's in the way), 2 for a mistake in the input, and 3 if the sheet can't be saved or the report can't be printed.
 
 ## The scene file
 

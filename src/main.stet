@@ -55,7 +55,7 @@ fn file_holds(path: Path, contents: [u8]) -> Bool {
 
 // This goes by what the file holds, since a scene that comes through a pipe has no path to compare.
 fn refuse_to_overwrite_scene(csv: Path, source: [u8]) {
-  is_scene = file_holds(csv, source) catch e { fail Failure.bad_input("{e}") }
+  is_scene = file_holds(csv, source) catch e { fail Failure.write_failed("{e}") }
   if is_scene {
     fail Failure.bad_input("--csv names the scene file, which would be overwritten")
   }
@@ -94,7 +94,7 @@ fn run(options: Options) {
     fail Failure.no_fit(report.describe_no_fit(scene, reason))
   }
 
-  write_fit(scene, fitted, csv) catch e { fail Failure.write_failed("can't write: {e}") }
+  write_fit(scene, fitted, csv) catch e { fail Failure.write_failed("{e}") }
 }
 
 fn report_error(exit_code: u8, message: Str) -> u8 {
@@ -108,7 +108,7 @@ fn main() -> u8 {
     return match failure {
       :no_fit(message) => report_error(1, message)
       :bad_input(message) => report_error(2, message)
-      :write_failed(message) => report_error(3, message)
+      :write_failed(message) => report_error(3, "can't write: {message}")
     }
   }
 
