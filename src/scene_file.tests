@@ -39,6 +39,11 @@ test "a file from Windows reads the same" {
   expect parse("\u{feff}" + beach.replace("\n", "\r\n")) == parse(beach)
 }
 
+test "a comment doesn't swallow a layer that was pasted with bare carriage returns" {
+  pasted = "\n# do Caio\rlayer sol\rlengths 700 ms\rlocked\r"
+  expect parse(beach + pasted).layers.map(layer => layer.name) == ["ondas do mar", "pássaro", "sol"]
+}
+
 fn is_refused(contents: [u8], line: Int?, words: Str) -> Bool {
   _ = parse(contents) catch mistake {
     return mistake.line == line and mistake.message.contains(words)
