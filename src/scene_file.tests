@@ -52,6 +52,16 @@ fn is_refused(contents: [u8], line: Int?, words: Str) -> Bool {
   false
 }
 
+// These are all the breaks that Unicode says must begin a new line.
+test "a file reads the same, and has the same line numbers, with any mix of line breaks" {
+  breaks = ["\n", "\r\n", "\r", "\u{b}", "\u{c}", "\u{85}", "\u{2028}", "\u{2029}"]
+  mix = [each(breaks), each(breaks)]
+  var contents = ""
+  for at, line in beach.lines() { contents.add("{line} # note{mix[at % 2]}") }
+  expect parse(contents) == parse(beach)
+  expect is_refused(contents + "speed 3", 12, "expected tick, limit")
+}
+
 test "a mistake is reported with its line" {
   expect is_refused("tick 1ms\nspeed 3", 2, "expected tick, limit")
   expect is_refused("tick fast", 1, "expected a duration or a rate")
