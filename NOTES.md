@@ -22,7 +22,7 @@ Should two scene lengths whose disruption is exactly equal always tie, so that t
 - Frames are numbered from 1, and ticks from 0. A row of the sheet begins whenever any layer begins a frame.
 - Printed times are rounded to three places. The tick counts are exact. A year is 365 days.
 - A point or a comma in a number is always a decimal mark, and never separates thousands.
-- The file is UTF-8, and `#` starts a comment anywhere, even in a name. No two layers may have the same name.
+- The file is UTF-8, and `#` starts a comment anywhere, even in a name. Any of Unicode's line breaks ends a line, even a bare carriage return. No two layers may have the same name.
 - To keep the arithmetic exact, a number has at most 12 digits, and as a fraction of a second its terms are at most a billion, as is the sum of a layer's lengths. Stretch is at most 100%.
 - One repeat, such as `8x100`, makes at most 9,999 frames. A layer may have any number of repeats.
 - The CSV has commas, decimal points and a byte-order mark. It's saved whole or not at all, and never over a file that holds exactly the scene that was read, even if that came from standard input.

@@ -18,7 +18,8 @@ data Draft { tick: Seconds? = none, limit: Seconds? = none, layers: List<LayerDr
 
 pub fn parse(contents: [u8]) -> Scene {
   var draft = Draft {}, line = 0
-  for bytes in (contents.strip_prefix("\u{feff}") else contents).split('\n') {
+  lines = with_plain_breaks(contents.strip_prefix("\u{feff}") else contents)
+  for bytes in lines.split('\n') {
     line += 1
     draft.read_line(bytes.cut('#').0, line) catch e {
       message = match e {
@@ -31,6 +32,16 @@ pub fn parse(contents: [u8]) -> Scene {
   }
 
   draft.finish()
+}
+
+// CR LF comes before CR, so that it counts as one break.
+const other_breaks = ["\r\n", "\r", "\u{b}", "\u{c}", "\u{85}", "\u{2028}", "\u{2029}"]
+
+// Makes every line break an LF, so that a comment can't hide what an editor shows on the next line.
+fn with_plain_breaks(contents: [u8]) -> List<u8> {
+  var plain = copy contents
+  for line_break in other_breaks { plain = plain.replace(line_break, "\n") }
+  plain
 }
 
 fn Draft.read_line(edit self, bytes: [u8], line: Int) {
