@@ -94,6 +94,13 @@ test "input that can't be used exits with 2" with scenarios {
   })
 }
 
+test "a bad length can't turn my terminal's text invisible" with scenarios {
+  with_tool(() => {
+    ended = run_command("-", input: pair.replace("210", "\u{1b}[8m"))
+    expect ended.exit_code == 2 and not ended.stderr.contains("\u{1b}")
+  })
+}
+
 test "a reader that goes away ends the tool with 141" with scenarios {
   with_tool(() => {
     process = start_command("pair")
