@@ -101,6 +101,17 @@ test "a bad length can't turn my terminal's text invisible" with scenarios {
   })
 }
 
+test "no control character is printed, wherever it is in the scene" with scenarios {
+  control = each("\u{1b}[8m", "\u{7}", "\u{202e}")
+  with_tool(() => {
+    for at in 0..=pair.size {
+      ended = run_command("-", input: concat([pair.bytes[..at], control, pair.bytes[at..]]))
+      printed = ended.stdout + ended.stderr
+      expect printed.char_list().all(c => c == '\n' or not c.is_unsafe_to_print())
+    }
+  })
+}
+
 test "a reader that goes away ends the tool with 141" with scenarios {
   with_tool(() => {
     process = start_command("pair")
