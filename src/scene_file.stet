@@ -1,4 +1,5 @@
 // Reads a scene file, whose format README.md describes.
+import printf
 import unicode
 import ./scene { Frames, Layer, Scene, Stretch }
 import ./units { Seconds, Term, max_term }
@@ -112,7 +113,8 @@ fn parse_frames(words: [Str]) -> Frames {
   var frames = List<Term>(), total = 0
   for word in words {
     (count, length) = parse_run(word) else fail BadLine {
-      message: "\"{word}\" isn't a length: expected a whole number above 0, or a repeat like 8x100",
+      message: "\"{printf.replace_control_chars(word)}\" isn't a length: "
+        + "expected a whole number above 0, or a repeat like 8x100",
     }
 
     if count > max_repeat {
