@@ -57,6 +57,12 @@ test "each blocked layer gets its own reason" {
     ]
 }
 
+test "a loop that's within the limit as drawn isn't called too long for it" {
+  expect reasons("layer a; lengths 120x8 ms; stretch 25%") == [
+    "a (may stretch 25%): its loop of 960 ms passes the limit once it's made of whole ticks of 10 ms. Try a longer limit, or a finer tick.",
+  ]
+}
+
 test "locked layers are blamed only when they clash by themselves" {
   expect reasons("layer a; lengths 300 ms; locked; layer b; lengths 700 ms; locked")
     == ["The locked layers alone take 2.1 s to repeat. Raise the limit, or unlock one."]
