@@ -1,3 +1,5 @@
+import random
+import ./model { LayerSketch, Sketch }
 import ./scene { Frames }
 import ./scene_file
 import ./sheet_text
@@ -70,6 +72,68 @@ test "locked layers are blamed only when they clash by themselves" {
   expect reasons("layer a; lengths 1000 ms; {first}; layer b; lengths 700 ms; stretch 5%") == [
     "Each layer fits by itself, but not all together. Try a longer limit, more stretch or a finer tick.",
   ]
+}
+
+table Reason        | words: Str {
+  frame_off_ticks   | "which can't be made of whole ticks"
+  loop_off_ticks    | "s can't be made of whole ticks"
+  too_few_ticks     | "has too few ticks"
+  too_long_as_drawn | "can't be played once within the limit"
+  too_long_in_ticks | "passes the limit once it's made of whole ticks"
+  locked_clash      | "The locked layers alone"
+  clash             | "Each layer fits by itself"
+}
+
+fn Reason.is_true(self, sketch: Sketch, layer: LayerSketch, line: Str) -> Bool {
+  tick = sketch.tick()
+  limit = sketch.limit_ms * 3
+  drawn = layer.drawn().sum()
+  locked = Sketch { ..sketch, layers: sketch.layers.filter(other => other.percent is none) }
+  match self {
+    :frame_off_ticks => layer.percent is none and any at, length in layer.drawn() {
+      length % tick != 0 and line.contains("frame {at + 1} lasts")
+    }
+    :loop_off_ticks => layer.choices(tick).is_empty() and drawn % tick != 0
+    :too_few_ticks => layer.choices(tick).is_empty() and drawn < layer.lengths.size * tick
+    :too_long_as_drawn => drawn > limit
+    :too_long_in_ticks => drawn <= limit and not layer.choices(tick).is_empty()
+    :locked_clash => locked.repeat() > limit
+    :clash => locked.repeat() <= limit
+  }
+}
+
+test "just the layers that fit nothing are named, and every reason is true of the scene" {
+  set_time_limit(120s)
+  var rng = random.new(1), seen = Set<Reason>()
+  for _ in 0..4000 {
+    sketch = Sketch { ..model.random_sketch(edit rng), limit_ms: 1 + rng.below(600) }
+    drawn = scene_file.parse(sketch.file())
+    _ = fit.fit(drawn) catch no_fit {
+      lines = describe_no_fit(drawn, no_fit).lines()[1..].map(line => "{line.trim()}")
+      seen.extend(expect_true_reasons(sketch, lines))
+    }
+  }
+
+  expect Reason.all.filter(reason => not seen.has(reason)) == []
+}
+
+fn expect_true_reasons(sketch: Sketch, lines: [Text]) -> List<Reason> {
+  blocked = List.filled_by(sketch.layers.size, at => at).filter(at => {
+    sketch.layers[at].choices(sketch.tick()).all(choice => choice.ticks > sketch.limit())
+  })
+
+  // If no layer is blocked, there's one line, about them all.
+  expect lines.size == max(blocked.size, 1)
+  var given = List<Reason>()
+  for at, line in lines {
+    if blocked.get(at) is some(layer) { expect line.starts_with("l{layer} (") }
+    reason = Reason.all.first_where(known => line.contains(known.words))
+      else panic("every reason is in the table")
+    expect reason.is_true(sketch, sketch.layers[blocked.get(at) else 0], line)
+    given.push(reason)
+  }
+
+  given
 }
 
 // Every term is at one end of its range, or is a large prime. The limit is a few ticks, or as near
