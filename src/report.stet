@@ -77,7 +77,7 @@ fn frame_table(layer: Layer, ticks: [Int], tick: Seconds) -> Text {
 pub fn describe_no_fit(scene: Scene, no_fit: NoFit) -> Text {
   reasons = match no_fit {
     :layers_blocked(blocked) =>
-      blocked.map(each => describe_obstacle(scene.layers[each.layer], each.obstacle, scene.tick))
+      blocked.map(each => describe_obstacle(scene.layers[each.layer], each.obstacle, scene))
     :no_shared_length => [describe_clash(scene)]
   }
 
@@ -86,9 +86,9 @@ pub fn describe_no_fit(scene: Scene, no_fit: NoFit) -> Text {
   text
 }
 
-fn describe_obstacle(layer: Layer, obstacle: Obstacle, tick: Seconds) -> Text {
+fn describe_obstacle(layer: Layer, obstacle: Obstacle, scene: Scene) -> Text {
   drawn = Span.of(layer.frames.sum(), layer.unit)
-  ticks = "ticks of {Span.of(1, tick)}"
+  ticks = "ticks of {Span.of(1, scene.tick)}"
   reason = match obstacle {
     :locked_between_ticks(frame) => {
       length = Span.of(layer.frames[frame], layer.unit)
@@ -98,7 +98,10 @@ fn describe_obstacle(layer: Layer, obstacle: Obstacle, tick: Seconds) -> Text {
       "its loop of {drawn} can't be made of whole {ticks}. Try a finer tick, or more stretch."
     :more_frames_than_ticks =>
       "its loop of {drawn} has too few {ticks} to give one to each frame. Try a finer tick."
-    :longer_than_limit => "its loop of {drawn} can't be played once within the limit."
+    :longer_than_limit if drawn.is_longer_than(Span.of(1, scene.limit)) =>
+      "its loop of {drawn} can't be played once within the limit."
+    :longer_than_limit => "its loop of {drawn} passes the limit once it's made of whole {ticks}. "
+      + "Try a longer limit, or a finer tick."
   }
 
   "{layer.name} ({allowance(layer.stretch)}): {reason}"
