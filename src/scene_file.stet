@@ -15,7 +15,13 @@ const max_repeat = 9999
 
 data Timing { frames: Frames, unit: Seconds }
 data LayerDraft { name: Text, line: Int, timing: Timing? = none, stretch: Stretch? = none }
-data Draft { tick: Seconds? = none, limit: Seconds? = none, layers: List<LayerDraft> = [] }
+
+data Draft {
+  tick: Seconds? = none,
+  limit: Seconds? = none,
+  layers: List<LayerDraft> = [],
+  names: Set<Text> = Set(),
+}
 
 pub fn parse(contents: [u8]) -> Scene {
   var draft = Draft {}, line = 0
@@ -74,7 +80,7 @@ fn Draft.begin_layer(edit self, written_name: Str, line: Int) {
     fail BadLine { message: "the layer's name has a control character in it" }
   }
 
-  if @layers.any(layer => layer.name == name) {
+  if not @names.add(name) {
     fail BadLine { message: "there's already a layer named \"{name}\"" }
   }
 
