@@ -85,6 +85,25 @@ fn run(options: Options) {
   claim before sheet.each_row(shown, _) { last fit.fit returned found and identical(found, shown) }
   claim if succeeds { sheet.each_row returned _ and sheet.each_row.calls.size == 1 }
 
+  // The sheet's times and names are from the scene that was fitted.
+  claim before sheet_text.write_table(shown, _, _) {
+    last fit.fit(solved) returned _ and identical(solved, shown)
+  }
+
+  claim before sheet_text.write_csv(shown, _, _) {
+    last fit.fit(solved) returned _ and identical(solved, shown)
+  }
+
+  // No file is changed unless there's a fit, and the file has been checked against the scene.
+  claim never uses files except [files.read, io.save_or_print]
+  claim before io.save_or_print(saved, _) {
+    fit.fit returned _
+      and last read_source returned source_read
+      and last refuse_to_overwrite_scene(checked, against) returned _
+      and identical(saved, some(checked))
+      and against == source_read
+  }
+
   source = read_source(options.scene)
   var scene = parse_scene(source)
   apply_options(edit scene, options)
