@@ -3,6 +3,10 @@
 ## Open questions about the spec
 Should two scene lengths whose disruption is exactly equal always tie, so that the shorter wins? Each layer's disruption is rounded to 18 places before they're added, and that can split such a tie. At 60 Hz with a limit of 1067ms, layers of `2 2 5` and `6 4 3` at 12fps and 50% get 52 ticks, though 51 is exactly as gentle. It happened in 2 of about 80,000 small random scenes. The rounding is kept for now, since the fit is no more disruptive, and exact ties would take fractions of any size in the search.
 
+Should equal frames' spare ticks be spaced evenly around the loop? Today's order ignores that the last frame is followed by the first. At 10 ms, `5x1 at 12fps` with 1% becomes 90 80 80 80 90 ms, so its two long frames play back to back. An even spacing would be just as gentle by rule 8, but it would change the sheet that the owner gave for six frames, which has 1 and 5 long and not 1 and 4. So the order is kept.
+
+Should numbers be written the Brazilian way? The report says "1,250 loops", though a comma in the scene file is a decimal mark. The CSV has commas between cells and times such as 166.667, while a spreadsheet that's set up for Brazil expects semicolons and 166,667. Both are kept, since the owner asked that they keep their form.
+
 ## Rules that must always hold
 1. Every layer completes a whole number of loops in the scene, and the scene is no longer than the limit.
 2. No frame disappears or changes order, and a frame that was drawn longer than another in its loop never ends up shorter than it.
@@ -17,11 +21,11 @@ Should two scene lengths whose disruption is exactly equal always tie, so that t
 - A scene needs `tick` and `limit` lines even if options replace them, and each layer needs `lengths`, and `stretch` or `locked`. Nothing has a default.
 - A locked frame that isn't a whole number of ticks means that nothing fits. It's never rounded.
 - If a frame is much shorter than a tick, it still gets one, and the loop's other frames give up the time.
-- Frames of equal length take spare ticks in an order that spreads them along the loop.
+- Frames of equal length take spare ticks in a fixed order that skips along the loop: 1, 5, 3, 7, 2, 6, 4, 8 for eight frames.
 - Disruption is compared to 18 decimal places for each layer. If two lengths for one loop tie, the shorter wins.
 - Frames are numbered from 1, and ticks from 0. A row of the sheet begins whenever any layer begins a frame.
 - Printed times are rounded to three places. The tick counts are exact. A year is 365 days.
-- A point or a comma in a number is always a decimal mark, and never separates thousands.
+- In the scene file and the options, a point or a comma in a number is always a decimal mark, and never separates thousands.
 - The file is UTF-8, and `#` starts a comment anywhere, even in a name. Any of Unicode's line breaks ends a line, even a bare carriage return. No two layers may have the same name.
 - To keep the arithmetic exact, a number has at most 12 digits, and as a fraction of a second its terms are at most a billion, as is the sum of a layer's lengths. Stretch is at most 100%.
 - One repeat, such as `8x100`, makes at most 9,999 frames. A layer may have any number of repeats.

@@ -43,6 +43,8 @@ The first run prints this, with the other layers and the rest of the sheet:
 
 Stretch limits the length of the whole loop. A single frame can change by more, since it's rounded to ticks and gets at least one. `stretch 0%` keeps a loop's length but lets its frames be rounded, which `locked` doesn't. Every pass of a loop has the same timing.
 
+Times are read exactly but printed rounded, so write a screen's tick as `60hz`. A locked refresh doesn't fit a tick of `16.667ms`.
+
 ## Which fit you get
 
 The **drawn bound** is the exact repeat time as drawn, plus the smallest stretch that any layer allows. A locked layer counts as 0%. So 500 ms, with layers at 2% and 5%, gives 510 ms.
@@ -62,14 +64,15 @@ Proved, for every scene once it has been read, and for each run that finishes. s
 - A fit is longer than the drawn bound only if nothing fits within both that and the limit. The report has the "Nothing as short" line just when it's longer.
 - No fit within the limit and the drawn bound, or within the limit if none is that short, is less disruptive than the frame timings that you get. That's apart from rounding, which is at most 10⁻¹⁸ for each layer and 10⁻²³ for each frame. Of lengths that are equal once they're rounded, the scene has the shortest, and so does each loop.
 - The sheet's rows run from tick 0 to the end of the scene, with no gap or overlap, and the last ends just as every layer ends its last frame. Each row has the frames that the layers, each played by itself, show for all of that row's ticks, and ends only when one of them moves on.
-- The report and the sheet are both made from the fit that was found.
+- The report and the sheet are both made from the fit that was found, and the scene that it was found for.
+- No file is changed unless a fit was found and the check against overwriting the scene has passed.
 
 The proofs stop where a fit or a row is handed over to be written as text. These are only tested:
 - Reading the file and the options, and all printed text and CSV. Generated scenes are run through the command, and the frame tables and sheets are read back and compared with a slow model.
 - Which of several equal frames get the spare ticks.
-- The reasons given for no fit, the exit codes, and that the CSV is saved whole or not at all.
+- The reasons given for no fit, the exit codes, that the CSV is saved whole or not at all, and that the check against overwriting recognizes the scene's file.
 - That a run finishes, and that extreme numbers don't overflow. Overflow is also checked at run time, and would stop the run.
 
 The slow model tries every timing. It's also compared with the fit on 4,000 scenes of up to 5 layers and 16 frames each, and that test fails if too few of them reach a rule, such as the drawn bound or a tie.
 
-Time grows with the number of ticks in the limit, or in the drawn bound if something fits within that. A dozen layers at 1 ms take about 0.2 s for a limit of an hour, and 6 s for a day.
+Time grows with the number of ticks in the limit, or in the drawn bound if something fits within that. A dozen layers at 1 ms take about 0.2 s for a limit of an hour, and 6 s for a day. Very long loops cost more, and memory grows with the ticks that they may stretch by: one that lasts a day, at 1 ms and 5%, takes about 15 s and 190 MB.
