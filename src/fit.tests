@@ -38,13 +38,13 @@ test "every blocked layer is reported" {
 }
 
 // Each of these has two lengths whose disruption is exactly equal: 51 and 52 ticks, and 78 and 84.
-test "disruption is compared after each layer's is rounded, which can split a tie" {
+test "of two scenes that are exactly as gentle, the shorter wins" {
   expect fit_of("""
     tick 60hz; limit 1067ms
     layer a; lengths 2 2 5 at 12fps; stretch 50%
     layer b; lengths 6 4 3 at 12fps; stretch 50%
     """).length
-    == 52
+    == 51
   expect fit_of("""
     tick 60hz; limit 1434ms
     layer a; lengths 1 5 at 12fps; stretch 50%
@@ -52,7 +52,18 @@ test "disruption is compared after each layer's is rounded, which can split a ti
     layer c; lengths 3x6 at 12fps; stretch 20%
     layer d; lengths 3 4 at 12fps; stretch 25%
     """).length
-    == 84
+    == 78
+}
+
+// Loops of 525 and 625 ticks both have a disruption of 4913 / 2¹⁹, which is halfway between two
+// scores. So the least error in a frame's score decides which way it's rounded.
+test "of two loops that are exactly as gentle, the shorter wins" {
+  found = fit_of("""
+    tick 25ms; limit 6min
+    layer a; lengths 56x256 ms; stretch 10%
+    layer b; lengths 328125 ms; locked
+    """)
+  expect found.layers[0].ticks.sum() == 525
 }
 
 // Returns the model's candidates, best first.

@@ -446,6 +446,92 @@ test "a fit past the drawn bound says that nothing shorter fits" with scenarios 
   })
 }
 
+test "a scene isn't a tick longer than one that's exactly as gentle" with scenarios {
+  input = """
+    tick 60hz
+    limit 1067ms
+    layer vela
+      lengths 2 2 5 at 12fps
+      stretch 50%
+    layer rede
+      lengths 6 4 3 at 12fps
+      stretch 50%
+    """
+  stdout = """
+    As drawn, the scene repeats every 9.75 s.
+    Fitted, it repeats every 850 ms (51 ticks of 16.667 ms).
+
+    vela: 1 loop of 850 ms, was 750 ms (+13.33%, may stretch 50%)
+      frame   was ms   now ms  ticks   change
+      1-2    166.667  183.333     11  +10.00%
+      3      416.667  483.333     29  +16.00%
+
+    rede: 1 loop of 850 ms, was 1.083 s (-21.54%, may stretch 50%)
+      frame   was ms   now ms  ticks   change
+      1      500.000  383.333     23  -23.33%
+      2      333.333  266.667     16  -20.00%
+      3      250.000  200.000     12  -20.00%
+
+    """
+  with_tool(() => {
+    expect run_command("- --csv sheet.csv", input: input) == CommandResult { stdout }
+  })
+}
+
+test "a scene isn't half as long again as one that's exactly as gentle" with scenarios {
+  input = """
+    tick 20ms
+    limit 8s
+    layer farol
+      lengths 25 25 2x5 at 50hz
+      stretch 25%
+    layer gaivota
+      lengths 1 1 3x2 1 1 1 at 12fps
+      stretch 10%
+    layer raio
+      lengths 200 80 4x3 ms
+      stretch 50%
+    layer ondas
+      lengths 50 50 100 500 50 4x500 ms
+      stretch 5%
+    """
+  stdout = """
+    As drawn, the scene repeats every 1 h 20 min 18 s.
+    Fitted, it repeats every 5.4 s (270 ticks of 20 ms).
+
+    farol: 5 loops of 1.08 s, was 1.2 s (-10.00%, may stretch 25%)
+      frame  was ms  now ms  ticks   change
+      1-2       500     460     23   -8.00%
+      3-4       100      80      4  -20.00%
+
+    gaivota: 6 loops of 900 ms, was 916.667 ms (-1.82%, may stretch 10%)
+      frame   was ms  now ms  ticks  change
+      1-2     83.333      80      4  -4.00%
+      3      166.667     180      9  +8.00%
+      4-5    166.667     160      8  -4.00%
+      6-8     83.333      80      4  -4.00%
+
+    raio: 15 loops of 360 ms, was 292 ms (+23.29%, may stretch 50%)
+      frame  was ms  now ms  ticks    change
+      1         200     200     10
+      2          80      80      4
+      3-6         3      20      1  +566.67%
+
+    ondas: 2 loops of 2.7 s, was 2.75 s (-1.82%, may stretch 5%)
+      frame  was ms  now ms  ticks   change
+      1-2        50      40      2  -20.00%
+      3         100     100      5
+      4         500     500     25
+      5          50      40      2  -20.00%
+      6-8       500     500     25
+      9         500     480     24   -4.00%
+
+    """
+  with_tool(() => {
+    expect run_command("- --csv sheet.csv", input: input) == CommandResult { stdout }
+  })
+}
+
 // The proofs begin after the file is read, and end before the text is written. This goes from the
 // one to the other, and judges the numbers that an artist would copy.
 test "what's printed and saved is the model's fit, frame by frame" (seed: u64) with scenarios {
