@@ -2,8 +2,8 @@
 part proofs/fit
 
 import ./rules {
-  allows, fine_disruption, is_as_gentle, is_gentlest, is_seamless, is_within_drawn_bound,
-  is_within_limit, keeps_rhythm, rounding, scene_disruption,
+  allows, fine_disruption, is_as_gentle, is_best_loop_for, is_gentlest, is_seamless,
+  is_within_drawn_bound, is_within_limit, keeps_rhythm, rounding, scene_disruption,
 }
 import ./scene { Layer, Scene }
 import ./search { Menu }
@@ -42,6 +42,17 @@ spec fn is_rival(scene: Scene, repeat: Span, length: Int, chosen: Int) -> Bool {
   is_within_drawn_bound(scene, repeat, length) or not is_within_drawn_bound(scene, repeat, chosen)
 }
 
+// No fit that competes with this one is less disruptive. Rounding is let off, so this holds for
+// every fit that has exactly the least disruption.
+spec fn is_least_disruptive(scene: Scene, repeat: Span, length: Int, timings: [List<Int>]) -> Bool {
+  is_seamless(scene, length, timings) and every other: Int, rivals: List<List<Int>> {
+    if is_seamless(scene, other, rivals) and is_rival(scene, repeat, other, length) {
+      scene_disruption(scene, timings)
+        <= scene_disruption(scene, rivals) + scene.layers.sum(layer => layer.frames.size)
+    }
+  }
+}
+
 pub fn fit(scene: Scene) -> Fit {
   require not scene.layers.is_empty()
   claim if succeeds {
@@ -76,6 +87,27 @@ pub fn fit(scene: Scene) -> Fit {
       if is_seamless(scene, length, timings)
           and is_rival(scene, repeat_time(scene.layers), length, result.length) {
         is_as_gentle(scene, result.timings(), timings)
+      }
+    }
+  }
+
+  // The scene is no longer than any of the least disruptive fits that compete.
+  claim if succeeds {
+    every length: Int, timings: List<List<Int>> {
+      if is_least_disruptive(scene, repeat_time(scene.layers), length, timings)
+          and is_rival(scene, repeat_time(scene.layers), length, result.length) {
+        result.length <= length
+      }
+    }
+  }
+
+  // Nor is a loop longer than any of the least disruptive ones for that scene.
+  claim if succeeds {
+    every at, layer in scene.layers {
+      every ticks: List<Int> {
+        if is_best_loop_for(result.length, layer, scene.tick, ticks) {
+          result.layers[at].ticks.sum() <= ticks.sum()
+        }
       }
     }
   }

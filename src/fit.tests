@@ -147,6 +147,50 @@ test "matches the model on short loops that repeat early" {
   }
 }
 
+// Random scenes seldom tie unless each layer does. These are ties in which one layer gains just
+// what the other loses, which rounding would split either way.
+test "matches the model wherever two layers' changes cancel out" {
+  set_time_limit(120s)
+  var layers = List<LayerSketch>()
+  for a in 0..=6 {
+    for b in a..=6 {
+      for c in max(b, 1)..=6 {
+        lengths = [a, b, c].filter(length => length > 0)
+        layers.push(LayerSketch { lengths, rate: 12, percent: 50 })
+      }
+    }
+  }
+
+  tick_rate = each<Rate>(15, 24)
+  var ties = 0
+  for at, first in layers {
+    for second in layers[..at] {
+      sketch = Sketch { layers: [first, second], tick_rate, limit_ms: 2000 }
+      for length in lengths_that_tie_by_trading(sketch) {
+        expect_as_model(Sketch { ..sketch, limit_ms: (length * sketch.tick()).ceil_div(3) })
+        ties += 1
+      }
+    }
+  }
+
+  expect ties >= 90
+}
+
+// Returns the lengths that are as gentle as the best shorter one, but not layer by layer.
+fn lengths_that_tie_by_trading(sketch: Sketch) -> List<Int> {
+  candidates = sketch.candidates().sorted_by(candidate => candidate.length)
+  var lengths = List<Int>(), leader = 0
+  for at, next in candidates {
+    best = candidates[leader]
+    if next.score < best.score { leader = at }
+    if next.score == best.score and next.loops[0][0].score != best.loops[0][0].score {
+      lengths.push(next.length)
+    }
+  }
+
+  lengths
+}
+
 test "matches the model on larger scenes" (seed: u64) {
   var rng = random.new(seed)
   expect_as_model(model.random_sketch(edit rng))

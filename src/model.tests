@@ -1,5 +1,6 @@
 // A slow model of the spec, which shares nothing with the program. It counts in steps of 1/3000 s,
-// and tries every length, every number of loops and every way to share the ticks.
+// and tries every length, every number of loops and every way to share the ticks. It never rounds
+// a disruption, so that it sees every tie.
 import random
 
 pub type Rate = Int where it >= 1 and 3000 % it == 0
@@ -9,10 +10,11 @@ pub data LayerSketch { lengths: List<Int>, rate: Rate, percent: Int? }
 
 pub data Sketch { layers: List<LayerSketch>, tick_rate: Rate, limit_ms: Int }
 
-// One way to play a layer, or the whole scene. `score` is its disruption to 18 decimal places.
-pub data Choice { ticks: Int, score: i128 }
+// One way to play a layer. `score` is its disruption, times the layer's `denominator`.
+pub data Choice { ticks: Int, score: Int }
 
 // `loops` has each layer's best loops for a scene of this length. Any but the first is a tie.
+// `score` is the scene's disruption, times a common multiple of the layers' denominators.
 pub data Candidate { length: Int, score: i128, loops: List<List<Choice>> }
 
 pub fn Sketch.file(self) -> Text {
@@ -32,17 +34,16 @@ pub fn Sketch.limit(self) -> Int { @limit_ms * 3 / @tick() }
 pub fn LayerSketch.drawn(self) -> List<Int> { @lengths.map(length => length * 3000 / @rate) }
 
 // Returns the first multiple of all the numbers.
-fn common_multiple(numbers: [Int]) -> Int {
-  var common = 1
-  for number in numbers {
-    step = common
-    while common % number != 0 { common += step }
-  }
+fn common_multiple(numbers: [Int]) -> i128 {
+  var common: i128 = 1
+  for number in numbers { common *= number / number.gcd(Int(common % number)) }
 
   common
 }
 
-pub fn Sketch.repeat(self) -> Int { common_multiple(@layers.map(layer => layer.drawn().sum())) }
+pub fn Sketch.repeat(self) -> Int {
+  Int(common_multiple(@layers.map(layer => layer.drawn().sum())))
+}
 
 pub fn Sketch.is_past_drawn_bound(self, length: Int) -> Bool {
   repeat = @repeat()
@@ -55,27 +56,27 @@ fn LayerSketch.frame_cost(self, drawn: Int, fitted: Int, common: Int) -> Int? {
   (fitted - drawn) * (fitted - drawn) * (common / drawn)
 }
 
-// Returns the disruption that a sum of frames' costs comes to, or none if the loop is out of reach.
-fn LayerSketch.score(self, cost: Int, fitted: Int) -> i128? {
+// The sum of the frames' costs, divided by this, is the layer's disruption.
+fn LayerSketch.denominator(self) -> Int { @drawn().sum() * Int(common_multiple(@drawn())) }
+
+fn LayerSketch.can_last(self, fitted: Int) -> Bool {
   drawn = @drawn().sum()
-  if (fitted - drawn).abs() * 100 > drawn * (@percent else 0) { return none }
-  whole = i128(drawn) * common_multiple(@drawn())
-  (i128(cost) * 2_000_000_000_000_000_000 + whole) / (2 * whole)
+  (fitted - drawn).abs() * 100 <= drawn * (@percent else 0)
 }
 
 // Returns none if the layer doesn't allow these ticks.
-pub fn LayerSketch.score_of(self, ticks: [Int], tick: Int) -> i128? {
-  if ticks.size != @lengths.size { return none }
-  common = common_multiple(@drawn())
+pub fn LayerSketch.score_of(self, ticks: [Int], tick: Int) -> Int? {
+  if ticks.size != @lengths.size or not @can_last(ticks.sum() * tick) { return none }
+  common = Int(common_multiple(@drawn()))
   var cost = 0
   for at, drawn in @drawn() { cost += try @frame_cost(drawn, ticks[at] * tick, common) }
-  @score(cost, ticks.sum() * tick)
+  cost
 }
 
 // Returns every loop that the layer allows, shortest first, with the score of its best sharing.
 pub fn LayerSketch.choices(self, tick: Int) -> List<Choice> {
   most = @drawn().sum() * (100 + (@percent else 0)) / 100 / tick
-  common = common_multiple(@drawn())
+  common = Int(common_multiple(@drawn()))
 
   // `least[ticks]` is the least that the frames so far can cost, if they take that many ticks.
   var least = List<Int?>.filled(most + 1, none)
@@ -95,9 +96,7 @@ pub fn LayerSketch.choices(self, tick: Int) -> List<Choice> {
 
   var choices = List<Choice>()
   for ticks, best in least {
-    if best is some(cost) and @score(cost, ticks * tick) is some(score) {
-      choices.push(Choice { ticks, score })
-    }
+    if best is some(score) and @can_last(ticks * tick) { choices.push(Choice { ticks, score }) }
   }
 
   choices
@@ -106,11 +105,15 @@ pub fn LayerSketch.choices(self, tick: Int) -> List<Choice> {
 // Returns every length that fits, best first.
 pub fn Sketch.candidates(self) -> List<Candidate> {
   menus = @layers.map(layer => layer.choices(@tick()))
+  denominators = @layers.map(layer => layer.denominator())
+  common = common_multiple(denominators)
   var found = List<Candidate>()
   for length in 1..=@limit() {
     loops = menus.map(choices => best_loops(choices, length))
     if loops.any(best => best.is_empty()) { continue }
-    found.push(Candidate { length, score: loops.map(best => best[0].score).sum(), loops })
+    var score: i128 = 0
+    for at, best in loops { score += best[0].score * (common / denominators[at]) }
+    found.push(Candidate { length, score, loops })
   }
 
   found.sorted_by(fit => (@is_past_drawn_bound(fit.length), fit.score, fit.length))

@@ -85,6 +85,21 @@ pub spec fn is_as_gentle(scene: Scene, timings: [List<Int>], rivals: [List<Int>]
     <= scene_disruption(scene, rivals) + 2 * scene.layers.sum(layer => rounding(layer))
 }
 
+// `ticks` is a loop that the layer allows, and `length` is a whole number of them.
+pub spec fn is_loop_for(length: Int, layer: Layer, tick: Seconds, ticks: [Int]) -> Bool {
+  allows(layer, tick, ticks) and ticks.sum() >= 1 and length % ticks.sum() == 0
+}
+
+// No loop for a scene of this length is less disruptive. Rounding is let off, so this holds for
+// every loop that has exactly the least disruption.
+pub spec fn is_best_loop_for(length: Int, layer: Layer, tick: Seconds, ticks: [Int]) -> Bool {
+  is_loop_for(length, layer, tick, ticks) and every other: List<Int> {
+    if is_loop_for(length, layer, tick, other) {
+      fine_disruption(layer, tick, ticks) <= fine_disruption(layer, tick, other) + layer.frames.size
+    }
+  }
+}
+
 // A frame that was drawn longer than another never ends up shorter than it, and frames that were
 // drawn alike stay within a tick of each other.
 pub spec fn keeps_rhythm(layer: Layer, ticks: [Int]) -> Bool {
