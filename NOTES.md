@@ -1,8 +1,6 @@
 # Notes
 
 ## Open questions about the spec
-Should two scene lengths whose disruption is exactly equal always tie, so that the shorter wins? Each layer's disruption is rounded to 18 places before they're added, and that can split such a tie. At 60 Hz with a limit of 1067ms, layers of `2 2 5` and `6 4 3` at 12fps and 50% get 52 ticks, though 51 is exactly as gentle. It happened in 2 of about 80,000 small random scenes. The rounding is kept for now, since the fit is no more disruptive, and exact ties would take fractions of any size in the search.
-
 Should equal frames' spare ticks be spaced evenly around the loop? Today's order ignores that the last frame is followed by the first. At 10 ms, `5x1 at 12fps` with 1% becomes 90 80 80 80 90 ms, so its two long frames play back to back. An even spacing would be just as gentle by rule 8, but it would change the sheet that the owner gave for six frames, which has 1 and 5 long and not 1 and 4. So the order is kept.
 
 Should numbers be written the Brazilian way? The report says "1,250 loops", though a comma in the scene file is a decimal mark. The CSV has commas between cells and times such as 166.667, while a spreadsheet that's set up for Brazil expects semicolons and 166,667. Both are kept, since the owner asked that they keep their form.
@@ -15,14 +13,14 @@ Should numbers be written the Brazilian way? The report says "1,250 loops", thou
 5. I'm never offered a scene longer than the drawn bound when one within it fits. My fit is the least disruptive within the drawn bound, or within the limit if none is that short. I'm told that nothing fits only when no length up to the limit does. The drawn bound is the exact repeat time as drawn, plus the smallest stretch that any layer allows, where a locked layer counts as 0%.
 6. The sheet covers the whole scene with no gap or overlap, and shows each frame for just as long as the fit says.
 7. Every pass of a loop has the same timing.
-8. Disruption is the sum, over the layers, of the mean squared relative change of a layer's frames, with each frame weighted by its length as drawn.
+8. Disruption is the sum, over the layers, of the mean squared relative change of a layer's frames, with each frame weighted by its length as drawn. Fits that differ by no more than README.md's margin may count as equal.
+9. I'm never offered a longer scene than the shortest of the least disruptive fits that compete, nor a longer loop than the shortest of the least disruptive ones for that scene.
 
 ## Other rules that a user would notice
 - A scene needs `tick` and `limit` lines even if options replace them, and each layer needs `lengths`, and `stretch` or `locked`. Nothing has a default.
 - A locked frame that isn't a whole number of ticks means that nothing fits. It's never rounded.
 - If a frame is much shorter than a tick, it still gets one, and the loop's other frames give up the time.
 - Frames of equal length take spare ticks in a fixed order that skips along the loop: 1, 5, 3, 7, 2, 6, 4, 8 for eight frames.
-- Disruption is compared to 18 decimal places for each layer. If two lengths for one loop tie, the shorter wins.
 - Frames are numbered from 1, and ticks from 0. A row of the sheet begins whenever any layer begins a frame.
 - Printed times are rounded to three places. The tick counts are exact. A year is 365 days.
 - In the scene file and the options, a point or a comma in a number is always a decimal mark, and never separates thousands.

@@ -51,7 +51,7 @@ The **drawn bound** is the exact repeat time as drawn, plus the smallest stretch
 
 If some length fits that's within both the limit and the drawn bound, ends included, you get the least disruptive of those. Otherwise you get the least disruptive fit up to the limit, if there is one. When that's longer than the drawn bound, the report says `Nothing as short as the drawn scene fits in whole ticks.` after its "Fitted" line, and the exit code is still 0.
 
-The least disruptive fit is the one with the least sum of squared relative changes, with each frame weighted by its part of its loop. Each layer's part of that sum is rounded to 18 decimal places, and of fits that are then equal, the shortest scene wins. Where the drawn bound doesn't stop it, a higher limit often gives a gentler but longer scene, so set it to the longest that you'd be happy with.
+The least disruptive fit is the one with the least sum of squared relative changes, with each frame weighted by its part of its loop. Of the lengths that have exactly the least, the shortest scene wins, and so does the shortest loop for each layer. Fits that differ by up to 5 parts in 10¹⁸ for each layer may count as equal. Where the drawn bound doesn't stop it, a higher limit often gives a gentler but longer scene, so set it to the longest that you'd be happy with.
 
 ## What's proved, and what's tested
 
@@ -62,7 +62,8 @@ Proved, for every scene once it has been read, and for each run that finishes. s
 - It finds no fit only if there is none in whole ticks, with each pass of a loop timed alike.
 - The repeat time as drawn is the first moment at which every layer ends a loop.
 - A fit is longer than the drawn bound only if nothing fits within both that and the limit. The report has the "Nothing as short" line just when it's longer.
-- No fit within the limit and the drawn bound, or within the limit if none is that short, is less disruptive than the frame timings that you get. That's apart from rounding, which is at most 10⁻¹⁸ for each layer and 10⁻²³ for each frame. Of lengths that are equal once they're rounded, the scene has the shortest, and so does each loop.
+- No fit within the limit and the drawn bound, or within the limit if none is that short, is less disruptive than the frame timings that you get. That's apart from the margin of 5 × 10⁻¹⁸ for each layer.
+- The scene is no longer than any of those fits that has exactly the least disruption. Nor is a loop longer than any that has exactly the least, among those that its layer could play in that scene.
 - The sheet's rows run from tick 0 to the end of the scene, with no gap or overlap, and the last ends just as every layer ends its last frame. Each row has the frames that the layers, each played by itself, show for all of that row's ticks, and ends only when one of them moves on.
 - The report and the sheet are both made from the fit that was found, and the scene that it was found for.
 - No file is changed unless a fit was found and the check against overwriting the scene has passed.

@@ -1,14 +1,14 @@
 // Fits a whole scene.
-part proofs/fit
+part proofs/fit, proofs/ties
 
 import ./rules {
-  allows, fine_disruption, is_as_gentle, is_best_loop_for, is_gentlest, is_seamless,
+  allows, fine_disruption, is_as_gentle, is_best_loop_for, is_gentlest, is_loop_for, is_seamless,
   is_within_drawn_bound, is_within_limit, keeps_rhythm, rounding, scene_disruption,
 }
 import ./scene { Layer, Scene }
 import ./search { Menu }
 import ./span { Span, repeat_time }
-import ./timing { Obstacle, allows_period, are_scores, is_score }
+import ./timing { Obstacle, allows_period, are_scores, frame_precision, is_score, tie_margin }
 import ./units { Seconds }
 
 // `ticks` has the new length of each frame, and the scene plays them `loops` times.
@@ -112,13 +112,13 @@ pub fn fit(scene: Scene) -> Fit {
     }
   }
 
-  // Of lengths with the same score, it has the shortest, and so does each loop.
+  // Of the lengths that tie for the least score, it has the shortest, and so does each loop.
   claim if succeeds {
     limit = limit_in_ticks(scene)
     menus = menus_for(scene, limit)
     is_first_choice(scene, repeat_time(scene.layers), menus, limit, result.length)
       and every at in 0..menus.size {
-        is_pick(menus[at], result.length, result.layers[at].ticks.sum())
+        menus[at].is_best(result.length, tie_margin(1), result.layers[at].ticks.sum())
       }
   }
 
@@ -141,7 +141,8 @@ pub fn fit(scene: Scene) -> Fit {
   for at, layer in scene.layers {
     invariant layers.size == at
 
-    period = menus[at].best_period(length) else panic("every layer divides the chosen length")
+    period = menus[at].best_period(length, tie_margin(1))
+      else panic("every layer divides the chosen length")
     ticks = timing.frame_ticks(layer, scene.tick, period)
     layers.push(FittedLayer { ticks, loops: length / period })
   }
@@ -155,6 +156,18 @@ pub fn fit(scene: Scene) -> Fit {
   } by {
     rival_scores_its_own(scene, limit, menus, other, timings, menus.size)
     picks_score_their_own(scene, limit, menus, fitted, menus.size)
+    rounding_is_small(scene.layers)
+  }
+
+  proof first_choice_is_shortest(scene, repeat_time(scene.layers), limit, menus, length)
+  prove every at, layer in scene.layers {
+    every ticks: List<Int> {
+      if is_best_loop_for(length, layer, scene.tick, ticks) {
+        fitted.layers[at].ticks.sum() <= ticks.sum()
+      }
+    }
+  } by {
+    best_loop_ties(layer, scene.tick, limit, menus[at], length)
   }
 
   fitted
@@ -170,7 +183,9 @@ fn choose_length(scene: Scene, menus: [Menu], limit: Int) -> Int? {
   }
 
   bound = span.drawn_bound(scene).whole_ticks(scene.tick, limit)
-  search.best_length(menus, bound) else search.best_length(menus, limit, ruled_out: bound)
+  margin = tie_margin(scene.layers.size)
+  search.best_length(menus, bound, margin)
+    else search.best_length(menus, limit, margin, ruled_out: bound)
 }
 
 fn limit_in_ticks(scene: Scene) -> Int {
@@ -207,8 +222,7 @@ fn menus_for(scene: Scene, limit: Int) -> List<Menu> {
   menus
 }
 
-// `length` beats every other up to the limit: by being within the drawn bound, or else by its
-// score, or else by being shorter.
+// `length` is the best of those that compete with it, and is within the drawn bound if any is.
 spec fn is_first_choice(
   scene: Scene,
   repeat: Span,
@@ -216,24 +230,18 @@ spec fn is_first_choice(
   limit: Int,
   length: Int,
 ) -> Bool {
-  1 <= length <= limit
-    and search.total_score(menus, length, menus.size) is some(score)
-    and every other in 1..=limit {
-      if search.total_score(menus, other, menus.size) is some(rival) {
-        if is_within_drawn_bound(scene, repeat, length)
-            == is_within_drawn_bound(scene, repeat, other) {
-          score < rival or (score == rival and length <= other)
-        } else {
-          is_within_drawn_bound(scene, repeat, length)
+  not scene.layers.is_empty()
+    and (any longest in 1..=limit {
+      search.is_best(menus, longest, tie_margin(scene.layers.size), length)
+        and every other in 1..=limit {
+          is_rival(scene, repeat, other, length) == (other <= longest)
         }
+    })
+    and every other in 1..=limit {
+      if search.total_score(menus, other, menus.size) is not none {
+        is_rival(scene, repeat, length, other)
       }
     }
-}
-
-// Of the periods that divide `length`, this has the least score, and is the shortest that does.
-spec fn is_pick(menu: Menu, length: Int, period: Int) -> Bool {
-  menu.beats_shorter(period, length)
-    and search.least_score(menu, length, menu.scores.size) == menu.scores[period - menu.shortest]
 }
 
 spec fn is_limit(scene: Scene, limit: Int) -> Bool {

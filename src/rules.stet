@@ -60,13 +60,13 @@ pub spec fn is_gentlest(layer: Layer, tick: Seconds, ticks: [Int]) -> Bool {
   }
 }
 
-// The layer's disruption to 24 decimal places, which is six more than fits are compared to.
+// The layer's disruption to 28 decimal places, which is ten more than fits are compared to.
 pub spec fn fine_disruption(layer: Layer, tick: Seconds, ticks: [Int]) -> Int {
-  disruption(layer, tick, ticks, 1_000_000_000_000_000_000_000_000)
+  disruption(layer, tick, ticks, 10_000_000_000_000_000_000_000_000_000)
 }
 
 // How far that may be from the layer's score: half of the 18th place, and a little for each frame.
-pub spec fn rounding(layer: Layer) -> Int { 500_000 + 3 * layer.frames.size }
+pub spec fn rounding(layer: Layer) -> Int { 5_000_000_000 + 3 * layer.frames.size }
 
 // The sum of the layers' disruption, if each plays its entry in `timings`.
 pub spec fn scene_disruption(scene: Scene, timings: [List<Int>]) -> Int {
@@ -79,10 +79,10 @@ pub spec fn scene_disruption(scene: Scene, timings: [List<Int>]) -> Int {
   })
 }
 
-// `timings` disrupts the scene no more than `rivals` does, but for the rounding of both.
+// `timings` disrupts the scene no more than `rivals` does, but for 5 parts in 10¹⁸ for each layer.
 pub spec fn is_as_gentle(scene: Scene, timings: [List<Int>], rivals: [List<Int>]) -> Bool {
   scene_disruption(scene, timings)
-    <= scene_disruption(scene, rivals) + 2 * scene.layers.sum(layer => rounding(layer))
+    <= scene_disruption(scene, rivals) + 50_000_000_000 * scene.layers.size
 }
 
 // `ticks` is a loop that the layer allows, and `length` is a whole number of them.

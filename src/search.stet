@@ -1,4 +1,7 @@
 // Finds the best length for a scene. Everything here is counted in ticks.
+//
+// Scores are rounded, so equally gentle fits may not score the same. Every score that's within a
+// margin of the least ties with it, and the shortest of those fits wins.
 
 // How much a change disrupts. Less is better, and scores add up.
 pub type Score = i128 where it >= 0
@@ -10,16 +13,24 @@ pub spec fn Menu.offers(self, period: Int) -> Bool {
   @shortest <= period < @shortest + @scores.size
 }
 
-// Every shorter period that divides `length` has a worse score than `period`.
-pub spec fn Menu.beats_shorter(self, period: Int, length: Int) -> Bool {
-  @offers(period) and every at in 0..period - @shortest {
-    if length % (@shortest + at) == 0 { @scores[at] > @scores[period - @shortest] }
-  }
+// `period` divides `length`, and no other that does beats it by more than `margin`.
+pub spec fn Menu.ties_for_least(self, length: Int, margin: Int, period: Int) -> Bool {
+  @offers(period)
+    and length % period == 0
+    and least_score(self, length, @scores.size) is some(least)
+    and @scores[period - @shortest] <= least + margin
+}
+
+pub spec fn Menu.is_best(self, length: Int, margin: Int, period: Int) -> Bool {
+  @ties_for_least(length, margin, period)
+    and every shorter in @shortest..period { not @ties_for_least(length, margin, shorter) }
 }
 
 // The least score among the menu's first `count` periods that divide `length`.
 pub spec fn least_score(menu: Menu, length: Int, count: Int) -> Int? {
-  claim if result is some(least) { menu.scores.has(least) }
+  claim if result is some(least) {
+    any at, score in menu.scores { score == least and length % (menu.shortest + at) == 0 }
+  }
 
   if count <= 0 or count > menu.scores.size { return none }
   earlier = least_score(menu, length, count - 1)
@@ -41,96 +52,119 @@ pub spec fn total_score(menus: [Menu], length: Int, count: Int) -> Int? {
   (try total_score(menus, length, count - 1)) + (try least_score(menu, length, menu.scores.size))
 }
 
-// `length` has a score, and no length up to `limit` has a smaller one, nor a shorter one the same.
-pub spec fn is_best(menus: [Menu], limit: Int, length: Int) -> Bool {
+// `length` has a score, and no length up to `limit` beats it by more than `margin`.
+pub spec fn ties_for_least(menus: [Menu], limit: Int, margin: Int, length: Int) -> Bool {
   1 <= length <= limit
     and total_score(menus, length, menus.size) is some(score)
     and every other in 1..=limit {
-      if total_score(menus, other, menus.size) is some(rival) {
-        score < rival or (score == rival and length <= other)
-      }
+      if total_score(menus, other, menus.size) is some(rival) { score <= rival + margin }
     }
+}
+
+pub spec fn is_best(menus: [Menu], limit: Int, margin: Int, length: Int) -> Bool {
+  ties_for_least(menus, limit, margin, length)
+    and every shorter in 1..length { not ties_for_least(menus, limit, margin, shorter) }
 }
 
 pub spec fn has_no_length(menus: [Menu], limit: Int) -> Bool {
   every length in 1..=limit { total_score(menus, length, menus.size) is none }
 }
 
-// Returns the period with the least score among those that divide `length`. Of equals, it's the
-// shortest.
-pub fn Menu.best_period(self, length: Int) -> Int? {
+// Of the periods that divide `length`, returns the shortest that ties for the least score.
+pub fn Menu.best_period(self, length: Int, margin: Score) -> Int? {
+  require length >= 1
   claim match result {
-    some(period) => @offers(period)
-      and length % period == 0
-      and least_score(self, length, @scores.size) == @scores[period - @shortest]
+    some(period) => @is_best(length, margin, period)
     none => least_score(self, length, @scores.size) is none
   }
 
-  claim if result is some(period) { @beats_shorter(period, length) }
-
-  var best: Size? = none
+  least = try @least_scores(length, 1)[0]
   for at, score in @scores {
-    if length % (@shortest + at) != 0 { continue }
-    if best is some(so_far) and @scores[so_far] <= score { continue }
-    best = at
+    if score - margin <= least and length % (@shortest + at) == 0 { return @shortest + at }
   }
 
-  best.map(at => @shortest + at)
+  panic("some period has the least score")
 }
 
-// Returns the length up to `limit` for which the layers' best periods have the least total score.
-// Of equals, it's the shortest. It skips the lengths up to `ruled_out`, none of which may fit.
-pub fn best_length(menus: [Menu], limit: Int, ruled_out: Int = 0) -> Int? {
+// Returns the shortest length up to `limit` that ties for the least total score. It skips the
+// lengths up to `ruled_out`, none of which may fit.
+pub fn best_length(menus: [Menu], limit: Int, margin: Score, ruled_out: Int = 0) -> Int? {
   proved require ruled_out >= 0 and has_no_length(menus, ruled_out)
   claim if result is some(length) {
-    is_best(menus, limit, length)
+    is_best(menus, limit, margin, length)
   } else {
     has_no_length(menus, limit)
   }
 
   // Each block costs a division for every period, so wide menus get larger blocks.
   widest = menus.map(menu => menu.scores.size).max() else 0
-  best_length_in_blocks(menus, limit, max(widest / 4, 8192), ruled_out)
+  best_length_in_blocks(menus, limit, margin, max(widest / 4, 8192), ruled_out)
 }
 
 data Candidate { length: Int, score: Score }
 
-spec fn leads(best: Candidate?, menus: [Menu], tried: Int) -> Bool {
-  leader = best else return has_no_length(menus, tried)
-  is_best(menus, tried, leader.length)
-    and total_score(menus, leader.length, menus.size) == leader.score
+// Of the lengths up to `tried`, these are the ones that could still win.
+spec fn are_leaders(leaders: [Candidate], menus: [Menu], margin: Int, tried: Int) -> Bool {
+  lowest = leaders.last() else return has_no_length(menus, tried)
+  is_in_order = every later in 0..leaders.size {
+    every earlier in 0..later { leaders[earlier].length < leaders[later].length }
+  }
+
+  is_in_order
+    and (every leader in leaders {
+      1 <= leader.length <= tried
+        and total_score(menus, leader.length, menus.size) == leader.score
+        and leader.score <= lowest.score + margin
+    })
+    and every length in 1..=tried {
+      if total_score(menus, length, menus.size) is some(score) {
+        lowest.score <= score
+          and (score > lowest.score + margin
+            or any leader in leaders { leader.length <= length and leader.score <= score })
+      }
+    }
 }
 
 // Tries the lengths a block at a time, so that a large limit doesn't take more memory.
-fn best_length_in_blocks(menus: [Menu], limit: Int, block_size: Size, ruled_out: Int = 0) -> Int? {
+fn best_length_in_blocks(
+  menus: [Menu],
+  limit: Int,
+  margin: Score,
+  block_size: Size,
+  ruled_out: Int = 0,
+) -> Int? {
   require block_size >= 1
   proved require ruled_out >= 0 and has_no_length(menus, ruled_out)
   claim if result is some(length) {
-    is_best(menus, limit, length)
+    is_best(menus, limit, margin, length)
   } else {
     has_no_length(menus, limit)
   }
 
   unbeatable = try least_conceivable_score(menus)
-  var best: Candidate? = none, tried = ruled_out
+
+  // Each leader scores less than every shorter length, and ties for the least so far. One isn't
+  // enough, since a later length may beat the first by more than the margin, but not the second.
+  var leaders = List<Candidate>(), tried = ruled_out
   while tried < limit {
-    // `best` is the answer for the lengths that have been tried so far.
-    invariant leads(best, menus, tried)
+    invariant are_leaders(leaders, menus, margin, tried)
+    invariant leaders.is_empty() or tried <= limit
 
     count = min(block_size, limit - tried)
     for at, total in total_scores(menus, tried + 1, count) {
-      invariant leads(best, menus, tried + at)
+      invariant are_leaders(leaders, menus, margin, tried + at)
 
       score = total else continue
-      if best is some(so_far) and so_far.score <= score { continue }
-      best = Candidate { length: tried + 1 + at, score }
+      if leaders.last() is some(lowest) and lowest.score <= score { continue }
+      leaders.retain(leader => leader.score - margin <= score)
+      leaders.push(Candidate { length: tried + 1 + at, score })
     }
 
-    if best is some(so_far) and so_far.score == unbeatable { break }
+    if leaders.last()?.score == unbeatable { break }
     tried += count
   }
 
-  best?.length
+  leaders.first()?.length
 }
 
 // Returns the total if each layer got its favorite period, or none if a layer has no period at all.

@@ -2,21 +2,28 @@ fn menu(shortest: Int, take scores: List<Score>) -> Menu { Menu { shortest, scor
 
 test "a larger limit allows a gentler fit" {
   menus = [menu(6, [9, 0, 4]), menu(4, [0])]
-  expect best_length(menus, 7) is none
-  expect best_length(menus, 8) == 8
-  expect best_length(menus, 27) == 8
-  expect best_length(menus, 28) == 28
+  expect best_length(menus, 7, margin: 0) is none
+  expect best_length(menus, 8, margin: 0) == 8
+  expect best_length(menus, 27, margin: 0) == 8
+  expect best_length(menus, 28, margin: 0) == 28
 }
 
 test "of equal scores, the shorter scene and the shorter period win" {
-  expect best_length([menu(4, [1, 0, 1]), menu(2, [0])], 9) == 4
-  expect menu(4, [1, 0, 1]).best_period(12) == 4
-  expect menu(4, [1, 0, 1]).best_period(7) is none
+  expect best_length([menu(4, [1, 0, 1]), menu(2, [0])], 9, margin: 0) == 4
+  expect menu(4, [1, 0, 1]).best_period(12, margin: 0) == 4
+  expect menu(4, [1, 0, 1]).best_period(7, margin: 0) is none
+}
+
+test "the margin is measured from the least score, and not from the leader so far" {
+  falling = menu(4, [3, 2, 1, 0])
+  (margin, shortest) = each((0, 7), (1, 6), (2, 5), (3, 4))
+  expect best_length([falling], 7, margin) == shortest
+  expect falling.best_period(420, margin) == shortest
 }
 
 test "the search stops at a fit that can't be beaten" {
-  expect best_length([menu(101, [0, 5]), menu(103, [2])], Int.max_value()) == 101 * 103
-  expect best_length([menu(101, [])], Int.max_value()) is none
+  expect best_length([menu(101, [0, 5]), menu(103, [2])], Int.max_value(), margin: 0) == 101 * 103
+  expect best_length([menu(101, [])], Int.max_value(), margin: 0) is none
 }
 
 type Period = Int where 1 <= it <= 9
@@ -37,5 +44,8 @@ test "matches a trial of every combination" (a: SmallMenu, b: SmallMenu, limit: 
   }
 
   menus = [menu(a.0, [a.1, a.2, a.3]), menu(b.0, [b.1, b.2, b.3])]
-  expect best_length_in_blocks(menus, limit, each(1, 7, 100)) == fits.min().map(fit => fit.1)
+  margin = each<Score>(0, 1, 3)
+  tied = fits.filter(fit => fits.all(rival => fit.0 <= rival.0 + margin))
+  expect best_length_in_blocks(menus, limit, margin, each(1, 7, 100))
+    == tied.map(fit => fit.1).min()
 }

@@ -44,12 +44,16 @@ pub spec fn is_on_ticks(layer: Layer, tick: Seconds) -> Bool {
   }
 }
 
+pub spec fn has_gentlest(layer: Layer, tick: Seconds, period: Int) -> Bool {
+  any ticks: List<Int> { is_gentlest(layer, tick, ticks) and ticks.sum() == period }
+}
+
 // To 18 places, `score` is the disruption of the gentlest timings that add up to `period`, and no
 // other such timing has less.
 pub spec fn is_score(score: Int, layer: Layer, tick: Seconds, period: Int) -> Bool {
-  every ticks: List<Int> {
+  has_gentlest(layer, tick, period) and every ticks: List<Int> {
     if allows(layer, tick, ticks) and ticks.sum() == period {
-      excess = fine_disruption(layer, tick, ticks) - score * 1_000_000
+      excess = fine_disruption(layer, tick, ticks) - score * frame_precision
       excess >= -rounding(layer)
         and if is_gentlest(layer, tick, ticks) { excess <= rounding(layer) }
     }
@@ -153,8 +157,17 @@ fn stretched_periods(layer: Layer, steps: Steps, share: Share, limit: Int) -> (I
 // A score is a layer's disruption times this.
 pub const score_scale: i128 = 1_000_000_000_000_000_000
 
-// Frames are scored this much more finely, so that rounding them doesn't split two equal scores.
-const frame_precision: i128 = 1_000_000
+// Frames are scored this much more finely, so that rounding even a billion of them moves a score by
+// 0.3 at most. A layer's disruption is at most four billion, so their sum still fits in an i128.
+pub const frame_precision: i128 = 10_000_000_000
+
+// How far apart two sums of this many layers' scores may be, if their disruption is exactly equal.
+// Rounding moves each score by less than 1.
+pub fn tie_margin(layers: Size) -> Score {
+  require layers >= 1
+
+  2 * layers - 1
+}
 
 // Each period's ticks differ from the last one's in a single frame, so only that is scored again.
 fn score_periods(layer: Layer, tick: Seconds, shortest: Int, longest: Int) -> List<Score> {
@@ -223,7 +236,9 @@ fn scaled(amount: i128, times: i128, divisor: i128) -> i128 {
 }
 
 fn layer_score(frames_total: i128) -> Score {
-  claim if frames_total >= 0 { -500_000 <= result * 1_000_000 - frames_total <= 500_000 }
+  claim if frames_total >= 0 {
+    -frame_precision / 2 <= result * frame_precision - frames_total <= frame_precision / 2
+  }
 
   (frames_total + frame_precision / 2) / frame_precision
 }

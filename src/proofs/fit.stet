@@ -64,7 +64,7 @@ proof fn rival_scores_its_own(
   }
 
   claim search.total_score(menus, length, count) is some(score)
-    and score * 1_000_000
+    and score * frame_precision
       <= scene_disruption(scene, timings[..count])
         + scene.layers[..count].sum(layer => rounding(layer))
 
@@ -84,17 +84,18 @@ proof fn rival_scores_its_own(
   }
 }
 
-// The fit that's handed out is no more disruptive than its length's score says.
+// The fit that's handed out is no more disruptive than its length's score says, but for each
+// loop's margin.
 proof fn picks_score_their_own(scene: Scene, limit: Int, menus: [Menu], fitted: Fit, count: Int) {
   require are_menus(scene, limit, menus), fitted.layers.size == menus.size, 0 <= count <= menus.size
   require every at in 0..menus.size {
-    is_pick(menus[at], fitted.length, fitted.layers[at].ticks.sum())
+    menus[at].is_best(fitted.length, tie_margin(1), fitted.layers[at].ticks.sum())
       and is_gentlest(scene.layers[at], scene.tick, fitted.layers[at].ticks)
   }
 
   claim search.total_score(menus, fitted.length, count) is some(score)
     and scene_disruption(scene, fitted.timings()[..count])
-      <= score * 1_000_000 + scene.layers[..count].sum(layer => rounding(layer))
+      <= (score + count) * frame_precision + scene.layers[..count].sum(layer => rounding(layer))
 
   if count > 0 {
     spec at = count - 1
@@ -107,5 +108,15 @@ proof fn picks_score_their_own(scene: Scene, limit: Int, menus: [Menu], fitted: 
       period,
     )
     last_layer_adds(scene, fitted.timings(), count)
+  }
+}
+
+proof fn rounding_is_small(layers: [Layer]) {
+  claim layers.sum(layer => rounding(layer)) <= 8_000_000_000 * layers.size
+  claim layers.sum(layer => layer.frames.size) <= 1_000_000_000 * layers.size
+
+  if layers.last() is some(last) {
+    prove last.frames.size <= last.frames.sum()
+    rounding_is_small(layers[..layers.size - 1])
   }
 }

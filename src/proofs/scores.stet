@@ -112,7 +112,7 @@ proof fn total_is_score(
     is_fair(layer.frames, ticks)
   require are_frame_scores(by_frame, layer, tick, ticks)
   require ticks.size <= 1 << 48, every count in ticks { count <= Int.max_value() }
-  require -500_000 <= score * 1_000_000 - by_frame.sum() <= 500_000
+  require -frame_precision / 2 <= score * frame_precision - by_frame.sum() <= frame_precision / 2
   claim is_score(score, layer, tick, ticks.sum())
 
   fair_is_gentlest(layer, tick, ticks)
@@ -120,9 +120,18 @@ proof fn total_is_score(
 }
 
 proof fn locked_scores_nothing(layer: Layer, tick: Seconds, period: Int) {
-  require layer.stretch is :locked
+  require layer.stretch is :locked, allows_period(layer, tick, period), period <= Int.max_value()
   claim is_score(0, layer, tick, period)
 
+  spec per_unit = layer.unit.numerator * tick.denominator
+  spec per_tick = tick.numerator * layer.unit.denominator
+  spec exact = layer.frames.map(length => length * per_unit / per_tick)
+  sums_agree(exact, layer.frames, per_tick, per_unit)
+  exact_is_fair(layer, tick, exact)
+  fair_is_gentlest(layer, tick, exact)
+  prove exact.sum() == period
+  prove every count in exact { 1 <= count <= period }
+  prove has_gentlest(layer, tick, period)
   prove every ticks: List<Int> {
     if allows(layer, tick, ticks) { fine_disruption(layer, tick, ticks) == 0 }
   } by {
