@@ -14,6 +14,17 @@ test "spare ticks are spread along the loop" {
   expect share_out(List.filled(6, 100), 63) == [11, 10, 11, 10, 11, 10]
 }
 
+test "steps between spare ticks differ by one frame at most, also across the seam" {
+  for size in 2..=40 {
+    for spares in 1..size {
+      ticks = share_out(List.filled(size, 1), 8 * size + spares)
+      long = List.filled_by(2 * size, at => at).filter(at => ticks[at % size] == 9)
+      steps = List.filled_by(spares, at => long[at + 1] - long[at]).sorted()
+      expect long.size == 2 * spares and steps[spares - 1] - steps[0] <= 1
+    }
+  }
+}
+
 type Length = Int where 1 <= it <= 40
 type Total = Int where 3 <= it <= 30
 

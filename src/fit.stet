@@ -2,8 +2,9 @@
 part proofs/fit, proofs/ties
 
 import ./rules {
-  allows, fine_disruption, is_as_gentle, is_best_loop_for, is_gentlest, is_loop_for, is_seamless,
-  is_within_drawn_bound, is_within_limit, keeps_rhythm, rounding, scene_disruption,
+  allows, favors_longer_frames, fine_disruption, is_as_gentle, is_best_loop_for, is_gentlest,
+  is_loop_for, is_seamless, is_within_drawn_bound, is_within_limit, keeps_rhythm, rounding,
+  scene_disruption, spaces_spare_ticks,
 }
 import ./scene { Layer, Scene }
 import ./search { Menu }
@@ -68,6 +69,14 @@ pub fn fit(scene: Scene) -> Fit {
     every at, layer in scene.layers {
       is_gentlest(layer, scene.tick, result.layers[at].ticks)
         and keeps_rhythm(layer, result.layers[at].ticks)
+    }
+  }
+
+  // Spare ticks go to longer frames first, and are spaced evenly among equal ones.
+  claim if succeeds {
+    every at, layer in scene.layers {
+      favors_longer_frames(layer, scene.tick, result.layers[at].ticks)
+        and spaces_spare_ticks(layer, result.layers[at].ticks)
     }
   }
 

@@ -81,6 +81,7 @@ fn expect_as_model(sketch: Sketch) -> ignorable List<Candidate> {
     expect layer.ticks.sum() * layer.loops == best.length
     expect layer.ticks.sum() == best.loops[at][0].ticks
     expect sketch.layers[at].score_of(layer.ticks, sketch.tick()) == best.loops[at][0].score
+    expect sketch.layers[at].has_spares_right(layer.ticks, sketch.tick())
   }
 
   expect report.describe_fit(drawn, found).contains("Nothing as short")

@@ -725,6 +725,7 @@ test "what's printed and saved is the model's fit, frame by frame" (seed: u64) w
       ticks = read_frames(sections[at + 1][2..], layer, sketch.tick())
       expect ticks.sum() == one_loop.ticks
         and layer.score_of(ticks, sketch.tick()) == one_loop.score
+      expect layer.has_spares_right(ticks, sketch.tick())
       timings.push(ticks)
     }
 

@@ -73,6 +73,36 @@ pub fn LayerSketch.score_of(self, ticks: [Int], tick: Int) -> Int? {
   cost
 }
 
+// These two rules pick one of a loop's least disruptive sharings.
+pub fn LayerSketch.has_spares_right(self, ticks: [Int], tick: Int) -> Bool {
+  @spaces_equal_frames(ticks) and @serves_longer_frames_first(ticks, tick)
+}
+
+fn LayerSketch.spaces_equal_frames(self, ticks: [Int]) -> Bool {
+  var by_length = Map<Int, List<Int>>()
+  for at, length in @lengths { by_length.get_or_insert(length, []).push(ticks[at]) }
+  by_length.values().all(equals => {
+    long = List.filled_by(equals.size, at => at).filter(at => equals[at] != equals.min())
+    long == List.filled_by(long.size, j => j * equals.size / long.size)
+  })
+}
+
+// Tries moving a tick from each frame to each that was drawn longer.
+fn LayerSketch.serves_longer_frames_first(self, ticks: [Int], tick: Int) -> Bool {
+  score = @score_of(ticks, tick)
+  for giver, shorter in @lengths {
+    for taker, longer in @lengths {
+      if longer <= shorter { continue }
+      var moved = copy ticks
+      moved[giver] -= 1
+      moved[taker] += 1
+      if @score_of(moved, tick) == score { return false }
+    }
+  }
+
+  true
+}
+
 // Returns every loop that the layer allows, shortest first, with the score of its best sharing.
 pub fn LayerSketch.choices(self, tick: Int) -> List<Choice> {
   most = @drawn().sum() * (100 + (@percent else 0)) / 100 / tick

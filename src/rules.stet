@@ -1,7 +1,7 @@
 // What a fit has to be, in the spec's terms. Only claims use these, and their arithmetic is exact.
 import ./scene { Layer, Scene }
 import ./span { Span }
-import ./units { Seconds, Share }
+import ./units { Seconds, Share, Term }
 
 // `ticks` ticks last exactly as long as `length` units.
 pub spec fn lasts_exactly(ticks: Int, tick: Seconds, length: Int, unit: Seconds) -> Bool {
@@ -109,6 +109,72 @@ pub spec fn keeps_rhythm(layer: Layer, ticks: [Int]) -> Bool {
         and if layer.frames[one] == layer.frames[other] { ticks[one] <= ticks[other] + 1 }
     }
   }
+}
+
+// A tick would be more disruptive on any frame that was drawn longer than the one that has it.
+// A frame's disruption is in proportion to its squared change, divided by its length.
+pub spec fn favors_longer_frames(layer: Layer, tick: Seconds, ticks: [Int]) -> Bool {
+  ticks.size == layer.frames.size and every giver, shorter in layer.frames {
+    every taker, longer in layer.frames {
+      if shorter < longer and ticks[giver] > 1 {
+        rise_in_square(layer.unit, tick, shorter, ticks[giver] - 1) * longer
+          < rise_in_square(layer.unit, tick, longer, ticks[taker]) * shorter
+      }
+    }
+  }
+}
+
+// What one more tick adds to the squared change of a frame that has `count`.
+pub spec fn rise_in_square(unit: Seconds, tick: Seconds, length: Int, count: Int) -> Int {
+  per_tick = tick.numerator * unit.denominator
+  change = count * per_tick - length * (unit.numerator * tick.denominator)
+  (change + per_tick) * (change + per_tick) - change * change
+}
+
+// The frames of each drawn length have their spare ticks in the right places, and don't limp.
+pub spec fn spaces_spare_ticks(layer: Layer, ticks: [Int]) -> Bool {
+  every length in layer.frames {
+    equals = ticks_of_equals(layer.frames, ticks, length, ticks.size)
+    has_spares_in_place(equals) and has_even_steps(equals)
+  }
+}
+
+// The ticks of those of the first `count` frames that were drawn with `length`, in order.
+pub spec fn ticks_of_equals(frames: [Term], ticks: [Int], length: Int, count: Int) -> [Int] {
+  if count <= 0 or count > frames.size or count > ticks.size { return [] }
+  earlier = ticks_of_equals(frames, ticks, length, count - 1)
+  if frames[count - 1] == length { earlier + [ticks[count - 1]] } else { earlier }
+}
+
+// If k of these n frames have a tick more than the others, they're those at j × n / k.
+pub spec fn has_spares_in_place(equals: [Int]) -> Bool {
+  fewest = equals.min() else return true
+  spares = equals.count(count => count > fewest)
+  every at, count in equals {
+    count == fewest + Int(any spare in 0..spares { spare * equals.size / spares == at })
+  }
+}
+
+// The steps from one spare tick to the next differ by one frame at most, also across the seam.
+pub spec fn has_even_steps(equals: [Int]) -> Bool {
+  every from: Int, to: Int, other_from: Int, other_to: Int {
+    if is_step(equals, from, to) and is_step(equals, other_from, other_to) {
+      to - from <= other_to - other_from + 1
+    }
+  }
+}
+
+pub spec fn is_step(equals: [Int], from: Int, to: Int) -> Bool {
+  0 <= from < equals.size
+    and from < to
+    and has_spare(equals, from)
+    and has_spare(equals, to)
+    and every at in from + 1..to { not has_spare(equals, at) }
+}
+
+// `at` counts on past the seam, into the loop's second pass.
+pub spec fn has_spare(equals: [Int], at: Int) -> Bool {
+  (equals + equals).get(at) is some(count) and any other in equals { other < count }
 }
 
 pub spec fn is_within_limit(scene: Scene, length: Int) -> Bool {

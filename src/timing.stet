@@ -4,8 +4,9 @@ part proofs/scores, proofs/sharing
 
 import ./dealing { Dealer, is_fair }
 import ./rules {
-  Precision, allows, disruption, fine_disruption, frame_disruption, is_gentlest, is_near,
-  is_within_stretch, keeps_rhythm, lasts_exactly, rounding,
+  Precision, allows, disruption, favors_longer_frames, fine_disruption, frame_disruption,
+  is_gentlest, is_near, is_within_stretch, keeps_rhythm, lasts_exactly, rounding,
+  spaces_spare_ticks,
 }
 import ./scene { Layer }
 import ./search { Menu, Score }
@@ -95,6 +96,8 @@ pub fn frame_ticks(layer: Layer, tick: Seconds, period: Int) -> List<Int> {
   proved require allows_period(layer, tick, period)
   claim allows(layer, tick, result) and result.sum() == period
   claim is_gentlest(layer, tick, result) and keeps_rhythm(layer, result)
+  claim favors_longer_frames(layer, tick, result)
+  claim spaces_spare_ticks(layer, result)
 
   steps = steps_for(layer, tick)
   ticks = match layer.stretch {
