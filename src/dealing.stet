@@ -15,9 +15,16 @@ pub spec fn is_fair(frames: [Term], ticks: [Int]) -> Bool {
     and every giver in 0..ticks.size {
       every taker in 0..ticks.size {
         ticks[giver] == 1
-          or (2 * ticks[giver] - 1) * frames[taker] <= (2 * ticks[taker] + 1) * frames[giver]
+          or not deserves_more(frames[taker], ticks[taker], frames[giver], ticks[giver] - 1)
       }
     }
+}
+
+// One more tick is gentler on this frame than on the other, or as gentle and this frame is longer.
+pub spec fn deserves_more(length: Int, ticks: Int, other_length: Int, other_ticks: Int) -> Bool {
+  cost = (2 * ticks + 1) * other_length
+  other_cost = (2 * other_ticks + 1) * length
+  cost < other_cost or (cost == other_cost and length > other_length)
 }
 
 pub type Dealer {
@@ -75,6 +82,7 @@ fn comes_before(a: Turn, b: Turn) -> Bool {
   left = (2 * i128(a.ticks) + 1) * b.length
   right = (2 * i128(b.ticks) + 1) * a.length
   if left != right { return left < right }
+  if a.length != b.length { return a.length > b.length }
 
   // Equal frames take turns in the order 0, 4, 2, 6, 1, 5, 3, 7. In their own order, all the spare
   // ticks would land at the start, and the loop would limp.
@@ -96,7 +104,7 @@ proof fn turns_are_ordered(turns: [Turn]) { claim is_strict_weak_order(turns, co
 proof fn stays_fair(frames: [Term], ticks: [Int], frame: Int) {
   require is_fair(frames, ticks), 0 <= frame < ticks.size
   require every other in 0..ticks.size {
-    (2 * ticks[frame] + 1) * frames[other] <= (2 * ticks[other] + 1) * frames[frame]
+    not deserves_more(frames[other], ticks[other], frames[frame], ticks[frame])
   }
 
   claim is_fair(frames, ticks.with_item_at(frame, ticks[frame] + 1))
