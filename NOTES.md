@@ -1,8 +1,6 @@
 # Notes
 
 ## Open questions about the spec
-Should equal frames' spare ticks be spaced evenly around the loop? Today's order ignores that the last frame is followed by the first. At 10 ms, `5x1 at 12fps` with 1% becomes 90 80 80 80 90 ms, so its two long frames play back to back. An even spacing would be just as gentle by rule 8, but it would change the sheet that the owner gave for six frames, which has 1 and 5 long and not 1 and 4. So the order is kept.
-
 Should numbers be written the Brazilian way? The report says "1,250 loops", though a comma in the scene file is a decimal mark. The CSV has commas between cells and times such as 166.667, while a spreadsheet that's set up for Brazil expects semicolons and 166,667. Both are kept, since the owner asked that they keep their form.
 
 ## Rules that must always hold
@@ -15,12 +13,13 @@ Should numbers be written the Brazilian way? The report says "1,250 loops", thou
 7. Every pass of a loop has the same timing.
 8. Disruption is the sum, over the layers, of the mean squared relative change of a layer's frames, with each frame weighted by its length as drawn. Fits that differ by no more than README.md's margin may count as equal.
 9. I'm never offered a longer scene than the shortest of the least disruptive fits that compete, nor a longer loop than the shortest of the least disruptive ones for that scene.
+10. Among a loop's equal frames, the steps from one spare tick to the next differ by one frame at most, also across the seam. A step counts only the frames of that drawn length.
+11. No other way to share a loop's ticks among its frames is less disruptive than mine.
 
 ## Other rules that a user would notice
 - A scene needs `tick` and `limit` lines even if options replace them, and each layer needs `lengths`, and `stretch` or `locked`. Nothing has a default.
 - A locked frame that isn't a whole number of ticks means that nothing fits. It's never rounded.
 - If a frame is much shorter than a tick, it still gets one, and the loop's other frames give up the time.
-- Frames of equal length take spare ticks in a fixed order that skips along the loop: 1, 5, 3, 7, 2, 6, 4, 8 for eight frames.
 - Frames are numbered from 1, and ticks from 0. A row of the sheet begins whenever any layer begins a frame.
 - Printed times are rounded to three places. The tick counts are exact. A year is 365 days.
 - In the scene file and the options, a point or a comma in a number is always a decimal mark, and never separates thousands.

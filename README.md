@@ -53,12 +53,19 @@ If some length fits that's within both the limit and the drawn bound, ends inclu
 
 The least disruptive fit is the one with the least sum of squared relative changes, with each frame weighted by its part of its loop. Of the lengths that have exactly the least, the shortest scene wins, and so does the shortest loop for each layer. Fits that differ by up to 5 parts in 10¹⁸ for each layer may count as equal. Where the drawn bound doesn't stop it, a higher limit often gives a gentler but longer scene, so set it to the longest that you'd be happy with.
 
+## Which frames get the spare ticks
+
+A loop's ticks are shared among its frames in the least disruptive way. Where there's more than one, two rules decide. Neither changes the loop's length or its disruption.
+- Where a tick would be exactly as gentle on frames of different drawn lengths, the one that was drawn longer gets it first. So `1 1 3 at 12fps` in 42 ticks becomes 8 8 26, and not 9 8 25.
+- Take the n frames of a layer that were drawn with one length, neighbors or not, and count them from 0 in their order. If k of them get a tick more than the others, they're those at j × n ÷ k, rounded down, for each j from 0 to k − 1. So with three spare ticks, eight equal frames have the first, third and sixth long. With two, six have the first and fourth.
+
 ## What's proved, and what's tested
 
 Proved, for every scene once it has been read, and for each run that finishes. src/rules.stet defines the terms.
 - In a fit, every layer completes a whole number of loops, and the scene is within the limit.
 - Every frame gets a length of at least one tick, locked frames keep their exact length, and every other loop stays within its stretch.
 - No other way to share a loop's ticks among its frames is less disruptive. A frame that was drawn longer than another in its loop never ends up shorter than it, and frames drawn alike stay within a tick of each other.
+- Spare ticks follow both rules above. Among a loop's equal frames, the steps from one spare tick to the next differ by one frame at most, also across the seam.
 - It finds no fit only if there is none in whole ticks, with each pass of a loop timed alike.
 - The repeat time as drawn is the first moment at which every layer ends a loop.
 - A fit is longer than the drawn bound only if nothing fits within both that and the limit. The report has the "Nothing as short" line just when it's longer.
@@ -70,7 +77,6 @@ Proved, for every scene once it has been read, and for each run that finishes. s
 
 The proofs stop where a fit or a row is handed over to be written as text. These are only tested:
 - Reading the file and the options, and all printed text and CSV. Generated scenes are run through the command, and the frame tables and sheets are read back and compared with a slow model.
-- Which of several equal frames get the spare ticks.
 - The reasons given for no fit, the exit codes, that the CSV is saved whole or not at all, and that the check against overwriting recognizes the scene's file.
 - That a run finishes, and that extreme numbers don't overflow. Overflow is also checked at run time, and would stop the run.
 

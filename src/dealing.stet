@@ -3,7 +3,9 @@
 // Every frame starts with one tick, and each further tick goes to the frame with the least
 // (2 × ticks + 1) / length. That is Sainte-Laguë's way of sharing seats among parties. For every
 // total, it gives the least sum of (change in length)² / length that whole ticks can give.
+import ./rules { spaces_spare_ticks }
 import ./scene { Frames }
+import ./spacing
 import ./units { Term }
 
 data Turn { frame: Size, length: Term, ticks: Int }
@@ -81,22 +83,32 @@ pub fn Dealer.deal(edit self) -> Size {
 fn comes_before(a: Turn, b: Turn) -> Bool {
   left = (2 * i128(a.ticks) + 1) * b.length
   right = (2 * i128(b.ticks) + 1) * a.length
-  if left != right { return left < right }
-  if a.length != b.length { return a.length > b.length }
-
-  // Equal frames take turns in the order 0, 4, 2, 6, 1, 5, 3, 7. In their own order, all the spare
-  // ticks would land at the start, and the loop would limp.
-  u64(a.frame).reverse_bits() < u64(b.frame).reverse_bits()
+  left < right or (left == right and a.length > b.length)
 }
 
 // Returns the ticks of each frame, for a loop of `total` ticks.
 pub fn share_out(frames: Frames, total: Int) -> List<Int> {
   require total >= frames.size
   claim is_fair(frames, result) and result.sum() == total
+  claim spaces_spare_ticks(frames, result)
 
   var dealer = Dealer.new(frames)
   for _ in frames.size..total { _ = dealer.deal() }
-  dealer.ticks
+
+  // Ties go to the longer frame, so frames of one length get their ticks in an unbroken run. Only
+  // those that are next in line can be partway through one.
+  next = dealer.turns.peek() else panic("a loop has a frame")
+  spec items = dealer.turns.items()
+  proof turns_are_ordered(items)
+  prove next.frame < frames.size and dealer.turns_by_frame[next.frame] == next
+  prove every other in 0..frames.size { not comes_before(dealer.turns_by_frame[other], next) } by {
+    prove items.has(dealer.turns_by_frame[other])
+  }
+
+  proof only_next_is_uneven(frames, dealer.ticks, next.frame)
+  ticks = spacing.space_out(frames, dealer.ticks, next.length)
+  proof swaps_stay_fair(frames, dealer.ticks, ticks)
+  ticks
 }
 
 proof fn turns_are_ordered(turns: [Turn]) { claim is_strict_weak_order(turns, comes_before) }
@@ -108,4 +120,18 @@ proof fn stays_fair(frames: [Term], ticks: [Int], frame: Int) {
   }
 
   claim is_fair(frames, ticks.with_item_at(frame, ticks[frame] + 1))
+}
+
+proof fn only_next_is_uneven(frames: [Term], ticks: [Int], next: Int) {
+  require is_fair(frames, ticks), 0 <= next < ticks.size
+  require every other in 0..ticks.size {
+    not deserves_more(frames[other], ticks[other], frames[next], ticks[next])
+  }
+
+  claim spacing.has_spares_only_at(frames, ticks, frames[next])
+}
+
+proof fn swaps_stay_fair(frames: [Term], before: [Int], after: [Int]) {
+  require is_fair(frames, before), spacing.is_swap_among_equals(frames, before, after)
+  claim is_fair(frames, after)
 }

@@ -46,6 +46,8 @@ spec fn is_rival(scene: Scene, repeat: Span, length: Int, chosen: Int) -> Bool {
 // No fit that competes with this one is less disruptive. Rounding is let off, so this holds for
 // every fit that has exactly the least disruption.
 spec fn is_least_disruptive(scene: Scene, repeat: Span, length: Int, timings: [List<Int>]) -> Bool {
+  opaque
+
   is_seamless(scene, length, timings) and every other: Int, rivals: List<List<Int>> {
     if is_seamless(scene, other, rivals) and is_rival(scene, repeat, other, length) {
       scene_disruption(scene, timings)
@@ -76,7 +78,7 @@ pub fn fit(scene: Scene) -> Fit {
   claim if succeeds {
     every at, layer in scene.layers {
       favors_longer_frames(layer, scene.tick, result.layers[at].ticks)
-        and spaces_spare_ticks(layer, result.layers[at].ticks)
+        and spaces_spare_ticks(layer.frames, result.layers[at].ticks)
     }
   }
 

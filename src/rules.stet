@@ -132,9 +132,11 @@ pub spec fn rise_in_square(unit: Seconds, tick: Seconds, length: Int, count: Int
 }
 
 // The frames of each drawn length have their spare ticks in the right places, and don't limp.
-pub spec fn spaces_spare_ticks(layer: Layer, ticks: [Int]) -> Bool {
-  every length in layer.frames {
-    equals = ticks_of_equals(layer.frames, ticks, length, ticks.size)
+pub spec fn spaces_spare_ticks(frames: [Term], ticks: [Int]) -> Bool {
+  opaque
+
+  every length in frames {
+    equals = ticks_of_equals(frames, ticks, length, ticks.size)
     has_spares_in_place(equals) and has_even_steps(equals)
   }
 }
@@ -148,11 +150,19 @@ pub spec fn ticks_of_equals(frames: [Term], ticks: [Int], length: Int, count: In
 
 // If k of these n frames have a tick more than the others, they're those at j × n / k.
 pub spec fn has_spares_in_place(equals: [Int]) -> Bool {
-  fewest = equals.min() else return true
+  fewest = fewest_ticks(equals)
   spares = equals.count(count => count > fewest)
   every at, count in equals {
     count == fewest + Int(any spare in 0..spares { spare * equals.size / spares == at })
   }
+}
+
+pub spec fn fewest_ticks(equals: [Int]) -> Int {
+  claim equals.is_empty() or equals.has(result)
+  claim every count in equals { result <= count }
+
+  last = equals.last() else return 0
+  if equals.size == 1 { last } else { min(last, fewest_ticks(equals[..equals.size - 1])) }
 }
 
 // The steps from one spare tick to the next differ by one frame at most, also across the seam.

@@ -10,6 +10,7 @@ import ./rules {
 }
 import ./scene { Layer }
 import ./search { Menu, Score }
+import ./spacing
 import ./units { Seconds, Share, Term }
 
 // Why a layer fits no scene at all, whatever the other layers do.
@@ -97,7 +98,7 @@ pub fn frame_ticks(layer: Layer, tick: Seconds, period: Int) -> List<Int> {
   claim allows(layer, tick, result) and result.sum() == period
   claim is_gentlest(layer, tick, result) and keeps_rhythm(layer, result)
   claim favors_longer_frames(layer, tick, result)
-  claim spaces_spare_ticks(layer, result)
+  claim spaces_spare_ticks(layer.frames, result)
 
   steps = steps_for(layer, tick)
   ticks = match layer.stretch {
@@ -105,6 +106,7 @@ pub fn frame_ticks(layer: Layer, tick: Seconds, period: Int) -> List<Int> {
       exact = layer.frames.map(length => Int(length * steps.per_unit / steps.per_tick))
       proof sums_agree(exact, layer.frames, steps.per_tick, steps.per_unit)
       proof exact_is_fair(layer, tick, exact)
+      proof spacing.none_to_space(layer.frames, exact)
       exact
     }
     :up_to(_) => dealing.share_out(layer.frames, period)
