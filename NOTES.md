@@ -1,7 +1,7 @@
 # Notes
 
 ## Open questions about the spec
-Should numbers be written the Brazilian way? The report says "1,250 loops", though a comma in the scene file is a decimal mark. The CSV has commas between cells and times such as 166.667, while a spreadsheet that's set up for Brazil expects semicolons and 166,667. Both are kept, since the owner asked that they keep their form.
+None.
 
 ## Rules that must always hold
 1. Every layer completes a whole number of loops in the scene, and the scene is no longer than the limit.
@@ -15,6 +15,7 @@ Should numbers be written the Brazilian way? The report says "1,250 loops", thou
 9. I'm never offered a longer scene than the shortest of the least disruptive fits that compete, nor a longer loop than the shortest of the least disruptive ones for that scene.
 10. Among a loop's equal frames, the steps from one spare tick to the next differ by one frame at most, also across the seam. A step counts only the frames of that drawn length.
 11. No other way to share a loop's ticks among its frames is less disruptive than mine.
+12. The report and the CSV are in English, and so are their numbers, however the scene writes its own. The decimal mark is a point. The report's sentences count loops and ticks with commas between thousands, as in "1,250 loops", and its tables and the CSV don't separate thousands.
 
 ## Other rules that a user would notice
 - A scene needs `tick` and `limit` lines even if options replace them, and each layer needs `lengths`, and `stretch` or `locked`. Nothing has a default.
@@ -26,4 +27,4 @@ Should numbers be written the Brazilian way? The report says "1,250 loops", thou
 - The file is UTF-8, and `#` starts a comment anywhere, even in a name. Any of Unicode's line breaks ends a line, even a bare carriage return. No two layers may have the same name.
 - To keep the arithmetic exact, a number has at most 12 digits, and as a fraction of a second its terms are at most a billion, as is the sum of a layer's lengths. Stretch is at most 100%.
 - One repeat, such as `8x100`, makes at most 9,999 frames. A layer may have any number of repeats.
-- The CSV has commas, decimal points and a byte-order mark. It's saved whole or not at all, and never over a file that holds exactly the scene that was read, even if that came from standard input.
+- The CSV has commas between its cells, and a byte-order mark. It's saved whole or not at all, and never over a file that holds exactly the scene that was read, even if that came from standard input.

@@ -147,6 +147,26 @@ test "a layer's name can't split a column or run as a formula" with scenarios {
   })
 }
 
+test "numbers are written the English way, even if the scene's aren't" with scenarios {
+  input = """
+    tick 2,5ms
+    limit 20s
+    layer a
+      lengths 10 ms
+      stretch 0,5%
+    layer b
+      lengths 4999 1 at 400hz
+      locked
+    """
+  with_tool(() => {
+    lines = run_command("- --csv sheet", input: input).stdout.lines()
+    expect lines[1] == "Fitted, it repeats every 12.5 s (5,000 ticks of 2.5 ms)."
+    expect lines[3] == "a: 1,250 loops of 10 ms (may stretch 0.5%)"
+    expect lines[9] == "  1      12497.500  12497.500   4999"
+    expect saved_rows("sheet")[1251] == "4999|12497.500|1|2.500|1|2"
+  })
+}
+
 test "a run that fails leaves the files alone" with scenarios {
   with_tool(() => {
     write_file("sheet", "old")
