@@ -101,9 +101,7 @@ pub fn share_out(frames: Frames, total: Int) -> List<Int> {
   spec items = dealer.turns.items()
   proof turns_are_ordered(items)
   prove next.frame < frames.size and dealer.turns_by_frame[next.frame] == next
-  prove every other in 0..frames.size { not comes_before(dealer.turns_by_frame[other], next) } by {
-    prove items.has(dealer.turns_by_frame[other])
-  }
+  prove every other in 0..frames.size { not comes_before(dealer.turns_by_frame[other], next) }
 
   proof only_next_is_uneven(frames, dealer.ticks, next.frame)
   ticks = spacing.space_out(frames, dealer.ticks, next.length)

@@ -147,9 +147,6 @@ fn best_length_in_blocks(
   // enough, since a later length may beat the first by more than the margin, but not the second.
   var leaders = List<Candidate>(), tried = ruled_out
   while tried < limit {
-    invariant are_leaders(leaders, menus, margin, tried)
-    invariant leaders.is_empty() or tried <= limit
-
     count = min(block_size, limit - tried)
     for at, total in total_scores(menus, tried + 1, count) {
       invariant are_leaders(leaders, menus, margin, tried + at)

@@ -115,8 +115,5 @@ proof fn rounding_is_small(layers: [Layer]) {
   claim layers.sum(layer => rounding(layer)) <= 8_000_000_000 * layers.size
   claim layers.sum(layer => layer.frames.size) <= 1_000_000_000 * layers.size
 
-  if layers.last() is some(last) {
-    prove last.frames.size <= last.frames.sum()
-    rounding_is_small(layers[..layers.size - 1])
-  }
+  if layers.last() is some(last) { rounding_is_small(layers[..layers.size - 1]) }
 }

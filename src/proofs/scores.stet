@@ -129,9 +129,6 @@ proof fn locked_scores_nothing(layer: Layer, tick: Seconds, period: Int) {
   sums_agree(exact, layer.frames, per_tick, per_unit)
   exact_is_fair(layer, tick, exact)
   fair_is_gentlest(layer, tick, exact)
-  prove exact.sum() == period
-  prove every count in exact { 1 <= count <= period }
-  prove has_gentlest(layer, tick, period)
   prove every ticks: List<Int> {
     if allows(layer, tick, ticks) { fine_disruption(layer, tick, ticks) == 0 }
   } by {

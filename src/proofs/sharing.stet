@@ -167,6 +167,8 @@ proof fn fair_is_gentlest(layer: Layer, tick: Seconds, ticks: [Int]) {
 
   spec next = next_in_line(layer.frames, ticks, ticks.size - 1)
   spec price = Price { numerator: 2 * ticks[next] + 1, denominator: layer.frames[next] }
+
+  // The price of the next tick in line is right for every frame.
   prove every at in 0..ticks.size { is_right_at(price, layer.frames[at], ticks[at]) }
   prove weight(layer, tick, price) >= 1
   prove every other: List<Int>, precision: Precision {

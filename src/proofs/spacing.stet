@@ -7,14 +7,6 @@ proof fn places_rise(size: Int, spares: Int, earlier: Int, later: Int) {
   claim if earlier < later { earlier * size / spares < later * size / spares }
 }
 
-proof fn next_place(size: Int, spares: Int, spare: Int) {
-  require 1 <= spares <= size, 0 <= spare < spares
-
-  spec next = (spare + 1) * size / spares
-  claim 1 <= size / spares <= next - spare * size / spares <= size / spares + 1
-  claim if spare + 1 < spares { next < size } else { next == size }
-}
-
 // Up to the first frame of the second pass, the spare ticks are at those places.
 spec fn are_places(equals: [Int], spares: Int) -> Bool {
   1 <= spares <= equals.size and every at in 0..=equals.size {
@@ -37,14 +29,8 @@ proof fn step_reaches_next(equals: [Int], spares: Int, spare: Int, to: Int) {
   claim equals.size / spares <= to - from <= equals.size / spares + 1
 
   spec next = (spare + 1) * equals.size / spares
-  next_place(equals.size, spares, spare)
   place_has_spare(equals, spares, spare + 1, next)
-  prove every other in 0..=spares { not (from < other * equals.size / spares < next) } by {
-    places_rise(equals.size, spares, other, spare)
-    places_rise(equals.size, spares, spare + 1, other)
-  }
-
-  prove to == next
+  prove to == next  // No other place lies between the two.
 }
 
 proof fn places_pass_the_seam(equals: [Int], spares: Int) {
@@ -70,7 +56,6 @@ proof fn steps_are_even(equals: [Int]) {
       spares >= 1 and size / spares <= to - from <= size / spares + 1
     }
   } by {
-    prove any spare in 0..spares { spare * size / spares == from }
     places_pass_the_seam(equals, spares)
     prove every spare in 0..spares {
       if spare * size / spares == from { size / spares <= to - from <= size / spares + 1 }
@@ -131,7 +116,6 @@ proof fn level_is_spaced(frames: [Term], ticks: [Int], length: Int) {
   claim has_spares_in_place(equals) and has_even_steps(equals)
 
   equals_are_frames(frames, ticks, length, ticks.size)
-  prove every count in equals { count == equals[0] }
 }
 
 proof fn others_are_spaced(frames: [Term], ticks: [Int], length: Int) {

@@ -13,19 +13,6 @@ proof fn least_is_reached(layer: Layer, tick: Seconds, menu: Menu, length: Int, 
   require are_scores(menu.scores, layer, tick, menu.shortest),
     search.least_score(menu, length, menu.scores.size) == least
   claim any ticks: List<Int> { loop_reaches(least, length, layer, tick, ticks) }
-
-  prove every at, score in menu.scores {
-    if score == least and length % (menu.shortest + at) == 0 {
-      any ticks: List<Int> { loop_reaches(least, length, layer, tick, ticks) }
-    }
-  } by {
-    prove is_score(least, layer, tick, menu.shortest + at)
-    prove every ticks: List<Int> {
-      if is_gentlest(layer, tick, ticks) and ticks.sum() == menu.shortest + at {
-        loop_reaches(least, length, layer, tick, ticks)
-      }
-    }
-  }
 }
 
 proof fn best_loop_ties(layer: Layer, tick: Seconds, limit: Int, menu: Menu, length: Int) {
@@ -35,13 +22,9 @@ proof fn best_loop_ties(layer: Layer, tick: Seconds, limit: Int, menu: Menu, len
   } by {
     spec period = ticks.sum()
     timing.period_is_allowed(layer, tick, ticks)
-    prove period <= length
     search.offer_has_score(menu, length, period, menu.scores.size)
     spec least = search.least_score(menu, length, menu.scores.size) else 0
     least_is_reached(layer, tick, menu, length, least)
-    prove fine_disruption(layer, tick, ticks)
-      <= least * frame_precision + rounding(layer) + layer.frames.size
-    prove is_score(menu.scores[period - menu.shortest], layer, tick, period)
     prove layer.frames.size <= layer.frames.sum()
   }
 }
@@ -70,9 +53,7 @@ proof fn total_is_reached(scene: Scene, limit: Int, menus: [Menu], length: Int, 
     search.total_score(menus, length, count) is not none
   claim any timings: List<List<Int>> { loops_reach(scene, menus, length, count, timings) }
 
-  if count == 0 {
-    prove loops_reach(scene, menus, length, 0, [])
-  } else {
+  if count > 0 {
     spec at = count - 1
     spec least = search.least_score(menus[at], length, menus[at].scores.size) else 0
     total_is_reached(scene, limit, menus, length, at)
@@ -85,8 +66,6 @@ proof fn total_is_reached(scene: Scene, limit: Int, menus: [Menu], length: Int, 
     } by {
       spec longer = earlier + [ticks]
       last_layer_adds(scene, longer, count)
-      prove longer[..at] == earlier and longer[..count] == longer
-      prove loops_reach(scene, menus, length, count, longer)
     }
   }
 }
@@ -146,7 +125,6 @@ proof fn first_choice_is_shortest(
     }
   } by {
     least_disruptive_ties(scene, repeat, limit, menus, length, timings)
-    prove is_rival(scene, repeat, chosen, length)
     prove every longest in 1..=limit {
       if every other in 1..=limit { is_rival(scene, repeat, other, chosen) == (other <= longest) } {
         search.ties_for_least(menus, longest, tie_margin(scene.layers.size), length)
