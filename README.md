@@ -80,6 +80,6 @@ The proofs stop where a fit or a row is handed over to be written as text. These
 - The reasons given for no fit, the exit codes, that the CSV is saved whole or not at all, and that the check against overwriting recognizes the scene's file.
 - That a run finishes, and that extreme numbers don't overflow. Overflow is also checked at run time, and would stop the run.
 
-The slow model tries every timing. It's also compared with the fit on 4,000 scenes of up to 5 layers and 16 frames each, and that test fails if too few of them reach a rule, such as the drawn bound or a tie.
+The slow model tries every timing, and never rounds a disruption. It's also compared with the fit on 4,000 scenes of up to 5 layers and 16 frames each, and that test fails if too few of them reach a rule, such as the drawn bound or a tie. Another test seeks out ties in which one layer gains just what another loses.
 
 Time grows with the number of ticks in the limit, or in the drawn bound if something fits within that. A dozen layers at 1 ms take about 0.2 s for a limit of an hour, and 6 s for a day. Very long loops cost more, and memory grows with the ticks that they may stretch by: one that lasts a day, at 1 ms and 5%, takes about 15 s and 190 MB.
