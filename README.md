@@ -51,7 +51,7 @@ The **drawn bound** is the exact repeat time as drawn, plus the smallest stretch
 
 If some length fits that's within both the limit and the drawn bound, ends included, you get the least disruptive of those. Otherwise you get the least disruptive fit up to the limit, if there is one. When that's longer than the drawn bound, the report says `Nothing as short as the drawn scene fits in whole ticks.` after its "Fitted" line, and the exit code is still 0.
 
-The least disruptive fit is the one with the least sum of squared relative changes, with each frame weighted by its part of its loop. Of the lengths that have exactly the least, the shortest scene wins, and so does the shortest loop for each layer. Fits that differ by up to 5 parts in 10¹⁸ for each layer may count as equal. Where the drawn bound doesn't stop it, a higher limit often gives a gentler but longer scene, so set it to the longest that you'd be happy with.
+The least disruptive fit is the one with the least sum of squared relative changes, with each frame weighted by its part of its loop. Of the lengths that have exactly the least, the shortest scene wins, and so does the shortest loop for each layer. Fits that differ by up to 5 parts in 10¹⁸ for each layer may count as equal, so a loop of a billion ticks may come out a tick short even if it fits as drawn. Where the drawn bound doesn't stop it, a higher limit often gives a gentler but longer scene, so set it to the longest that you'd be happy with.
 
 ## Which frames get the spare ticks
 
