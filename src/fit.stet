@@ -1,6 +1,7 @@
 // Fits a whole scene.
 part proofs/fit, proofs/ties
 
+import ./passes { FittedLayer }
 import ./rules {
   allows, favors_longer_frames, fine_disruption, is_as_gentle, is_best_loop_for, is_gentlest,
   is_loop_for, is_seamless, is_within_drawn_bound, is_within_limit, keeps_rhythm, rounding,
@@ -12,17 +13,9 @@ import ./span { Span, repeat_time }
 import ./timing { Obstacle, allows_period, are_scores, frame_precision, is_score, tie_margin }
 import ./units { Seconds }
 
-// `ticks` has the new length of each frame, and the scene plays them `loops` times.
-pub data FittedLayer { ticks: List<Int>, loops: Int }
-
 // `length` is in ticks, and `layers` is in the scene's order.
 pub data Fit { length: Int, layers: List<FittedLayer> }
-  where every layer in layers {
-    layer.loops >= 1
-      and layer.ticks.size >= 1
-      and (every count in layer.ticks { count >= 1 })
-      and layer.loops * layer.ticks.sum() == length
-  }
+  where every layer in layers { layer.loops * layer.ticks.sum() + layer.long_loops == length }
 
 pub type NoFit = layers_blocked(List<Blocked>) | no_shared_length
 

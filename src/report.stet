@@ -1,6 +1,7 @@
 // Puts a fit, or the lack of one, into words.
 import unicode
-import ./fit { Fit, FittedLayer, NoFit }
+import ./fit { Fit, NoFit }
+import ./passes { FittedLayer }
 import ./rules { is_within_drawn_bound }
 import ./scene { Layer, Scene, Stretch }
 import ./span { Span }

@@ -1,4 +1,5 @@
 // What a fit has to be, in the spec's terms. Only claims use these, and their arithmetic is exact.
+import ./passes { FittedLayer }
 import ./scene { Layer, Scene }
 import ./span { Span }
 import ./units { Seconds, Share, Term }
@@ -185,6 +186,21 @@ pub spec fn is_step(equals: [Int], from: Int, to: Int) -> Bool {
 // `at` counts on past the seam, into the loop's second pass.
 pub spec fn has_spare(equals: [Int], at: Int) -> Bool {
   (equals + equals).get(at) is some(count) and any other in equals { other < count }
+}
+
+// If k of a layer's n passes are long, they're those at j × n / k.
+pub spec fn is_long_pass(fitted: FittedLayer, pass: Int) -> Bool {
+  any long in 0..fitted.long_loops { long * fitted.loops / fitted.long_loops == pass }
+}
+
+pub spec fn pass_timing(fitted: FittedLayer, pass: Int) -> [Int] {
+  if is_long_pass(fitted, pass) { fitted.long_ticks } else { fitted.ticks }
+}
+
+// How many ticks each of the first `count` passes lasts.
+pub spec fn pass_lengths(fitted: FittedLayer, count: Int) -> [Int] {
+  if count <= 0 { return [] }
+  pass_lengths(fitted, count - 1) + [pass_timing(fitted, count - 1).sum()]
 }
 
 pub spec fn is_within_limit(scene: Scene, length: Int) -> Bool {

@@ -1,43 +1,57 @@
 // Plays a fit through once, to find which frames show when.
 import ./fit { Fit }
+import ./passes { FittedLayer }
+import ./rules { pass_lengths, pass_timing }
 
 // From the tick `start`, and for `ticks`, each layer shows its entry in `frames`, counted from 0.
 pub data Row { start: Int, ticks: Int, frames: List<Size> }
 
-// Where one layer is in its loop. `left` is how many more ticks its frame shows for.
-data Playhead { frame: Size, left: Int }
+// Where one layer is in the scene. `left` is how many more ticks its frame shows for.
+data Playhead { pass: Int, frame: Size, left: Int }
 
-// Played by itself from tick 0, a loop shows `frame` for all of the `count` ticks from `start`.
-spec fn shows(frame_ticks: [Int], frame: Int, start: Int, count: Int) -> Bool {
-  0 <= frame < frame_ticks.size
-    and frame_ticks.sum() >= 1
-    and frame_ticks[..frame].sum() <= start % frame_ticks.sum()
-    and start % frame_ticks.sum() + count <= frame_ticks[..frame + 1].sum()
+// The tick at which a frame begins, if the layer plays its passes one after another from tick 0.
+spec fn frame_start(layer: FittedLayer, pass: Int, frame: Int) -> Int {
+  ticks = pass_timing(layer, pass)
+  pass_lengths(layer, pass).sum() + if 0 <= frame <= ticks.size { ticks[..frame].sum() } else { 0 }
 }
 
-// It shows `frame` for those ticks, and then moves on.
-spec fn ends(frame_ticks: [Int], frame: Int, start: Int, count: Int) -> Bool {
-  shows(frame_ticks, frame, start, count)
-    and start % frame_ticks.sum() + count == frame_ticks[..frame + 1].sum()
+// That pass shows `frame` for all of the `count` ticks from `start`.
+spec fn pass_shows(layer: FittedLayer, pass: Int, frame: Int, start: Int, count: Int) -> Bool {
+  0 <= pass < layer.loops
+    and 0 <= frame < layer.ticks.size
+    and frame_start(layer, pass, frame) <= start
+    and start + count <= frame_start(layer, pass, frame + 1)
 }
 
-spec fn Playhead.is_at(self, now: Int, frame_ticks: [Int]) -> Bool {
-  @left >= 1 and ends(frame_ticks, @frame, now, @left)
+spec fn shows(layer: FittedLayer, frame: Int, start: Int, count: Int) -> Bool {
+  any pass in 0..layer.loops { pass_shows(layer, pass, frame, start, count) }
+}
+
+// The layer shows `frame` for those ticks, and then moves on.
+spec fn ends(layer: FittedLayer, frame: Int, start: Int, count: Int) -> Bool {
+  any pass in 0..layer.loops {
+    pass_shows(layer, pass, frame, start, count)
+      and start + count == frame_start(layer, pass, frame + 1)
+  }
+}
+
+spec fn Playhead.is_at(self, now: Int, layer: FittedLayer) -> Bool {
+  @left >= 1
+    and pass_shows(layer, @pass, @frame, now, @left)
+    and now + @left == frame_start(layer, @pass, @frame + 1)
 }
 
 spec fn are_at(playheads: [Playhead], now: Int, fitted: Fit) -> Bool {
   playheads.size == fitted.layers.size
-    and every at in 0..playheads.size { playheads[at].is_at(now, fitted.layers[at].ticks) }
+    and every at in 0..playheads.size { playheads[at].is_at(now, fitted.layers[at]) }
 }
 
 // Every layer shows the row's frame throughout it, and some layer's frame ends when the row does.
 spec fn Row.is_true_to(self, fitted: Fit) -> Bool {
   @ticks >= 1
     and @frames.size == fitted.layers.size
-    and (every at in 0..@frames.size {
-      shows(fitted.layers[at].ticks, @frames[at], @start, @ticks)
-    })
-    and any at in 0..@frames.size { ends(fitted.layers[at].ticks, @frames[at], @start, @ticks) }
+    and (every at in 0..@frames.size { shows(fitted.layers[at], @frames[at], @start, @ticks) })
+    and any at in 0..@frames.size { ends(fitted.layers[at], @frames[at], @start, @ticks) }
 }
 
 // The row ends when the scene does, and every layer's last frame ends with it.
@@ -45,7 +59,7 @@ spec fn Row.closes(self, fitted: Fit) -> Bool {
   @start + @ticks == fitted.length
     and @frames.size == fitted.layers.size
     and every at, layer in fitted.layers {
-      @frames[at] == layer.ticks.size - 1 and ends(layer.ticks, @frames[at], @start, @ticks)
+      @frames[at] == layer.ticks.size - 1 and ends(layer, @frames[at], @start, @ticks)
     }
 }
 
@@ -62,10 +76,10 @@ pub fn each_row<E>(fitted: Fit, handle: fn(Row) fails E) {
 
   claim if succeeds { last hand_out(row, _) returned _ and row.closes(fitted) }
 
-  var playheads = fitted.layers.map(layer => Playhead { frame: 0, left: layer.ticks[0] }), start = 0
+  var playheads = fitted.layers.map(layer => Playhead.entering(layer, 0, 0)), start = 0
   while start < fitted.length {
     // Each playhead is where its layer would be if it had been playing by itself.
-    invariant are_at(playheads, start, fitted)
+    invariant if start < fitted.length { are_at(playheads, start, fitted) }
     invariant 0 <= start <= fitted.length and rows_reach(start)
     invariant if start == fitted.length { last hand_out(row, _) returned _ and row.closes(fitted) }
 
@@ -73,21 +87,21 @@ pub fn each_row<E>(fitted: Fit, handle: fn(Row) fails E) {
     prove every at, layer in fitted.layers {
       start + row.ticks <= fitted.length
         and if start + row.ticks == fitted.length {
-          row.frames[at] == layer.ticks.size - 1
-            and ends(layer.ticks, row.frames[at], start, row.ticks)
+          row.frames[at] == layer.ticks.size - 1 and ends(layer, row.frames[at], start, row.ticks)
         }
     } by {
-      stops_with_the_loop(layer.ticks, layer.loops, row.frames[at], start, row.ticks)
+      stops_with_the_scene(playheads[at], start, layer)
     }
 
     hand_out(row, handle)
     for at, layer in fitted.layers {
       invariant every done in 0..at {
-        playheads[done].is_at(start + row.ticks, fitted.layers[done].ticks)
+        start + row.ticks == fitted.length
+          or playheads[done].is_at(start + row.ticks, fitted.layers[done])
       }
 
-      proof stays_in_step(playheads[at], start, row.ticks, layer.ticks)
-      playheads[at] = playheads[at].after(row.ticks, layer.ticks)
+      proof stays_in_step(playheads[at], start, row.ticks, layer)
+      playheads[at] = playheads[at].after(row.ticks, layer)
     }
 
     start += row.ticks
@@ -115,23 +129,26 @@ fn row_at(fitted: Fit, playheads: [Playhead], start: Int) -> Row {
   Row { start, ticks, frames: playheads.map(playhead => playhead.frame) }
 }
 
-fn Playhead.after(self, elapsed: Int, frame_ticks: [Int]) -> Playhead {
-  if elapsed < @left { return Playhead { frame: @frame, left: @left - elapsed } }
-  frame = if @frame + 1 == frame_ticks.size { 0 } else { @frame + 1 }
-  Playhead { frame, left: frame_ticks[frame] }
+fn Playhead.entering(layer: FittedLayer, pass: Int, frame: Size) -> Playhead {
+  Playhead { pass, frame, left: layer.ticks_in(pass)[frame] }
 }
 
-proof fn stays_in_step(playhead: Playhead, now: Int, elapsed: Int, frame_ticks: [Int]) {
-  require now >= 0, playhead.is_at(now, frame_ticks), 1 <= elapsed <= playhead.left
-  require every count in frame_ticks { count >= 1 }
-  claim playhead.after(elapsed, frame_ticks).is_at(now + elapsed, frame_ticks)
+fn Playhead.after(self, elapsed: Int, layer: FittedLayer) -> Playhead {
+  if elapsed < @left { return Playhead { ..self, left: @left - elapsed } }
+  if @frame + 1 == layer.ticks.size { return Playhead.entering(layer, @pass + 1, 0) }
+  Playhead.entering(layer, @pass, @frame + 1)
 }
 
-proof fn stops_with_the_loop(frame_ticks: [Int], loops: Int, frame: Int, start: Int, count: Int) {
-  require shows(frame_ticks, frame, start, count), 0 <= start < loops * frame_ticks.sum()
-  require every length in frame_ticks { length >= 1 }
-  claim start + count <= loops * frame_ticks.sum()
-  claim if start + count == loops * frame_ticks.sum() {
-    frame == frame_ticks.size - 1 and ends(frame_ticks, frame, start, count)
-  }
+proof fn stays_in_step(playhead: Playhead, now: Int, elapsed: Int, layer: FittedLayer) {
+  require playhead.is_at(now, layer), 1 <= elapsed <= playhead.left
+  claim now + elapsed == layer.loops * layer.ticks.sum() + layer.long_loops
+    or playhead.after(elapsed, layer).is_at(now + elapsed, layer)
+}
+
+proof fn stops_with_the_scene(playhead: Playhead, now: Int, layer: FittedLayer) {
+  require playhead.is_at(now, layer)
+
+  spec length = layer.loops * layer.ticks.sum() + layer.long_loops
+  claim now + playhead.left <= length
+  claim if now + playhead.left == length { playhead.frame == layer.ticks.size - 1 }
 }

@@ -1,5 +1,3 @@
-import ./fit { FittedLayer }
-
 fn rows_of(length: Int, layers: [List<Int>]) -> List<Row> {
   fitted = layers.map(ticks => FittedLayer { ticks, loops: length / ticks.sum() })
   var rows = List<Row>()
@@ -15,6 +13,13 @@ test "a row lasts until any layer moves on" {
     Row { start: 3, ticks: 1, frames: [0, 1] },
     Row { start: 4, ticks: 2, frames: [1, 1] },
   ]
+}
+
+test "each pass is played by its own timing" {
+  uneven = FittedLayer { ticks: [1, 2], loops: 5, long_ticks: [1, 3], long_loops: 2 }
+  var lengths = List<Int>()
+  each_row(Fit { length: 17, layers: [uneven] }, row => lengths.push(row.ticks))
+  expect lengths == [1, 3, 1, 2, 1, 3, 1, 2, 1, 2]
 }
 
 type Ticks = Int where 1 <= it <= 5

@@ -45,7 +45,8 @@ fn cells(row: Row, scene: Scene) -> List<Text> {
 
 // Measures a row whose numbers are at least as large as any real row's.
 fn widest_cells(scene: Scene, fitted: Fit) -> List<Int> {
-  longest_frame = fitted.layers[0].ticks.max() else panic("a loop has a frame")
+  first = fitted.layers[0]
+  longest_frame = (first.ticks + first.long_ticks).max() else panic("a loop has a frame")
   last_frames = fitted.layers.map(layer => Size(layer.ticks.size - 1))
   largest = Row { start: fitted.length, ticks: longest_frame, frames: last_frames }
   cells(largest, scene).map(cell => Int(cell.size))
