@@ -37,17 +37,46 @@ fn repeat_times(scene: Scene, fitted: Fit) -> Text {
 fn describe_layers(scene: Scene, fitted: Fit) -> Text {
   var text = ""
   for at, layer in scene.layers {
-    text.add("\n{layer_heading(layer, fitted.layers[at], scene.tick)}\n")
-    text.add(frame_table(layer, fitted.layers[at].ticks, scene.tick))
+    text.add(describe_layer(layer, fitted.layers[at], scene.tick))
   }
 
   text
 }
 
-fn layer_heading(layer: Layer, fitted: FittedLayer, tick: Seconds) -> Text {
+// A layer whose passes differ gets a block for the long ones, and then one for the others.
+fn describe_layer(layer: Layer, fitted: FittedLayer, tick: Seconds) -> Text {
+  if fitted.long_loops == 0 { return block(layer, fitted.ticks, fitted.loops, tick, "") }
+  short_loops = fitted.loops - fitted.long_loops
+  block(layer, fitted.long_ticks, fitted.long_loops, tick, list_passes(fitted, are_long: true))
+    + block(layer, fitted.ticks, short_loops, tick, list_passes(fitted, are_long: false))
+}
+
+fn block(layer: Layer, ticks: [Int], loops: Int, tick: Seconds, passes: Str) -> Text {
+  "\n{layer_heading(layer, ticks.sum(), loops, tick)}\n{passes}{frame_table(layer, ticks, tick)}"
+}
+
+// Neighboring passes are joined as a range.
+fn list_passes(fitted: FittedLayer, are_long: Bool) -> Text {
+  var line = "  passes", first = 0
+  for pass in 0..fitted.loops {
+    if fitted.is_long(pass) != are_long {
+      first = pass + 1
+    } else if pass + 1 == fitted.loops or fitted.is_long(pass + 1) != are_long {
+      line.add(" {numbered_range(first, pass)}")
+    }
+  }
+
+  line + "\n"
+}
+
+// Positions count from 0, and the numbers that are shown from 1.
+fn numbered_range(first: Int, last: Int) -> Text {
+  if first == last { "{last + 1}" } else { "{first + 1}-{last + 1}" }
+}
+
+fn layer_heading(layer: Layer, period: Int, count: Int, tick: Seconds) -> Text {
   drawn = layer.frames.sum()
-  period = fitted.ticks.sum()
-  loops = "{layer.name}: {fitted.loops.with_noun("loop")} of {Span.of(period, tick)}"
+  loops = "{layer.name}: {count.with_noun("loop")} of {Span.of(period, tick)}"
   change = timing.relative_change(layer, tick, drawn, period)
   if change == 0.0 { return "{loops} ({allowance(layer.stretch)})" }
   "{loops}, was {Span.of(drawn, layer.unit)} ({signed_percent(change)}, {allowance(layer.stretch)})"
@@ -61,7 +90,7 @@ fn frame_table(layer: Layer, ticks: [Int], tick: Seconds) -> Text {
     change = timing.relative_change(layer, tick, length, ticks[at])
     rows.push([
       "",
-      if first == at { "{at + 1}" } else { "{first + 1}-{at + 1}" },
+      numbered_range(first, at),
       span.milliseconds_for_column(length, layer.unit),
       span.milliseconds_for_column(ticks[at], tick),
       "{ticks[at]}",

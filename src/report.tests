@@ -33,6 +33,37 @@ test "a report compares each frame with how it was drawn" {
     """
 }
 
+const blink = "tick 10ms\nlimit 1s\nlayer luz\nlengths 2x100 ms\nstretch 5%"
+
+fn blinking(loops: Int, long_loops: Int) -> Text {
+  drawn = scene_file.parse(blink)
+  fitted = FittedLayer { ticks: [10, 10], loops, long_ticks: [11, 10], long_loops }
+  describe_layer(drawn.layers[0], fitted, drawn.tick)
+}
+
+test "passes that differ get two blocks, with the long ones first" {
+  expect blinking(loops: 13, long_loops: 5) == """
+
+    luz: 5 loops of 210 ms, was 200 ms (+5.00%, may stretch 5%)
+      passes 1 3 6 8 11
+      frame  was ms  now ms  ticks   change
+      1         100     110     11  +10.00%
+      2         100     100     10
+
+    luz: 8 loops of 200 ms (may stretch 5%)
+      passes 2 4-5 7 9-10 12-13
+      frame  was ms  now ms  ticks  change
+      1-2       100     100     10
+
+    """
+}
+
+test "a list of passes has no commas, though its heading does" {
+  text = blinking(loops: 3000, long_loops: 2)
+  expect text.contains("\n  passes 1 1501\n")
+  expect text.contains("2,998 loops of 200 ms (may stretch 5%)\n  passes 2-1500 1502-3000\n")
+}
+
 // Returns the lines that follow "no length fits".
 fn reasons(layers: Str) -> List<Text> {
   drawn = scene_file.parse("tick 10ms; limit 1s; {layers}".replace(";", "\n"))
