@@ -6,18 +6,46 @@
 // How much a change disrupts. Less is better, and scores add up.
 pub type Score = i128 where it >= 0
 
+type Period = Int where it >= 1
+
+// Uneven passes may mix two neighboring periods. `gentlest` is a period that has the least score.
+pub type Passes = equal | uneven(gentlest: Period)
+
 // The periods that one layer's loop may have. `scores[i]` is for the period `shortest + i`.
-pub data Menu { shortest: Int, scores: List<Score> } where shortest >= 1
+pub data Menu { shortest: Int, scores: List<Score>, passes: Passes = :equal } where shortest >= 1
 
 pub spec fn Menu.offers(self, period: Int) -> Bool {
   @shortest <= period < @shortest + @scores.size
 }
 
-// `period` divides `length`, and no other that does beats it by more than `margin`.
+// The mean score of `loops` passes that fill `length`, or none if the menu doesn't allow those.
+pub spec fn score_of(menu: Menu, length: Int, loops: Int) -> Int? {
+  if loops < 1 or not menu.offers(length / loops) { return none }
+  at = length / loops - menu.shortest
+  if length % loops == 0 { return menu.scores[at] }
+  if menu.passes is :equal or not menu.offers(length / loops + 1) { return none }
+  rounded_mean(menu.scores[at], menu.scores[at + 1], length % loops, loops)
+}
+
+pub spec fn rounded_mean(short: Int, long: Int, long_loops: Int, loops: Int) -> Int {
+  if loops < 1 { return 0 }
+  (2 * (short * (loops - long_loops) + long * long_loops) + loops) / (2 * loops)
+}
+
+// The least score that any number of passes has. Scores only rise on either side of the gentlest
+// period, so uneven passes do best with the nearest mean above that period, or the nearest below.
+pub spec fn least_score(menu: Menu, length: Int) -> Int? {
+  :uneven(gentlest) = menu.passes else return least_equal_score(menu, length, menu.scores.size)
+  above = score_of(menu, length, length / gentlest)
+  below = score_of(menu, length, length / gentlest + 1) else return above
+  min(above else below, below)
+}
+
+// `period` divides `length`, and no number of passes beats it by more than `margin`.
 pub spec fn Menu.ties_for_least(self, length: Int, margin: Int, period: Int) -> Bool {
   @offers(period)
     and length % period == 0
-    and least_score(self, length, @scores.size) is some(least)
+    and least_score(self, length) is some(least)
     and @scores[period - @shortest] <= least + margin
 }
 
@@ -27,13 +55,13 @@ pub spec fn Menu.is_best(self, length: Int, margin: Int, period: Int) -> Bool {
 }
 
 // The least score among the menu's first `count` periods that divide `length`.
-pub spec fn least_score(menu: Menu, length: Int, count: Int) -> Int? {
+spec fn least_equal_score(menu: Menu, length: Int, count: Int) -> Int? {
   claim if result is some(least) {
     any at, score in menu.scores { score == least and length % (menu.shortest + at) == 0 }
   }
 
   if count <= 0 or count > menu.scores.size { return none }
-  earlier = least_score(menu, length, count - 1)
+  earlier = least_equal_score(menu, length, count - 1)
   if length % (menu.shortest + count - 1) != 0 { return earlier }
   score = menu.scores[count - 1]
   if earlier is some(least) and least <= score { least } else { score }
@@ -42,14 +70,12 @@ pub spec fn least_score(menu: Menu, length: Int, count: Int) -> Int? {
 // The sum of the least scores of the first `count` menus, or none if one can't divide `length`.
 pub spec fn total_score(menus: [Menu], length: Int, count: Int) -> Int? {
   claim if 0 <= count <= menus.size {
-    (result is not none) == every at in 0..count {
-      least_score(menus[at], length, menus[at].scores.size) is not none
-    }
+    (result is not none) == every at in 0..count { least_score(menus[at], length) is not none }
   }
 
   if count <= 0 or count > menus.size { return 0 }
   menu = menus[count - 1]
-  (try total_score(menus, length, count - 1)) + (try least_score(menu, length, menu.scores.size))
+  (try total_score(menus, length, count - 1)) + (try least_score(menu, length))
 }
 
 // `length` has a score, and no length up to `limit` beats it by more than `margin`.
@@ -70,12 +96,12 @@ pub spec fn has_no_length(menus: [Menu], limit: Int) -> Bool {
   every length in 1..=limit { total_score(menus, length, menus.size) is none }
 }
 
-// Of the periods that divide `length`, returns the shortest that ties for the least score.
+// Of the periods that divide `length`, returns the shortest that ties for the least score, if any.
 pub fn Menu.best_period(self, length: Int, margin: Score) -> Int? {
   require length >= 1
   claim match result {
     some(period) => @is_best(length, margin, period)
-    none => least_score(self, length, @scores.size) is none
+    none => every period: Int { not @ties_for_least(length, margin, period) }
   }
 
   least = try @least_scores(length, 1)[0]
@@ -83,7 +109,7 @@ pub fn Menu.best_period(self, length: Int, margin: Score) -> Int? {
     if score - margin <= least and length % (@shortest + at) == 0 { return @shortest + at }
   }
 
-  panic("some period has the least score")
+  none
 }
 
 // Returns the shortest length up to `limit` that ties for the least total score. It skips the
@@ -194,16 +220,44 @@ fn total_scores(menus: [Menu], first: Int, count: Size) -> List<Score?> {
 
 fn add(a: Score?, b: Score?) -> Score? { (try a) + (try b) }
 
-// This is a sieve: each period visits only its own multiples.
-fn Menu.least_scores(self, first: Int, count: Size) -> List<Score?> {
+pub fn Menu.least_scores(self, first: Int, count: Size) -> List<Score?> {
   require first >= 1
   claim result.size == count
-  claim every i in 0..count { result[i] == least_score(self, first + i, @scores.size) }
+  claim every i in 0..count { result[i] == least_score(self, first + i) }
 
+  if @passes is :uneven(gentlest) {
+    return List.filled_by(count, at => @least_uneven_score(first + at, gentlest))
+  }
+
+  // This is a sieve: each period visits only its own multiples.
   var least = List<Score?>.filled(count, none)
   for at, score in @scores { mark_multiples(edit least, first, @shortest + at, score) }
 
   least
+}
+
+fn Menu.least_uneven_score(self, length: Int, gentlest: Period) -> Score? {
+  require length >= 1
+
+  above = @score(length, length / gentlest)
+  below = @score(length, length / gentlest + 1) else return above
+  lower(above, below)
+}
+
+pub fn Menu.score(self, length: Int, loops: Int) -> Score? {
+  require length >= 1
+  claim result == score_of(self, length, loops)
+
+  if loops < 1 { return none }
+  at = length / loops - @shortest
+  short = try @scores.get(at)
+  long_loops = length % loops
+  if long_loops == 0 { return short }
+  if @passes is :equal { return none }
+
+  // A score times the passes could overflow, but one tick changes a disruption by 6 at most.
+  rise = (try @scores.get(at + 1)) - short
+  short + (2 * rise * long_loops + loops).floor_div(2 * i128(loops))
 }
 
 fn mark_multiples(edit least: [Score?], first: Int, period: Int, score: Score) {
@@ -228,7 +282,7 @@ pub proof fn offer_has_score(menu: Menu, length: Int, period: Int, count: Int) {
   require menu.offers(period),
     length % period == 0,
     period - menu.shortest < count <= menu.scores.size
-  claim least_score(menu, length, count) is some(least)
+  claim least_equal_score(menu, length, count) is some(least)
     and least <= menu.scores[period - menu.shortest]
 
   if period - menu.shortest < count - 1 { offer_has_score(menu, length, period, count - 1) }

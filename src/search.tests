@@ -26,9 +26,9 @@ test "the search stops at a fit that can't be beaten" {
   expect best_length([menu(101, [])], Int.max_value(), margin: 0) is none
 }
 
-type Period = Int where 1 <= it <= 9
+type SmallPeriod = Int where 1 <= it <= 9
 type SmallScore = Int where 0 <= it <= 5
-type SmallMenu = (Period, SmallScore, SmallScore, SmallScore)
+type SmallMenu = (SmallPeriod, SmallScore, SmallScore, SmallScore)
 type Limit = Int where 0 <= it <= 90
 
 test "matches a trial of every combination" (a: SmallMenu, b: SmallMenu, limit: Limit) {
@@ -48,4 +48,36 @@ test "matches a trial of every combination" (a: SmallMenu, b: SmallMenu, limit: 
   tied = fits.filter(fit => fits.all(rival => fit.0 <= rival.0 + margin))
   expect best_length_in_blocks(menus, limit, margin, each(1, 7, 100))
     == tied.map(fit => fit.1).min()
+}
+
+const valley = Menu { shortest: 4, scores: [90, 10, 40], passes: :uneven(5) }
+
+test "uneven passes score their mean, and each has to be on the menu" {
+  expect valley.score(16, loops: 3) == 20
+  expect valley.score(14, loops: 3) == 37
+  expect valley.score(18, loops: 3) == 40
+  expect valley.score(each(11, 19), loops: 3) is none
+  expect Menu { ..valley, passes: :equal }.score(16, loops: 3) is none
+}
+
+test "equal passes are the best only if they tie with the uneven ones" {
+  expect valley.best_period(16, margin: 69) is none
+  expect valley.best_period(16, margin: 70) == 4
+}
+
+test "the least uneven score matches a trial of every number of passes" (
+  shortest: SmallPeriod,
+  falling: List<SmallScore>,
+  rising: List<SmallScore>,
+) {
+  scores = (falling.sorted().reversed() + [0] + rising.sorted()).map(score => Score(score * 7))
+  for at, score in scores {
+    if score > 0 { continue }
+    uneven = Menu { shortest, scores, passes: :uneven(shortest + at) }
+    for before, least in uneven.least_scores(1, 90) {
+      tried =
+        List.filled_by(91, loops => loops).filter_map(loops => uneven.score(before + 1, loops))
+      expect least == tried.min()
+    }
+  }
 }

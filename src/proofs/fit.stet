@@ -30,9 +30,7 @@ proof fn menus_miss_nothing(
   }
 
   if is_seamless(scene, length, timings) {
-    prove every at in 0..menus.size {
-      search.least_score(menus[at], length, menus[at].scores.size) is not none
-    } by {
+    prove every at in 0..menus.size { search.least_score(menus[at], length) is not none } by {
       period_of_a_fit(scene, limit, length, timings, at)
       search.offer_has_score(menus[at], length, timings[at].sum(), menus[at].scores.size)
     }

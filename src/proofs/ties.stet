@@ -11,7 +11,7 @@ spec fn loop_reaches(score: Int, length: Int, layer: Layer, tick: Seconds, ticks
 
 proof fn least_is_reached(layer: Layer, tick: Seconds, menu: Menu, length: Int, least: Int) {
   require are_scores(menu.scores, layer, tick, menu.shortest),
-    search.least_score(menu, length, menu.scores.size) == least
+    search.least_score(menu, length) == least
   claim any ticks: List<Int> { loop_reaches(least, length, layer, tick, ticks) }
 }
 
@@ -23,7 +23,7 @@ proof fn best_loop_ties(layer: Layer, tick: Seconds, limit: Int, menu: Menu, len
     spec period = ticks.sum()
     timing.period_is_allowed(layer, tick, ticks)
     search.offer_has_score(menu, length, period, menu.scores.size)
-    spec least = search.least_score(menu, length, menu.scores.size) else 0
+    spec least = search.least_score(menu, length) else 0
     least_is_reached(layer, tick, menu, length, least)
     prove layer.frames.size <= layer.frames.sum()
   }
@@ -55,7 +55,7 @@ proof fn total_is_reached(scene: Scene, limit: Int, menus: [Menu], length: Int, 
 
   if count > 0 {
     spec at = count - 1
-    spec least = search.least_score(menus[at], length, menus[at].scores.size) else 0
+    spec least = search.least_score(menus[at], length) else 0
     total_is_reached(scene, limit, menus, length, at)
     least_is_reached(scene.layers[at], scene.tick, menus[at], length, least)
     prove every earlier: List<List<Int>>, ticks: List<Int> {
