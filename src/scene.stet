@@ -14,8 +14,15 @@ pub fn Stretch.share(self) -> Share {
   }
 }
 
-// `unit` is a millisecond, one frame at some rate, or one screen refresh.
-pub data Layer { name: Text, frames: Frames, unit: Seconds, stretch: Stretch }
+// `unit` is a millisecond, one frame at some rate, or one screen refresh. An uneven layer's passes
+// may differ by a tick.
+pub data Layer {
+  name: Text,
+  frames: Frames,
+  unit: Seconds,
+  stretch: Stretch,
+  is_uneven: Bool = false,
+}
 
 // Each fitted frame lasts a whole number of ticks, and the fitted scene lasts `limit` at most.
 pub data Scene { tick: Seconds, limit: Seconds, layers: List<Layer> }

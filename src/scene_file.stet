@@ -14,7 +14,14 @@ data BadLine { message: Text }
 const max_repeat = 9999
 
 data Timing { frames: Frames, unit: Seconds }
-data LayerDraft { name: Text, line: Int, timing: Timing? = none, stretch: Stretch? = none }
+
+data LayerDraft {
+  name: Text,
+  line: Int,
+  timing: Timing? = none,
+  stretch: Stretch? = none,
+  is_uneven: Bool = false,
+}
 
 data Draft {
   tick: Seconds? = none,
@@ -64,7 +71,11 @@ fn Draft.read_line(edit self, bytes: [u8], line: Int) {
     "stretch" => @set_stretch(:up_to(units.parse_percent(rest)))
     "locked" if rest.is_empty() => @set_stretch(:locked)
     "locked" => fail BadLine { message: "expected nothing after `locked`" }
-    else => fail BadLine { message: "expected tick, limit, layer, lengths, stretch or locked" }
+    "uneven" if rest.is_empty() => @set_uneven()
+    "uneven" => fail BadLine { message: "expected nothing after `uneven`" }
+    else => fail BadLine {
+      message: "expected tick, limit, layer, lengths, stretch, locked or uneven",
+    }
   }
 }
 
@@ -97,6 +108,23 @@ fn Draft.set_timing(edit self, take timing: Timing) {
 fn Draft.set_stretch(edit self, stretch: Stretch) {
   edit layer = @layers.last() else fail BadLine { message: no_layer_yet }
   set_once(edit layer.stretch, stretch, "the layer already has a `stretch` or `locked` line")
+  layer.refuse_locked_and_uneven()
+}
+
+fn Draft.set_uneven(edit self) {
+  edit layer = @layers.last() else fail BadLine { message: no_layer_yet }
+  if layer.is_uneven {
+    fail BadLine { message: "the layer already has an `uneven` line" }
+  }
+
+  layer.is_uneven = true
+  layer.refuse_locked_and_uneven()
+}
+
+fn LayerDraft.refuse_locked_and_uneven(self) {
+  if @is_uneven and @stretch is some(:locked) {
+    fail BadLine { message: "a layer can't be both `locked` and `uneven`" }
+  }
 }
 
 // Reads words such as "120 4x80 ms" or "1 1 2 at 12fps".
@@ -167,5 +195,5 @@ fn LayerDraft.finish(self) -> Layer {
   timing = @timing else fail Mistake { line: @line, message: "the layer needs a `lengths` line" }
   stretch = @stretch
     else fail Mistake { line: @line, message: "the layer needs a `stretch` or `locked` line" }
-  Layer { name: @name, frames: timing.frames, unit: timing.unit, stretch }
+  Layer { name: @name, frames: timing.frames, unit: timing.unit, stretch, is_uneven: @is_uneven }
 }

@@ -74,6 +74,21 @@ test "a mistake is reported with its line" {
   expect is_refused(concat(["layer p", [0xe1], "ssaro"]), 1, "UTF-8")
 }
 
+test "`uneven` may be anywhere among a layer's lines, and is for that layer alone" {
+  var lines: List<Text> = ["lengths 1 ms", "stretch 0%"]
+  lines.insert(each(0..=2), "uneven  # note")
+  scene = parse("layer a\n{lines.join("\n")}\n{beach}")
+  expect scene.layers.map(layer => layer.is_uneven) == [true, false, false]
+}
+
+test "a misplaced `uneven` is a mistake, and of two lines that clash, the later is named" {
+  expect is_refused("tick 1ms\nuneven\nlayer a", 2, "a `layer` line before")
+  expect is_refused("layer a\nuneven yes", 2, "nothing after `uneven`")
+  expect is_refused("layer a\nuneven\nstretch 1%\nuneven", 4, "already has an `uneven`")
+  expect is_refused("layer a\nuneven\nlengths 1 ms\nlocked", 4, "both `locked` and `uneven`")
+  expect is_refused("layer a\nlocked\nlengths 1 ms\nuneven", 4, "both `locked` and `uneven`")
+}
+
 test "a layer needs a name of its own" {
   expect is_refused("layer", 1, "needs a name")
   expect is_refused("layer a\u{1b}[2J", 1, "control character")
