@@ -10,7 +10,9 @@ import ./rules {
 import ./scene { Layer, Scene }
 import ./search { Menu }
 import ./span { Span, repeat_time }
-import ./timing { Obstacle, allows_period, are_scores, frame_precision, is_score, tie_margin }
+import ./timing {
+  Obstacle, allows_period, are_scores, frame_precision, is_score, tie_margin, total_tie_margin,
+}
 import ./units { Seconds }
 
 // `length` is in ticks, and `layers` is in the scene's order.
@@ -122,7 +124,11 @@ pub fn fit(scene: Scene) -> Fit {
     menus = menus_for(scene, limit)
     is_first_choice(scene, repeat_time(scene.layers), menus, limit, result.length)
       and every at in 0..menus.size {
-        menus[at].is_best(result.length, tie_margin(1), result.layers[at].ticks.sum())
+        menus[at].is_best(
+          result.length,
+          tie_margin(scene.layers[at]),
+          result.layers[at].ticks.sum(),
+        )
       }
   }
 
@@ -145,10 +151,9 @@ pub fn fit(scene: Scene) -> Fit {
   for at, layer in scene.layers {
     invariant layers.size == at
 
-    period = menus[at].best_period(length, tie_margin(1))
-      else panic("every layer divides the chosen length")
-    ticks = timing.frame_ticks(layer, scene.tick, period)
-    layers.push(FittedLayer { ticks, loops: length / period })
+    loops = timing.best_loops(layer, scene.tick, menus[at], length)
+      else panic("every layer can fill the chosen length")
+    layers.push(fit_layer(layer, scene.tick, length, loops))
   }
 
   fitted = Fit { length, layers }
@@ -177,6 +182,14 @@ pub fn fit(scene: Scene) -> Fit {
   fitted
 }
 
+fn fit_layer(layer: Layer, tick: Seconds, length: Int, loops: Int) -> FittedLayer {
+  ticks = timing.frame_ticks(layer, tick, length / loops)
+  long_loops = length % loops
+  if long_loops == 0 { return FittedLayer { ticks, loops } }
+  long_ticks = timing.frame_ticks(layer, tick, length / loops + 1)
+  FittedLayer { ticks, loops, long_ticks, long_loops }
+}
+
 // A gentler fit is never a reason to pass the drawn bound.
 fn choose_length(scene: Scene, menus: [Menu], limit: Int) -> Int? {
   require limit >= 0, not scene.layers.is_empty()
@@ -187,7 +200,7 @@ fn choose_length(scene: Scene, menus: [Menu], limit: Int) -> Int? {
   }
 
   bound = span.drawn_bound(scene).whole_ticks(scene.tick, limit)
-  margin = tie_margin(scene.layers.size)
+  margin = total_tie_margin(scene.layers)
   search.best_length(menus, bound, margin)
     else search.best_length(menus, limit, margin, ruled_out: bound)
 }
@@ -236,7 +249,7 @@ spec fn is_first_choice(
 ) -> Bool {
   not scene.layers.is_empty()
     and (any longest in 1..=limit {
-      search.is_best(menus, longest, tie_margin(scene.layers.size), length)
+      search.is_best(menus, longest, total_tie_margin(scene.layers), length)
         and every other in 1..=limit {
           is_rival(scene, repeat, other, length) == (other <= longest)
         }

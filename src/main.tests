@@ -724,6 +724,205 @@ test "when most frames are long, the short ones are spaced out" with scenarios {
   })
 }
 
+test "a third of a second plays three times in a second of GIF" with scenarios {
+  input = """
+    tick 10ms
+    limit 30s
+    layer folhas
+      lengths 2x1 at 8fps
+      stretch 2%
+    layer peixe
+      lengths 4x1 at 12fps
+      stretch 5%
+      uneven
+    """
+  stdout = """
+    As drawn, the scene repeats every 1 s.
+    Fitted, it repeats every 1 s (100 ticks of 10 ms).
+
+    folhas: 4 loops of 250 ms (may stretch 2%)
+      frame  was ms  now ms  ticks  change
+      1         125     130     13  +4.00%
+      2         125     120     12  -4.00%
+
+    peixe: 1 loop of 340 ms, was 333.333 ms (+2.00%, may stretch 5%)
+      passes 1
+      frame  was ms  now ms  ticks  change
+      1      83.333      90      9  +8.00%
+      2      83.333      80      8  -4.00%
+      3      83.333      90      9  +8.00%
+      4      83.333      80      8  -4.00%
+
+    peixe: 2 loops of 330 ms, was 333.333 ms (-1.00%, may stretch 5%)
+      passes 2-3
+      frame  was ms  now ms  ticks  change
+      1      83.333      90      9  +8.00%
+      2-4    83.333      80      8  -4.00%
+
+    Which frames show when:
+      at tick  at ms  for ticks  for ms  folhas  peixe
+            0      0          9      90       1      1
+            9     90          4      40       1      2
+           13    130          4      40       2      2
+           17    170          8      80       2      3
+           25    250          1      10       1      3
+           26    260          8      80       1      4
+           34    340          4      40       1      1
+           38    380          5      50       2      1
+           43    430          7      70       2      2
+           50    500          1      10       1      2
+           51    510          8      80       1      3
+           59    590          4      40       1      4
+           63    630          4      40       2      4
+           67    670          8      80       2      1
+           75    750          1      10       1      1
+           76    760          8      80       1      2
+           84    840          4      40       1      3
+           88    880          4      40       2      3
+           92    920          8      80       2      4
+
+    """
+  with_tool(() => {
+    expect run_command("-", input: input) == CommandResult { stdout }
+  })
+}
+
+test "it isn't enough that the mean pass is within the stretch" with scenarios {
+  input = """
+    tick 10ms
+    limit 40s
+    layer farol
+      lengths 500 500 ms
+      locked
+    layer peixe
+      lengths 4x1 at 12fps
+      stretch 1%
+      uneven
+    """
+  stdout = """
+    As drawn, the scene repeats every 1 s.
+    Fitted, it repeats every 33 s (3,300 ticks of 10 ms).
+    Nothing as short as the drawn scene fits in whole ticks.
+
+    farol: 33 loops of 1 s (locked)
+      frame  was ms  now ms  ticks  change
+      1-2       500     500     50
+
+    peixe: 100 loops of 330 ms, was 333.333 ms (-1.00%, may stretch 1%)
+      frame  was ms  now ms  ticks  change
+      1      83.333      90      9  +8.00%
+      2-4    83.333      80      8  -4.00%
+
+    """
+  with_tool(() => {
+    expect run_command("- --csv sheet.csv", input: input) == CommandResult { stdout }
+  })
+}
+
+test "in a tie, equal passes win, and otherwise the mean nearest the drawn loop" with scenarios {
+  input = """
+    tick 10ms
+    limit 8s
+    layer farol
+      lengths 3150 3150 ms
+      locked
+    layer folhas
+      lengths 2x1 at 8fps
+      stretch 5%
+      uneven
+    layer vela
+      lengths 3x75 ms
+      stretch 10%
+      uneven
+    """
+  stdout = """
+    As drawn, the scene repeats every 31.5 s.
+    Fitted, it repeats every 6.3 s (630 ticks of 10 ms).
+
+    farol: 1 loop of 6.3 s (locked)
+      frame  was ms  now ms  ticks  change
+      1-2      3150    3150    315
+
+    folhas: 5 loops of 260 ms, was 250 ms (+4.00%, may stretch 5%)
+      passes 1 6 11 16 21
+      frame  was ms  now ms  ticks  change
+      1-2       125     130     13  +4.00%
+
+    folhas: 20 loops of 250 ms (may stretch 5%)
+      passes 2-5 7-10 12-15 17-20 22-25
+      frame  was ms  now ms  ticks  change
+      1         125     130     13  +4.00%
+      2         125     120     12  -4.00%
+
+    vela: 30 loops of 210 ms, was 225 ms (-6.67%, may stretch 10%)
+      frame  was ms  now ms  ticks  change
+      1-3        75      70      7  -6.67%
+
+    """
+  with_tool(() => {
+    expect run_command("- --csv sheet.csv", input: input) == CommandResult { stdout }
+  })
+}
+
+test "long passes are spread through the scene, and the sheet follows them" with scenarios {
+  input = """
+    tick 60hz
+    limit 10s
+    layer chama
+      uneven
+      lengths 110 130 ms
+      stretch 5%
+    layer farol
+      lengths 36 36 at 60hz
+      locked
+    """
+  stdout = """
+    As drawn, the scene repeats every 1.2 s.
+    Fitted, it repeats every 1.2 s (72 ticks of 16.667 ms).
+
+    chama: 2 loops of 250 ms, was 240 ms (+4.17%, may stretch 5%)
+      passes 1 3
+      frame  was ms   now ms  ticks  change
+      1         110  116.667      7  +6.06%
+      2         130  133.333      8  +2.56%
+
+    chama: 3 loops of 233.333 ms, was 240 ms (-2.78%, may stretch 5%)
+      passes 2 4-5
+      frame  was ms   now ms  ticks  change
+      1         110  100.000      6  -9.09%
+      2         130  133.333      8  +2.56%
+
+    farol: 1 loop of 1.2 s (locked)
+      frame   was ms   now ms  ticks  change
+      1-2    600.000  600.000     36
+
+    Which frames show when:
+      at tick     at ms  for ticks   for ms  chama  farol
+            0     0.000          7  116.667      1      1
+            7   116.667          8  133.333      2      1
+           15   250.000          6  100.000      1      1
+           21   350.000          8  133.333      2      1
+           29   483.333          7  116.667      1      1
+           36   600.000          8  133.333      2      2
+           44   733.333          6  100.000      1      2
+           50   833.333          8  133.333      2      2
+           58   966.667          6  100.000      1      2
+           64  1066.667          8  133.333      2      2
+
+    """
+  with_tool(() => {
+    expect run_command("-", input: input) == CommandResult { stdout }
+  })
+}
+
+test "a locked layer can't be uneven" with scenarios {
+  input = "tick 10ms\nlimit 5s\nlayer farol\n  uneven\n  lengths 500 500 ms\n  locked\n"
+  stderr = "loopfit: line 6: a layer can't be both `locked` and `uneven`\n"
+  with_tool(() => {
+    expect run_command("-", input: input) == CommandResult { exit_code: 2, stderr }
+  })
+}
+
 // The proofs begin after the file is read, and end before the text is written. This goes from the
 // one to the other, and judges the numbers that an artist would copy.
 test "what's printed and saved is the model's fit, frame by frame" (seed: u64) with scenarios {

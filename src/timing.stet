@@ -87,9 +87,40 @@ pub fn menu(layer: Layer, tick: Seconds, limit: Int) -> Menu {
     }
     :up_to(share) => {
       (shortest, longest) = stretched_periods(layer, steps, share, limit)
-      Menu { shortest, scores: score_periods(layer, tick, shortest, longest) }
+      scores = score_periods(layer, tick, shortest, longest)
+      if not layer.is_uneven { return Menu { shortest, scores } }
+      gentlest = scores.find_min_by(score => score) else panic("some period is allowed")
+      Menu { shortest, scores, passes: :uneven(shortest + gentlest) }
     }
   }
+}
+
+// Returns how many passes the layer plays in a scene of `length`, or none if it can't fill that.
+pub fn best_loops(layer: Layer, tick: Seconds, offered: Menu, length: Int) -> Int? {
+  require length >= 1
+
+  margin = tie_margin(layer)
+  if offered.best_period(length, margin) is some(period) { return length / period }
+
+  least = try offered.least_scores(length, 1)[0]
+  steps = steps_for(layer, tick)
+  drawn = layer.frames.sum() * steps.per_unit
+  var best: Int? = none
+  for loops in length / (offered.shortest + offered.scores.size)..length / offered.shortest + 1 {
+    score = offered.score(length, loops) else continue
+    if score - margin > least { continue }
+    if best is some(fewer) and is_nearer(drawn, length * steps.per_tick, fewer, loops) { continue }
+    best = loops
+  }
+
+  best
+}
+
+// Whether `drawn` is nearer to length ÷ fewer than to length ÷ more.
+fn is_nearer(drawn: i128, length: i128, fewer: Int, more: Int) -> Bool {
+  both_means = length.mul_div(i128(fewer) + more, i128(fewer) * more, :floor)
+    else panic("neither mean is longer than the scene")
+  2 * drawn > both_means
 }
 
 // Returns the ticks of each frame, for one of the periods in the layer's menu.
@@ -166,12 +197,17 @@ pub const score_scale: i128 = 1_000_000_000_000_000_000
 // 0.3 at most. A layer's disruption is at most four billion, so their sum still fits in an i128.
 pub const frame_precision: i128 = 10_000_000_000
 
-// How far apart two sums of this many layers' scores may be, if their disruption is exactly equal.
-// Rounding moves each score by less than 1.
-pub fn tie_margin(layers: Size) -> Score {
-  require layers >= 1
+// How far apart two of a layer's scores may be, if their disruption is exactly equal. Rounding
+// moves a score by less than 1, and a mean of scores by another half.
+pub fn tie_margin(layer: Layer) -> Score {
+  if layer.is_uneven { 2 } else { 1 }
+}
 
-  2 * layers - 1
+// The same for two sums of these layers' scores, in which the fractions add up too.
+pub fn total_tie_margin(layers: [Layer]) -> Score {
+  require not layers.is_empty()
+
+  2 * layers.size + layers.count(layer => layer.is_uneven) - 1
 }
 
 // Each period's ticks differ from the last one's in a single frame, so only that is scored again.

@@ -87,7 +87,7 @@ proof fn rival_scores_its_own(
 proof fn picks_score_their_own(scene: Scene, limit: Int, menus: [Menu], fitted: Fit, count: Int) {
   require are_menus(scene, limit, menus), fitted.layers.size == menus.size, 0 <= count <= menus.size
   require every at in 0..menus.size {
-    menus[at].is_best(fitted.length, tie_margin(1), fitted.layers[at].ticks.sum())
+    menus[at].is_best(fitted.length, tie_margin(scene.layers[at]), fitted.layers[at].ticks.sum())
       and is_gentlest(scene.layers[at], scene.tick, fitted.layers[at].ticks)
   }
 

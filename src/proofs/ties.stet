@@ -127,7 +127,7 @@ proof fn first_choice_is_shortest(
     least_disruptive_ties(scene, repeat, limit, menus, length, timings)
     prove every longest in 1..=limit {
       if every other in 1..=limit { is_rival(scene, repeat, other, chosen) == (other <= longest) } {
-        search.ties_for_least(menus, longest, tie_margin(scene.layers.size), length)
+        search.ties_for_least(menus, longest, total_tie_margin(scene.layers), length)
       }
     }
   }
