@@ -1,5 +1,5 @@
 import random
-import ./model { Candidate, LayerSketch, Rate, Sketch }
+import ./model { Candidate, LayerSketch, Play, Rate, Sketch }
 import ./report
 import ./scene_file
 
@@ -78,10 +78,13 @@ fn expect_as_model(sketch: Sketch) -> ignorable List<Candidate> {
   found = fit(drawn)
   expect found.length == best.length and found.layers.size == sketch.layers.size
   for at, layer in found.layers {
-    expect layer.ticks.sum() * layer.loops == best.length
-    expect layer.ticks.sum() == best.loops[at][0].ticks
-    expect sketch.layers[at].score_of(layer.ticks, sketch.tick()) == best.loops[at][0].score
-    expect sketch.layers[at].has_spares_right(layer.ticks, sketch.tick())
+    play = best.loops[at][0]
+    expect layer.ticks.sum() * layer.loops + layer.long_loops == best.length
+    expect layer.loops == play.count and layer.long_loops == play.long_count
+    expect sketch.layers[at].is_timed_right(layer.ticks, play.short, sketch.tick())
+    if play.long_count > 0 {
+      expect sketch.layers[at].is_timed_right(layer.long_ticks, play.long, sketch.tick())
+    }
   }
 
   expect report.describe_fit(drawn, found).contains("Nothing as short")
@@ -183,8 +186,8 @@ fn lengths_that_tie_by_trading(sketch: Sketch) -> List<Int> {
   var lengths = List<Int>(), leader = 0
   for at, next in candidates {
     best = candidates[leader]
-    if next.score < best.score { leader = at }
-    if next.score == best.score and next.loops[0][0].score != best.loops[0][0].score {
+    if next.score.compare(best.score) < 0 { leader = at }
+    if next.score.compare(best.score) == 0 and next.loops[0][0].compare(best.loops[0][0]) != 0 {
       lengths.push(next.length)
     }
   }
@@ -195,6 +198,7 @@ fn lengths_that_tie_by_trading(sketch: Sketch) -> List<Int> {
 test "matches the model on larger scenes" (seed: u64) {
   var rng = random.new(seed)
   expect_as_model(model.random_sketch(edit rng))
+  expect_as_model(model.random_uneven_sketch(edit rng))
 }
 
 // What a scene has to be like, for a mistake in one of the rules to show.
@@ -228,17 +232,17 @@ fn Situation.is_in(self, sketch: Sketch, candidates: [Candidate]) -> Bool {
     :fit_is_on_limit => best.length == sketch.limit()
     :fit_is_past_bound => is_past_bound
     :fit_is_between_repeat_and_bound => not is_past_bound and best.length * tick > sketch.repeat()
-    :gentler_fit_is_past_bound => candidates.any(other => other.score < best.score)
+    :gentler_fit_is_past_bound => candidates.any(other => other.score.compare(best.score) < 0)
     :shorter_fit_is_rougher => candidates.any(other => other.length < best.length)
     :lengths_tie => candidates.get(1) is some(next)
-      and next.score == best.score
+      and next.score.compare(best.score) == 0
       and sketch.is_past_drawn_bound(next.length) == is_past_bound
     :loops_tie => best.loops.any(choices => choices.size > 1)
     :loop_is_at_its_full_stretch => any at, layer in sketch.layers {
       drawn = layer.drawn().sum()
       layer.percent is some(percent)
         and percent > 0
-        and (best.loops[at][0].ticks * tick - drawn).abs() * 100 == drawn * percent
+        and (best.loops[at][0].long.ticks * tick - drawn).abs() * 100 == drawn * percent
     }
     :layer_is_locked => sketch.layers.any(layer => layer.percent is none)
     :frame_is_under_half_a_tick =>
@@ -251,9 +255,15 @@ fn Situation.is_in(self, sketch: Sketch, candidates: [Candidate]) -> Bool {
 // Agreeing with the model says nothing of a rule that no scene reaches, so this counts them.
 test "the model is matched on many scenes in which each rule decides" {
   set_time_limit(120s)
+  is_uneven = each(false, true)
   var rng = random.new(1), counts = Map<Situation, Int>()
   for _ in 0..4000 {
-    sketch = model.random_sketch(edit rng)
+    sketch = if is_uneven {
+      model.random_uneven_sketch(edit rng)
+    } else {
+      model.random_sketch(edit rng)
+    }
+
     candidates = expect_as_model(sketch)
     for situation in Situation.all {
       if situation.is_in(sketch, candidates) { counts.increment(situation) }
@@ -261,4 +271,37 @@ test "the model is matched on many scenes in which each rule decides" {
   }
 
   expect Situation.all.filter(situation => (counts.get(situation) else 0) < 20) == []
+}
+
+// What decides how many passes an uneven layer plays.
+type Decider = gentler_uneven | equal_over_uneven | more_equal | nearer | more_uneven
+
+fn decider(layer: LayerSketch, tied: [Play], scene_steps: Int) -> Decider? {
+  winner = tied[0]
+  next = tied.get(1) else return if winner.long_count > 0 { :gentler_uneven } else { none }
+  if next.long_count == 0 { return :more_equal }
+  if winner.long_count == 0 { return :equal_over_uneven }
+  if layer.compare_distance(winner, next, scene_steps) == 0 { :more_uneven } else { :nearer }
+}
+
+// A frame that's halfway between two ticks is as gentle either way, so these layers often tie.
+// The last frame moves the drawn loop by twelfths of a tick, and a locked layer sets the length.
+test "the model is matched on many scenes in which each rule picks the number of passes" {
+  set_time_limit(120s)
+  var counts = Map<Decider, Int>()
+  for last in 12..30 {
+    for frames in 1..=12 {
+      lengths = List.filled(frames, 18) + [last]
+      layer = LayerSketch { lengths, rate: 3000, percent: 40, is_uneven: true }
+      for ticks in 1..=100 {
+        beat = LayerSketch { lengths: [ticks], rate: 250, percent: none }
+        sketch = Sketch { layers: [layer, beat], tick_rate: 250, limit_ms: ticks * 4 }
+        candidates = expect_as_model(sketch)
+        best = candidates.first() else continue
+        counts.increment(decider(layer, best.loops[0], ticks * sketch.tick()) else continue)
+      }
+    }
+  }
+
+  expect Decider.all.filter(rule => (counts.get(rule) else 0) < 20) == []
 }

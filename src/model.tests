@@ -1,21 +1,57 @@
 // A slow model of the spec, which shares nothing with the program. It counts in steps of 1/3000 s,
 // and tries every length, every number of loops and every way to share the ticks. It never rounds
 // a disruption, so that it sees every tie.
+import big { Integer }
 import random
 
 pub type Rate = Int where it >= 1 and 3000 % it == 0
 
 // Each frame lasts its length in 1/`rate` s. A layer without a `percent` is locked.
-pub data LayerSketch { lengths: List<Int>, rate: Rate, percent: Int? }
+pub data LayerSketch { lengths: List<Int>, rate: Rate, percent: Int?, is_uneven: Bool = false }
 
 pub data Sketch { layers: List<LayerSketch>, tick_rate: Rate, limit_ms: Int }
 
-// One way to play a layer. `score` is its disruption, times the layer's `denominator`.
+// One way to play a pass. `score` is its disruption, times the layer's `denominator`.
 pub data Choice { ticks: Int, score: Int }
 
-// `loops` has each layer's best loops for a scene of this length. Any but the first is a tie.
-// `score` is the scene's disruption, times a common multiple of the layers' denominators.
-pub data Candidate { length: Int, score: i128, loops: List<List<Choice>> }
+// One way for a layer to fill a scene, with `count` passes in all.
+pub data Play { count: Int, short: Choice, long: Choice, long_count: Int }
+
+// `loops` has each layer's gentlest plays for a scene of this length. Any but the first is a tie.
+// `score` is the scene's disruption.
+pub data Candidate { length: Int, score: Fraction, loops: List<List<Play>> }
+
+pub type Fraction { numerator: Integer, denominator: Integer }
+
+fn Fraction.new(numerator: Int, denominator: Int) -> Fraction {
+  Fraction { numerator: Integer.from_int(numerator), denominator: Integer.from_int(denominator) }
+}
+
+fn Fraction.add(self, other: Fraction) -> Fraction {
+  Fraction {
+    numerator: @numerator.mul(other.denominator).add(other.numerator.mul(@denominator)),
+    denominator: @denominator.mul(other.denominator),
+  }
+}
+
+pub fn Fraction.compare(self, other: Fraction) -> Int {
+  @numerator.mul(other.denominator).compare(other.numerator.mul(@denominator))
+}
+
+pub fn Play.passes(self) -> List<Choice> {
+  var passes = List.filled(@count, @short)
+  for j in 0..@long_count { passes[j * @count / @long_count] = @long }
+  passes
+}
+
+fn Play.total_score(self) -> Int {
+  @short.score * (@count - @long_count) + @long.score * @long_count
+}
+
+// Compares the mean scores of two plays of one layer.
+pub fn Play.compare(self, other: Play) -> i128 {
+  i128(@total_score()) * other.count - i128(other.total_score()) * @count
+}
 
 pub fn Sketch.file(self) -> Text {
   var text = "tick {@tick_rate}hz\nlimit {@limit_ms}ms\n"
@@ -24,6 +60,7 @@ pub fn Sketch.file(self) -> Text {
     unit = if layer.rate == 1000 { "ms" } else { "at {layer.rate}fps" }
     stretch = if layer.percent is some(percent) { "stretch {percent}%" } else { "locked" }
     text.add("layer l{at}\nlengths {lengths} {unit}\n{stretch}\n")
+    if layer.is_uneven { text.add("uneven\n") }
   }
 
   text
@@ -73,9 +110,12 @@ pub fn LayerSketch.score_of(self, ticks: [Int], tick: Int) -> Int? {
   cost
 }
 
-// These two rules pick one of a loop's least disruptive sharings.
-pub fn LayerSketch.has_spares_right(self, ticks: [Int], tick: Int) -> Bool {
-  @spaces_equal_frames(ticks) and @serves_longer_frames_first(ticks, tick)
+// The last two rules pick one of a pass's least disruptive sharings.
+pub fn LayerSketch.is_timed_right(self, ticks: [Int], pass: Choice, tick: Int) -> Bool {
+  ticks.sum() == pass.ticks
+    and @score_of(ticks, tick) == pass.score
+    and @spaces_equal_frames(ticks)
+    and @serves_longer_frames_first(ticks, tick)
 }
 
 fn LayerSketch.spaces_equal_frames(self, ticks: [Int]) -> Bool {
@@ -136,23 +176,56 @@ pub fn LayerSketch.choices(self, tick: Int) -> List<Choice> {
 pub fn Sketch.candidates(self) -> List<Candidate> {
   menus = @layers.map(layer => layer.choices(@tick()))
   denominators = @layers.map(layer => layer.denominator())
-  common = common_multiple(denominators)
   var found = List<Candidate>()
   for length in 1..=@limit() {
-    loops = menus.map(choices => best_loops(choices, length))
+    loops = List.filled_by(menus.size, at => @layers[at].best_plays(menus[at], length, @tick()))
     if loops.any(best => best.is_empty()) { continue }
-    var score: i128 = 0
-    for at, best in loops { score += best[0].score * (common / denominators[at]) }
+    var score = Fraction(0, 1)
+    for at, best in loops {
+      score = score.add(Fraction(best[0].total_score(), best[0].count * denominators[at]))
+    }
+
     found.push(Candidate { length, score, loops })
   }
 
-  found.sorted_by(fit => (@is_past_drawn_bound(fit.length), fit.score, fit.length))
+  // Both sorts are stable, so the shortest of any that tie stays first.
+  found.sort_with((a, b) => a.score.compare(b.score) < 0)
+  found.sort_by_int(fit => Int(@is_past_drawn_bound(fit.length)))
+  found
 }
 
-fn best_loops(choices: [Choice], length: Int) -> List<Choice> {
-  whole = choices.filter(choice => length % choice.ticks == 0)
-  least = whole.map(choice => choice.score).min()
-  whole.filter(choice => choice.score == least)
+// Returns the plays that have the least mean score, in the order that breaks their tie.
+fn LayerSketch.best_plays(self, choices: [Choice], length: Int, tick: Int) -> List<Play> {
+  var best = List<Play>()
+  shortest = choices.first() else return []
+  for count in 1..=length / shortest.ticks {
+    long_count = length % count
+    if long_count > 0 and not @is_uneven { continue }
+    short = choice_of(choices, length / count) else continue
+    long = choice_of(choices, length.ceil_div(count)) else continue
+    play = Play { count, short, long, long_count }
+    best.retain(other => other.compare(play) <= 0)
+    if best.all(other => play.compare(other) <= 0) { best.push(play) }
+  }
+
+  best.sort_with((a, b) => @wins_tie(a, b, length * tick))
+  best
+}
+
+fn choice_of(choices: [Choice], ticks: Int) -> Choice? {
+  choices.first_where(choice => choice.ticks == ticks)
+}
+
+fn LayerSketch.wins_tie(self, a: Play, b: Play, scene_steps: Int) -> Bool {
+  if (a.long_count == 0) != (b.long_count == 0) { return a.long_count == 0 }
+  distance = if a.long_count == 0 { 0 } else { @compare_distance(a, b, scene_steps) }
+  distance < 0 or (distance == 0 and a.count > b.count)
+}
+
+// Compares how far two plays' mean passes are from the drawn loop's length.
+pub fn LayerSketch.compare_distance(self, a: Play, b: Play, scene_steps: Int) -> Int {
+  drawn = @drawn().sum()
+  (scene_steps - a.count * drawn).abs() * b.count - (scene_steps - b.count * drawn).abs() * a.count
 }
 
 // Returns a scene of up to 5 layers and 16 frames each. Some scenes have short loops at one rate,
@@ -178,6 +251,24 @@ pub fn random_sketch(edit rng: random.Rng) -> Sketch {
   }
 
   Sketch { layers, tick_rate, limit_ms: 100 * (1 + rng.below(40)) }
+}
+
+// Returns such a scene, in which most of the layers that may be uneven are.
+pub fn random_uneven_sketch(edit rng: random.Rng) -> Sketch {
+  var sketch = if rng.below(10) == 0 { tight_sketch(edit rng) } else { random_sketch(edit rng) }
+  for edit layer in sketch.layers {
+    layer.is_uneven = layer.percent is not none and rng.below(4) > 0
+  }
+
+  sketch
+}
+
+// Uneven passes seldom miss the drawn bound, unless a loop may be rounded one way and not the
+// other.
+fn tight_sketch(edit rng: random.Rng) -> Sketch {
+  tight = LayerSketch { lengths: [1 + rng.below(4)], rate: 12, percent: 1 + rng.below(5) }
+  beat = LayerSketch { lengths: [5 * (1 + rng.below(5))], rate: 100, percent: none }
+  Sketch { layers: [tight, beat], tick_rate: 100, limit_ms: 4000 }
 }
 
 fn pick<T: Copy + Owned>(edit rng: random.Rng, options: [T]) -> T {
