@@ -1,7 +1,7 @@
-// loopfit SCENE [--tick TICK] [--limit TIME] [--csv FILE]
+// loopfit SCENE [--tick TICK] [--limit TIME] [--uneven] [--csv FILE]
 import cli
 import io
-import ./fit { Fit }
+import ./fit { Fit, NoFit }
 import ./report
 import ./scene { Scene }
 import ./scene_file
@@ -14,6 +14,7 @@ data Options {
   scene: cli.FileOrDash,  // the scene file, or - for standard input
   tick: Text?,            // use this tick, such as 10ms or 60hz, and not the file's
   limit: Text?,           // use this limit, such as 8s or 2min, and not the file's
+  uneven: Bool,           // let a loop's passes differ by a tick, unless it's locked
   csv: cli.File?,         // save the sheet to this file, and don't print it
 }
 
@@ -45,6 +46,8 @@ fn apply_options(edit scene: Scene, options: Options) {
       fail Failure.bad_input("--limit: {e.message}")
     }
   }
+
+  if options.uneven { scene = scene.with_uneven_passes() }
 }
 
 // Only a regular file is read, since a pipe or a terminal would wait for input.
@@ -75,6 +78,17 @@ fn write_fit(scene: Scene, fitted: Fit, csv: Path?) {
   })
 }
 
+fn explain_no_fit(scene: Scene, reason: NoFit) -> Text {
+  message = report.describe_no_fit(scene, reason)
+
+  // A blocked layer can't play even one pass, so uneven passes wouldn't help it.
+  if reason is :layers_blocked(_) { return message }
+  uneven = scene.with_uneven_passes()
+  if uneven == scene { return message }
+  fitted = fit.fit(uneven) catch _ { return message }
+  message + report.suggest_uneven(fitted.length, scene.tick)
+}
+
 fn run(options: Options) {
   // The report and the sheet are both of the fit that was found, and a run that succeeds plays
   // the whole sheet, once.
@@ -94,10 +108,12 @@ fn run(options: Options) {
     last fit.fit(solved) returned _ and identical(solved, shown)
   }
 
-  // No file is changed unless there's a fit, and the file has been checked against the scene.
+  // No file is changed unless there's a fit, and the file has been checked against the scene. A
+  // second fit, which is only a suggestion, doesn't count.
   claim never uses files except [files.read, io.save_or_print]
   claim before io.save_or_print(saved, _) {
     fit.fit returned _
+      and explain_no_fit never called
       and last read_source returned source_read
       and last refuse_to_overwrite_scene(checked, against) returned _
       and identical(saved, some(checked))
@@ -109,9 +125,7 @@ fn run(options: Options) {
   apply_options(edit scene, options)
   csv = options.csv?.path()
   if csv is some(path) { refuse_to_overwrite_scene(path, source) }
-  fitted = fit.fit(scene) catch reason {
-    fail Failure.no_fit(report.describe_no_fit(scene, reason))
-  }
+  fitted = fit.fit(scene) catch reason { fail Failure.no_fit(explain_no_fit(scene, reason)) }
 
   write_fit(scene, fitted, csv) catch e { fail Failure.write_failed("{e}") }
 }

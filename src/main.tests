@@ -460,6 +460,7 @@ test "a fit past the drawn bound says that nothing shorter fits" with scenarios 
     stderr = """
       loopfit: no length up to 1.5 s fits everyone's allowed stretch
         Each layer fits by itself, but not all together. Try a longer limit, more stretch or a finer tick.
+        With --uneven, it would repeat every 1 s.
 
       """
     expect run_command("- --limit 1500ms", input: input) == CommandResult { exit_code: 1, stderr }
@@ -921,6 +922,118 @@ test "a locked layer can't be uneven" with scenarios {
   with_tool(() => {
     expect run_command("-", input: input) == CommandResult { exit_code: 2, stderr }
   })
+}
+
+const beach = """
+  tick 60hz
+  limit 20s
+  layer ondas
+    lengths 310 310 420 310 370 ms
+    stretch 5%
+  layer gaivota
+    lengths 2 2 3 2 2 at 12fps
+    stretch 8%
+  layer coqueiro
+    lengths 4x31 at 60hz
+    stretch 4%
+  layer farol
+    lengths 1000 500 ms
+    locked
+  """
+
+test "--uneven is for every layer that isn't locked" with scenarios {
+  stdout = """
+    As drawn, the scene repeats every 12 h 13 min 9 s.
+    Fitted, it repeats every 12 s (720 ticks of 16.667 ms).
+
+    ondas: 6 loops of 1.717 s, was 1.72 s (-0.19%, may stretch 5%)
+      passes 1-6
+      frame  was ms   now ms  ticks  change
+      1-2       310  316.667     19  +2.15%
+      3         420  416.667     25  -0.79%
+      4         310  300.000     18  -3.23%
+      5         370  366.667     22  -0.90%
+
+    ondas: 1 loop of 1.7 s, was 1.72 s (-1.16%, may stretch 5%)
+      passes 7
+      frame  was ms   now ms  ticks  change
+      1         310  316.667     19  +2.15%
+      2         310  300.000     18  -3.23%
+      3         420  416.667     25  -0.79%
+      4         310  300.000     18  -3.23%
+      5         370  366.667     22  -0.90%
+
+    gaivota: 5 loops of 933.333 ms, was 916.667 ms (+1.82%, may stretch 8%)
+      passes 1 3 6 8 11
+      frame   was ms   now ms  ticks  change
+      1-2    166.667  166.667     10
+      3      250.000  266.667     16  +6.67%
+      4-5    166.667  166.667     10
+
+    gaivota: 8 loops of 916.667 ms (may stretch 8%)
+      passes 2 4-5 7 9-10 12-13
+      frame   was ms   now ms  ticks  change
+      1-2    166.667  166.667     10
+      3      250.000  250.000     15
+      4-5    166.667  166.667     10
+
+    coqueiro: 6 loops of 2 s, was 2.067 s (-3.23%, may stretch 4%)
+      frame   was ms   now ms  ticks  change
+      1-4    516.667  500.000     30  -3.23%
+
+    farol: 8 loops of 1.5 s (locked)
+      frame  was ms    now ms  ticks  change
+      1        1000  1000.000     60
+      2         500   500.000     30
+
+    """
+  with_tool(() => {
+    expect run_command("- --uneven --limit 12s --csv sheet.csv", input: beach)
+      == CommandResult { stdout }
+  })
+}
+
+test "if only uneven passes fit, I'm told their length, and nothing is saved" with scenarios {
+  input = each(beach, beach.replace("5%", "5%\n  uneven"))
+  stderr = """
+    loopfit: no length up to 12 s fits everyone's allowed stretch
+      Each layer fits by itself, but not all together. Try a longer limit, more stretch or a finer tick.
+      With --uneven, it would repeat every 12 s.
+
+    """
+  with_tool(() => {
+    for command in ["- --limit 12s", "- --limit 12s --csv sheet"] {
+      expect run_command(command, input: input) == CommandResult { exit_code: 1, stderr }
+    }
+
+    expect read_file("sheet") is none
+  })
+}
+
+test "--uneven is suggested just when the model fits with it, and never loses a fit" {
+  set_time_limit(120s)
+  var rng = random.new(1), suggested = 0, hopeless = 0
+  for round in 0..6000 {
+    var sketch = if round % 2 == 0 {
+      model.random_sketch(edit rng)
+    } else {
+      model.random_uneven_sketch(edit rng)
+    }
+
+    drawn = scene_file.parse(sketch.file())
+    for edit layer in sketch.layers { layer.is_uneven = layer.percent is not none }
+    length = sketch.candidates().first()?.length
+    _ = fit.fit(drawn) catch reason {
+      added = if length is some(ticks) { report.suggest_uneven(ticks, drawn.tick) } else { "" }
+      expect explain_no_fit(drawn, reason) == report.describe_no_fit(drawn, reason) + added
+      if length is none { hopeless += 1 } else { suggested += 1 }
+      continue
+    }
+
+    expect fit.fit(drawn.with_uneven_passes()).length == length
+  }
+
+  expect suggested >= 20 and hopeless >= 20
 }
 
 // The proofs begin after the file is read, and end before the text is written. This goes from the

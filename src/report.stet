@@ -116,6 +116,11 @@ pub fn describe_no_fit(scene: Scene, no_fit: NoFit) -> Text {
   text
 }
 
+// The line that follows those reasons, if uneven passes would fit in `length` ticks.
+pub fn suggest_uneven(length: Int, tick: Seconds) -> Text {
+  "\n  With --uneven, it would repeat every {Span.of(length, tick)}."
+}
+
 fn describe_obstacle(layer: Layer, obstacle: Obstacle, scene: Scene) -> Text {
   drawn = Span.of(layer.frames.sum(), layer.unit)
   ticks = "ticks of {Span.of(1, scene.tick)}"

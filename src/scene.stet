@@ -26,3 +26,9 @@ pub data Layer {
 
 // Each fitted frame lasts a whole number of ticks, and the fitted scene lasts `limit` at most.
 pub data Scene { tick: Seconds, limit: Seconds, layers: List<Layer> }
+
+// Returns the scene that `--uneven` asks for.
+pub fn Scene.with_uneven_passes(self) -> Scene {
+  layers = @layers.map(layer => Layer { ..layer, is_uneven: layer.stretch is not :locked })
+  Scene { tick: @tick, limit: @limit, layers }
+}
