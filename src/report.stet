@@ -142,13 +142,17 @@ fn describe_obstacle(layer: Layer, obstacle: Obstacle, scene: Scene) -> Text {
   "{layer.name} ({allowance(layer.stretch)}): {reason}"
 }
 
-fn describe_clash(scene: Scene) -> Text {
+// Returns how long the locked layers take to repeat, if that's past the limit.
+pub fn locked_clash(scene: Scene) -> Span? {
   locked = scene.layers.filter(layer => layer.stretch is :locked)
-  if not locked.is_empty() {
-    wait = span.repeat_time(locked)
-    if wait.is_longer_than(Span.of(1, scene.limit)) {
-      return "The locked layers alone take {wait} to repeat. Raise the limit, or unlock one."
-    }
+  if locked.is_empty() { return none }
+  wait = span.repeat_time(locked)
+  if wait.is_longer_than(Span.of(1, scene.limit)) { wait } else { none }
+}
+
+fn describe_clash(scene: Scene) -> Text {
+  if locked_clash(scene) is some(wait) {
+    return "The locked layers alone take {wait} to repeat. Raise the limit, or unlock one."
   }
 
   "Each layer fits by itself, but not all together. Try a longer limit, more stretch or a finer tick."

@@ -180,6 +180,7 @@ test "no mix of extreme numbers overflows" {
     :up_to(Share { numerator: 999_999_999, denominator: 1_000_000_000 }),
     :up_to(Share { numerator: 1, denominator: 1 }),
   )
+  is_uneven = each(false, stretch is not :locked)
   var fits = 0
   for tick in times {
     limit = Seconds {
@@ -188,7 +189,7 @@ test "no mix of extreme numbers overflows" {
     }
 
     for unit in times {
-      layer = Layer { name: "a", frames, unit, stretch }
+      layer = Layer { name: "a", frames, unit, stretch, is_uneven }
       drawn = Scene { tick, limit, layers: [layer, Layer { ..layer, frames: frames.reversed() }] }
       fitted = fit.fit(drawn) catch no_fit {
         expect describe_no_fit(drawn, no_fit).starts_with("no length up to")
