@@ -3,15 +3,16 @@ part proofs/fit, proofs/ties
 
 import ./passes { FittedLayer }
 import ./rules {
-  allows, favors_longer_frames, fine_disruption, is_as_gentle, is_best_loop_for, is_gentlest,
-  is_loop_for, is_seamless, is_within_drawn_bound, is_within_limit, keeps_rhythm, rounding,
-  scene_disruption, spaces_spare_ticks,
+  allows, favors_longer_frames, fills, fills_best, fine_disruption, is_as_gentle, is_gentlest,
+  is_seamless, is_within_drawn_bound, is_within_limit, keeps_rhythm, mean_disruption, mean_rounding,
+  rounding, scene_disruption, spaces_long_passes, spaces_spare_ticks, uneven_count, wins_tie,
 }
 import ./scene { Layer, Scene }
 import ./search { Menu }
 import ./span { Span, repeat_time }
 import ./timing {
-  Obstacle, allows_period, are_scores, frame_precision, is_score, tie_margin, total_tie_margin,
+  Obstacle, allows_period, are_scores, frame_precision, is_best_count, is_score, loops_tie,
+  tie_margin, total_tie_margin,
 }
 import ./units { Seconds }
 
@@ -24,14 +25,21 @@ pub type NoFit = layers_blocked(List<Blocked>) | no_shared_length
 // `layer` is a position in the scene.
 pub data Blocked { layer: Size, obstacle: Obstacle }
 
-// The layer keeps to what its artist allows, and its whole loops take exactly `length` ticks.
-spec fn fills(fitted: FittedLayer, layer: Layer, tick: Seconds, length: Int) -> Bool {
-  allows(layer, tick, fitted.ticks)
-    and fitted.loops >= 1
-    and fitted.loops * fitted.ticks.sum() == length
+// Each length goes to the right frame. Spare ticks go to longer frames first, and are spaced evenly
+// among equal ones.
+spec fn is_well_shared(layer: Layer, tick: Seconds, ticks: [Int]) -> Bool {
+  is_gentlest(layer, tick, ticks)
+    and keeps_rhythm(layer, ticks)
+    and favors_longer_frames(layer, tick, ticks)
+    and spaces_spare_ticks(layer.frames, ticks)
 }
 
-spec fn Fit.timings(self) -> [List<Int>] { @layers.map(layer => layer.ticks) }
+spec fn shares_every_pass_well(layer: Layer, tick: Seconds, fitted: FittedLayer) -> Bool {
+  opaque
+
+  is_well_shared(layer, tick, fitted.ticks)
+    and (fitted.long_loops == 0 or is_well_shared(layer, tick, fitted.long_ticks))
+}
 
 // A length past the drawn bound competes only with a `chosen` one that's past it too.
 spec fn is_rival(scene: Scene, repeat: Span, length: Int, chosen: Int) -> Bool {
@@ -40,13 +48,18 @@ spec fn is_rival(scene: Scene, repeat: Span, length: Int, chosen: Int) -> Bool {
 
 // No fit that competes with this one is less disruptive. Rounding is let off, so this holds for
 // every fit that has exactly the least disruption.
-spec fn is_least_disruptive(scene: Scene, repeat: Span, length: Int, timings: [List<Int>]) -> Bool {
+spec fn is_least_disruptive(
+  scene: Scene,
+  repeat: Span,
+  length: Int,
+  timings: [FittedLayer],
+) -> Bool {
   opaque
 
-  is_seamless(scene, length, timings) and every other: Int, rivals: List<List<Int>> {
+  is_seamless(scene, length, timings) and every other: Int, rivals: List<FittedLayer> {
     if is_seamless(scene, other, rivals) and is_rival(scene, repeat, other, length) {
       scene_disruption(scene, timings)
-        <= scene_disruption(scene, rivals) + scene.layers.sum(layer => layer.frames.size)
+        <= scene_disruption(scene, rivals) + scene.layers.sum(layer => layer.frames.size + 1)
     }
   }
 }
@@ -61,25 +74,18 @@ pub fn fit(scene: Scene) -> Fit {
       }
   }
 
-  // Each length goes to the right frame.
   claim if succeeds {
-    every at, layer in scene.layers {
-      is_gentlest(layer, scene.tick, result.layers[at].ticks)
-        and keeps_rhythm(layer, result.layers[at].ticks)
-    }
+    every at, layer in scene.layers { shares_every_pass_well(layer, scene.tick, result.layers[at]) }
   }
 
-  // Spare ticks go to longer frames first, and are spaced evenly among equal ones.
+  // Played one after another, a layer's passes fill the scene, and the long ones don't bunch up.
   claim if succeeds {
-    every at, layer in scene.layers {
-      favors_longer_frames(layer, scene.tick, result.layers[at].ticks)
-        and spaces_spare_ticks(layer.frames, result.layers[at].ticks)
-    }
+    every layer in result.layers { spaces_long_passes(layer, result.length) }
   }
 
   // It passes the drawn bound only if nothing within that fits.
   claim if succeeds {
-    every length: Int, timings: List<List<Int>> {
+    every length: Int, timings: List<FittedLayer> {
       if is_seamless(scene, length, timings)
           and is_within_drawn_bound(scene, repeat_time(scene.layers), length) {
         is_within_drawn_bound(scene, repeat_time(scene.layers), result.length)
@@ -89,17 +95,17 @@ pub fn fit(scene: Scene) -> Fit {
 
   // Within the drawn bound, or else within the limit, no fit is less disruptive.
   claim if succeeds {
-    every length: Int, timings: List<List<Int>> {
+    every length: Int, timings: List<FittedLayer> {
       if is_seamless(scene, length, timings)
           and is_rival(scene, repeat_time(scene.layers), length, result.length) {
-        is_as_gentle(scene, result.timings(), timings)
+        is_as_gentle(scene, result.layers, timings)
       }
     }
   }
 
   // The scene is no longer than any of the least disruptive fits that compete.
   claim if succeeds {
-    every length: Int, timings: List<List<Int>> {
+    every length: Int, timings: List<FittedLayer> {
       if is_least_disruptive(scene, repeat_time(scene.layers), length, timings)
           and is_rival(scene, repeat_time(scene.layers), length, result.length) {
         result.length <= length
@@ -107,40 +113,45 @@ pub fn fit(scene: Scene) -> Fit {
     }
   }
 
-  // Nor is a loop longer than any of the least disruptive ones for that scene.
+  // Each layer's number of passes wins the tie with any of the least disruptive for that scene.
   claim if succeeds {
     every at, layer in scene.layers {
-      every ticks: List<Int> {
-        if is_best_loop_for(result.length, layer, scene.tick, ticks) {
-          result.layers[at].ticks.sum() <= ticks.sum()
+      every rival: FittedLayer {
+        if fills_best(rival, layer, scene.tick, result.length) {
+          wins_tie(result.length, layer, scene.tick, result.layers[at].loops, rival.loops)
         }
       }
     }
   }
 
-  // Of the lengths that tie for the least score, it has the shortest, and so does each loop.
+  // Of the lengths that tie for the least score, it has the shortest, and each layer its best
+  // count.
   claim if succeeds {
     limit = limit_in_ticks(scene)
     menus = menus_for(scene, limit)
     is_first_choice(scene, repeat_time(scene.layers), menus, limit, result.length)
       and every at in 0..menus.size {
-        menus[at].is_best(
+        is_best_count(
+          scene.layers[at],
+          scene.tick,
+          menus[at],
           result.length,
-          tie_margin(scene.layers[at]),
-          result.layers[at].ticks.sum(),
+          result.layers[at].loops,
         )
       }
   }
 
   // It gives up only if there's no fit at all.
   claim if fails {
-    every length: Int, timings: List<List<Int>> { not is_seamless(scene, length, timings) }
+    every length: Int, timings: List<FittedLayer> { not is_seamless(scene, length, timings) }
   }
 
   limit = limit_in_ticks(scene)
   menus = menus_for(scene, limit)
   length = choose_length(scene, menus, limit) else {
-    prove every other: Int, timings: List<List<Int>> { not is_seamless(scene, other, timings) } by {
+    prove every other: Int, timings: List<FittedLayer> {
+      not is_seamless(scene, other, timings)
+    } by {
       menus_miss_nothing(scene, limit, menus, other, timings)
     }
 
@@ -153,14 +164,15 @@ pub fn fit(scene: Scene) -> Fit {
 
     loops = timing.best_loops(layer, scene.tick, menus[at], length)
       else panic("every layer can fill the chosen length")
+    proof scored_passes_are_allowed(layer, scene.tick, limit, menus[at], length, loops)
     layers.push(fit_layer(layer, scene.tick, length, loops))
   }
 
   fitted = Fit { length, layers }
-  prove every other: Int, timings: List<List<Int>> {
+  prove every other: Int, timings: List<FittedLayer> {
     if is_seamless(scene, other, timings)
         and is_rival(scene, repeat_time(scene.layers), other, length) {
-      is_as_gentle(scene, fitted.timings(), timings)
+      is_as_gentle(scene, fitted.layers, timings)
     }
   } by {
     rival_scores_its_own(scene, limit, menus, other, timings, menus.size)
@@ -170,19 +182,34 @@ pub fn fit(scene: Scene) -> Fit {
 
   proof first_choice_is_shortest(scene, repeat_time(scene.layers), limit, menus, length)
   prove every at, layer in scene.layers {
-    every ticks: List<Int> {
-      if is_best_loop_for(length, layer, scene.tick, ticks) {
-        fitted.layers[at].ticks.sum() <= ticks.sum()
+    every rival: FittedLayer {
+      if fills_best(rival, layer, scene.tick, length) {
+        wins_tie(length, layer, scene.tick, fitted.layers[at].loops, rival.loops)
       }
     }
   } by {
     best_loop_ties(layer, scene.tick, limit, menus[at], length)
   }
 
+  prove every layer in fitted.layers { spaces_long_passes(layer, length) } by {
+    passes.passes_are_spaced(layer)
+  }
+
   fitted
 }
 
+spec fn allows_passes(layer: Layer, tick: Seconds, length: Int, loops: Int) -> Bool {
+  1 <= loops <= length
+    and allows_period(layer, tick, length / loops)
+    and (length % loops == 0
+      or (layer.is_uneven and allows_period(layer, tick, length / loops + 1)))
+}
+
 fn fit_layer(layer: Layer, tick: Seconds, length: Int, loops: Int) -> FittedLayer {
+  proved require allows_passes(layer, tick, length, loops)
+  claim result.loops == loops and fills(result, layer, tick, length)
+  claim shares_every_pass_well(layer, tick, result)
+
   ticks = timing.frame_ticks(layer, tick, length / loops)
   long_loops = length % loops
   if long_loops == 0 { return FittedLayer { ticks, loops } }
@@ -216,13 +243,13 @@ fn menus_for(scene: Scene, limit: Int) -> List<Menu> {
   proved require is_limit(scene, limit)
   claim if succeeds { are_menus(scene, limit, result) }
   claim if fails {
-    every length: Int, timings: List<List<Int>> { not is_seamless(scene, length, timings) }
+    every length: Int, timings: List<FittedLayer> { not is_seamless(scene, length, timings) }
   }
 
   var menus = List<Menu>(), blocked = List<Blocked>()
   for at, layer in scene.layers {
     menu = timing.menu(layer, scene.tick, limit) catch obstacle {
-      prove every length: Int, timings: List<List<Int>> {
+      prove every length: Int, timings: List<FittedLayer> {
         not is_seamless(scene, length, timings)
       } by {
         period_of_a_fit(scene, limit, length, timings, at)
@@ -262,13 +289,17 @@ spec fn is_first_choice(
 }
 
 spec fn is_limit(scene: Scene, limit: Int) -> Bool {
-  every length: Int { is_within_limit(scene, length) == (1 <= length <= limit) }
+  limit <= Int.max_value()
+    and every length: Int { is_within_limit(scene, length) == (1 <= length <= limit) }
 }
 
 spec fn is_menu(layer: Layer, tick: Seconds, limit: Int, menu: Menu) -> Bool {
-  are_scores(menu.scores, layer, tick, menu.shortest) and every period: Int {
-    menu.offers(period) == (period <= limit and allows_period(layer, tick, period))
-  }
+  are_scores(menu.scores, layer, tick, menu.shortest)
+    and menu.has_valley()
+    and (menu.passes is :uneven(_)) == layer.is_uneven
+    and every period: Int {
+      menu.offers(period) == (period <= limit and allows_period(layer, tick, period))
+    }
 }
 
 spec fn are_menus(scene: Scene, limit: Int, menus: [Menu]) -> Bool {

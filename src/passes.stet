@@ -1,5 +1,8 @@
 // How one layer fills a scene. A pass is one playing of its loop, and passes are counted from 0.
-import ./rules { pass_timing }
+part proofs/passes
+
+import ./rules { fewest_ticks, is_long_pass, pass_lengths, pass_timing, spaces_long_passes }
+import ./spacing
 
 // The scene plays the layer `loops` times, and `ticks` has the new length of each frame. But
 // `long_loops` of those passes last a tick more, and play `long_ticks`.
@@ -31,6 +34,9 @@ pub fn FittedLayer.ticks_in(self, pass: Int) -> [Int] {
 // is among the `long_loops` numbers from pass × long_loops on.
 pub fn FittedLayer.is_long(self, pass: Int) -> Bool {
   require pass >= 0
+  claim if pass < @loops { result == is_long_pass(self, pass) } by {
+    long_pass_adds_one(self, pass)
+  }
 
   @long_loops > 0 and ((i128(pass) + 1) * @long_loops - 1) % @loops < @long_loops
 }

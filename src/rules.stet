@@ -69,36 +69,74 @@ pub spec fn fine_disruption(layer: Layer, tick: Seconds, ticks: [Int]) -> Int {
 // How far that may be from the layer's score: half of the 18th place, and a little for each frame.
 pub spec fn rounding(layer: Layer) -> Int { 5_000_000_000 + 3 * layer.frames.size }
 
+// The mean disruption of the layer's passes, rounded down.
+pub spec fn mean_disruption(layer: Layer, tick: Seconds, fitted: FittedLayer) -> Int {
+  short = fine_disruption(layer, tick, fitted.ticks)
+  if fitted.long_loops == 0 { return short }
+  long = fine_disruption(layer, tick, fitted.long_ticks)
+  (short * (fitted.loops - fitted.long_loops) + long * fitted.long_loops) / fitted.loops
+}
+
+// The mean of an uneven layer's scores is rounded once more.
+pub spec fn mean_rounding(layer: Layer) -> Int {
+  rounding(layer) + if layer.is_uneven { 5_000_000_000 } else { 0 }
+}
+
 // The sum of the layers' disruption, if each plays its entry in `timings`.
-pub spec fn scene_disruption(scene: Scene, timings: [List<Int>]) -> Int {
+pub spec fn scene_disruption(scene: Scene, timings: [FittedLayer]) -> Int {
   range_list(0, timings.size).sum(at => {
-    if scene.layers.get(at) is some(layer) and timings.get(at) is some(ticks) {
-      fine_disruption(layer, scene.tick, ticks)
+    if scene.layers.get(at) is some(layer) and timings.get(at) is some(fitted) {
+      mean_disruption(layer, scene.tick, fitted)
     } else {
       0
     }
   })
 }
 
-// `timings` disrupts the scene no more than `rivals` does, but for 5 parts in 10¹⁸ for each layer.
-pub spec fn is_as_gentle(scene: Scene, timings: [List<Int>], rivals: [List<Int>]) -> Bool {
+// `timings` disrupts the scene no more than `rivals` does, but for 5 parts in 10¹⁸ for each layer,
+// and 3 more if it's uneven.
+pub spec fn is_as_gentle(scene: Scene, timings: [FittedLayer], rivals: [FittedLayer]) -> Bool {
   scene_disruption(scene, timings)
-    <= scene_disruption(scene, rivals) + 50_000_000_000 * scene.layers.size
+    <= scene_disruption(scene, rivals)
+      + 50_000_000_000 * scene.layers.size
+      + 30_000_000_000 * uneven_count(scene.layers)
 }
 
-// `ticks` is a loop that the layer allows, and `length` is a whole number of them.
-pub spec fn is_loop_for(length: Int, layer: Layer, tick: Seconds, ticks: [Int]) -> Bool {
-  allows(layer, tick, ticks) and ticks.sum() >= 1 and length % ticks.sum() == 0
+pub spec fn uneven_count(layers: [Layer]) -> Int { layers.count(layer => layer.is_uneven) }
+
+// Each pass is one that the layer's artist allows, and together they take exactly `length` ticks.
+pub spec fn fills(fitted: FittedLayer, layer: Layer, tick: Seconds, length: Int) -> Bool {
+  allows(layer, tick, fitted.ticks)
+    and (fitted.long_loops == 0 or (layer.is_uneven and allows(layer, tick, fitted.long_ticks)))
+    and fitted.loops * fitted.ticks.sum() + fitted.long_loops == length
 }
 
-// No loop for a scene of this length is less disruptive. Rounding is let off, so this holds for
-// every loop that has exactly the least disruption.
-pub spec fn is_best_loop_for(length: Int, layer: Layer, tick: Seconds, ticks: [Int]) -> Bool {
-  is_loop_for(length, layer, tick, ticks) and every other: List<Int> {
-    if is_loop_for(length, layer, tick, other) {
-      fine_disruption(layer, tick, ticks) <= fine_disruption(layer, tick, other) + layer.frames.size
+// No way to fill a scene of this length is less disruptive. Rounding is let off, so this holds for
+// every way that has exactly the least disruption.
+pub spec fn fills_best(fitted: FittedLayer, layer: Layer, tick: Seconds, length: Int) -> Bool {
+  fills(fitted, layer, tick, length) and every other: FittedLayer {
+    if fills(other, layer, tick, length) {
+      mean_disruption(layer, tick, fitted)
+        <= mean_disruption(layer, tick, other) + layer.frames.size
     }
   }
+}
+
+// In a tie, equal passes win, and the most of those. Among uneven ones, the mean that's nearest the
+// drawn loop's length wins, and then the most.
+pub spec fn wins_tie(length: Int, layer: Layer, tick: Seconds, loops: Int, other: Int) -> Bool {
+  if loops < 1 or other < 1 { return false }
+  if length % other == 0 { return length % loops == 0 and loops >= other }
+  gap = total_gap(length, layer, tick, loops) * other
+  other_gap = total_gap(length, layer, tick, other) * loops
+  length % loops == 0 or gap < other_gap or (gap == other_gap and loops >= other)
+}
+
+// How far `length` ticks are from this many loops as drawn.
+pub spec fn total_gap(length: Int, layer: Layer, tick: Seconds, loops: Int) -> Int {
+  drawn = loops * (layer.frames.sum() * (layer.unit.numerator * tick.denominator))
+  fitted = length * (tick.numerator * layer.unit.denominator)
+  max(fitted - drawn, drawn - fitted)
 }
 
 // A frame that was drawn longer than another never ends up shorter than it, and frames that were
@@ -199,8 +237,19 @@ pub spec fn pass_timing(fitted: FittedLayer, pass: Int) -> [Int] {
 
 // How many ticks each of the first `count` passes lasts.
 pub spec fn pass_lengths(fitted: FittedLayer, count: Int) -> [Int] {
+  claim result.size == max(count, 0)
+  claim every pass, length in result { length == pass_timing(fitted, pass).sum() }
+
   if count <= 0 { return [] }
   pass_lengths(fitted, count - 1) + [pass_timing(fitted, count - 1).sum()]
+}
+
+// The passes take exactly `length` ticks, and the long ones are spaced as spare ticks are.
+pub spec fn spaces_long_passes(fitted: FittedLayer, length: Int) -> Bool {
+  opaque
+
+  lengths = pass_lengths(fitted, fitted.loops)
+  lengths.sum() == length and has_spares_in_place(lengths) and has_even_steps(lengths)
 }
 
 pub spec fn is_within_limit(scene: Scene, length: Int) -> Bool {
@@ -251,12 +300,8 @@ pub spec fn is_within_drawn_bound(scene: Scene, repeat: Span, length: Int) -> Bo
 }
 
 // A scene of `length` ticks loops cleanly, if each layer plays its entry in `timings`.
-pub spec fn is_seamless(scene: Scene, length: Int, timings: [List<Int>]) -> Bool {
+pub spec fn is_seamless(scene: Scene, length: Int, timings: [FittedLayer]) -> Bool {
   is_within_limit(scene, length)
     and timings.size == scene.layers.size
-    and every at in 0..timings.size {
-      allows(scene.layers[at], scene.tick, timings[at])
-        and timings[at].sum() >= 1
-        and length % timings[at].sum() == 0
-    }
+    and every at in 0..timings.size { fills(timings[at], scene.layers[at], scene.tick, length) }
 }

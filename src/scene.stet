@@ -1,4 +1,6 @@
 // What the artists made, and what they allow.
+import ./passes { FittedLayer }
+import ./rules { is_seamless }
 import ./units { Seconds, Share, Term, max_term }
 
 // The length of each frame of a loop, in order, as a number of the layer's units.
@@ -22,13 +24,20 @@ pub data Layer {
   unit: Seconds,
   stretch: Stretch,
   is_uneven: Bool = false,
-}
+} where not (is_uneven and stretch is :locked)
 
 // Each fitted frame lasts a whole number of ticks, and the fitted scene lasts `limit` at most.
 pub data Scene { tick: Seconds, limit: Seconds, layers: List<Layer> }
 
 // Returns the scene that `--uneven` asks for.
 pub fn Scene.with_uneven_passes(self) -> Scene {
+  claim every layer in result.layers { layer.is_uneven or layer.stretch is :locked }
+
+  // It loses no fit.
+  claim every length: Int, timings: List<FittedLayer> {
+    if is_seamless(self, length, timings) { is_seamless(result, length, timings) }
+  }
+
   layers = @layers.map(layer => Layer { ..layer, is_uneven: layer.stretch is not :locked })
   Scene { tick: @tick, limit: @limit, layers }
 }

@@ -2,6 +2,7 @@
 //
 // Scores are rounded, so equally gentle fits may not score the same. Every score that's within a
 // margin of the least ties with it, and the shortest of those fits wins.
+part proofs/search
 
 // How much a change disrupts. Less is better, and scores add up.
 pub type Score = i128 where it >= 0
@@ -18,6 +19,23 @@ pub spec fn Menu.offers(self, period: Int) -> Bool {
   @shortest <= period < @shortest + @scores.size
 }
 
+// The scores never fall once they've risen.
+pub spec fn has_no_peak(scores: [Score]) -> Bool {
+  every later in 0..scores.size {
+    every middle in 0..later {
+      every earlier in 0..middle { scores[middle] <= max(scores[earlier], scores[later]) }
+    }
+  }
+}
+
+// The search for uneven passes relies on this.
+pub spec fn Menu.has_valley(self) -> Bool {
+  :uneven(gentlest) = @passes else return true
+  @offers(gentlest)
+    and has_no_peak(@scores)
+    and every score in @scores { @scores[gentlest - @shortest] <= score }
+}
+
 // The mean score of `loops` passes that fill `length`, or none if the menu doesn't allow those.
 pub spec fn score_of(menu: Menu, length: Int, loops: Int) -> Int? {
   if loops < 1 or not menu.offers(length / loops) { return none }
@@ -28,6 +46,10 @@ pub spec fn score_of(menu: Menu, length: Int, loops: Int) -> Int? {
 }
 
 pub spec fn rounded_mean(short: Int, long: Int, long_loops: Int, loops: Int) -> Int {
+  claim if short >= 0 and long >= 0 and 0 <= long_loops < loops {
+    min(short, long) <= result <= max(short, long)
+  }
+
   if loops < 1 { return 0 }
   (2 * (short * (loops - long_loops) + long * long_loops) + loops) / (2 * loops)
 }
@@ -35,6 +57,10 @@ pub spec fn rounded_mean(short: Int, long: Int, long_loops: Int, loops: Int) -> 
 // The least score that any number of passes has. Scores only rise on either side of the gentlest
 // period, so uneven passes do best with the nearest mean above that period, or the nearest below.
 pub spec fn least_score(menu: Menu, length: Int) -> Int? {
+  claim if result is some(least) {
+    any score in menu.scores { score <= least }
+  }
+
   :uneven(gentlest) = menu.passes else return least_equal_score(menu, length, menu.scores.size)
   above = score_of(menu, length, length / gentlest)
   below = score_of(menu, length, length / gentlest + 1) else return above
@@ -238,6 +264,7 @@ pub fn Menu.least_scores(self, first: Int, count: Size) -> List<Score?> {
 
 fn Menu.least_uneven_score(self, length: Int, gentlest: Period) -> Score? {
   require length >= 1
+  claim if @passes == :uneven(gentlest) { result == least_score(self, length) }
 
   above = @score(length, length / gentlest)
   below = @score(length, length / gentlest + 1) else return above
@@ -277,13 +304,3 @@ fn mark_multiples(edit least: [Score?], first: Int, period: Int, score: Score) {
 }
 
 fn lower(so_far: Score?, score: Score) -> Score { min(so_far else score, score) }
-
-pub proof fn offer_has_score(menu: Menu, length: Int, period: Int, count: Int) {
-  require menu.offers(period),
-    length % period == 0,
-    period - menu.shortest < count <= menu.scores.size
-  claim least_equal_score(menu, length, count) is some(least)
-    and least <= menu.scores[period - menu.shortest]
-
-  if period - menu.shortest < count - 1 { offer_has_score(menu, length, period, count - 1) }
-}

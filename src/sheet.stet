@@ -143,6 +143,8 @@ proof fn stays_in_step(playhead: Playhead, now: Int, elapsed: Int, layer: Fitted
   require playhead.is_at(now, layer), 1 <= elapsed <= playhead.left
   claim now + elapsed == layer.loops * layer.ticks.sum() + layer.long_loops
     or playhead.after(elapsed, layer).is_at(now + elapsed, layer)
+
+  passes.passes_add_up(layer, playhead.pass + 1)
 }
 
 proof fn stops_with_the_scene(playhead: Playhead, now: Int, layer: FittedLayer) {
@@ -151,4 +153,6 @@ proof fn stops_with_the_scene(playhead: Playhead, now: Int, layer: FittedLayer) 
   spec length = layer.loops * layer.ticks.sum() + layer.long_loops
   claim now + playhead.left <= length
   claim if now + playhead.left == length { playhead.frame == layer.ticks.size - 1 }
+
+  passes.passes_add_up(layer, playhead.pass + 1)
 }

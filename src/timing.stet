@@ -1,15 +1,15 @@
 // Works out the timings that one layer allows, and how disruptive each is. A period is the length
 // of one loop, in ticks.
-part proofs/scores, proofs/sharing
+part proofs/loops, proofs/scores, proofs/sharing, proofs/valley
 
 import ./dealing { Dealer, is_fair }
 import ./rules {
   Precision, allows, disruption, favors_longer_frames, fine_disruption, frame_disruption,
   is_gentlest, is_near, is_within_stretch, keeps_rhythm, lasts_exactly, rounding,
-  spaces_spare_ticks,
+  spaces_spare_ticks, total_gap, wins_tie,
 }
 import ./scene { Layer }
-import ./search { Menu, Score }
+import ./search { Menu, Score, has_no_peak, least_score, score_of }
 import ./spacing
 import ./units { Seconds, Share, Term }
 
@@ -77,6 +77,9 @@ pub fn menu(layer: Layer, tick: Seconds, limit: Int) -> Menu {
   }
 
   claim if succeeds { are_scores(result.scores, layer, tick, result.shortest) }
+  claim if succeeds {
+    result.has_valley() and (result.passes is :uneven(_)) == layer.is_uneven
+  }
 
   steps = steps_for(layer, tick)
   match layer.stretch {
@@ -95,31 +98,116 @@ pub fn menu(layer: Layer, tick: Seconds, limit: Int) -> Menu {
   }
 }
 
+// No other number of passes beats this one by more than `margin`.
+pub spec fn loops_tie(offered: Menu, length: Int, margin: Int, loops: Int) -> Bool {
+  score_of(offered, length, loops) is some(score)
+    and least_score(offered, length) is some(least)
+    and score <= least + margin
+}
+
+pub spec fn is_best_count(
+  layer: Layer,
+  tick: Seconds,
+  offered: Menu,
+  length: Int,
+  loops: Int,
+) -> Bool {
+  is_best_below(layer, tick, offered, length, loops, length + 1)
+}
+
+// It ties for the least score, and wins against every number below `end` that does too.
+spec fn is_best_below(
+  layer: Layer,
+  tick: Seconds,
+  offered: Menu,
+  length: Int,
+  loops: Int,
+  end: Int,
+) -> Bool {
+  1 <= loops < end
+    and loops_tie(offered, length, tie_margin(layer), loops)
+    and every other in 1..end {
+      if loops_tie(offered, length, tie_margin(layer), other) {
+        wins_tie(length, layer, tick, loops, other)
+      }
+    }
+}
+
 // Returns how many passes the layer plays in a scene of `length`, or none if it can't fill that.
 pub fn best_loops(layer: Layer, tick: Seconds, offered: Menu, length: Int) -> Int? {
   require length >= 1
+  claim match result {
+    some(loops) => is_best_count(layer, tick, offered, length, loops)
+    none => every loops in 1..=length { not loops_tie(offered, length, tie_margin(layer), loops) }
+  }
 
-  margin = tie_margin(layer)
-  if offered.best_period(length, margin) is some(period) { return length / period }
+  proof equal_passes_have_a_period(offered, length, tie_margin(layer))
+  period = offered.best_period(length, tie_margin(layer))
+    else return nearest_loops(layer, tick, offered, length)
+  proof best_period_wins(layer, tick, offered, length, period)
+  length / period
+}
+
+// Of the numbers of passes that tie, returns the one whose mean pass is nearest the drawn loop.
+fn nearest_loops(layer: Layer, tick: Seconds, offered: Menu, length: Int) -> Int? {
+  require length >= 1
+  proved require every loops in 1..=length {
+    if loops_tie(offered, length, tie_margin(layer), loops) { length % loops != 0 }
+  }
+
+  claim match result {
+    some(loops) => is_best_count(layer, tick, offered, length, loops)
+    none => every loops in 1..=length { not loops_tie(offered, length, tie_margin(layer), loops) }
+  }
 
   least = try offered.least_scores(length, 1)[0]
-  steps = steps_for(layer, tick)
-  drawn = layer.frames.sum() * steps.per_unit
+  margin = tie_margin(layer)
+  fewest = length / (offered.shortest + offered.scores.size) + 1
+  too_many = length / offered.shortest + 1
+  prove every loops in 1..=length {
+    if offered.offers(length / loops) { fewest <= loops < too_many }
+  }
+
+  prove fewest <= too_many <= length + 1
   var best: Int? = none
-  for loops in length / (offered.shortest + offered.scores.size)..length / offered.shortest + 1 {
+  for loops in fewest..too_many {
+    invariant match best {
+      some(leader) => is_best_below(layer, tick, offered, length, leader, loops)
+      none => every other in 1..loops { not loops_tie(offered, length, margin, other) }
+    }
+
     score = offered.score(length, loops) else continue
     if score - margin > least { continue }
-    if best is some(fewer) and is_nearer(drawn, length * steps.per_tick, fewer, loops) { continue }
+    prove loops_tie(offered, length, margin, loops) and length % loops != 0
+    if best is some(leader) {
+      if is_nearer(layer, tick, length, leader, loops) { continue }
+      prove wins_tie(length, layer, tick, loops, leader)
+      prove every other in 1..loops {
+        if loops_tie(offered, length, margin, other) { wins_tie(length, layer, tick, loops, other) }
+      } by {
+        winner_beats_all(length, layer, tick, loops, leader, other)
+      }
+    }
+
     best = loops
   }
 
   best
 }
 
-// Whether `drawn` is nearer to length ÷ fewer than to length ÷ more.
-fn is_nearer(drawn: i128, length: i128, fewer: Int, more: Int) -> Bool {
-  both_means = length.mul_div(i128(fewer) + more, i128(fewer) * more, :floor)
+// Whether the drawn loop is nearer to length ÷ fewer than to length ÷ more, and so past their
+// middle.
+fn is_nearer(layer: Layer, tick: Seconds, length: Int, fewer: Int, more: Int) -> Bool {
+  require length >= 1, 1 <= fewer < more
+  claim result
+    == (total_gap(length, layer, tick, fewer) * more < total_gap(length, layer, tick, more) * fewer)
+
+  proof midpoint_decides(length, layer, tick, fewer, more)
+  steps = steps_for(layer, tick)
+  drawn = layer.frames.sum() * steps.per_unit
+  both_means = (length * steps.per_tick).mul_div(i128(fewer) + more, i128(fewer) * more, :floor)
     else panic("neither mean is longer than the scene")
+  prove both_means == length * steps.per_tick * (fewer + more) / (fewer * more)
   2 * drawn > both_means
 }
 
@@ -217,6 +305,7 @@ fn score_periods(layer: Layer, tick: Seconds, shortest: Int, longest: Int) -> Li
     and shortest >= layer.frames.size
     and every period in shortest..=longest { allows_period(layer, tick, period) }
   claim result.size == longest - shortest + 1 and are_scores(result, layer, tick, shortest)
+  claim has_no_peak(result)
 
   var dealer = Dealer.new(layer.frames)
   for dealt in layer.frames.size..shortest {
@@ -239,15 +328,36 @@ fn score_periods(layer: Layer, tick: Seconds, shortest: Int, longest: Int) -> Li
     invariant dealer.frames == layer.frames and dealer.ticks.sum() == period
     invariant are_frame_scores(by_frame, layer, tick, dealer.ticks) and total == by_frame.sum()
     invariant scores.size == period - shortest + 1 and are_scores(scores, layer, tick, shortest)
+    invariant has_no_peak(scores) and scores.last() == layer_score(total) and total >= 0
+    invariant are_full(layer.frames, dealer.ticks, steps)
+      or every score in scores { layer_score(total) <= score }
 
+    spec were_full = are_full(layer.frames, dealer.ticks, steps)
+    spec earlier = total
     frame = dealer.deal()
+    prove if were_full { is_full(layer.frames[frame], dealer.ticks[frame] - 1, steps) }
+    proof rise_fills_all(layer.frames, dealer.ticks, frame, steps, drawn * steps.per_unit)
     total -= by_frame[frame]
     by_frame[frame] = frame_score(layer.frames[frame], dealer.ticks[frame], drawn, steps)
     total += by_frame[frame]
     score = layer_score(total)
+    prove if is_full(layer.frames[frame], dealer.ticks[frame] - 1, steps) {
+      total >= earlier
+    } else {
+      total <= earlier
+    }
+
     prove are_frame_scores(by_frame, layer, tick, dealer.ticks)
     prove allows_period(layer, tick, period + 1)
     proof total_is_score(layer, tick, dealer.ticks, by_frame, score)
+    prove if not are_full(layer.frames, dealer.ticks, steps) {
+      not were_full and score <= scores[scores.size - 1]
+    }
+
+    prove if not are_full(layer.frames, dealer.ticks, steps) {
+      every other in scores { score <= other }
+    }
+
     scores.push(score)
   }
 

@@ -1,18 +1,129 @@
 // Why the menus miss no fit, and why the least total score is the least disruption.
 part of fit
 
-proof fn period_of_a_fit(scene: Scene, limit: Int, length: Int, timings: [List<Int>], at: Int) {
+proof fn period_of_a_fit(scene: Scene, limit: Int, length: Int, timings: [FittedLayer], at: Int) {
   require is_limit(scene, limit),
     0 <= at < scene.layers.size,
     Int.min_value() <= length <= Int.max_value()
   claim if is_seamless(scene, length, timings) {
-    1 <= timings[at].sum() <= length <= limit
-      and allows_period(scene.layers[at], scene.tick, timings[at].sum())
+    1 <= timings[at].ticks.sum() <= length <= limit
+      and allows_period(scene.layers[at], scene.tick, timings[at].ticks.sum())
   }
 
   if is_seamless(scene, length, timings) {
-    timing.period_is_allowed(scene.layers[at], scene.tick, timings[at])
+    timing.period_is_allowed(scene.layers[at], scene.tick, timings[at].ticks)
   }
+}
+
+proof fn scored_passes_are_allowed(
+  layer: Layer,
+  tick: Seconds,
+  limit: Int,
+  menu: Menu,
+  length: Int,
+  loops: Int,
+) {
+  require is_menu(layer, tick, limit, menu), 1 <= loops <= length <= Int.max_value()
+  require search.score_of(menu, length, loops) is not none
+  claim allows_passes(layer, tick, length, loops)
+
+  prove length / loops <= length and (length % loops == 0 or length / loops < length)
+  prove menu.offers(length / loops) and (length % loops == 0 or menu.offers(length / loops + 1))
+}
+
+spec fn has_gentlest_passes(layer: Layer, tick: Seconds, fitted: FittedLayer) -> Bool {
+  is_gentlest(layer, tick, fitted.ticks)
+    and (fitted.long_loops == 0 or is_gentlest(layer, tick, fitted.long_ticks))
+}
+
+proof fn pass_scores_its_own(
+  layer: Layer,
+  tick: Seconds,
+  limit: Int,
+  menu: Menu,
+  ticks: List<Int>,
+) {
+  require is_menu(layer, tick, limit, menu),
+    allows(layer, tick, ticks),
+    1 <= ticks.sum() <= limit <= Int.max_value()
+  require ticks.size <= 1 << 48, every count in ticks { count <= Int.max_value() }
+
+  spec score = menu.scores.get(ticks.sum() - menu.shortest) else 0
+  spec excess = fine_disruption(layer, tick, ticks) - score * frame_precision
+  claim menu.offers(ticks.sum())
+  claim excess >= -rounding(layer)
+    and if is_gentlest(layer, tick, ticks) { excess <= rounding(layer) }
+
+  timing.period_is_allowed(layer, tick, ticks)
+  prove menu.offers(ticks.sum())
+  prove is_score(score, layer, tick, ticks.sum())
+}
+
+// Passes are no less disruptive than their score says, and the gentlest are no more.
+proof fn passes_score_their_own(
+  layer: Layer,
+  tick: Seconds,
+  limit: Int,
+  menu: Menu,
+  length: Int,
+  fitted: FittedLayer,
+) {
+  require is_menu(layer, tick, limit, menu),
+    1 <= length <= limit <= Int.max_value(),
+    fills(fitted, layer, tick, length)
+
+  spec mean = mean_disruption(layer, tick, fitted)
+  claim fitted.loops <= length
+  claim search.score_of(menu, length, fitted.loops) is some(score)
+    and score * frame_precision <= mean + mean_rounding(layer)
+    and if has_gentlest_passes(layer, tick, fitted) {
+      mean <= score * frame_precision + mean_rounding(layer)
+    }
+
+  spec period = fitted.ticks.sum()
+  prove 1 <= period <= length - fitted.long_loops
+  prove length / fitted.loops == period and length % fitted.loops == fitted.long_loops
+  pass_scores_its_own(layer, tick, limit, menu, fitted.ticks)
+  if fitted.long_loops > 0 {
+    pass_scores_its_own(layer, tick, limit, menu, fitted.long_ticks)
+    means_are_close(
+      fine_disruption(layer, tick, fitted.ticks),
+      menu.scores[period - menu.shortest],
+      fine_disruption(layer, tick, fitted.long_ticks),
+      menu.scores[period + 1 - menu.shortest],
+      fitted.long_loops,
+      fitted.loops,
+      rounding(layer),
+    )
+  }
+}
+
+proof fn means_are_close(
+  short: Int,
+  short_score: Int,
+  long: Int,
+  long_score: Int,
+  long_loops: Int,
+  loops: Int,
+  error: Int,
+) {
+  require short_score >= 0, long_score >= 0, 0 <= long_loops < loops
+
+  spec short_excess = short - short_score * frame_precision
+  spec long_excess = long - long_score * frame_precision
+  spec score = search.rounded_mean(short_score, long_score, long_loops, loops)
+  spec excess = (short * (loops - long_loops) + long * long_loops) / loops - score * frame_precision
+  claim if short_excess <= error and long_excess <= error { excess <= error + frame_precision / 2 }
+  claim if short_excess >= -error and long_excess >= -error {
+    excess >= -error - frame_precision / 2
+  }
+
+  spec total_excess = short_excess * (loops - long_loops) + long_excess * long_loops
+  prove -loops
+    <= 2 * (score * loops - short_score * (loops - long_loops) - long_score * long_loops)
+    <= loops
+  prove if short_excess <= error and long_excess <= error { total_excess <= error * loops }
+  prove if short_excess >= -error and long_excess >= -error { total_excess >= -error * loops }
 }
 
 proof fn menus_miss_nothing(
@@ -20,7 +131,7 @@ proof fn menus_miss_nothing(
   limit: Int,
   menus: [Menu],
   length: Int,
-  timings: [List<Int>],
+  timings: [FittedLayer],
 ) {
   require is_limit(scene, limit),
     are_menus(scene, limit, menus),
@@ -31,17 +142,17 @@ proof fn menus_miss_nothing(
 
   if is_seamless(scene, length, timings) {
     prove every at in 0..menus.size { search.least_score(menus[at], length) is not none } by {
-      period_of_a_fit(scene, limit, length, timings, at)
-      search.offer_has_score(menus[at], length, timings[at].sum(), menus[at].scores.size)
+      passes_score_their_own(scene.layers[at], scene.tick, limit, menus[at], length, timings[at])
+      search.least_is_least(menus[at], length, timings[at].loops)
     }
   }
 }
 
-proof fn last_layer_adds(scene: Scene, timings: [List<Int>], count: Int) {
+proof fn last_layer_adds(scene: Scene, timings: [FittedLayer], count: Int) {
   require 1 <= count <= timings.size, count <= scene.layers.size
   claim scene_disruption(scene, timings[..count])
     == scene_disruption(scene, timings[..count - 1])
-      + fine_disruption(scene.layers[count - 1], scene.tick, timings[count - 1])
+      + mean_disruption(scene.layers[count - 1], scene.tick, timings[count - 1])
 }
 
 // No fit is less disruptive than its length's score says.
@@ -50,34 +161,23 @@ proof fn rival_scores_its_own(
   limit: Int,
   menus: [Menu],
   length: Int,
-  timings: List<List<Int>>,
+  timings: List<FittedLayer>,
   count: Int,
 ) {
   require is_limit(scene, limit),
     are_menus(scene, limit, menus),
     Int.min_value() <= length <= Int.max_value()
   require is_seamless(scene, length, timings), 0 <= count <= menus.size
-  require every ticks in timings {
-    ticks.size <= 1 << 48 and every each in ticks { each <= Int.max_value() }
-  }
-
   claim search.total_score(menus, length, count) is some(score)
     and score * frame_precision
       <= scene_disruption(scene, timings[..count])
-        + scene.layers[..count].sum(layer => rounding(layer))
+        + scene.layers[..count].sum(layer => mean_rounding(layer))
 
   if count > 0 {
     spec at = count - 1
-    spec period = timings[at].sum()
     rival_scores_its_own(scene, limit, menus, length, timings, at)
-    period_of_a_fit(scene, limit, length, timings, at)
-    search.offer_has_score(menus[at], length, period, menus[at].scores.size)
-    prove is_score(
-      menus[at].scores[period - menus[at].shortest],
-      scene.layers[at],
-      scene.tick,
-      period,
-    )
+    passes_score_their_own(scene.layers[at], scene.tick, limit, menus[at], length, timings[at])
+    search.least_is_least(menus[at], length, timings[at].loops)
     last_layer_adds(scene, timings, count)
   }
 }
@@ -86,32 +186,38 @@ proof fn rival_scores_its_own(
 // loop's margin.
 proof fn picks_score_their_own(scene: Scene, limit: Int, menus: [Menu], fitted: Fit, count: Int) {
   require are_menus(scene, limit, menus), fitted.layers.size == menus.size, 0 <= count <= menus.size
+  require 1 <= fitted.length <= limit <= Int.max_value()
   require every at in 0..menus.size {
-    menus[at].is_best(fitted.length, tie_margin(scene.layers[at]), fitted.layers[at].ticks.sum())
-      and is_gentlest(scene.layers[at], scene.tick, fitted.layers[at].ticks)
+    is_best_count(scene.layers[at], scene.tick, menus[at], fitted.length, fitted.layers[at].loops)
+      and fills(fitted.layers[at], scene.layers[at], scene.tick, fitted.length)
+      and shares_every_pass_well(scene.layers[at], scene.tick, fitted.layers[at])
   }
 
   claim search.total_score(menus, fitted.length, count) is some(score)
-    and scene_disruption(scene, fitted.timings()[..count])
-      <= (score + count) * frame_precision + scene.layers[..count].sum(layer => rounding(layer))
+    and scene_disruption(scene, fitted.layers[..count])
+      <= (score + count + uneven_count(scene.layers[..count])) * frame_precision
+        + scene.layers[..count].sum(layer => mean_rounding(layer))
 
   if count > 0 {
     spec at = count - 1
-    spec period = fitted.layers[at].ticks.sum()
     picks_score_their_own(scene, limit, menus, fitted, at)
-    prove is_score(
-      menus[at].scores[period - menus[at].shortest],
+    passes_score_their_own(
       scene.layers[at],
       scene.tick,
-      period,
+      limit,
+      menus[at],
+      fitted.length,
+      fitted.layers[at],
     )
-    last_layer_adds(scene, fitted.timings(), count)
+    prove has_gentlest_passes(scene.layers[at], scene.tick, fitted.layers[at])
+    last_layer_adds(scene, fitted.layers, count)
   }
 }
 
 proof fn rounding_is_small(layers: [Layer]) {
-  claim layers.sum(layer => rounding(layer)) <= 8_000_000_000 * layers.size
-  claim layers.sum(layer => layer.frames.size) <= 1_000_000_000 * layers.size
+  claim layers.sum(layer => mean_rounding(layer))
+    <= 8_000_000_000 * layers.size + 5_000_000_000 * uneven_count(layers)
+  claim layers.sum(layer => layer.frames.size + 1) <= 1_000_000_001 * layers.size
 
   if layers.last() is some(last) { rounding_is_small(layers[..layers.size - 1]) }
 }

@@ -45,7 +45,7 @@ proof fn places_pass_the_seam(equals: [Int], spares: Int) {
   prove has_spare(equals, equals.size)
 }
 
-proof fn steps_are_even(equals: [Int]) {
+pub proof fn steps_are_even(equals: [Int]) {
   require has_spares_in_place(equals)
   claim has_even_steps(equals)
 
@@ -65,7 +65,7 @@ proof fn steps_are_even(equals: [Int]) {
   }
 }
 
-proof fn spares_add_up(equals: [Int], fewest: Int) {
+pub proof fn spares_add_up(equals: [Int], fewest: Int) {
   require every count in equals { fewest <= count <= fewest + 1 }
 
   spec spares = equals.count(count => count > fewest)

@@ -4,27 +4,125 @@
 // than that timing, so its score is higher by no more than the rounding of both.
 part of fit
 
-spec fn loop_reaches(score: Int, length: Int, layer: Layer, tick: Seconds, ticks: [Int]) -> Bool {
-  is_loop_for(length, layer, tick, ticks)
-    and fine_disruption(layer, tick, ticks) <= score * frame_precision + rounding(layer)
+spec fn loop_reaches(
+  score: Int,
+  length: Int,
+  layer: Layer,
+  tick: Seconds,
+  fitted: FittedLayer,
+) -> Bool {
+  fills(fitted, layer, tick, length)
+    and mean_disruption(layer, tick, fitted) <= score * frame_precision + mean_rounding(layer)
 }
 
-proof fn least_is_reached(layer: Layer, tick: Seconds, menu: Menu, length: Int, least: Int) {
-  require are_scores(menu.scores, layer, tick, menu.shortest),
-    search.least_score(menu, length) == least
-  claim any ticks: List<Int> { loop_reaches(least, length, layer, tick, ticks) }
+spec fn has_gentlest_fill(layer: Layer, tick: Seconds, length: Int, loops: Int) -> Bool {
+  any fitted: FittedLayer {
+    fitted.loops == loops
+      and fills(fitted, layer, tick, length)
+      and has_gentlest_passes(layer, tick, fitted)
+  }
+}
+
+proof fn gentlest_passes_fill(
+  layer: Layer,
+  tick: Seconds,
+  period: Int,
+  loops: Int,
+  long_loops: Int,
+) {
+  require 0 <= long_loops < loops <= Int.max_value(), timing.has_gentlest(layer, tick, period)
+  require long_loops == 0 or (layer.is_uneven and timing.has_gentlest(layer, tick, period + 1))
+
+  spec length = loops * period + long_loops
+  claim has_gentlest_fill(layer, tick, length, loops)
+
+  if long_loops == 0 {
+    prove every ticks: List<Int> {
+      if is_gentlest(layer, tick, ticks) and ticks.sum() == period {
+        has_gentlest_fill(layer, tick, length, loops)
+      }
+    } by {
+      spec fitted = FittedLayer { ticks, loops }
+      prove fills(fitted, layer, tick, length) and has_gentlest_passes(layer, tick, fitted)
+    }
+  } else {
+    prove every ticks: List<Int>, long_ticks: List<Int> {
+      if is_gentlest(layer, tick, ticks)
+          and ticks.sum() == period
+          and is_gentlest(layer, tick, long_ticks)
+          and long_ticks.sum() == period + 1 {
+        has_gentlest_fill(layer, tick, length, loops)
+      }
+    } by {
+      spec fitted = FittedLayer { ticks, loops, long_ticks, long_loops }
+      prove fills(fitted, layer, tick, length) and has_gentlest_passes(layer, tick, fitted)
+    }
+  }
+}
+
+proof fn score_is_reached(
+  layer: Layer,
+  tick: Seconds,
+  limit: Int,
+  menu: Menu,
+  length: Int,
+  loops: Int,
+  score: Int,
+) {
+  require is_menu(layer, tick, limit, menu), 1 <= loops <= length <= limit <= Int.max_value()
+  require search.score_of(menu, length, loops) == score
+  claim any fitted: FittedLayer { loop_reaches(score, length, layer, tick, fitted) }
+
+  spec period = length / loops
+  prove is_score(menu.scores[period - menu.shortest], layer, tick, period)
+  prove length % loops == 0
+    or is_score(menu.scores[period + 1 - menu.shortest], layer, tick, period + 1)
+  gentlest_passes_fill(layer, tick, period, loops, length % loops)
+  prove has_gentlest_fill(layer, tick, length, loops)
+  prove every fitted: FittedLayer {
+    if fitted.loops == loops
+        and fills(fitted, layer, tick, length)
+        and has_gentlest_passes(layer, tick, fitted) {
+      loop_reaches(score, length, layer, tick, fitted)
+    }
+  } by {
+    passes_score_their_own(layer, tick, limit, menu, length, fitted)
+  }
+}
+
+proof fn least_is_reached(
+  layer: Layer,
+  tick: Seconds,
+  limit: Int,
+  menu: Menu,
+  length: Int,
+  least: Int,
+) {
+  require is_menu(layer, tick, limit, menu), 1 <= length <= limit <= Int.max_value()
+  require search.least_score(menu, length) == least
+  claim any fitted: FittedLayer { loop_reaches(least, length, layer, tick, fitted) }
+
+  search.least_is_a_score(menu, length, least)
+  prove every loops in 1..=length {
+    if search.score_of(menu, length, loops) == least {
+      any fitted: FittedLayer { loop_reaches(least, length, layer, tick, fitted) }
+    }
+  } by {
+    score_is_reached(layer, tick, limit, menu, length, loops, least)
+  }
 }
 
 proof fn best_loop_ties(layer: Layer, tick: Seconds, limit: Int, menu: Menu, length: Int) {
   require is_menu(layer, tick, limit, menu), 1 <= length <= limit <= Int.max_value()
-  claim every ticks: List<Int> {
-    if is_best_loop_for(length, layer, tick, ticks) { menu.ties_for_least(length, 1, ticks.sum()) }
+  claim every fitted: FittedLayer {
+    if fills_best(fitted, layer, tick, length) {
+      fitted.loops <= length and loops_tie(menu, length, tie_margin(layer), fitted.loops)
+    }
   } by {
-    spec period = ticks.sum()
-    timing.period_is_allowed(layer, tick, ticks)
-    search.offer_has_score(menu, length, period, menu.scores.size)
+    passes_score_their_own(layer, tick, limit, menu, length, fitted)
+    search.least_is_least(menu, length, fitted.loops)
     spec least = search.least_score(menu, length) else 0
-    least_is_reached(layer, tick, menu, length, least)
+    least_is_reached(layer, tick, limit, menu, length, least)
     prove layer.frames.size <= layer.frames.sum()
   }
 }
@@ -35,38 +133,39 @@ spec fn loops_reach(
   menus: [Menu],
   length: Int,
   count: Int,
-  timings: [List<Int>],
+  timings: [FittedLayer],
 ) -> Bool {
   timings.size == count
     and count <= scene.layers.size
-    and (every at in 0..count {
-      is_loop_for(length, scene.layers[at], scene.tick, timings[at])
-    })
+    and (every at in 0..count { fills(timings[at], scene.layers[at], scene.tick, length) })
     and search.total_score(menus, length, count) is some(score)
     and scene_disruption(scene, timings)
-      <= score * frame_precision + scene.layers[..count].sum(layer => rounding(layer))
+      <= score * frame_precision + scene.layers[..count].sum(layer => mean_rounding(layer))
 }
 
 proof fn total_is_reached(scene: Scene, limit: Int, menus: [Menu], length: Int, count: Int) {
   require are_menus(scene, limit, menus),
     0 <= count <= menus.size,
+    1 <= length <= limit <= Int.max_value(),
     search.total_score(menus, length, count) is not none
-  claim any timings: List<List<Int>> { loops_reach(scene, menus, length, count, timings) }
+  claim any timings: List<FittedLayer> { loops_reach(scene, menus, length, count, timings) }
 
   if count > 0 {
     spec at = count - 1
     spec least = search.least_score(menus[at], length) else 0
     total_is_reached(scene, limit, menus, length, at)
-    least_is_reached(scene.layers[at], scene.tick, menus[at], length, least)
-    prove every earlier: List<List<Int>>, ticks: List<Int> {
+    least_is_reached(scene.layers[at], scene.tick, limit, menus[at], length, least)
+    prove every earlier: List<FittedLayer>, next: FittedLayer {
       if loops_reach(scene, menus, length, at, earlier)
-          and loop_reaches(least, length, scene.layers[at], scene.tick, ticks) {
-        any timings: List<List<Int>> { loops_reach(scene, menus, length, count, timings) }
+          and loop_reaches(least, length, scene.layers[at], scene.tick, next) {
+        any timings: List<FittedLayer> { loops_reach(scene, menus, length, count, timings) }
       }
     } by {
-      spec longer = earlier + [ticks]
+      spec longer = earlier + [next]
       last_layer_adds(scene, longer, count)
     }
+  } else {
+    prove loops_reach(scene, menus, length, 0, [])
   }
 }
 
@@ -76,21 +175,17 @@ proof fn least_disruptive_ties(
   limit: Int,
   menus: [Menu],
   length: Int,
-  timings: List<List<Int>>,
+  timings: List<FittedLayer>,
 ) {
   require is_limit(scene, limit),
     are_menus(scene, limit, menus),
     1 <= length <= limit <= Int.max_value(),
     menus.size >= 1
   require is_least_disruptive(scene, repeat, length, timings)
-  require every ticks in timings {
-    ticks.size <= 1 << 48 and every each in ticks { each <= Int.max_value() }
-  }
-
   claim search.total_score(menus, length, menus.size) is some(score) and every other in 1..=limit {
     if is_rival(scene, repeat, other, length)
         and search.total_score(menus, other, menus.size) is some(rival) {
-      score < rival + 2 * menus.size
+      score < rival + 2 * menus.size + uneven_count(scene.layers)
     }
   }
 
@@ -99,11 +194,14 @@ proof fn least_disruptive_ties(
   prove every other in 1..=limit {
     if is_rival(scene, repeat, other, length)
         and search.total_score(menus, other, menus.size) is some(rival) {
-      scene_disruption(scene, timings) <= rival * frame_precision + 9_000_000_000 * menus.size
+      scene_disruption(scene, timings)
+        <= rival * frame_precision
+          + 9_000_000_001 * menus.size
+          + 5_000_000_000 * uneven_count(scene.layers)
     }
   } by {
     total_is_reached(scene, limit, menus, other, menus.size)
-    prove every rivals: List<List<Int>> {
+    prove every rivals: List<FittedLayer> {
       if loops_reach(scene, menus, other, menus.size, rivals) { is_seamless(scene, other, rivals) }
     }
   }
@@ -118,7 +216,7 @@ proof fn first_choice_is_shortest(
 ) {
   require is_limit(scene, limit), are_menus(scene, limit, menus), limit <= Int.max_value()
   require is_first_choice(scene, repeat, menus, limit, chosen)
-  claim every length: Int, timings: List<List<Int>> {
+  claim every length: Int, timings: List<FittedLayer> {
     if is_least_disruptive(scene, repeat, length, timings)
         and is_rival(scene, repeat, length, chosen) {
       chosen <= length
