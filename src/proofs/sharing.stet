@@ -159,6 +159,11 @@ proof fn last_frame_adds(layer: Layer, tick: Seconds, ticks: [Int], parts: Int) 
   claim disruption(layer, tick, ticks, parts)
     == disruption(layer, tick, ticks[..ticks.size - 1], parts)
       + frame_disruption(layer, tick, ticks.size - 1, ticks[ticks.size - 1], parts)
+
+  // The earlier frames' terms don't depend on the last frame.
+  spec last = ticks.size - 1
+  prove disruption(layer, tick, ticks[..last], parts)
+    == range_list(0, last).sum(at => frame_disruption(layer, tick, at, ticks.get(at) else 0, parts))
 }
 
 proof fn fair_is_gentlest(layer: Layer, tick: Seconds, ticks: [Int]) {
