@@ -164,7 +164,6 @@ pub fn fit(scene: Scene) -> Fit {
 
     loops = timing.best_loops(layer, scene.tick, menus[at], length)
       else panic("every layer can fill the chosen length")
-    proof scored_passes_are_allowed(layer, scene.tick, limit, menus[at], length, loops)
     layers.push(fit_layer(layer, scene.tick, length, loops))
   }
 

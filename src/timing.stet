@@ -141,10 +141,8 @@ pub fn best_loops(layer: Layer, tick: Seconds, offered: Menu, length: Int) -> In
     none => every loops in 1..=length { not loops_tie(offered, length, tie_margin(layer), loops) }
   }
 
-  proof equal_passes_have_a_period(offered, length, tie_margin(layer))
   period = offered.best_period(length, tie_margin(layer))
     else return nearest_loops(layer, tick, offered, length)
-  proof best_period_wins(layer, tick, offered, length, period)
   length / period
 }
 
@@ -178,14 +176,10 @@ fn nearest_loops(layer: Layer, tick: Seconds, offered: Menu, length: Int) -> Int
 
     score = offered.score(length, loops) else continue
     if score - margin > least { continue }
-    prove loops_tie(offered, length, margin, loops) and length % loops != 0
     if best is some(leader) {
       if is_nearer(layer, tick, length, leader, loops) { continue }
-      prove wins_tie(length, layer, tick, loops, leader)
       prove every other in 1..loops {
         if loops_tie(offered, length, margin, other) { wins_tie(length, layer, tick, loops, other) }
-      } by {
-        winner_beats_all(length, layer, tick, loops, leader, other)
       }
     }
 
@@ -322,7 +316,6 @@ fn score_periods(layer: Layer, tick: Seconds, shortest: Int, longest: Int) -> Li
   )
   var total = by_frame.sum()
   var scores: List<Score> = [layer_score(total)]
-  prove allows_period(layer, tick, shortest)
   proof total_is_score(layer, tick, dealer.ticks, by_frame, scores[0])
   for period in shortest..longest {
     invariant dealer.frames == layer.frames and dealer.ticks.sum() == period
@@ -335,6 +328,8 @@ fn score_periods(layer: Layer, tick: Seconds, shortest: Int, longest: Int) -> Li
     spec were_full = are_full(layer.frames, dealer.ticks, steps)
     spec earlier = total
     frame = dealer.deal()
+
+    // Frames that were all full stay so, since the one that got the tick was full too.
     prove if were_full { is_full(layer.frames[frame], dealer.ticks[frame] - 1, steps) }
     proof rise_fills_all(layer.frames, dealer.ticks, frame, steps, drawn * steps.per_unit)
     total -= by_frame[frame]

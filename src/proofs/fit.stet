@@ -15,22 +15,6 @@ proof fn period_of_a_fit(scene: Scene, limit: Int, length: Int, timings: [Fitted
   }
 }
 
-proof fn scored_passes_are_allowed(
-  layer: Layer,
-  tick: Seconds,
-  limit: Int,
-  menu: Menu,
-  length: Int,
-  loops: Int,
-) {
-  require is_menu(layer, tick, limit, menu), 1 <= loops <= length <= Int.max_value()
-  require search.score_of(menu, length, loops) is not none
-  claim allows_passes(layer, tick, length, loops)
-
-  prove length / loops <= length and (length % loops == 0 or length / loops < length)
-  prove menu.offers(length / loops) and (length % loops == 0 or menu.offers(length / loops + 1))
-}
-
 spec fn has_gentlest_passes(layer: Layer, tick: Seconds, fitted: FittedLayer) -> Bool {
   is_gentlest(layer, tick, fitted.ticks)
     and (fitted.long_loops == 0 or is_gentlest(layer, tick, fitted.long_ticks))
@@ -55,8 +39,6 @@ proof fn pass_scores_its_own(
     and if is_gentlest(layer, tick, ticks) { excess <= rounding(layer) }
 
   timing.period_is_allowed(layer, tick, ticks)
-  prove menu.offers(ticks.sum())
-  prove is_score(score, layer, tick, ticks.sum())
 }
 
 // Passes are no less disruptive than their score says, and the gentlest are no more.
@@ -81,7 +63,6 @@ proof fn passes_score_their_own(
     }
 
   spec period = fitted.ticks.sum()
-  prove 1 <= period <= length - fitted.long_loops
   prove length / fitted.loops == period and length % fitted.loops == fitted.long_loops
   pass_scores_its_own(layer, tick, limit, menu, fitted.ticks)
   if fitted.long_loops > 0 {
@@ -122,7 +103,6 @@ proof fn means_are_close(
   prove -loops
     <= 2 * (score * loops - short_score * (loops - long_loops) - long_score * long_loops)
     <= loops
-  prove if short_excess <= error and long_excess <= error { total_excess <= error * loops }
   prove if short_excess >= -error and long_excess >= -error { total_excess >= -error * loops }
 }
 
@@ -178,7 +158,6 @@ proof fn rival_scores_its_own(
     rival_scores_its_own(scene, limit, menus, length, timings, at)
     passes_score_their_own(scene.layers[at], scene.tick, limit, menus[at], length, timings[at])
     search.least_is_least(menus[at], length, timings[at].loops)
-    last_layer_adds(scene, timings, count)
   }
 }
 

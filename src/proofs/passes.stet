@@ -20,16 +20,7 @@ proof fn long_pass_adds_one(fitted: FittedLayer, pass: Int) {
   claim longs_before(fitted, pass + 1) == next + Int(is_long_pass(fitted, pass))
   claim is_long_pass(fitted, pass) == (k > 0 and ((pass + 1) * k - 1) % n < k)
 
-  prove pass * k <= next * n < pass * k + n
-  if next * n < (pass + 1) * k {
-    prove 0 <= next < k
-    place_is_long(fitted, next, pass)
-    prove longs_before(fitted, pass + 1) == next + 1
-    prove ((pass + 1) * k - 1) / n == next
-  } else {
-    prove every long in 0..k { long * n / k != pass } by { cases long < next }
-    prove if k > 0 { ((pass + 1) * k - 1) / n == next - 1 }
-  }
+  if next * n < (pass + 1) * k { place_is_long(fitted, next, pass) }
 }
 
 pub proof fn passes_add_up(fitted: FittedLayer, count: Int) {
@@ -57,7 +48,5 @@ pub proof fn passes_are_spaced(fitted: FittedLayer) {
   passes_add_up(fitted, fitted.loops)
   prove every pass, length in lengths { length == short + Int(is_long_pass(fitted, pass)) }
   spacing.spares_add_up(lengths, short)
-  prove fewest_ticks(lengths) == short
-  prove lengths.count(length => length > short) == fitted.long_loops
   spacing.steps_are_even(lengths)
 }

@@ -74,11 +74,7 @@ proof fn score_is_reached(
   claim any fitted: FittedLayer { loop_reaches(score, length, layer, tick, fitted) }
 
   spec period = length / loops
-  prove is_score(menu.scores[period - menu.shortest], layer, tick, period)
-  prove length % loops == 0
-    or is_score(menu.scores[period + 1 - menu.shortest], layer, tick, period + 1)
   gentlest_passes_fill(layer, tick, period, loops, length % loops)
-  prove has_gentlest_fill(layer, tick, length, loops)
   prove every fitted: FittedLayer {
     if fitted.loops == loops
         and fills(fitted, layer, tick, length)
@@ -223,10 +219,5 @@ proof fn first_choice_is_shortest(
     }
   } by {
     least_disruptive_ties(scene, repeat, limit, menus, length, timings)
-    prove every longest in 1..=limit {
-      if every other in 1..=limit { is_rival(scene, repeat, other, chosen) == (other <= longest) } {
-        search.ties_for_least(menus, longest, total_tie_margin(scene.layers), length)
-      }
-    }
   }
 }

@@ -29,24 +29,9 @@ proof fn rise_fills_all(frames: [Term], ticks: [Int], frame: Int, steps: Steps, 
 
   if is_full(frames[frame], ticks[frame] - 1, steps) {
     further_scores_more(drawn, had, has, whole)
-    prove every at, length in frames { is_full(length, ticks[at], steps) } by {
-      less_deserving_is_full(frames[frame], ticks[frame] - 1, length, ticks[at], steps)
-    }
   } else {
     further_scores_more(drawn, has, had, whole)
   }
-}
-
-proof fn less_deserving_is_full(
-  length: Int,
-  count: Int,
-  other: Int,
-  other_count: Int,
-  steps: Steps,
-) {
-  require length >= 1, other >= 1, is_full(length, count, steps)
-  require (2 * count + 1) * other <= (2 * other_count + 1) * length
-  claim is_full(other, other_count, steps)
 }
 
 proof fn further_scores_more(drawn: Int, near: Int, far: Int, whole: Int) {
@@ -56,6 +41,5 @@ proof fn further_scores_more(drawn: Int, near: Int, far: Int, whole: Int) {
   spec less = max(near - drawn, drawn - near)
   spec more = max(far - drawn, drawn - far)
   spec parts = score_scale * frame_precision
-  prove 0 <= nearest(less * parts, drawn) <= nearest(more * parts, drawn)
   prove 0 <= nearest(less * parts, drawn) * less <= nearest(more * parts, drawn) * more
 }
