@@ -22,7 +22,7 @@ The first run prints this, with the other layers and the rest of the sheet:
             0      0.000         10  166.667      1        1         1      1
            10    166.667         10  166.667      1        2         1      1
 
-`--tick` and `--limit` replace the file's values, `--csv` saves the sheet in place of printing it, and `-` reads the scene from standard input. The exit code is 0 for a fit, 1 if no length fits (it says what's in the way), 2 for a mistake in the input, and 3 if the sheet can't be saved or the report can't be printed.
+`--tick` and `--limit` replace the file's values, `--uneven` allows [uneven passes](#uneven-passes), `--csv` saves the sheet in place of printing it, and `-` reads the scene from standard input. The exit code is 0 for a fit, 1 if no length fits (it says what's in the way), 2 for a mistake in the input, and 3 if the sheet can't be saved or the report can't be printed.
 
 ## The scene file
 
@@ -41,7 +41,7 @@ The first run prints this, with the other layers and the rest of the sheet:
       lengths 60 30 at 60hz       # Screen refreshes.
       locked                      # Every frame keeps its exact length.
 
-Stretch limits the length of the whole loop. A single frame can change by more, since it's rounded to ticks and gets at least one. `stretch 0%` keeps a loop's length but lets its frames be rounded, which `locked` doesn't. Every pass of a loop has the same timing.
+Stretch limits the length of the whole loop. A single frame can change by more, since it's rounded to ticks and gets at least one. `stretch 0%` keeps a loop's length but lets its frames be rounded, which `locked` doesn't. Every pass of a loop has the same timing, unless its layer is `uneven`.
 
 Times are read exactly but printed rounded, so write a screen's tick as `60hz`. A locked refresh doesn't fit a tick of `16.667ms`.
 
@@ -51,7 +51,7 @@ The **drawn bound** is the exact repeat time as drawn, plus the smallest stretch
 
 If some length fits that's within both the limit and the drawn bound, ends included, you get the least disruptive of those. Otherwise you get the least disruptive fit up to the limit, if there is one. When that's longer than the drawn bound, the report says `Nothing as short as the drawn scene fits in whole ticks.` after its "Fitted" line, and the exit code is still 0.
 
-The least disruptive fit is the one with the least sum of squared relative changes, with each frame weighted by its part of its loop. Of the lengths that have exactly the least, the shortest scene wins, and so does the shortest loop for each layer. Fits that differ by up to 5 parts in 10¹⁸ for each layer may count as equal, so a loop of a billion ticks may come out a tick short even if it fits as drawn. Where the drawn bound doesn't stop it, a higher limit often gives a gentler but longer scene, so set it to the longest that you'd be happy with.
+The least disruptive fit is the one with the least sum of squared relative changes, with each frame weighted by its part of its loop. Of the lengths that have exactly the least, the shortest scene wins, and so does the shortest loop for each layer that isn't uneven. Fits that differ by up to 5 parts in 10¹⁸ for each layer, or 8 for an uneven one, may count as equal, so a loop of a billion ticks may come out a tick short even if it fits as drawn. Where the drawn bound doesn't stop it, a higher limit often gives a gentler but longer scene, so set it to the longest that you'd be happy with.
 
 ## Which frames get the spare ticks
 
@@ -59,27 +59,62 @@ A loop's ticks are shared among its frames in the least disruptive way. Where th
 - Where a tick would be exactly as gentle on frames of different drawn lengths, the one that was drawn longer gets it first. So `1 1 3 at 12fps` in 42 ticks becomes 8 8 26, and not 9 8 25.
 - Take the n frames of a layer that were drawn with one length, neighbors or not, and count them from 0 in their order. If k of them get a tick more than the others, they're those at j × n ÷ k, rounded down, for each j from 0 to k − 1. So with three spare ticks, eight equal frames have the first, third and sixth long. With two, six have the first and fourth.
 
+## Uneven passes
+
+A pass is one playing of a loop. With equal passes, a loop of 1/3 s can't play three times in a second of 10 ms ticks. A line `uneven`, anywhere among a layer's lines, lets its passes differ by a tick:
+
+    layer peixe
+      lengths 4x1 at 12fps
+      stretch 5%
+      uneven
+
+`--uneven` allows that for every layer that isn't locked. In the file, `uneven` is a mistake before any layer, with words after it, twice in a layer, or in a locked one.
+
+With that line, examples/aquario.scene repeats every 1 s, and not every 8 s. A layer whose passes differ gets two blocks, with the long passes first, and each lists its passes from 1. The sheet and the CSV play each pass by its own timing.
+
+    peixe: 1 loop of 340 ms, was 333.333 ms (+2.00%, may stretch 5%)
+      passes 1
+      frame  was ms  now ms  ticks  change
+      1      83.333      90      9  +8.00%
+      2      83.333      80      8  -4.00%
+      3      83.333      90      9  +8.00%
+      4      83.333      80      8  -4.00%
+
+    peixe: 2 loops of 330 ms, was 333.333 ms (-1.00%, may stretch 5%)
+      passes 2-3
+      frame  was ms  now ms  ticks  change
+      1      83.333      90      9  +8.00%
+      2-4    83.333      80      8  -4.00%
+
+- In a scene of L ticks, each of n passes lasts L ÷ n ticks, rounded down, and k of them last a tick more, where k is the remainder. Counting from 0, the long ones are those at j × n ÷ k, rounded down, for each j from 0 to k − 1.
+- Each pass has to be within the layer's stretch by itself, and shares its ticks among its frames as any loop of its length does.
+- The layer's disruption is the mean of its passes', and it gets the n with the least. In a tie, the largest n with equal passes wins. If the tie has none of those, the n whose mean pass is nearest the drawn loop's length wins, and then the larger.
+- The scene's length is chosen as above.
+
+If nothing fits, but the same run with `--uneven` would, the message ends with a line such as `With --uneven, it would repeat every 12 s.` The exit code is still 1, and nothing is saved.
+
 ## What's proved, and what's tested
 
 Proved, for every scene once it has been read, and for each run that finishes. src/rules.stet defines the terms.
-- In a fit, every layer completes a whole number of loops, and the scene is within the limit.
-- Every frame gets a length of at least one tick, locked frames keep their exact length, and every other loop stays within its stretch.
-- No other way to share a loop's ticks among its frames is less disruptive. A frame that was drawn longer than another in its loop never ends up shorter than it, and frames drawn alike stay within a tick of each other.
-- Spare ticks follow both rules above. Among a loop's equal frames, the steps from one spare tick to the next differ by one frame at most, also across the seam.
-- It finds no fit only if there is none in whole ticks, with each pass of a loop timed alike.
+- In a fit, every layer plays a whole number of passes that fill the scene exactly, and the scene is within the limit.
+- A layer's passes differ by a tick at most, and only if it's uneven. The long ones are at j × n ÷ k, and the steps from one to the next differ by one pass at most, also across the scene's seam.
+- Every frame gets a length of at least one tick, locked frames keep their exact length, and each pass of every other loop stays within its stretch.
+- No other way to share a pass's ticks among its frames is less disruptive. Within a pass, a frame that was drawn longer than another never ends up shorter than it, and frames drawn alike stay within a tick of each other.
+- Spare ticks follow both of their rules in each pass. Among a pass's equal frames, the steps from one spare tick to the next differ by one frame at most, also across the seam.
+- It finds no fit only if there is none in whole ticks, with the passes that the layers allow. Whatever fits a scene still fits it with `--uneven`.
 - The repeat time as drawn is the first moment at which every layer ends a loop.
 - A fit is longer than the drawn bound only if nothing fits within both that and the limit. The report has the "Nothing as short" line just when it's longer.
-- No fit within the limit and the drawn bound, or within the limit if none is that short, is less disruptive than the frame timings that you get. That's apart from the margin of 5 × 10⁻¹⁸ for each layer.
-- The scene is no longer than any of those fits that has exactly the least disruption. Nor is a loop longer than any that has exactly the least, among those that its layer could play in that scene.
-- The sheet's rows run from tick 0 to the end of the scene, with no gap or overlap, and the last ends just as every layer ends its last frame. Each row has the frames that the layers, each played by itself, show for all of that row's ticks, and ends only when one of them moves on.
+- No fit within the limit and the drawn bound, or within the limit if none is that short, is less disruptive than the frame timings that you get. That's apart from the margin of 5 × 10⁻¹⁸ for each layer, or 8 × 10⁻¹⁸ for an uneven one.
+- The scene is no longer than any of those fits that has exactly the least disruption. By the rules for ties, a layer's number of passes wins against any other that has exactly the least in that scene.
+- The sheet's rows run from tick 0 to the end of the scene, with no gap or overlap, and the last ends just as every layer ends its last frame. Each row has the frames that the layers, each played by itself and pass by pass, show for all of that row's ticks, and ends only when one of them moves on.
 - The report and the sheet are both made from the fit that was found, and the scene that it was found for.
 - No file is changed unless a fit was found and the check against overwriting the scene has passed.
 
 The proofs stop where a fit or a row is handed over to be written as text. These are only tested:
-- Reading the file and the options, and all printed text and CSV. Generated scenes are run through the command, and the frame tables and sheets are read back and compared with a slow model.
-- The reasons given for no fit, the exit codes, that the CSV is saved whole or not at all, and that the check against overwriting recognizes the scene's file.
+- Reading the file and the options, and all printed text and CSV. Generated scenes are run through the command, and the frame tables, lists of passes and sheets are read back and compared with a slow model.
+- The reasons given for no fit, the line that suggests `--uneven`, the exit codes, that the CSV is saved whole or not at all, and that the check against overwriting recognizes the scene's file.
 - That a run finishes, and that extreme numbers don't overflow. Overflow is also checked at run time, and would stop the run.
 
-The slow model tries every timing, and never rounds a disruption. It's also compared with the fit on 4,000 scenes of up to 5 layers and 16 frames each, and that test fails if too few of them reach a rule, such as the drawn bound or a tie. Another test seeks out ties in which one layer gains just what another loses.
+The slow model tries every timing, and never rounds a disruption. It's also compared with the fit on 4,000 scenes of up to 5 layers and 16 frames each, and on 4,000 more with uneven layers. That test fails if too few of them reach a rule, such as the drawn bound or a tie. Other tests seek out ties in which one layer gains just what another loses, and each kind of tie between numbers of passes.
 
-Time grows with the number of ticks in the limit, or in the drawn bound if something fits within that. A dozen layers at 1 ms take about 0.2 s for a limit of an hour, and 6 s for a day. Very long loops cost more, and memory grows with the ticks that they may stretch by: one that lasts a day, at 1 ms and 5%, takes about 15 s and 190 MB.
+Time grows with the number of ticks in the limit, or in the drawn bound if something fits within that. A dozen layers at 1 ms take about 0.2 s for a limit of an hour, and 6 s for a day. If they're all uneven, they take about five times as long. So may a run that finds no fit, since it then tries `--uneven`. Very long loops cost more, and memory grows with the ticks that they may stretch by: one that lasts a day, at 1 ms and 5%, takes about 15 s and 190 MB.
