@@ -1,11 +1,11 @@
 # Notes
 
 ## Open questions about the spec
-None.
+- May a slack frame pass a frame that was drawn longer, or fall below one that was drawn shorter? The ticket frees it only from the frames that were drawn equal to it, so rule 2 stands, and such a pass doesn't fit. With `slack 1`, `100 110 ms` may become 110 110, but not 120 110, whatever its stretch.
 
 ## Rules that must always hold
 1. Every layer plays a whole number of passes of its loop, which fill the scene exactly, and the scene is no longer than the limit.
-2. No frame disappears or changes order, and a frame that was drawn longer than another in its loop never ends up shorter than it in the same pass.
+2. No frame disappears or changes order, and a frame that was drawn longer than another in its loop never ends up shorter than it in the same pass. A pass in which a slack frame would break this doesn't fit.
 3. A locked layer keeps its exact timing.
 4. No loop is stretched or shrunk by more than its artist allows. Stretch limits each whole pass by itself, and not the mean of the passes. A single frame may change by more.
 5. I'm never offered a scene longer than the drawn bound when one within it fits. My fit is the least disruptive within the drawn bound, or within the limit if none is that short. I'm told that nothing fits only when no length up to the limit does with the passes that I allowed. The drawn bound is the exact repeat time as drawn, plus the smallest stretch that any layer allows, where a locked layer counts as 0%.
@@ -13,16 +13,17 @@ None.
 7. A layer's passes differ by a tick at most, and only if I allowed it to be uneven. Passes of one length have the same timing.
 8. Disruption is the sum, over the layers, of the mean squared relative change of a layer's frames, with each frame weighted by its length as drawn. An uneven layer counts the mean of its passes. Fits that differ by no more than README.md's margin may count as equal.
 9. I'm never offered a longer scene than the shortest of the least disruptive fits that compete. Of a layer's least disruptive numbers of passes for that scene, I get the largest with equal passes. If none has those, I get the one whose mean pass is nearest the drawn loop's length, and then the larger.
-10. Among a pass's equal frames, the steps from one spare tick to the next differ by one frame at most, also across the seam. A step counts only the frames of that drawn length.
-11. No other way to share a pass's ticks among its frames is less disruptive than mine.
+10. Among a pass's equal frames, the steps from one spare tick to the next differ by one frame at most, also across the seam. A step counts only the frames of that drawn length. A layer with a slack frame has no spare ticks.
+11. Unless my layer has a slack frame, no other way to share a pass's ticks among its frames is less disruptive than mine.
 12. The report and the CSV are in English, and so are their numbers, however the scene writes its own. The decimal mark is a point. The report's sentences count loops and ticks with commas between thousands, as in "1,250 loops", and its tables, its lists of passes and the CSV don't separate thousands.
 13. The steps from one long pass to the next differ by one pass at most, also across the scene's seam.
 14. Allowing uneven passes never loses me a fit.
+15. In a layer with a slack frame, every other frame has its nearest whole ticks, and at least one, in every pass, whatever the scene's length. An exact half goes up. The slack frame gets the rest of the pass.
 
 ## Other rules that a user would notice
 - A scene needs `tick` and `limit` lines even if options replace them, and each layer needs `lengths`, and `stretch` or `locked`. Nothing has a default.
 - A locked frame that isn't a whole number of ticks means that nothing fits. It's never rounded.
-- If a frame is much shorter than a tick, it still gets one, and the loop's other frames give up the time.
+- If a frame is much shorter than a tick, it still gets one, and the loop's other frames give up the time, or just its slack frame if it has one.
 - Frames are numbered from 1, and ticks from 0. A row of the sheet begins whenever any layer begins a frame.
 - Printed times are rounded to three places. The tick counts are exact. A year is 365 days.
 - In the scene file and the options, a point or a comma in a number is always a decimal mark, and never separates thousands.
