@@ -1036,6 +1036,24 @@ test "--uneven is suggested just when the model fits with it, and never loses a 
   expect suggested >= 20 and hopeless >= 20
 }
 
+const frog = "tick 10ms\nlimit 5s\nlayer sapo\n"
+
+test "a slack frame has to be one of the layer's frames" with scenarios {
+  input = "{frog}  slack 6\n  lengths 4x100 600 ms\n  stretch 10%\n"
+  stderr = "loopfit: line 4: `slack` names frame 6, but the layer's last is 5\n"
+  with_tool(() => {
+    expect run_command("-", input: input) == CommandResult { exit_code: 2, stderr }
+  })
+}
+
+test "a locked layer can't have a slack frame" with scenarios {
+  input = "{frog}  lengths 4x100 600 ms\n  slack 5\n  locked\n"
+  stderr = "loopfit: line 6: a `locked` layer can't have a `slack` frame\n"
+  with_tool(() => {
+    expect run_command("-", input: input) == CommandResult { exit_code: 2, stderr }
+  })
+}
+
 // The proofs begin after the file is read, and end before the text is written. This goes from the
 // one to the other, and judges the numbers that an artist would copy.
 test "what's printed and saved is the model's fit, frame by frame" (seed: u64) with scenarios {

@@ -17,14 +17,17 @@ pub fn Stretch.share(self) -> Share {
 }
 
 // `unit` is a millisecond, one frame at some rate, or one screen refresh. An uneven layer's passes
-// may differ by a tick.
+// may differ by a tick. `slack` is the position of the one frame that takes up a loop's change.
 pub data Layer {
   name: Text,
   frames: Frames,
   unit: Seconds,
   stretch: Stretch,
   is_uneven: Bool = false,
-} where not (is_uneven and stretch is :locked)
+  slack: Size? = none,
+}
+  where not (is_uneven and stretch is :locked)
+    and if slack is some(frame) { frame < frames.size and stretch is not :locked }
 
 // Each fitted frame lasts a whole number of ticks, and the fitted scene lasts `limit` at most.
 pub data Scene { tick: Seconds, limit: Seconds, layers: List<Layer> }

@@ -15,12 +15,16 @@ const max_repeat = 9999
 
 data Timing { frames: Frames, unit: Seconds }
 
+// `number` counts frames from 1. The lengths may come later, so it's checked when the file ends.
+data SlackLine { number: Int, line: Int }
+
 data LayerDraft {
   name: Text,
   line: Int,
   timing: Timing? = none,
   stretch: Stretch? = none,
   is_uneven: Bool = false,
+  slack: SlackLine? = none,
 }
 
 data Draft {
@@ -73,8 +77,9 @@ fn Draft.read_line(edit self, bytes: [u8], line: Int) {
     "locked" => fail BadLine { message: "expected nothing after `locked`" }
     "uneven" if rest.is_empty() => @set_uneven()
     "uneven" => fail BadLine { message: "expected nothing after `uneven`" }
+    "slack" => @set_slack(rest, line)
     else => fail BadLine {
-      message: "expected tick, limit, layer, lengths, stretch, locked or uneven",
+      message: "expected tick, limit, layer, lengths, stretch, locked, uneven or slack",
     }
   }
 }
@@ -108,7 +113,7 @@ fn Draft.set_timing(edit self, take timing: Timing) {
 fn Draft.set_stretch(edit self, stretch: Stretch) {
   edit layer = @layers.last() else fail BadLine { message: no_layer_yet }
   set_once(edit layer.stretch, stretch, "the layer already has a `stretch` or `locked` line")
-  layer.refuse_locked_and_uneven()
+  layer.refuse_clash_with_locked()
 }
 
 fn Draft.set_uneven(edit self) {
@@ -118,12 +123,25 @@ fn Draft.set_uneven(edit self) {
   }
 
   layer.is_uneven = true
-  layer.refuse_locked_and_uneven()
+  layer.refuse_clash_with_locked()
 }
 
-fn LayerDraft.refuse_locked_and_uneven(self) {
-  if @is_uneven and @stretch is some(:locked) {
+fn Draft.set_slack(edit self, digits: Str, line: Int) {
+  edit layer = @layers.last() else fail BadLine { message: no_layer_yet }
+  number = parse_positive(digits)
+    else fail BadLine { message: "expected one frame's number after `slack`, counting from 1" }
+  set_once(edit layer.slack, SlackLine { number, line }, "the layer already has a `slack` line")
+  layer.refuse_clash_with_locked()
+}
+
+fn LayerDraft.refuse_clash_with_locked(self) {
+  if @stretch is not some(:locked) { return }
+  if @is_uneven {
     fail BadLine { message: "a layer can't be both `locked` and `uneven`" }
+  }
+
+  if @slack is not none {
+    fail BadLine { message: "a `locked` layer can't have a `slack` frame" }
   }
 }
 
@@ -195,5 +213,19 @@ fn LayerDraft.finish(self) -> Layer {
   timing = @timing else fail Mistake { line: @line, message: "the layer needs a `lengths` line" }
   stretch = @stretch
     else fail Mistake { line: @line, message: "the layer needs a `stretch` or `locked` line" }
-  Layer { name: @name, frames: timing.frames, unit: timing.unit, stretch, is_uneven: @is_uneven }
+  if @slack is some(slack) and slack.number > timing.frames.size {
+    fail Mistake {
+      line: slack.line,
+      message: "`slack` names frame {slack.number}, but the layer's last is {timing.frames.size}",
+    }
+  }
+
+  Layer {
+    name: @name,
+    frames: timing.frames,
+    unit: timing.unit,
+    stretch,
+    is_uneven: @is_uneven,
+    slack: @slack.map(named => Size(named.number - 1)),
+  }
 }

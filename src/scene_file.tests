@@ -89,6 +89,34 @@ test "a misplaced `uneven` is a mistake, and of two lines that clash, the later 
   expect is_refused("layer a\nlocked\nlengths 1 ms\nuneven", 4, "both `locked` and `uneven`")
 }
 
+test "`slack` may be anywhere among a layer's lines, and is for that layer alone" {
+  number = each(1..=3)
+  var lines: List<Text> = ["lengths 2x1 5 ms", "stretch 0%", "uneven"]
+  lines.insert(each(0..=3), "slack {number}  # note")
+  scene = parse("layer a\n{lines.join("\n")}\n{beach}")
+  expect scene.layers[0].slack == number - 1
+  expect scene.layers[1..].all(layer => layer.slack is none)
+}
+
+test "a misplaced `slack` is a mistake, and of two lines that clash, the later is named" {
+  expect is_refused("tick 1ms\nslack 1\nlayer a", 2, "a `layer` line before")
+  expect is_refused("layer a\nslack 1\nstretch 1%\nslack {each(1, 2)}", 4, "already has a `slack`")
+  expect is_refused("layer a\nslack 1\nlengths 1 ms\nlocked", 4, "can't have a `slack`")
+  expect is_refused("layer a\nlocked\nlengths 1 ms\nslack 1", 4, "can't have a `slack`")
+}
+
+test "`slack` takes one whole number" {
+  bad = each("", "0", "-1", "+1", "1.0", "1,5", "1 2", "1-2", "2x1", "last", "9223372036854775808")
+  expect is_refused("layer a\nslack {bad}", 2, "one frame's number")
+}
+
+test "a `slack` past the last frame is named, even if the lengths come later" {
+  start = "tick 1ms\nlimit 1s\nlayer a\nstretch 1%"
+  words = "`slack` names frame 4, but the layer's last is 3"
+  expect is_refused("{start}\nslack 4\nlengths 2x1 5 ms", 5, words)
+  expect is_refused("{start}\nlengths 2x1 5 ms\nslack 4", 6, words)
+}
+
 test "a layer needs a name of its own" {
   expect is_refused("layer", 1, "needs a name")
   expect is_refused("layer a\u{1b}[2J", 1, "control character")
