@@ -5,7 +5,7 @@ import ./passes { FittedLayer }
 import ./rules { is_within_drawn_bound }
 import ./scene { Layer, Scene, Stretch }
 import ./span { Span }
-import ./timing { Obstacle }
+import ./timing { Obstacle, SlackFault }
 import ./units { Seconds }
 
 const nothing_as_short = "Nothing as short as the drawn scene fits in whole ticks.\n"
@@ -133,6 +133,9 @@ fn describe_obstacle(layer: Layer, obstacle: Obstacle, scene: Scene) -> Text {
       "its loop of {drawn} can't be made of whole {ticks}. Try a finer tick, or more stretch."
     :more_frames_than_ticks =>
       "its loop of {drawn} has too few {ticks} to give one to each frame. Try a finer tick."
+    :slack_does_not_fit(fault) =>
+      "once its other frames are made of whole {ticks}, {describe_slack(layer, [fault])}. "
+        + "Try another slack frame, more stretch or a finer tick."
     :longer_than_limit if drawn.is_longer_than(Span.of(1, scene.limit)) =>
       "its loop of {drawn} can't be played once within the limit."
     :longer_than_limit => "its loop of {drawn} passes the limit once it's made of whole {ticks}. "
@@ -140,6 +143,18 @@ fn describe_obstacle(layer: Layer, obstacle: Obstacle, scene: Scene) -> Text {
   }
 
   "{layer.name} ({allowance(layer.stretch)}): {reason}"
+}
+
+fn describe_slack(layer: Layer, faults: [SlackFault]) -> Text {
+  slack = layer.slack else panic("only a slack frame has these faults")
+  is_shortest = layer.frames.min() == layer.frames[slack]
+  outcomes = faults.map(fault => match fault {
+    :too_short if is_shortest => "get no tick"
+    :too_short => "be shorter than a frame that was drawn shorter"
+    :too_long => "be longer than a frame that was drawn longer"
+  })
+
+  "slack frame {slack + 1} would {outcomes.join(", or ")}"
 }
 
 // Returns how long the locked layers take to repeat, if that's past the limit.

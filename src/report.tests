@@ -96,6 +96,19 @@ test "a loop that's within the limit as drawn isn't called too long for it" {
   ]
 }
 
+test "a slack frame that's in the way is named, with what would become of it" {
+  expect reasons("""
+    layer a; lengths 4x25 20 ms; stretch 5%; slack 5
+    layer b; lengths 4x25 40 ms; stretch 5%; slack 5
+    layer c; lengths 20 5x24 ms; stretch 5%; slack 1
+    """)
+    == [
+      "a (may stretch 5%): once its other frames are made of whole ticks of 10 ms, slack frame 5 would get no tick. Try another slack frame, more stretch or a finer tick.",
+      "b (may stretch 5%): once its other frames are made of whole ticks of 10 ms, slack frame 5 would be shorter than a frame that was drawn shorter. Try another slack frame, more stretch or a finer tick.",
+      "c (may stretch 5%): once its other frames are made of whole ticks of 10 ms, slack frame 1 would be longer than a frame that was drawn longer. Try another slack frame, more stretch or a finer tick.",
+    ]
+}
+
 test "locked layers are blamed only when they clash by themselves" {
   expect reasons("layer a; lengths 300 ms; locked; layer b; lengths 700 ms; locked")
     == ["The locked layers alone take 2.1 s to repeat. Raise the limit, or unlock one."]

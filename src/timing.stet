@@ -1,6 +1,6 @@
 // Works out the timings that one layer allows, and how disruptive each is. A period is the length
 // of one loop, in ticks.
-part proofs/loops, proofs/scores, proofs/sharing, proofs/valley
+part slack, proofs/loops, proofs/scores, proofs/sharing, proofs/valley
 
 import ./dealing { Dealer, is_fair }
 import ./rules {
@@ -8,7 +8,7 @@ import ./rules {
   is_gentlest, is_near, is_within_stretch, keeps_rhythm, lasts_exactly, rounding,
   spaces_spare_ticks, total_gap, wins_tie,
 }
-import ./scene { Layer }
+import ./scene { Frames, Layer }
 import ./search { Menu, Score, has_no_peak, least_score, score_of }
 import ./spacing
 import ./units { Seconds, Share, Term }
@@ -18,6 +18,7 @@ pub type Obstacle =
   | locked_between_ticks(frame: Size)
   | no_whole_period
   | more_frames_than_ticks
+  | slack_does_not_fit(SlackFault)
   | longer_than_limit
 
 // A layer's unit and the scene's tick, as whole numbers of a step that divides both.
@@ -90,7 +91,11 @@ pub fn menu(layer: Layer, tick: Seconds, limit: Int) -> Menu {
     }
     :up_to(share) => {
       (shortest, longest) = stretched_periods(layer, steps, share, limit)
-      scores = score_periods(layer, tick, shortest, longest)
+      scores = match layer.slack {
+        some(slack) => score_slack_periods(layer, tick, slack, shortest, longest)
+        none => score_periods(layer, tick, shortest, longest)
+      }
+
       if not layer.is_uneven { return Menu { shortest, scores } }
       gentlest = scores.find_min_by(score => score) else panic("some period is allowed")
       Menu { shortest, scores, passes: :uneven(shortest + gentlest) }
@@ -214,6 +219,7 @@ pub fn frame_ticks(layer: Layer, tick: Seconds, period: Int) -> List<Int> {
   claim spaces_spare_ticks(layer.frames, result)
 
   steps = steps_for(layer, tick)
+  if layer.slack is some(slack) { return ticks_with_slack(layer.frames, slack, steps, period) }
   ticks = match layer.stretch {
     :locked => {
       exact = layer.frames.map(length => Int(length * steps.per_unit / steps.per_tick))
@@ -267,9 +273,17 @@ fn stretched_periods(layer: Layer, steps: Steps, share: Share, limit: Int) -> (I
   if most_stretched < layer.frames.size { fail Obstacle.more_frames_than_ticks }
   if most_stretched < most_shrunk { fail Obstacle.no_whole_period }
 
-  shortest = max(most_shrunk, i128(layer.frames.size))
+  var shortest = max(most_shrunk, i128(layer.frames.size)), longest = most_stretched
+  if layer.slack is some(slack) {
+    (low, high) = slack_range(layer.frames, slack, steps)
+    if low > longest { fail Obstacle.slack_does_not_fit(:too_short) }
+    shortest = max(shortest, low)
+    longest = min(longest, high else longest)
+    if longest < shortest { fail Obstacle.slack_does_not_fit(:too_long) }
+  }
+
   if shortest > limit { fail Obstacle.longer_than_limit }
-  (Int(shortest), Int(min(most_stretched, i128(limit))))
+  (Int(shortest), Int(min(longest, i128(limit))))
 }
 
 // A score is a layer's disruption times this.

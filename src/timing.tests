@@ -54,6 +54,21 @@ test "the same stretch scores the same, however many frames share it" {
     == menu_of("210 ms", "stretch 33.4%", "10ms").scores[0]
 }
 
+test "beside a slack frame, a half goes up and no frame gets less than a tick" {
+  period = each(20..=28)
+  drawn = layer("24 25 26 3 160 ms", "stretch 20%\nslack 5")
+  expect frame_ticks(drawn, units.parse_tick("10ms"), period) == [2, 3, 3, 1, period - 9]
+}
+
+test "a slack frame keeps a tick, however far it gets from its equals" {
+  expect periods("3x100 ms", "stretch 50%\nslack 2", "10ms") == (21, 45)
+  expect periods("100 ms", "stretch 100%\nslack 1", "10ms") == (1, 20)
+}
+
+test "a slack frame may reach a frame that was drawn shorter or longer, but not pass it" {
+  expect periods("80 100 130 ms", "stretch 50%\nslack 2", "10ms") == (29, 34)
+}
+
 test "the largest numbers don't overflow" {
   expect periods("1 999999999 at 0.000000001hz", "stretch 99.9999999%", "1000000000s", 3) == (2, 3)
   expect periods("1 999999999 at 999999999hz", "stretch 100%", "0.999999937s") == (2, 2)
