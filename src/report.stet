@@ -108,7 +108,7 @@ pub fn describe_no_fit(scene: Scene, no_fit: NoFit) -> Text {
   reasons = match no_fit {
     :layers_blocked(blocked) =>
       blocked.map(each => describe_obstacle(scene.layers[each.layer], each.obstacle, scene))
-    :no_shared_length => [describe_clash(scene)]
+    :no_shared_length => describe_clash(scene)
   }
 
   var text = "no length up to {Span.of(1, scene.limit)} fits everyone's allowed stretch"
@@ -142,6 +142,10 @@ fn describe_obstacle(layer: Layer, obstacle: Obstacle, scene: Scene) -> Text {
       + "Try a longer limit, or a finer tick."
   }
 
+  about_layer(layer, reason)
+}
+
+fn about_layer(layer: Layer, reason: Str) -> Text {
   "{layer.name} ({allowance(layer.stretch)}): {reason}"
 }
 
@@ -165,12 +169,24 @@ pub fn locked_clash(scene: Scene) -> Span? {
   if wait.is_longer_than(Span.of(1, scene.limit)) { wait } else { none }
 }
 
-fn describe_clash(scene: Scene) -> Text {
+fn describe_clash(scene: Scene) -> List<Text> {
   if locked_clash(scene) is some(wait) {
-    return "The locked layers alone take {wait} to repeat. Raise the limit, or unlock one."
+    return ["The locked layers alone take {wait} to repeat. Raise the limit, or unlock one."]
   }
 
-  "Each layer fits by itself, but not all together. Try a longer limit, more stretch or a finer tick."
+  var lines: List<Text> = [
+    "Each layer fits by itself, but not all together. Try a longer limit, more stretch or a finer tick.",
+  ]
+
+  // More stretch may be of no use to these layers.
+  for layer in scene.layers {
+    faults = timing.slack_faults(layer, scene.tick)
+    if faults.is_empty() { continue }
+    reason = "it can't use all of that stretch, since {describe_slack(layer, faults)}."
+    lines.push(about_layer(layer, reason))
+  }
+
+  lines
 }
 
 fn allowance(stretch: Stretch) -> Text {

@@ -118,6 +118,22 @@ test "locked layers are blamed only when they clash by themselves" {
   ]
 }
 
+test "when layers clash, I'm told of each slack frame that holds its layer back" {
+  expect reasons("""
+    layer beat; lengths 1000 ms; locked
+    layer a; lengths 450 460 ms; stretch 20%; slack 1
+    layer b; lengths 450 460 ms; stretch 20%; slack 2
+    layer c; lengths 290 300 310 ms; stretch 20%; slack 2
+    layer free; lengths 200 250 300 ms; stretch 6.7%; slack 2
+    """)
+    == [
+      "Each layer fits by itself, but not all together. Try a longer limit, more stretch or a finer tick.",
+      "a (may stretch 20%): it can't use all of that stretch, since slack frame 1 would be longer than a frame that was drawn longer.",
+      "b (may stretch 20%): it can't use all of that stretch, since slack frame 2 would be shorter than a frame that was drawn shorter.",
+      "c (may stretch 20%): it can't use all of that stretch, since slack frame 2 would be shorter than a frame that was drawn shorter, or be longer than a frame that was drawn longer.",
+    ]
+}
+
 table Reason        | words: Str {
   frame_off_ticks   | "which can't be made of whole ticks"
   loop_off_ticks    | "s can't be made of whole ticks"

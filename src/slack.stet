@@ -24,6 +24,18 @@ fn slack_range(frames: Frames, slack: Size, steps: Steps) -> (i128, i128?) {
   (others + fewest, most.map(ticks => others + ticks))
 }
 
+// Returns the ways in which a slack frame keeps the layer from using all of its stretch.
+pub fn slack_faults(layer: Layer, tick: Seconds) -> List<SlackFault> {
+  slack = layer.slack else return []
+  steps = steps_for(layer, tick)
+  (most_shrunk, most_stretched) = stretch_range(layer.frames, steps, layer.stretch.share())
+  (low, high) = slack_range(layer.frames, slack, steps)
+  var faults = List<SlackFault>()
+  if low > max(most_shrunk, i128(layer.frames.size)) { faults.push(:too_short) }
+  if high is some(longest) and longest < most_stretched { faults.push(:too_long) }
+  faults
+}
+
 fn ticks_with_slack(frames: Frames, slack: Size, steps: Steps, period: Int) -> List<Int> {
   var ticks = List.filled_by(frames.size, at => if at == slack {
     0

@@ -251,6 +251,20 @@ spec fn can_stretch_to(period: Int, layer: Layer, steps: Steps, share: Share) ->
     and is_near(period * steps.per_tick, layer.frames.sum() * steps.per_unit, share)
 }
 
+// Returns the shortest period and the longest, as far as the stretch alone decides.
+fn stretch_range(frames: Frames, steps: Steps, share: Share) -> (i128, i128) {
+  claim every period: Int {
+    (result.0 <= period <= result.1)
+      == is_near(period * steps.per_tick, frames.sum() * steps.per_unit, share)
+  }
+
+  drawn = frames.sum() * steps.per_unit
+  divisor = steps.per_tick * share.denominator
+  most_shrunk = (drawn * (share.denominator - share.numerator) + divisor - 1) / divisor
+  most_stretched = drawn * (share.denominator + share.numerator) / divisor
+  (most_shrunk, most_stretched)
+}
+
 // Returns the shortest period and the longest.
 fn stretched_periods(layer: Layer, steps: Steps, share: Share, limit: Int) -> (Int, Int) {
   claim if succeeds {
@@ -262,14 +276,7 @@ fn stretched_periods(layer: Layer, steps: Steps, share: Share, limit: Int) -> (I
     every period in 1..=limit { not can_stretch_to(period, layer, steps, share) }
   }
 
-  drawn = layer.frames.sum() * steps.per_unit
-  divisor = steps.per_tick * share.denominator
-  most_shrunk = (drawn * (share.denominator - share.numerator) + divisor - 1) / divisor
-  most_stretched = drawn * (share.denominator + share.numerator) / divisor
-  prove every period: Int {
-    (most_shrunk <= period <= most_stretched) == is_near(period * steps.per_tick, drawn, share)
-  }
-
+  (most_shrunk, most_stretched) = stretch_range(layer.frames, steps, share)
   if most_stretched < layer.frames.size { fail Obstacle.more_frames_than_ticks }
   if most_stretched < most_shrunk { fail Obstacle.no_whole_period }
 
