@@ -199,6 +199,7 @@ test "matches the model on larger scenes" (seed: u64) {
   var rng = random.new(seed)
   expect_as_model(model.random_sketch(edit rng))
   expect_as_model(model.random_uneven_sketch(edit rng))
+  expect_as_model(model.random_slack_sketch(edit rng))
 }
 
 // What a scene has to be like, for a mistake in one of the rules to show.
@@ -271,6 +272,51 @@ test "the model is matched on many scenes in which each rule decides" {
   }
 
   expect Situation.all.filter(situation => (counts.get(situation) else 0) < 20) == []
+}
+
+// What a fit has to be like, for a mistake in one of a slack frame's rules to show.
+type SlackSituation =
+  | other_is_on_a_half
+  | other_is_under_half_a_tick
+  | is_far_from_an_equal
+  | meets_a_shorter_frame
+  | meets_a_longer_frame
+  | is_down_to_one_tick
+  | has_long_passes
+
+fn SlackSituation.is_in(self, layer: LayerSketch, play: Play, tick: Int) -> Bool {
+  slack = (layer.slack else return false) - 1
+  drawn = layer.drawn()
+  others = List.filled_by(drawn.size, at => at).filter(at => at != slack)
+  rest = play.short.ticks - others.sum(at => layer.nearest_ticks(at, tick))
+  change = rest - layer.nearest_ticks(slack, tick)
+  meets_another = others.any(at => layer.nearest_ticks(at, tick) == rest)
+  match self {
+    :other_is_on_a_half => others.any(at => drawn[at] > tick and 2 * (drawn[at] % tick) == tick)
+    :other_is_under_half_a_tick => others.any(at => 2 * drawn[at] < tick)
+    :is_far_from_an_equal => change.abs() > 1 and others.any(at => drawn[at] == drawn[slack])
+    :meets_a_shorter_frame => change < 0 and meets_another
+    :meets_a_longer_frame => change > 0 and meets_another
+    :is_down_to_one_tick => change < 0 and rest == 1
+    :has_long_passes => play.long_count > 0
+  }
+}
+
+test "the model is matched on many scenes in which each rule of a slack frame decides" {
+  set_time_limit(120s)
+  var rng = random.new(1), counts = Map<SlackSituation, Int>()
+  for _ in 0..4000 {
+    sketch = model.random_slack_sketch(edit rng)
+    candidates = expect_as_model(sketch)
+    best = candidates.first() else continue
+    for at, layer in sketch.layers {
+      for situation in SlackSituation.all {
+        if situation.is_in(layer, best.loops[at][0], sketch.tick()) { counts.increment(situation) }
+      }
+    }
+  }
+
+  expect SlackSituation.all.filter(situation => (counts.get(situation) else 0) < 20) == []
 }
 
 // What decides how many passes an uneven layer plays.

@@ -1013,8 +1013,10 @@ test "if only uneven passes fit, I'm told their length, and nothing is saved" wi
 test "--uneven is suggested just when the model fits with it, and never loses a fit" {
   set_time_limit(120s)
   var rng = random.new(1), suggested = 0, hopeless = 0
-  for round in 0..6000 {
-    var sketch = if round % 2 == 0 {
+  for round in 0..8000 {
+    var sketch = if round >= 6000 {
+      model.random_slack_sketch(edit rng)
+    } else if round % 2 == 0 {
       model.random_sketch(edit rng)
     } else {
       model.random_uneven_sketch(edit rng)
@@ -1312,6 +1314,15 @@ test "what's printed and saved is the model's fit, frame by frame" (seed: u64) w
 test "what's printed and saved of uneven passes is the model's fit" (seed: u64) with scenarios {
   var rng = random.new(seed), sketch = model.random_uneven_sketch(edit rng)
   while not has_long_passes(sketch) { sketch = model.random_uneven_sketch(edit rng) }
+  expect_printed_as_model(sketch)
+}
+
+test "what's printed and saved of a slack frame is the model's fit" (seed: u64) with scenarios {
+  var rng = random.new(seed), sketch = model.random_slack_sketch(edit rng)
+  while sketch.layers.all(layer => layer.slack is none) or sketch.candidates().is_empty() {
+    sketch = model.random_slack_sketch(edit rng)
+  }
+
   expect_printed_as_model(sketch)
 }
 

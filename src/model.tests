@@ -6,8 +6,15 @@ import random
 
 pub type Rate = Int where it >= 1 and 3000 % it == 0
 
-// Each frame lasts its length in 1/`rate` s. A layer without a `percent` is locked.
-pub data LayerSketch { lengths: List<Int>, rate: Rate, percent: Int?, is_uneven: Bool = false }
+// Each frame lasts its length in 1/`rate` s. A layer without a `percent` is locked. `slack` counts
+// frames from 1.
+pub data LayerSketch {
+  lengths: List<Int>,
+  rate: Rate,
+  percent: Int?,
+  is_uneven: Bool = false,
+  slack: Int? = none,
+}
 
 pub data Sketch { layers: List<LayerSketch>, tick_rate: Rate, limit_ms: Int }
 
@@ -61,6 +68,7 @@ pub fn Sketch.file(self) -> Text {
     stretch = if layer.percent is some(percent) { "stretch {percent}%" } else { "locked" }
     text.add("layer l{at}\nlengths {lengths} {unit}\n{stretch}\n")
     if layer.is_uneven { text.add("uneven\n") }
+    if layer.slack is some(number) { text.add("slack {number}\n") }
   }
 
   text
@@ -88,9 +96,29 @@ pub fn Sketch.is_past_drawn_bound(self, length: Int) -> Bool {
 }
 
 // Returns change² / drawn, times `common` to keep it whole, or none if the frame can't be so long.
-fn LayerSketch.frame_cost(self, drawn: Int, fitted: Int, common: Int) -> Int? {
+fn LayerSketch.frame_cost(self, at: Int, count: Int, tick: Int, common: Int) -> Int? {
+  drawn = @lengths[at] * 3000 / @rate
+  fitted = count * tick
   if fitted <= 0 or (@percent is none and fitted != drawn) { return none }
+  if not @suits_slack(at, count, tick) { return none }
   (fitted - drawn) * (fitted - drawn) * (common / drawn)
+}
+
+// A slack frame may not pass a shorter or a longer frame, and the others have their nearest ticks.
+fn LayerSketch.suits_slack(self, at: Int, count: Int, tick: Int) -> Bool {
+  slack = @slack else return true
+  if slack != at + 1 { return count == @nearest_ticks(at, tick) }
+  every other, length in @lengths {
+    (@lengths[at] - length) * (count - @nearest_ticks(other, tick)) >= 0
+  }
+}
+
+// Counts up from one tick, for as long as that takes the frame no further from its drawn length.
+pub fn LayerSketch.nearest_ticks(self, at: Int, tick: Int) -> Int {
+  drawn = @lengths[at] * 3000 / @rate
+  var count = 1
+  while ((count + 1) * tick - drawn).abs() <= (count * tick - drawn).abs() { count += 1 }
+  count
 }
 
 // The sum of the frames' costs, divided by this, is the layer's disruption.
@@ -106,16 +134,16 @@ pub fn LayerSketch.score_of(self, ticks: [Int], tick: Int) -> Int? {
   if ticks.size != @lengths.size or not @can_last(ticks.sum() * tick) { return none }
   common = Int(common_multiple(@drawn()))
   var cost = 0
-  for at, drawn in @drawn() { cost += try @frame_cost(drawn, ticks[at] * tick, common) }
+  for at, count in ticks { cost += try @frame_cost(at, count, tick, common) }
   cost
 }
 
-// The last two rules pick one of a pass's least disruptive sharings.
+// The last two rules pick one of a pass's least disruptive sharings. A slack frame leaves only one.
 pub fn LayerSketch.is_timed_right(self, ticks: [Int], pass: Choice, tick: Int) -> Bool {
   ticks.sum() == pass.ticks
     and @score_of(ticks, tick) == pass.score
-    and @spaces_equal_frames(ticks)
-    and @serves_longer_frames_first(ticks, tick)
+    and (@slack is not none
+      or (@spaces_equal_frames(ticks) and @serves_longer_frames_first(ticks, tick)))
 }
 
 fn LayerSketch.spaces_equal_frames(self, ticks: [Int]) -> Bool {
@@ -151,10 +179,10 @@ pub fn LayerSketch.choices(self, tick: Int) -> List<Choice> {
   // `least[ticks]` is the least that the frames so far can cost, if they take that many ticks.
   var least = List<Int?>.filled(most + 1, none)
   least[0] = 0
-  for drawn in @drawn() {
+  for at in 0..@lengths.size {
     var next = List<Int?>.filled(most + 1, none)
     for count in 1..=most {
-      cost = @frame_cost(drawn, count * tick, common) else continue
+      cost = @frame_cost(at, count, tick, common) else continue
       for earlier in 0..=most - count {
         total = cost + (least[earlier] else continue)
         next[earlier + count] = min(total, next[earlier + count] else total)
@@ -261,6 +289,34 @@ pub fn random_uneven_sketch(edit rng: random.Rng) -> Sketch {
   }
 
   sketch
+}
+
+// Returns a scene of either kind, in which most of the layers that may have a slack frame do.
+pub fn random_slack_sketch(edit rng: random.Rng) -> Sketch {
+  var sketch = match rng.below(3) {
+    0 => random_sketch(edit rng)
+    1 => random_uneven_sketch(edit rng)
+    else => coarse_sketch(edit rng)
+  }
+
+  for edit layer in sketch.layers {
+    if layer.percent is none or rng.below(4) == 0 { continue }
+    layer.slack = 1 + rng.below(layer.lengths.size)
+  }
+
+  sketch
+}
+
+// These frames last three ticks at most, so rounding them leaves a slack frame much to take up.
+fn coarse_sketch(edit rng: random.Rng) -> Sketch {
+  var layers = List<LayerSketch>()
+  for _ in 0..=rng.below(2) {
+    lengths = List.filled_by(2 + rng.below(5), _ => 1 + rng.below(30))
+    percent = pick(edit rng, [5, 10, 25, 50])
+    layers.push(LayerSketch { lengths, rate: 1000, percent, is_uneven: rng.below(2) == 0 })
+  }
+
+  Sketch { layers, tick_rate: 100, limit_ms: 100 * (1 + rng.below(10)) }
 }
 
 // Uneven passes seldom miss the drawn bound, unless a loop may be rounded one way and not the

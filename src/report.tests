@@ -140,6 +140,9 @@ table Reason        | words: Str {
   too_few_ticks     | "has too few ticks"
   too_long_as_drawn | "can't be played once within the limit"
   too_long_in_ticks | "passes the limit once it's made of whole ticks"
+  slack_vanishes    | "get no tick"
+  slack_too_short   | "be shorter than"
+  slack_too_long    | "be longer than"
   locked_clash      | "The locked layers alone"
   clash             | "Each layer fits by itself"
 }
@@ -159,14 +162,38 @@ fn Reason.is_true(self, sketch: Sketch, layer: LayerSketch, line: Str) -> Bool {
     :too_long_in_ticks => drawn <= limit and not layer.choices(tick).is_empty()
     :locked_clash => locked.repeat() > limit
     :clash => locked.repeat() <= limit
+    :slack_vanishes | :slack_too_short | :slack_too_long =>
+      layer.choices(tick).is_empty() and slack_reasons(layer, tick) == [self]
   }
+}
+
+// Returns what's wrong with the passes that the layer would allow, but for its slack frame.
+fn slack_reasons(layer: LayerSketch, tick: Int) -> List<Reason> {
+  slack = (layer.slack else return []) - 1
+  rounded = List.filled_by(layer.lengths.size, at => layer.nearest_ticks(at, tick)).sum()
+  allowed = layer.choices(tick).map(choice => choice.ticks)
+  is_shortest = layer.lengths.all(length => length >= layer.lengths[slack])
+  if_shrunk: Reason = if is_shortest { :slack_vanishes } else { :slack_too_short }
+  var found = List<Reason>()
+  for choice in LayerSketch { ..layer, slack: none }.choices(tick) {
+    if allowed.has(choice.ticks) { continue }
+    found.push_unique(if choice.ticks > rounded { :slack_too_long } else { if_shrunk })
+  }
+
+  found
 }
 
 test "just the layers that fit nothing are named, and every reason is true of the scene" {
   set_time_limit(120s)
   var rng = random.new(1), seen = Set<Reason>()
-  for _ in 0..4000 {
-    sketch = Sketch { ..model.random_sketch(edit rng), limit_ms: 1 + rng.below(600) }
+  for round in 0..8000 {
+    base = if round < 4000 {
+      model.random_sketch(edit rng)
+    } else {
+      model.random_slack_sketch(edit rng)
+    }
+
+    sketch = Sketch { ..base, limit_ms: 1 + rng.below(600) }
     drawn = scene_file.parse(sketch.file())
     _ = fit.fit(drawn) catch no_fit {
       lines = describe_no_fit(drawn, no_fit).lines()[1..].map(line => "{line.trim()}")
@@ -183,9 +210,9 @@ fn expect_true_reasons(sketch: Sketch, lines: [Text]) -> List<Reason> {
   })
 
   // If no layer is blocked, there's one line, about them all.
-  expect lines.size == max(blocked.size, 1)
+  count = max(blocked.size, 1)
   var given = List<Reason>()
-  for at, line in lines {
+  for at, line in lines[..count] {
     if blocked.get(at) is some(layer) { expect line.starts_with("l{layer} (") }
     reason = Reason.all.first_where(known => line.contains(known.words))
       else panic("every reason is in the table")
@@ -193,7 +220,27 @@ fn expect_true_reasons(sketch: Sketch, lines: [Text]) -> List<Reason> {
     given.push(reason)
   }
 
+  if given == [:clash] {
+    expect_held_layers(sketch, lines[count..])
+  } else {
+    expect lines.size == count
+  }
+
   given
+}
+
+// There's a line for each layer that loses some passes to its slack frame, and for no other.
+fn expect_held_layers(sketch: Sketch, lines: [Text]) {
+  var next = 0
+  for at, layer in sketch.layers {
+    expected = slack_reasons(layer, sketch.tick())
+    if expected.is_empty() { continue }
+    expect lines[next].starts_with("l{at} (")
+    expect Reason.all.filter(reason => lines[next].contains(reason.words)) == expected
+    next += 1
+  }
+
+  expect lines.size == next
 }
 
 // Every term is at one end of its range, or is a large prime. The limit is a few ticks, or as near
