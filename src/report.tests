@@ -257,6 +257,8 @@ test "no mix of extreme numbers overflows" {
     :up_to(Share { numerator: 1, denominator: 1 }),
   )
   is_uneven = each(false, stretch is not :locked)
+  has_slack = each(false, stretch is not :locked)
+  slack: Size? = if has_slack { 0 } else { none }
   var fits = 0
   for tick in times {
     limit = Seconds {
@@ -265,7 +267,7 @@ test "no mix of extreme numbers overflows" {
     }
 
     for unit in times {
-      layer = Layer { name: "a", frames, unit, stretch, is_uneven }
+      layer = Layer { name: "a", frames, unit, stretch, is_uneven, slack }
       drawn = Scene { tick, limit, layers: [layer, Layer { ..layer, frames: frames.reversed() }] }
       fitted = fit.fit(drawn) catch no_fit {
         expect describe_no_fit(drawn, no_fit).starts_with("no length up to")
@@ -279,6 +281,9 @@ test "no mix of extreme numbers overflows" {
     }
   }
 
-  // A locked frame of 1 beside one of millions takes millions of ticks.
-  expect (fits == 0) == (stretch is :locked and frames.size > 1 and frames.sum() > 3)
+  // A locked frame of 1 beside one of millions takes millions of ticks. A slack frame of 1 is left
+  // no tick by such a frame, unless the loop may stretch by one.
+  is_too_long = stretch is :locked and frames.size > 1 and frames.sum() > 3
+  is_tight = stretch == :up_to(Share { numerator: 1, denominator: 1_000_000_000 })
+  expect (fits == 0) == (is_too_long or (has_slack and is_tight and frames == [1, 999_999_999]))
 }

@@ -281,10 +281,20 @@ pub fn Menu.score(self, length: Int, loops: Int) -> Score? {
   long_loops = length % loops
   if long_loops == 0 { return short }
   if @passes is :equal { return none }
-
-  // A score times the passes could overflow, but one tick changes a disruption by 6 at most.
   rise = (try @scores.get(at + 1)) - short
+  if Int.of(rise) is none { return short + steep_rise(rise, long_loops, loops) }
   short + (2 * rise * long_loops + loops).floor_div(2 * i128(loops))
+}
+
+// One tick on a tiny slack frame can disrupt so much that `rise` times the passes would overflow.
+// This avoids that, but is slower.
+fn steep_rise(rise: i128, long_loops: Int, loops: Int) -> i128 {
+  require 0 <= long_loops < loops
+  claim result == (2 * rise * long_loops + loops).floor_div(2 * loops)
+
+  halves = rise.mul_div(2 * i128(long_loops), loops, :floor)
+    else panic("the mean is between the two scores")
+  (halves + 1).floor_div(2)
 }
 
 fn mark_multiples(edit least: [Score?], first: Int, period: Int, score: Score) {

@@ -60,6 +60,14 @@ test "uneven passes score their mean, and each has to be on the menu" {
   expect Menu { ..valley, passes: :equal }.score(16, loops: 3) is none
 }
 
+// A tiny slack frame in a long loop gives scores like these.
+test "the mean of very many passes doesn't overflow, however much one tick disrupts" {
+  rough: Score = 1_000_000_000_000_000_000_000_000_000
+  steep = Menu { shortest: 3, scores: [rough, 0, rough], passes: :uneven(4) }
+  expect steep.score(each(3_750_000_000_000, 4_250_000_000_000), loops: 1_000_000_000_000)
+    == rough / 4
+}
+
 test "equal passes are the best only if they tie with the uneven ones" {
   expect valley.best_period(16, margin: 69) is none
   expect valley.best_period(16, margin: 70) == 4
