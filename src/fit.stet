@@ -4,8 +4,9 @@ part proofs/fit, proofs/ties
 import ./passes { FittedLayer }
 import ./rules {
   allows, favors_longer_frames, fills, fills_best, fine_disruption, is_as_gentle, is_gentlest,
-  is_seamless, is_within_drawn_bound, is_within_limit, keeps_rhythm, mean_disruption, mean_rounding,
-  rounding, scene_disruption, spaces_long_passes, spaces_spare_ticks, uneven_count, wins_tie,
+  is_seamless, is_within_drawn_bound, is_within_limit, keeps_rank, keeps_rhythm, mean_disruption,
+  mean_rounding, pass_timing, rounding, rounds_all_but_slack, scene_disruption, spaces_long_passes,
+  spaces_spare_ticks, uneven_count, wins_tie,
 }
 import ./scene { Layer, Scene }
 import ./search { Menu }
@@ -26,12 +27,15 @@ pub type NoFit = layers_blocked(List<Blocked>) | no_shared_length
 pub data Blocked { layer: Size, obstacle: Obstacle }
 
 // Each length goes to the right frame. Spare ticks go to longer frames first, and are spaced evenly
-// among equal ones.
+// among equal ones. A slack frame leaves no spare ticks.
 spec fn is_well_shared(layer: Layer, tick: Seconds, ticks: [Int]) -> Bool {
   is_gentlest(layer, tick, ticks)
-    and keeps_rhythm(layer, ticks)
-    and favors_longer_frames(layer, tick, ticks)
-    and spaces_spare_ticks(layer.frames, ticks)
+    and keeps_rank(layer, ticks)
+    and if layer.slack is none {
+      keeps_rhythm(layer, ticks)
+        and favors_longer_frames(layer, tick, ticks)
+        and spaces_spare_ticks(layer.frames, ticks)
+    }
 }
 
 spec fn shares_every_pass_well(layer: Layer, tick: Seconds, fitted: FittedLayer) -> Bool {
@@ -76,6 +80,19 @@ pub fn fit(scene: Scene) -> Fit {
 
   claim if succeeds {
     every at, layer in scene.layers { shares_every_pass_well(layer, scene.tick, result.layers[at]) }
+  }
+
+  // In every pass, a slack frame leaves the others their nearest ticks. With one or without, no
+  // frame disappears, or ends up shorter than one that was drawn shorter.
+  claim if succeeds {
+    every at, layer in scene.layers {
+      every pass in 0..result.layers[at].loops {
+        ticks = pass_timing(result.layers[at], pass)
+        rounds_all_but_slack(layer, scene.tick, ticks)
+          and keeps_rank(layer, ticks)
+          and every count in ticks { count >= 1 }
+      }
+    }
   }
 
   // Played one after another, a layer's passes fill the scene, and the long ones don't bunch up.

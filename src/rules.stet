@@ -28,7 +28,27 @@ pub spec fn allows(layer: Layer, tick: Seconds, ticks: [Int]) -> Bool {
       lasts_exactly(ticks[at], tick, layer.frames[at], layer.unit)
     }
     :up_to(share) => is_within_stretch(ticks.sum(), tick, layer, share)
+      and (layer.slack is none
+        or (rounds_all_but_slack(layer, tick, ticks) and keeps_rank(layer, ticks)))
   }
+}
+
+// If the layer has a slack frame, each of the others has its nearest whole ticks.
+pub spec fn rounds_all_but_slack(layer: Layer, tick: Seconds, ticks: [Int]) -> Bool {
+  slack = layer.slack else return true
+  ticks.size == layer.frames.size and every at in 0..ticks.size {
+    at == slack or is_nearest(ticks[at], tick, layer.frames[at], layer.unit)
+  }
+}
+
+// `count` ticks fall short of `length` units by less than half a tick. They pass it by half a tick
+// at most, unless there's only one.
+pub spec fn is_nearest(count: Int, tick: Seconds, length: Int, unit: Seconds) -> Bool {
+  opaque
+
+  per_tick = tick.numerator * unit.denominator
+  change = count * per_tick - length * (unit.numerator * tick.denominator)
+  count >= 1 and -per_tick < 2 * change and (2 * change <= per_tick or count == 1)
 }
 
 // The mean squared relative change of the layer's frames, each weighted by its length as drawn.
@@ -139,13 +159,20 @@ pub spec fn total_gap(length: Int, layer: Layer, tick: Seconds, loops: Int) -> I
   max(fitted - drawn, drawn - fitted)
 }
 
-// A frame that was drawn longer than another never ends up shorter than it, and frames that were
-// drawn alike stay within a tick of each other.
-pub spec fn keeps_rhythm(layer: Layer, ticks: [Int]) -> Bool {
+// A frame that was drawn longer than another never ends up shorter than it.
+pub spec fn keeps_rank(layer: Layer, ticks: [Int]) -> Bool {
   ticks.size == layer.frames.size and every one in 0..ticks.size {
     every other in 0..ticks.size {
-      (if layer.frames[one] > layer.frames[other] { ticks[one] >= ticks[other] })
-        and if layer.frames[one] == layer.frames[other] { ticks[one] <= ticks[other] + 1 }
+      if layer.frames[one] > layer.frames[other] { ticks[one] >= ticks[other] }
+    }
+  }
+}
+
+// Besides that, frames that were drawn alike stay within a tick of each other.
+pub spec fn keeps_rhythm(layer: Layer, ticks: [Int]) -> Bool {
+  keeps_rank(layer, ticks) and every one in 0..ticks.size {
+    every other in 0..ticks.size {
+      if layer.frames[one] == layer.frames[other] { ticks[one] <= ticks[other] + 1 }
     }
   }
 }

@@ -290,7 +290,7 @@ pub fn Menu.score(self, length: Int, loops: Int) -> Score? {
 // This avoids that, but is slower.
 fn steep_rise(rise: i128, long_loops: Int, loops: Int) -> i128 {
   require 0 <= long_loops < loops
-  claim result == (2 * rise * long_loops + loops).floor_div(2 * loops)
+  claim -loops < 2 * (result * loops - rise * long_loops) <= loops
 
   halves = rise.mul_div(2 * i128(long_loops), loops, :floor)
     else panic("the mean is between the two scores")

@@ -5,16 +5,62 @@ part of timing
 // Which way a slack frame would leave the lengths that it may have.
 pub type SlackFault = too_short | too_long
 
+spec fn rounded_ticks(length: Int, steps: Steps) -> Int {
+  opaque
+
+  claim result >= 1
+
+  max(nearest(length * steps.per_unit, steps.per_tick), 1)
+}
+
+// The ticks of the first `count` frames, apart from the slack frame.
+spec fn others_ticks(frames: [Term], slack: Int, steps: Steps, count: Int) -> Int {
+  if count <= 0 or count > frames.size { return 0 }
+  earlier = others_ticks(frames, slack, steps, count - 1)
+  if count - 1 == slack { earlier } else { earlier + rounded_ticks(frames[count - 1], steps) }
+}
+
+spec fn slack_can_make(frames: [Term], slack: Int, steps: Steps, period: Int) -> Bool {
+  drawn = frames.get(slack) else return false
+  rest = period - others_ticks(frames, slack, steps, frames.size)
+  rest >= 1 and every length in frames {
+    (if length < drawn { rest >= rounded_ticks(length, steps) })
+      and if length > drawn { rest <= rounded_ticks(length, steps) }
+  }
+}
+
 // An exact half goes up.
 fn nearest_ticks(length: Term, steps: Steps) -> i128 {
+  claim result == rounded_ticks(length, steps)
+
   max((2 * length * steps.per_unit + steps.per_tick) / (2 * steps.per_tick), 1)
 }
 
 // Returns the shortest period that the slack frame can make, and the longest if there is one. Like
 // any frame, it needs a tick, and may not pass a frame that was drawn shorter or longer.
 fn slack_range(frames: Frames, slack: Size, steps: Steps) -> (i128, i128?) {
+  require slack < frames.size
+  claim every period: Int {
+    slack_can_make(frames, slack, steps, period)
+      == (result.0 <= period and if result.1 is some(longest) { period <= longest })
+  }
+
   var others: i128 = 0, fewest: i128 = 1, most: i128? = none
   for at, length in frames {
+    invariant others == others_ticks(frames, slack, steps, at)
+    invariant every length in frames[..at] {
+      (if length < frames[slack] { fewest >= rounded_ticks(length, steps) })
+        and if length > frames[slack] { most is some(cap) and cap <= rounded_ticks(length, steps) }
+    }
+
+    invariant fewest == 1 or any length in frames {
+      length < frames[slack] and fewest == rounded_ticks(length, steps)
+    }
+
+    invariant most is none or any length in frames {
+      length > frames[slack] and most == rounded_ticks(length, steps)
+    }
+
     ticks = nearest_ticks(length, steps)
     if at != slack { others += ticks }
     if length < frames[slack] { fewest = max(fewest, ticks) }
@@ -37,6 +83,8 @@ pub fn slack_faults(layer: Layer, tick: Seconds) -> List<SlackFault> {
 }
 
 fn ticks_with_slack(frames: Frames, slack: Size, steps: Steps, period: Int) -> List<Int> {
+  claim is_slack_timing(frames, slack, steps, result) and result.sum() == period
+
   var ticks = List.filled_by(frames.size, at => if at == slack {
     0
   } else {
@@ -56,6 +104,10 @@ fn score_slack_periods(
   longest: Int,
 ) -> List<Score> {
   require shortest <= longest
+  proved require layer.slack == slack
+    and every period in shortest..=longest { allows_period(layer, tick, period) }
+  claim result.size == longest - shortest + 1 and are_scores(result, layer, tick, shortest)
+  claim has_no_peak(result)
 
   steps = steps_for(layer, tick)
   drawn = layer.frames.sum()
@@ -65,7 +117,18 @@ fn score_slack_periods(
     frame => frame_score(layer.frames[frame], ticks[frame], drawn, steps),
   )
   others = by_frame.sum() - by_frame[slack]
-  List.filled_by(longest - shortest + 1, more => {
+  scores = List.filled_by(longest - shortest + 1, more => {
     layer_score(others + frame_score(layer.frames[slack], ticks[slack] + more, drawn, steps))
   })
+
+  prove every more in 0..scores.size {
+    scores[more] == slack_score(layer.frames, slack, steps, others, ticks[slack] + more)
+  }
+
+  prove every more in 0..scores.size { is_score(scores[more], layer, tick, shortest + more) } by {
+    slack_score_is_score(layer, tick, slack, ticks, by_frame, more)
+  }
+
+  proof slack_scores_have_no_peak(layer.frames, slack, steps, others, ticks[slack], scores)
+  scores
 }

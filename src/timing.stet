@@ -1,12 +1,12 @@
 // Works out the timings that one layer allows, and how disruptive each is. A period is the length
 // of one loop, in ticks.
-part slack, proofs/loops, proofs/scores, proofs/sharing, proofs/valley
+part slack, proofs/loops, proofs/scores, proofs/sharing, proofs/slack, proofs/valley
 
 import ./dealing { Dealer, is_fair }
 import ./rules {
   Precision, allows, disruption, favors_longer_frames, fine_disruption, frame_disruption,
-  is_gentlest, is_near, is_within_stretch, keeps_rhythm, lasts_exactly, rounding,
-  spaces_spare_ticks, total_gap, wins_tie,
+  is_gentlest, is_near, is_nearest, is_within_stretch, keeps_rank, keeps_rhythm, lasts_exactly,
+  rounding, spaces_spare_ticks, total_gap, wins_tie,
 }
 import ./scene { Frames, Layer }
 import ./search { Menu, Score, has_no_peak, least_score, score_of }
@@ -36,7 +36,11 @@ pub spec fn allows_period(layer: Layer, tick: Seconds, period: Int) -> Bool {
   match layer.stretch {
     :locked =>
       is_on_ticks(layer, tick) and lasts_exactly(period, tick, layer.frames.sum(), layer.unit)
-    :up_to(share) => period >= layer.frames.size and is_within_stretch(period, tick, layer, share)
+    :up_to(share) => period >= layer.frames.size
+      and is_within_stretch(period, tick, layer, share)
+      and if layer.slack is some(slack) {
+        slack_can_make(layer.frames, slack, steps_for(layer, tick), period)
+      }
   }
 }
 
@@ -214,12 +218,18 @@ fn is_nearer(layer: Layer, tick: Seconds, length: Int, fewer: Int, more: Int) ->
 pub fn frame_ticks(layer: Layer, tick: Seconds, period: Int) -> List<Int> {
   proved require allows_period(layer, tick, period)
   claim allows(layer, tick, result) and result.sum() == period
-  claim is_gentlest(layer, tick, result) and keeps_rhythm(layer, result)
-  claim favors_longer_frames(layer, tick, result)
-  claim spaces_spare_ticks(layer.frames, result)
+  claim is_gentlest(layer, tick, result) and keeps_rank(layer, result)
+  claim if layer.slack is none { keeps_rhythm(layer, result) }
+  claim if layer.slack is none { favors_longer_frames(layer, tick, result) }
+  claim if layer.slack is none { spaces_spare_ticks(layer.frames, result) }
 
   steps = steps_for(layer, tick)
-  if layer.slack is some(slack) { return ticks_with_slack(layer.frames, slack, steps, period) }
+  if layer.slack is some(slack) {
+    ticks = ticks_with_slack(layer.frames, slack, steps, period)
+    proof slack_timing_is_gentlest(layer, tick, slack, ticks)
+    return ticks
+  }
+
   ticks = match layer.stretch {
     :locked => {
       exact = layer.frames.map(length => Int(length * steps.per_unit / steps.per_tick))
@@ -249,6 +259,7 @@ fn locked_period(layer: Layer, steps: Steps, limit: Int) -> Int {
 spec fn can_stretch_to(period: Int, layer: Layer, steps: Steps, share: Share) -> Bool {
   period >= layer.frames.size
     and is_near(period * steps.per_tick, layer.frames.sum() * steps.per_unit, share)
+    and if layer.slack is some(slack) { slack_can_make(layer.frames, slack, steps, period) }
 }
 
 // Returns the shortest period and the longest, as far as the stretch alone decides.
@@ -317,6 +328,7 @@ pub fn total_tie_margin(layers: [Layer]) -> Score {
 fn score_periods(layer: Layer, tick: Seconds, shortest: Int, longest: Int) -> List<Score> {
   require shortest <= longest
   proved require layer.stretch is :up_to(_)
+    and layer.slack is none
     and shortest >= layer.frames.size
     and every period in shortest..=longest { allows_period(layer, tick, period) }
   claim result.size == longest - shortest + 1 and are_scores(result, layer, tick, shortest)
@@ -337,6 +349,7 @@ fn score_periods(layer: Layer, tick: Seconds, shortest: Int, longest: Int) -> Li
   )
   var total = by_frame.sum()
   var scores: List<Score> = [layer_score(total)]
+  proof fair_is_gentlest(layer, tick, dealer.ticks)
   proof total_is_score(layer, tick, dealer.ticks, by_frame, scores[0])
   for period in shortest..longest {
     invariant dealer.frames == layer.frames and dealer.ticks.sum() == period
@@ -365,6 +378,7 @@ fn score_periods(layer: Layer, tick: Seconds, shortest: Int, longest: Int) -> Li
 
     prove are_frame_scores(by_frame, layer, tick, dealer.ticks)
     prove allows_period(layer, tick, period + 1)
+    proof fair_is_gentlest(layer, tick, dealer.ticks)
     proof total_is_score(layer, tick, dealer.ticks, by_frame, score)
     prove if not are_full(layer.frames, dealer.ticks, steps) {
       not were_full and score <= scores[scores.size - 1]
@@ -433,6 +447,7 @@ pub proof fn period_is_allowed(layer: Layer, tick: Seconds, ticks: [Int]) {
   require allows(layer, tick, ticks)
   claim allows_period(layer, tick, ticks.sum())
 
+  if layer.slack is some(slack) { allowed_is_slack_timing(layer, tick, slack, ticks) }
   if layer.stretch is :locked {
     sums_agree(
       ticks,

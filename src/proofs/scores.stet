@@ -9,11 +9,13 @@ spec fn nearest(dividend: Int, divisor: Int) -> Int {
 spec fn rounded_twice(drawn: Int, fitted: Int, whole: Int) -> Int {
   opaque
 
+  claim result >= 0
+
   change = max(fitted - drawn, drawn - fitted)
   nearest(nearest(change * (score_scale * frame_precision), drawn) * change, whole)
 }
 
-spec fn are_frame_scores(scores: [Score], layer: Layer, tick: Seconds, ticks: [Int]) -> Bool {
+spec fn are_frame_scores(scores: [Int], layer: Layer, tick: Seconds, ticks: [Int]) -> Bool {
   per_unit = layer.unit.numerator * tick.denominator
   per_tick = tick.numerator * layer.unit.denominator
   scores.size == layer.frames.size and ticks.size == scores.size and every at in 0..scores.size {
@@ -47,7 +49,7 @@ proof fn scale_both(less: Int, more: Int, factor: Int) {
   claim less * factor <= more * factor
 }
 
-proof fn frame_is_close(layer: Layer, tick: Seconds, ticks: [Int], scores: [Score], at: Int) {
+proof fn frame_is_close(layer: Layer, tick: Seconds, ticks: [Int], scores: [Int], at: Int) {
   require layer.stretch is :up_to(_),
     allows(layer, tick, ticks),
     are_frame_scores(scores, layer, tick, ticks),
@@ -84,7 +86,7 @@ proof fn at_most_doubled(fitted: Int, drawn: Int, share: Share) {
   claim fitted <= 2 * drawn
 }
 
-proof fn frames_are_close(layer: Layer, tick: Seconds, ticks: [Int], scores: [Score], count: Int) {
+proof fn frames_are_close(layer: Layer, tick: Seconds, ticks: [Int], scores: [Int], count: Int) {
   require layer.stretch is :up_to(_),
     allows(layer, tick, ticks),
     are_frame_scores(scores, layer, tick, ticks),
@@ -104,18 +106,15 @@ proof fn total_is_score(
   layer: Layer,
   tick: Seconds,
   ticks: List<Int>,
-  by_frame: [Score],
+  by_frame: [Int],
   score: Int,
 ) {
-  require layer.stretch is :up_to(_),
-    allows_period(layer, tick, ticks.sum()),
-    is_fair(layer.frames, ticks)
+  require layer.stretch is :up_to(_), is_gentlest(layer, tick, ticks)
   require are_frame_scores(by_frame, layer, tick, ticks)
   require ticks.size <= 1 << 48, every count in ticks { count <= Int.max_value() }
   require -frame_precision / 2 <= score * frame_precision - by_frame.sum() <= frame_precision / 2
   claim is_score(score, layer, tick, ticks.sum())
 
-  fair_is_gentlest(layer, tick, ticks)
   frames_are_close(layer, tick, ticks, by_frame, ticks.size)
 }
 
