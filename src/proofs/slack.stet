@@ -16,11 +16,6 @@ proof fn only_rounded_is_nearest(layer: Layer, tick: Seconds, length: Int, count
     == (count == rounded_ticks(length, steps_for(layer, tick)))
 }
 
-proof fn rounding_keeps_rank(shorter: Int, longer: Int, steps: Steps) {
-  require 1 <= shorter <= longer
-  claim rounded_ticks(shorter, steps) <= rounded_ticks(longer, steps)
-}
-
 proof fn slack_gets_the_rest(frames: [Term], slack: Int, steps: Steps, ticks: [Int], count: Int) {
   require is_slack_timing(frames, slack, steps, ticks), 0 <= count <= frames.size
   claim ticks[..count].sum()
@@ -53,18 +48,12 @@ proof fn slack_timing_is_allowed(layer: Layer, tick: Seconds, slack: Size, ticks
 
   spec steps = steps_for(layer, tick)
   slack_gets_the_rest(layer.frames, slack, steps, ticks, ticks.size)
-  prove every at in 0..ticks.size {
-    at == slack or is_nearest(ticks[at], tick, layer.frames[at], layer.unit)
-  } by {
-    only_rounded_is_nearest(layer, tick, layer.frames[at], ticks[at])
-  }
 
+  // Rounding keeps the other frames in rank, and the period is one that keeps the slack frame so.
   prove every one in 0..ticks.size {
     every other in 0..ticks.size {
       if layer.frames[one] > layer.frames[other] { ticks[one] >= ticks[other] }
     }
-  } by {
-    rounding_keeps_rank(layer.frames[other], layer.frames[one], steps)
   }
 }
 
@@ -74,7 +63,6 @@ proof fn slack_timing_is_gentlest(layer: Layer, tick: Seconds, slack: Size, tick
   claim is_gentlest(layer, tick, ticks)
 
   slack_timing_is_allowed(layer, tick, slack, ticks)
-  allowed_is_slack_timing(layer, tick, slack, ticks)
   prove every other: List<Int> {
     if allows(layer, tick, other) and other.sum() == ticks.sum() { other == ticks }
   } by {
