@@ -1,6 +1,6 @@
 #!/bin/sh
 # Fits a dozen layers over every length up to an hour at 1 ms, and reads the whole sheet back.
-# Then does so again with uneven passes, which has to take seconds and not minutes.
+# Then does so again with uneven passes, and with slack frames. Each has to take seconds and not minutes.
 set -eu
 
 awk 'BEGIN {
@@ -46,3 +46,17 @@ sed 's/stretch 5%/stretch 3%/' scene > tighter
 mv tighter scene
 fit_and_read_back --uneven
 grep -q '^  passes ' report
+
+# Each of those rests on its longest frame. Ticks of 1 ms round nothing, so no other frame changes.
+awk '{ print } /^lengths/ && NF == 14 {
+  longest = 2
+  for (field = 3; field <= 13; field++) if ($field > $longest) longest = field
+  print "slack", longest - 1
+}' scene > resting
+mv resting scene
+fit_and_read_back --uneven
+awk '
+  FILENAME == "scene" { if ($1 == "layer") name = $2 ":"; if ($1 == "slack") slack[name] = $2; next }
+  /^[^ ]/ { name = $1 }
+  /^  [0-9].*%$/ { changed++; if ($1 != slack[name]) { print name " frame " $1 " changed"; exit 1 } }
+  END { if (!changed) exit 1 }' scene report

@@ -16,5 +16,6 @@ expect_quick() {
 expect_quick '' 'layer l%d\nlengths 100 ms\nlocked\n' ''
 grep -q '^Fitted, it repeats every 100 ms' report
 expect_quick 'layer a\nstretch 1%\nlengths' ' 10 20' ' ms'
+expect_quick 'layer a\nstretch 1%\nslack 2\nlengths' ' 10 20' ' ms'
 expect_quick 'layer' ' word%d' '\nlengths 100 ms\nlocked'
 expect_quick '' '# note %d\r\n' 'layer a\nlengths 100 ms\nlocked'
