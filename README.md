@@ -55,7 +55,7 @@ The least disruptive fit is the one with the least sum of squared relative chang
 
 ## Which frames get the spare ticks
 
-A loop's ticks are shared among its frames in the least disruptive way. Where there's more than one, two rules decide. Neither changes the loop's length or its disruption.
+Unless it has a [slack frame](#a-slack-frame), a loop's ticks are shared among its frames in the least disruptive way. Where there's more than one, two rules decide. Neither changes the loop's length or its disruption.
 - Where a tick would be exactly as gentle on frames of different drawn lengths, the one that was drawn longer gets it first. So `1 1 3 at 12fps` in 42 ticks becomes 8 8 26, and not 9 8 25.
 - Take the n frames of a layer that were drawn with one length, neighbors or not, and count them from 0 in their order. If k of them get a tick more than the others, they're those at j × n ÷ k, rounded down, for each j from 0 to k − 1. So with three spare ticks, eight equal frames have the first, third and sixth long. With two, six have the first and fourth.
 
@@ -93,14 +93,41 @@ With that line, examples/aquario.scene repeats every 1 s, and not every 8 s. A l
 
 If nothing fits, but the same run with `--uneven` would, the message ends with a line such as `With --uneven, it would repeat every 12 s.` The exit code is still 1, and nothing is saved.
 
+## A slack frame
+
+A line such as `slack 5`, anywhere among a layer's lines, names the one frame that takes up the loop's change. Frames are numbered from 1, as in the report. So a frog can rest longer, and jump as it was drawn:
+
+    layer sapo
+      lengths 4x100 600 ms
+      stretch 10%
+      slack 5
+
+examples/lagoa.scene fits that loop to 1.1 s. Without the line it would become 4x110 660, and with it:
+
+    sapo: 1 loop of 1.1 s, was 1 s (+10.00%, may stretch 10%)
+      frame  was ms  now ms  ticks   change
+      1-4       100     100     10
+      5         600     700     70  +16.67%
+
+- Each other frame gets the whole number of ticks nearest its drawn length, and at least one. An exact half goes up.
+- The slack frame gets the rest of the pass, in long and short passes alike. So there are no spare ticks, and it may end up several ticks from frames that were drawn equal to it.
+- Like any frame, it needs a tick, and can't be longer than a frame that was drawn longer, or shorter than one that was drawn shorter. A pass that would need that doesn't fit. With `slack 1`, `100 110 ms` may become 110 110, but not 120 110.
+- Stretch still limits the whole pass. Disruption is measured on these timings, and the scene's length and the numbers of passes are chosen as above.
+
+If a slack frame leaves its layer no pass at all, the message for no fit says why. If the layers only fail to fit together, it names each slack frame that keeps its layer from using all of its stretch, unless the locked layers clash by themselves.
+
+`slack` is a mistake before any layer, with anything but one whole number from 1 to the layer's count of frames, twice in a layer, or in a locked one.
+
 ## What's proved, and what's tested
 
-Proved, for every scene once it has been read, and for each run that finishes. src/rules.stet defines the terms.
+Proved, for every scene once it has been read, and for each run that finishes. src/rules.stet defines the terms. For a layer with a slack frame, only timings that follow [its rules](#a-slack-frame) count as fits.
 - In a fit, every layer plays a whole number of passes that fill the scene exactly, and the scene is within the limit.
 - A layer's passes differ by a tick at most, and only if it's uneven. The long ones are at j × n ÷ k, and the steps from one to the next differ by one pass at most, also across the scene's seam.
 - Every frame gets a length of at least one tick, locked frames keep their exact length, and each pass of every other loop stays within its stretch.
-- No other way to share a pass's ticks among its frames is less disruptive. Within a pass, a frame that was drawn longer than another never ends up shorter than it, and frames drawn alike stay within a tick of each other.
-- Spare ticks follow both of their rules in each pass. Among a pass's equal frames, the steps from one spare tick to the next differ by one frame at most, also across the seam.
+- Within a pass, a frame that was drawn longer than another never ends up shorter than it, even if one is a slack frame.
+- In a layer with a slack frame, every other frame has its nearest whole ticks, and at least one, in every pass.
+- In any other layer, no other way to share a pass's ticks among its frames is less disruptive, and frames drawn alike stay within a tick of each other.
+- In those layers, spare ticks follow both of their rules in each pass. Among a pass's equal frames, the steps from one spare tick to the next differ by one frame at most, also across the seam.
 - It finds no fit only if there is none in whole ticks, with the passes that the layers allow. Whatever fits a scene still fits it with `--uneven`.
 - The repeat time as drawn is the first moment at which every layer ends a loop.
 - A fit is longer than the drawn bound only if nothing fits within both that and the limit. The report has the "Nothing as short" line just when it's longer.
@@ -115,6 +142,6 @@ The proofs stop where a fit or a row is handed over to be written as text. These
 - The reasons given for no fit, the line that suggests `--uneven`, the exit codes, that the CSV is saved whole or not at all, and that the check against overwriting recognizes the scene's file.
 - That a run finishes, and that extreme numbers don't overflow. Overflow is also checked at run time, and would stop the run.
 
-The slow model tries every timing, and never rounds a disruption. It's also compared with the fit on 4,000 scenes of up to 5 layers and 16 frames each, and on 4,000 more with uneven layers. That test fails if too few of them reach a rule, such as the drawn bound or a tie. Other tests seek out ties in which one layer gains just what another loses, and each kind of tie between numbers of passes.
+The slow model tries every timing, and never rounds a disruption. It's also compared with the fit on 4,000 scenes of up to 5 layers and 16 frames each, on 4,000 more with uneven layers, and on 4,000 with slack frames. Those tests fail if too few of them reach a rule, such as the drawn bound or a tie. Other tests seek out ties in which one layer gains just what another loses, and each kind of tie between numbers of passes.
 
-Time grows with the number of ticks in the limit, or in the drawn bound if something fits within that. A dozen layers at 1 ms take about 0.2 s for a limit of an hour, and 6 s for a day. If they're all uneven, they take about 1 s and 30 s. A run that finds no fit may take that long too, since it then tries `--uneven`. Very long loops cost more, and memory grows with the ticks that they may stretch by: one that lasts a day, at 1 ms and 5%, takes about 15 s and 190 MB.
+Time grows with the number of ticks in the limit, or in the drawn bound if something fits within that. A dozen layers at 1 ms take about 0.2 s for a limit of an hour, and 6 s for a day. If they're all uneven, they take about 1 s and 30 s. A run that finds no fit may take that long too, since it then tries `--uneven`. Very long loops cost more, and memory grows with the ticks that they may stretch by: one that lasts a day, at 1 ms and 5%, takes about 15 s and 190 MB. Slack frames don't add to these costs.
