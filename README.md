@@ -122,24 +122,25 @@ If a slack frame leaves its layer no pass at all, the message for no fit says wh
 
 Proved, for every scene once it has been read, and for each run that finishes. src/rules.stet defines the terms. For a layer with a slack frame, only timings that follow [its rules](#a-slack-frame) count as fits.
 - In a fit, every layer plays a whole number of passes that fill the scene exactly, and the scene is within the limit.
-- A layer's passes differ by a tick at most, and only if it's uneven. The long ones are at j × n ÷ k, and the steps from one to the next differ by one pass at most, also across the scene's seam.
+- A layer's passes differ by a tick at most, and only if it's uneven. The long ones are [spaced evenly](#uneven-passes): the steps from one to the next differ by one pass at most, even where the scene starts over.
 - Every frame gets a length of at least one tick, locked frames keep their exact length, and each pass of every other loop stays within its stretch.
 - Within a pass, a frame that was drawn longer than another never ends up shorter than it, even if one is a slack frame.
 - In a layer with a slack frame, every other frame has its nearest whole ticks, and at least one, in every pass.
-- In any other layer, no other way to share a pass's ticks among its frames is less disruptive, and frames drawn alike stay within a tick of each other.
-- In those layers, spare ticks follow both of their rules in each pass. Among a pass's equal frames, the steps from one spare tick to the next differ by one frame at most, also across the seam.
+- In a layer with no slack frame, no other way to share a pass's ticks among its frames is less disruptive, and frames drawn alike stay within a tick of each other.
+- With no slack frame, each pass's spare ticks go [where the two rules say](#which-frames-get-the-spare-ticks). Among frames drawn alike, the steps from one spare tick to the next differ by one frame at most, counting round from the end of that pass to its own start.
 - It finds no fit only if there is none in whole ticks, with the passes that the layers allow. Whatever fits a scene still fits it with `--uneven`.
 - The repeat time as drawn is the first moment at which every layer ends a loop.
 - A fit is longer than the drawn bound only if nothing fits within both that and the limit. The report has the "Nothing as short" line just when it's longer.
-- No fit within the limit and the drawn bound, or within the limit if none is that short, is less disruptive than the frame timings that you get. That's apart from the margin of 5 × 10⁻¹⁸ for each layer, or 8 × 10⁻¹⁸ for an uneven one.
-- The scene is no longer than any of those fits that has exactly the least disruption. By the rules for ties, a layer's number of passes wins against any other that has exactly the least in that scene.
-- The sheet's rows run from tick 0 to the end of the scene, with no gap or overlap, and the last ends just as every layer ends its last frame. Each row has the frames that the layers, each played by itself and pass by pass, show for all of that row's ticks, and ends only when one of them moves on.
+- You get the least disruptive fit that's within both the limit and the drawn bound. If none is that short, you get the least disruptive within the limit. Fits within [a tiny margin](#which-fit-you-get) of each other may count as equal.
+- If several of those fits tie exactly for the least disruption, your scene is no longer than the shortest of them. If several numbers of passes tie exactly for a layer's least, none of them beats yours by [the rules for ties](#uneven-passes).
+- The sheet's rows run from tick 0 to the end of the scene, with no gap or overlap, and the last ends just as every layer ends its last frame. Each layer's frames show in order, for just as long as the fit says. A row ends only when some layer's frame does.
 - The report and the sheet are both made from the fit that was found, and the scene that it was found for.
 - No file is changed unless a fit was found and the check against overwriting the scene has passed.
 
 The proofs stop where a fit or a row is handed over to be written as text. These are only tested:
-- Reading the file and the options, and all printed text and CSV. Generated scenes are run through the command, and the frame tables, lists of passes and sheets are read back and compared with a slow model.
-- The reasons given for no fit, the line that suggests `--uneven`, the exit codes, that the CSV is saved whole or not at all, and that the check against overwriting recognizes the scene's file.
+- Reading the file, reading and applying the options, and all printed text and CSV. Generated scenes are run through the command, and the frame tables, lists of passes and sheets are read back and compared with a slow model.
+- The reasons given for no fit, the line that suggests `--uneven`, the exit codes, and that the CSV is saved whole or not at all.
+- The check against overwriting the scene. It protects only a file that holds exactly the scene that was read. `--csv` replaces any other file, even a scene that you changed on its way through a pipe.
 - That a run finishes, and that extreme numbers don't overflow. Overflow is also checked at run time, and would stop the run.
 
 The slow model tries every timing, and never rounds a disruption. It's also compared with the fit on 4,000 scenes of up to 5 layers and 16 frames each, on 4,000 more with uneven layers, and on 4,000 with slack frames. Those tests fail if too few of them reach a rule, such as the drawn bound or a tie. Other tests seek out ties in which one layer gains just what another loses, and each kind of tie between numbers of passes.
