@@ -34,3 +34,22 @@ These follow the rules as they're written, but could hurt a user.
 - **Rounded times can make a reason look false.** A locked `62 at 60hz` with `limit 1.033s` is told that "its loop of 1.033 s can't be played once within the limit".
 - **A huge limit is searched in silence, even if the locked layers rule it out.** Locked loops of 1009, 1013, 1019 and 1021 ms, at 1 ms, take 0.6 s to be refused for a day, and 19 s for `limit 1000h`.
 - **Ctrl-C during a save leaves a hidden file** beside the CSV, named `.NAME.….saving~`, which was 134 MB here. The old CSV is kept.
+
+## 2027-01-08, at 84a0379
+
+A second look at the same code, where the review above didn't go. No new bug was found. Its bug 1 is still open.
+
+### What was tried
+- 58,000 random scenes with extreme numbers, against a new exact model: ticks from a nanosecond to years, rates with up to nine decimal places, and frames of hundreds of millions of units beside frames of one. 34,000 fit. Exit codes, scene lengths, both repeat times, and the sheet's times and alignment all agreed, and nothing overflowed.
+- 82,000 more with everyday rates and tight limits, of which 52,000 had no fit. Each message named just the layers that are blocked, or the locked clash, or just the slack frames that hold a layer back.
+- `--csv` to pipes, open descriptors, dangling and circular links, a hard link, long names and names that aren't UTF-8. Roundabout paths to the scene, a save that hits a limit on file size, and eight saves to one file at once.
+- Closed input and output, UTF-16, repeated options, and layer names that look like formulas or headings, or have quotes, wide characters or emoji.
+- Other shapes of large scene: wide stretches, hour-long loops, 200,000 frames in a layer, a tick of 48000hz, a sheet of 17 million rows, and 20,000 layers. Each fit or refusal took under a minute and 160 MB, and the slowest run took 71 s with its sheet.
+
+### For the owner to decide
+- **`loopfit --csv *.scene` destroys a scene, in a folder that has two.** With copies of aquario.scene and lagoa.scene, it replaces the first with the second's sheet, and exits with 0. This is the known gap in `--csv`, but all it takes is forgetting the CSV's name.
+- **The reason for no fit can leave out a tick that's too coarse.** `12x50 ms` with `stretch 20%`, `tick 50ms` and `limit 550ms` is told only that "its loop of 600 ms can't be played once within the limit". Twelve frames need twelve ticks, and it fits at `tick 10ms`. I don't count this, since the message is true and nothing promises to name the tick. It's the same message as in bug 1, with no slack frame, so try it when that's fixed.
+- **Layers at `stretch 0%` that clash aren't pointed out, as locked ones are.** Loops of 1010 and 1000 ms at 0%, with `tick 10ms` and `limit 20s`, get only "Each layer fits by itself, but not all together" and the usual advice. Add `100 110 ms` with `stretch 20%` and `slack 1`, and that's the only layer named, though no change to it can help.
+- **README.md's 6 s for a dozen layers and a day holds only for small stretches.** Twelve loops of about 30 s at 50%, with equal passes at 1 ms, take 33 s.
+- **`--csv out > out` loses the report,** with exit 0. The file holds only the CSV.
+- **A layer named `-fundo` or `@ana` is headed `'-fundo` or `'@ana` in the CSV.** That keeps a spreadsheet from running it as a formula, but neither README.md nor NOTES.md says so, and a script that looks up a column by name would miss it.
