@@ -1,8 +1,5 @@
 # Notes
 
-## Open questions about the spec
-- May a slack frame pass a frame that was drawn longer, or fall below one that was drawn shorter? The ticket frees it only from the frames that were drawn equal to it, so rule 2 stands, and such a pass doesn't fit. With `slack 1`, `100 110 ms` may become 110 110, but not 120 110, whatever its stretch.
-
 ## Rules that must always hold
 1. Every layer plays a whole number of passes of its loop, which fill the scene exactly, and the scene is no longer than the limit.
 2. No frame disappears or changes order, and a frame that was drawn longer than another in its loop never ends up shorter than it in the same pass. A pass in which a slack frame would break this doesn't fit.
