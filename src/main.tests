@@ -232,6 +232,45 @@ test "any other file is replaced, even one of the scene's size" with scenarios {
   })
 }
 
+const one_fish = "tick 10ms\nlimit 5s\nlayer peixe\n  lengths 4x1 at 12fps\n  stretch 5%\n"
+const not_a_sheet = "isn't a sheet, so it won't be replaced\n"
+
+test "if I forget the sheet's name, my first scene isn't taken for it" with scenarios {
+  with_tool(() => {
+    write_file("a.scene", one_fish)
+    write_file("b.scene", "tick 10ms\nlimit 2s\nlayer farol\n  lengths 2x500 ms\n  locked\n")
+    expect run_command("--csv a.scene b.scene")
+      == CommandResult { exit_code: 2, stderr: "loopfit: --csv: a.scene {not_a_sheet}" }
+    expect read_file("a.scene") == one_fish
+  })
+}
+
+test "a scene that I change on its way through a pipe isn't replaced" with scenarios {
+  with_tool(() => {
+    expect run_command("- --csv pair", input: pair.replace("1s", "30s"))
+      == CommandResult { exit_code: 2, stderr: "loopfit: --csv: pair {not_a_sheet}" }
+    expect read_file("pair") == pair
+  })
+}
+
+test "an old sheet is replaced, even if its headings are in quotes" with scenarios {
+  stdout = """
+    As drawn, the scene repeats every 333.333 ms.
+    Fitted, it repeats every 320 ms (32 ticks of 10 ms).
+
+    peixe: 1 loop of 320 ms, was 333.333 ms (-4.00%, may stretch 5%)
+      frame  was ms  now ms  ticks  change
+      1-4    83.333      80      8  -4.00%
+
+    """
+  headings = `"at tick","at ms","for ticks","for ms","'-fundo"`
+  with_tool(() => {
+    write_file("old.csv", "\u{feff}{headings}\r\n0,0,10,100,1\r\n")
+    expect run_command("- --csv old.csv", input: one_fish) == CommandResult { stdout }
+    expect saved_rows("old.csv")[0] == "at tick|at ms|for ticks|for ms|peixe"
+  })
+}
+
 test "whatever fails, the saved sheet is the old one or the new one" with scenarios {
   with_tool(() => {
     write_file("sheet", "old")
