@@ -5,6 +5,7 @@ import random
 import server/scenarios {
   CommandResult, check_all_or_nothing, read_file, run_command, start_command, write_file,
 }
+import sim
 import ./model { LayerSketch, Play, Sketch }
 
 const pair = """
@@ -124,6 +125,8 @@ fn saved_rows(path: Str) -> List<Text> {
   text = read_file(path) else panic("the sheet wasn't saved")
   csv.rows(text, ',').map(row => row.join("|"))
 }
+
+const old_sheet = "at tick,at ms,for ticks,for ms,old\n"
 
 test "--csv saves the sheet in place of printing it" with scenarios {
   with_tool(() => {
@@ -269,6 +272,87 @@ test "an old sheet is replaced, even if its headings are in quotes" with scenari
     expect run_command("- --csv old.csv", input: one_fish) == CommandResult { stdout }
     expect saved_rows("old.csv")[0] == "at tick|at ms|for ticks|for ms|peixe"
   })
+}
+
+// A file that's made of these is often a sheet, or nearly one.
+const pieces: List<Text> = ["", "\u{feff}", "\"", "'", " ", "\n", "at tic", "at tick", "At tick"]
+const sheet_openings: List<Text> = ["at tick", "\"at tick", "\u{feff}at tick", "\u{feff}\"at tick"]
+
+fn expect_only_a_sheet_is_replaced(contents: [u8]) {
+  target = each("file", "soft", "hard")
+  with_tool(() => {
+    write_file("file", contents)
+    file_details.make_symlink("file", "soft")
+    file_details.make_hard_link("file", "hard")
+    ended = run_command("pair --csv {target}")
+    if contents.is_empty() or sheet_openings.any(opening => contents.starts_with(opening)) {
+      expect ended == CommandResult { stdout: pair_report }
+      expect csv.rows(io.read_text("./{target}"), ',').size == 7
+    } else {
+      stderr = "loopfit: --csv: {target} {not_a_sheet}"
+      expect ended == CommandResult { exit_code: 2, stderr }
+      expect io.read("./{target}") == contents
+    }
+  })
+}
+
+test "however a file begins, it's replaced just if it's empty or a sheet" with scenarios {
+  expect_only_a_sheet_is_replaced(concat([each(pieces), each(pieces), each(pieces)]))
+}
+
+test "whatever bytes a file has, it's replaced just if it's empty or a sheet" (rest: List<u8>)
+    with scenarios {
+  expect_only_a_sheet_is_replaced(concat([each("", "\u{feff}\"", "at tick"), rest]))
+}
+
+test "a file that isn't a sheet is refused before any fit is tried" with scenarios {
+  with_tool(() => {
+    expect run_command("- --limit 1ms --csv pair", input: one_fish).exit_code == 2
+  })
+}
+
+test "a file that I may write but not read is left alone" with scenarios {
+  contents = each("", old_sheet, pair)
+  with_tool(() => {
+    write_file("sheet", contents)
+    file_details.chmod("sheet", 0o200)
+    stderr = "loopfit: can't write: \"sheet\": access is denied\n"
+    expect run_command("pair --csv sheet") == CommandResult { exit_code: 3, stderr }
+    file_details.chmod("sheet", 0o600)
+    expect read_file("sheet") == contents
+  })
+}
+
+// A run can take minutes, and an editor doesn't wait for it. This sheet takes several writes.
+test "a scene that I save under the sheet's name during a run isn't replaced" with scenarios {
+  input = "tick 1ms\nlimit 8s\nlayer a\nlengths 1 ms\nlocked\nlayer b\nlengths 8000 ms\nlocked"
+  operation = each(1..=50)
+  has_old_sheet = each(false, true)
+  with_tool(() => {
+    if has_old_sheet { write_file("sheet", old_sheet) }
+    (ended, was_in_time) = sim.pause_at_file_operation(
+      operation,
+      1m,
+      () => run_command("- --csv sheet", input: input),
+      _ => {
+        is_in_time = not has_new_rows()
+        write_file("sheet", one_fish)
+        is_in_time
+      },
+    )
+
+    if operation == 1 { expect was_in_time == true }
+    if operation == 50 { expect was_in_time is none }
+    if was_in_time == true {
+      expect ended.exit_code == 2 and read_file("sheet") == one_fish
+    }
+  })
+}
+
+// The new sheet is written under a hidden name, and then renamed.
+fn has_new_rows() -> Bool {
+  names = io.list_names(".") catch _ { panic("the folder can be listed") }
+  names.any(name => read_file(name) is some(text) and text.contains(",a,b\r\n"))
 }
 
 test "whatever fails, the saved sheet is the old one or the new one" with scenarios {

@@ -39,3 +39,31 @@ expect_text err 'no length up to 199 ms fits'
 cp scene original
 expect_exit 2 "$PROGRAM" - --csv scene < scene
 cmp scene original
+
+# Pipes and the standard streams aren't replaced, so it doesn't matter what they hold.
+ln -s /dev/stdout link
+for name in /dev/stdout /dev/fd/1 link /dev/stderr; do
+  echo earlier > log
+  "$PROGRAM" scene --csv $name >> log 2>&1
+  expect_text log earlier
+  expect_text log '10,100,10,100,2'
+  "$PROGRAM" scene --csv $name 2>&1 | cat > log
+  expect_text log '10,100,10,100,2'
+done
+
+echo earlier > log
+"$PROGRAM" scene --csv /dev/stderr > out 2>> log
+expect_text log earlier
+expect_text log '10,100,10,100,2'
+
+mkfifo pipe
+timeout 60 cat pipe > piped &
+expect_exit 0 timeout 60 "$PROGRAM" scene --csv pipe
+wait
+cmp piped sheet.csv
+expect_exit 0 "$PROGRAM" scene --csv /dev/null
+
+# A file that's named directly would be replaced, even if standard output is being added to it.
+echo earlier > log
+expect_exit 2 sh -c '"$0" scene --csv log >> log' "$PROGRAM"
+expect_text log earlier
