@@ -16,6 +16,7 @@
 13. The steps from one long pass to the next differ by one pass at most, also across the scene's seam.
 14. Allowing uneven passes never loses me a fit.
 15. In a layer with a slack frame, every other frame has its nearest whole ticks, and at least one, in every pass, whatever the scene's length. An exact half goes up. The slack frame gets the rest of the pass.
+16. `--csv` never replaces a file that's neither empty nor a sheet.
 
 ## Other rules that a user would notice
 - A scene needs `tick` and `limit` lines even if options replace them, and each layer needs `lengths`, and `stretch` or `locked`. Nothing has a default.
@@ -27,4 +28,5 @@
 - The file is UTF-8, and `#` starts a comment anywhere, even in a name. Any of Unicode's line breaks ends a line, even a bare carriage return. No two layers may have the same name.
 - To keep the arithmetic exact, a number has at most 12 digits, and as a fraction of a second its terms are at most a billion, as is the sum of a layer's lengths. Stretch is at most 100%.
 - One repeat, such as `8x100`, makes at most 9,999 frames. A layer may have any number of repeats.
-- The CSV has commas between its cells, and a byte-order mark. It's saved whole or not at all, and never over a file that holds exactly the scene that was read, even if that came from standard input.
+- The CSV has commas between its cells, and a byte-order mark. It's saved whole or not at all.
+- `--csv` leaves a file that can't be read alone even if it's empty. A file that stops being empty or a sheet during the run is refused too, with exit code 2.

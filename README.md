@@ -24,6 +24,8 @@ The first run prints this, with the other layers and the rest of the sheet:
 
 `--tick` and `--limit` replace the file's values, `--uneven` allows [uneven passes](#uneven-passes), `--csv` saves the sheet in place of printing it, and `-` reads the scene from standard input. The exit code is 0 for a fit, 1 if no length fits (it says what's in the way), 2 for a mistake in the input, and 3 if the sheet can't be saved or the report can't be printed.
 
+`--csv` replaces an existing file, also through a link, only if it's empty or is a sheet. A sheet begins with `at tick`, after any byte-order mark and opening quote. **A sheet is replaced even if you've edited it.** Any other file is refused before fitting, with exit code 2, and one that can't be read is left alone, with 3. Pipes, devices and standard output are written to without this check.
+
 ## The scene file
 
     tick 10ms    # Every fitted frame lasts a whole number of ticks: 10ms for a GIF, 60hz for a screen.
@@ -135,12 +137,12 @@ Proved, for every scene once it has been read, and for each run that finishes. s
 - If several of those fits tie exactly for the least disruption, your scene is no longer than the shortest of them. If several numbers of passes tie exactly for a layer's least, none of them beats yours by [the rules for ties](#uneven-passes).
 - The sheet's rows run from tick 0 to the end of the scene, with no gap or overlap, and the last ends just as every layer ends its last frame. Each layer's frames show in order, for just as long as the fit says. A row ends only when some layer's frame does.
 - The report and the sheet are both made from the fit that was found, and the scene that it was found for.
-- No file is changed unless a fit was found and the check against overwriting the scene has passed.
+- No file is changed unless a fit was found and that file has passed the check for `--csv`.
 
 The proofs stop where a fit or a row is handed over to be written as text. These are only tested:
 - Reading the file, reading and applying the options, and all printed text and CSV. Generated scenes are run through the command, and the frame tables, lists of passes and sheets are read back and compared with a slow model.
 - The reasons given for no fit, the line that suggests `--uneven`, the exit codes, and that the CSV is saved whole or not at all.
-- The check against overwriting the scene. It protects only a file that holds exactly the scene that was read. `--csv` replaces any other file, even a scene that you changed on its way through a pipe.
+- That the check for `--csv` passes just the files that are empty or sheets. It's made again after the sheet's last row, but it can't see a file that another program saves in the moment between that and the replacing.
 - That a run finishes, and that extreme numbers don't overflow. Overflow is also checked at run time, and would stop the run.
 
 The slow model tries every timing, and never rounds a disruption. It's also compared with the fit on 4,000 scenes of up to 5 layers and 16 frames each, on 4,000 more with uneven layers, and on 4,000 with slack frames. Those tests fail if too few of them reach a rule, such as the drawn bound or a tie. Other tests seek out ties in which one layer gains just what another loses, and each kind of tie between numbers of passes.

@@ -1,6 +1,7 @@
 // loopfit SCENE [--tick TICK] [--limit TIME] [--uneven] [--csv FILE]
 import cli
 import io
+import system { Disk }
 import ./fit { Fit, NoFit }
 import ./report
 import ./scene { Scene }
@@ -50,23 +51,34 @@ fn apply_options(edit scene: Scene, options: Options) {
   if options.uneven { scene = scene.with_uneven_passes() }
 }
 
-// Only a regular file is read, since a pipe or a terminal would wait for input.
-fn file_holds(path: Path, contents: [u8]) -> Bool {
-  stat = io.stat(path) else return false
-  stat.kind == :file and stat.size == contents.size and io.read(path) == contents
+// A link such as /dev/stdout may lead to a regular file, but a save doesn't replace that file.
+// Comparing it with standard output wouldn't do, since that may be open only for reading.
+fn is_link_to_stream(path: Path) -> Bool {
+  io.stat_no_follow(path)?.kind == :link and Disk.save_target(path) is :same
 }
 
-// This goes by what the file holds, since a scene that comes through a pipe has no path to compare.
-fn refuse_to_overwrite_scene(csv: Path, source: [u8]) {
-  is_scene = file_holds(csv, source) catch e { fail Failure.write_failed("{e}") }
-  if is_scene {
-    fail Failure.bad_input("--csv names the scene file, which would be overwritten")
+// Only a regular file is read, since a pipe or a terminal would wait for input, and isn't replaced.
+fn may_save_to(path: Path) -> Bool {
+  if io.stat(path)?.kind != :file or is_link_to_stream(path) { return true }
+  var file = io.reader(path)
+  file.fill(sheet_text.longest_opening) == 0 or sheet_text.is_sheet(file.buffered())
+}
+
+fn refuse_to_destroy(csv: Path) {
+  may_save = may_save_to(csv) catch e { fail Failure.write_failed("{e}") }
+  if not may_save {
+    fail Failure.bad_input("--csv: {csv} isn't a sheet, so it won't be replaced")
   }
 }
 
 fn write_fit(scene: Scene, fitted: Fit, csv: Path?) {
-  if csv is not none {
-    io.save_or_print(csv, add => sheet_text.write_csv(scene, fitted, add))
+  if csv is some(path) {
+    io.save_or_print(csv, add => {
+      sheet_text.write_csv(scene, fitted, add)
+
+      // The first check may be minutes old, and the file isn't replaced until this returns.
+      refuse_to_destroy(path)
+    })
   }
 
   io.with_stdout(add => {
@@ -108,26 +120,23 @@ fn run(options: Options) {
     last fit.fit(solved) returned _ and identical(solved, shown)
   }
 
-  // No file is changed unless there's a fit, and the file has been checked against the scene. A
-  // second fit, which is only a suggestion, doesn't count.
+  // No file is changed unless there's a fit, and the file has passed its check. A second fit,
+  // which is only a suggestion, doesn't count.
   claim never uses files except [files.read, io.save_or_print]
   claim before io.save_or_print(saved, _) {
     fit.fit returned _
       and explain_no_fit never called
-      and last read_source returned source_read
-      and last refuse_to_overwrite_scene(checked, against) returned _
+      and last may_save_to(checked) returned true
       and identical(saved, some(checked))
-      and against == source_read
   }
 
-  source = read_source(options.scene)
-  var scene = parse_scene(source)
+  var scene = parse_scene(read_source(options.scene))
   apply_options(edit scene, options)
   csv = options.csv?.path()
-  if csv is some(path) { refuse_to_overwrite_scene(path, source) }
+  if csv is some(path) { refuse_to_destroy(path) }
   fitted = fit.fit(scene) catch reason { fail Failure.no_fit(explain_no_fit(scene, reason)) }
 
-  write_fit(scene, fitted, csv) catch e { fail Failure.write_failed("{e}") }
+  write_fit(scene, fitted, csv) catch io.Error(e) { fail Failure.write_failed("{e}") }
 }
 
 fn report_error(exit_code: u8, message: Str) -> u8 {

@@ -127,6 +127,7 @@ fn saved_rows(path: Str) -> List<Text> {
 }
 
 const old_sheet = "at tick,at ms,for ticks,for ms,old\n"
+const not_a_sheet = "isn't a sheet, so it won't be replaced\n"
 
 test "--csv saves the sheet in place of printing it" with scenarios {
   with_tool(() => {
@@ -172,17 +173,17 @@ test "numbers are written the English way, even if the scene's aren't" with scen
 
 test "a run that fails leaves the files alone" with scenarios {
   with_tool(() => {
-    write_file("sheet", "old")
+    write_file("sheet", old_sheet)
     expect run_command("- --csv sheet", input: pair.replace("5%", "1%")).exit_code == 1
     expect run_command("pair --csv ./pair").exit_code == 2
     expect run_command("pair --csv nowhere/sheet").exit_code == 3
-    expect read_file("sheet") == "old" and read_file("pair") == pair
+    expect read_file("sheet") == old_sheet and read_file("pair") == pair
   })
 }
 
 test "a sheet in a folder that I may not enter exits with 3" with scenarios {
   with_tool(() => {
-    write_file("theirs/sheet", "old")
+    write_file("theirs/sheet", old_sheet)
     file_details.chmod("theirs", 0)
     expect run_command("pair --csv theirs/sheet") == CommandResult {
       exit_code: 3,
@@ -195,7 +196,7 @@ test "a sheet in a folder that I may not enter exits with 3" with scenarios {
 test "whichever call to the disk fails, the scene isn't blamed" with scenarios {
   failing_call = each(0..30)
   with_tool(() => {
-    write_file("sheet", "x".repeat(pair.size))
+    write_file("sheet", old_sheet)
     scenarios.main_host().edit_disk(disk => { disk.failing_calls = [failing_call] })
     ended = run_command("- --csv sheet", input: pair)
     if ended.exit_code == 0 {
@@ -216,27 +217,28 @@ test "however the scene arrives, the sheet isn't saved over any name for it" wit
   with_tool(() => {
     file_details.make_symlink("pair", "soft")
     file_details.make_hard_link("pair", "hard")
-    expect run_command("{source} --csv {target}", input: pair) == CommandResult {
-      exit_code: 2,
-      stderr: "loopfit: --csv names the scene file, which would be overwritten\n",
-    }
+    expect run_command("{source} --csv {target}", input: pair)
+      == CommandResult { exit_code: 2, stderr: "loopfit: --csv: {target} {not_a_sheet}" }
 
     expect [io.read_text("pair"), io.read_text("soft"), io.read_text("hard")] == [pair, pair, pair]
   })
 }
 
-test "any other file is replaced, even one of the scene's size" with scenarios {
+test "any other file is kept too, whatever its size, unless it's empty" with scenarios {
   source = each("-", "pair")
   size = each(0, pair.size - 1, pair.size, pair.size + 1)
   with_tool(() => {
     write_file("sheet", "x".repeat(size))
-    expect run_command("{source} --csv sheet", input: pair) == CommandResult { stdout: pair_report }
-    expect saved_rows("sheet").size == 7
+    ended = run_command("{source} --csv sheet", input: pair)
+    if size == 0 {
+      expect ended == CommandResult { stdout: pair_report } and saved_rows("sheet").size == 7
+    } else {
+      expect ended.exit_code == 2 and read_file("sheet") == "x".repeat(size)
+    }
   })
 }
 
 const one_fish = "tick 10ms\nlimit 5s\nlayer peixe\n  lengths 4x1 at 12fps\n  stretch 5%\n"
-const not_a_sheet = "isn't a sheet, so it won't be replaced\n"
 
 test "if I forget the sheet's name, my first scene isn't taken for it" with scenarios {
   with_tool(() => {
@@ -305,6 +307,17 @@ test "whatever bytes a file has, it's replaced just if it's empty or a sheet" (r
   expect_only_a_sheet_is_replaced(concat([each("", "\u{feff}\"", "at tick"), rest]))
 }
 
+test "whichever call to the disk fails, my scene isn't replaced" with scenarios {
+  failing_call = each(0..30)
+  target = each("pair", "soft")
+  with_tool(() => {
+    file_details.make_symlink("pair", "soft")
+    scenarios.main_host().edit_disk(disk => { disk.failing_calls = [failing_call] })
+    expect run_command("- --csv {target}", input: one_fish).exit_code is 2 | 3
+    expect read_file("pair") == pair
+  })
+}
+
 test "a file that isn't a sheet is refused before any fit is tried" with scenarios {
   with_tool(() => {
     expect run_command("- --limit 1ms --csv pair", input: one_fish).exit_code == 2
@@ -325,7 +338,7 @@ test "a file that I may write but not read is left alone" with scenarios {
 
 // A run can take minutes, and an editor doesn't wait for it. This sheet takes several writes.
 test "a scene that I save under the sheet's name during a run isn't replaced" with scenarios {
-  input = "tick 1ms\nlimit 8s\nlayer a\nlengths 1 ms\nlocked\nlayer b\nlengths 8000 ms\nlocked"
+  input = "tick 1ms\nlimit 20s\nlayer a\nlengths 1 ms\nlocked\nlayer b\nlengths 20000 ms\nlocked"
   operation = each(1..=50)
   has_old_sheet = each(false, true)
   with_tool(() => {
@@ -357,7 +370,7 @@ fn has_new_rows() -> Bool {
 
 test "whatever fails, the saved sheet is the old one or the new one" with scenarios {
   with_tool(() => {
-    write_file("sheet", "old")
+    write_file("sheet", old_sheet)
     check_all_or_nothing("pair --csv sheet")
   })
 }

@@ -6,6 +6,18 @@ import ./scene { Scene }
 import ./sheet { Row }
 import ./span
 
+const byte_order_mark = "\u{feff}"
+const first_heading = "at tick"
+
+// This many of a file's first bytes tell whether it's a sheet.
+pub const longest_opening = byte_order_mark.size + "\"".size + first_heading.size
+
+// A sheet that was saved again by a spreadsheet may have lost its mark, or gained quotes.
+pub fn is_sheet(opening: [u8]) -> Bool {
+  text = opening.strip_prefix(byte_order_mark) else opening
+  (text.strip_prefix("\"") else text).starts_with(first_heading)
+}
+
 // Writes a table for the terminal. The widths are worked out first, so that no row has to be kept.
 pub fn write_table<E>(scene: Scene, fitted: Fit, add: fn([u8]) fails E) {
   headings = column_headings(scene)
@@ -17,7 +29,7 @@ pub fn write_table<E>(scene: Scene, fitted: Fit, add: fn([u8]) fails E) {
 }
 
 pub fn write_csv<E>(scene: Scene, fitted: Fit, add: fn([u8]) fails E) {
-  add("\u{feff}")  // Without this mark, Excel garbles the accents in layers' names.
+  add(byte_order_mark)  // Without this mark, Excel garbles the accents in layers' names.
   var writer = csv.Writer.for_people(',')
   writer.write_row(column_headings(scene))
   add(writer.take_text())
@@ -28,7 +40,7 @@ pub fn write_csv<E>(scene: Scene, fitted: Fit, add: fn([u8]) fails E) {
 }
 
 fn column_headings(scene: Scene) -> List<Text> {
-  timing: List<Text> = ["at tick", "at ms", "for ticks", "for ms"]
+  timing: List<Text> = [first_heading, "at ms", "for ticks", "for ms"]
   timing + scene.layers.map(layer => layer.name)
 }
 

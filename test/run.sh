@@ -63,7 +63,9 @@ wait
 cmp piped sheet.csv
 expect_exit 0 "$PROGRAM" scene --csv /dev/null
 
-# A file that's named directly would be replaced, even if standard output is being added to it.
+# These would replace the file, though it's a standard stream's too.
 echo earlier > log
+ln -s log link_to_log
 expect_exit 2 sh -c '"$0" scene --csv log >> log' "$PROGRAM"
+expect_exit 2 sh -c '"$0" scene --csv link_to_log 1< log' "$PROGRAM"
 expect_text log earlier
