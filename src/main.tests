@@ -1439,6 +1439,36 @@ test "a locked layer can't have a slack frame" with scenarios {
   })
 }
 
+// Takes a scene with semicolons between its lines, and expects one reason for its having no fit.
+fn expect_no_fit(lines: Str, limit: Str, reason: Str) {
+  stderr = "loopfit: no length up to {limit} fits everyone's allowed stretch\n  {reason}\n"
+  with_tool(() => {
+    expect run_command("-", input: lines.replace(";", "\n"))
+      == CommandResult { exit_code: 1, stderr }
+  })
+}
+
+test "a slack frame that keeps its loop from shrinking to the limit is named" with scenarios {
+  expect_no_fit(
+    "tick 10ms; limit 900ms; layer sapo; lengths 4x100 600 ms; stretch 20%; slack 1",
+    "900 ms",
+    "sapo (may stretch 20%): to fit within the limit, slack frame 1 would get no tick. Try another slack frame, or a longer limit.",
+  )
+  expect_no_fit(
+    "tick 10ms; limit 500ms; layer pulo; lengths 4x110 160 ms; stretch 20%; slack 5",
+    "500 ms",
+    "pulo (may stretch 20%): to fit within the limit, slack frame 5 would be shorter than a frame that was drawn shorter. Try another slack frame, or a longer limit.",
+  )
+}
+
+test "a tick that keeps a loop from shrinking to the limit is named" with scenarios {
+  expect_no_fit(
+    "tick 50ms; limit 550ms; layer roda; lengths 12x50 ms; stretch 20%",
+    "550 ms",
+    "roda (may stretch 20%): the limit has too few ticks of 50 ms to give one to each frame. Try a finer tick, or a longer limit.",
+  )
+}
+
 // The proofs begin after the file is read, and end before the text is written. This goes from the
 // one to the other, and judges the numbers that an artist would copy.
 test "what's printed and saved is the model's fit, frame by frame" (seed: u64) with scenarios {
