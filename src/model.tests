@@ -129,6 +129,11 @@ fn LayerSketch.can_last(self, fitted: Int) -> Bool {
   (fitted - drawn).abs() * 100 <= drawn * (@percent else 0)
 }
 
+// Whether the stretch alone allows some whole number of ticks, from 0 to `limit`.
+pub fn LayerSketch.stretch_allows_up_to(self, limit: Int, tick: Int) -> Bool {
+  any ticks in 0..=limit { @can_last(ticks * tick) }
+}
+
 // Returns none if the layer doesn't allow these ticks.
 pub fn LayerSketch.score_of(self, ticks: [Int], tick: Int) -> Int? {
   if ticks.size != @lengths.size or not @can_last(ticks.sum() * tick) { return none }

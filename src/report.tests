@@ -137,7 +137,9 @@ test "when layers clash, I'm told of each slack frame that holds its layer back"
 table Reason        | words: Str {
   frame_off_ticks   | "which can't be made of whole ticks"
   loop_off_ticks    | "s can't be made of whole ticks"
+  limit_too_coarse  | "the limit has too few ticks"
   too_few_ticks     | "has too few ticks"
+  slack_over_limit  | "to fit within the limit, slack frame"
   too_long_as_drawn | "can't be played once within the limit"
   too_long_in_ticks | "passes the limit once it's made of whole ticks"
   slack_vanishes    | "get no tick"
@@ -152,19 +154,36 @@ fn Reason.is_true(self, sketch: Sketch, layer: LayerSketch, line: Str) -> Bool {
   limit = sketch.limit_ms * 3
   drawn = layer.drawn().sum()
   locked = Sketch { ..sketch, layers: sketch.layers.filter(other => other.percent is none) }
+  has_passes = not layer.choices(tick).is_empty()
+  can_shrink = layer.stretch_allows_up_to(sketch.limit(), tick)
   match self {
     :frame_off_ticks => layer.percent is none and any at, length in layer.drawn() {
       length % tick != 0 and line.contains("frame {at + 1} lasts")
     }
-    :loop_off_ticks => layer.choices(tick).is_empty() and drawn % tick != 0
-    :too_few_ticks => layer.choices(tick).is_empty() and drawn < layer.lengths.size * tick
-    :too_long_as_drawn => drawn > limit
-    :too_long_in_ticks => drawn <= limit and not layer.choices(tick).is_empty()
+    :loop_off_ticks => not has_passes and drawn % tick != 0
+    :too_few_ticks => not has_passes and drawn < layer.lengths.size * tick
+    :too_long_as_drawn => has_passes and not can_shrink and drawn > limit
+    :too_long_in_ticks => has_passes and not can_shrink and drawn <= limit
+    :limit_too_coarse => has_passes and can_shrink and layer.lengths.size > sketch.limit()
+    :slack_over_limit => has_passes and is_slack_over_limit(sketch, layer, line)
     :locked_clash => locked.repeat() > limit
     :clash => locked.repeat() <= limit
     :slack_vanishes | :slack_too_short | :slack_too_long =>
-      layer.choices(tick).is_empty() and slack_reasons(layer, tick) == [self]
+      not has_passes and slack_reasons(layer, tick) == [self]
   }
+}
+
+// The layer would fit but for its slack frame, and the line says what would become of that.
+fn is_slack_over_limit(sketch: Sketch, layer: LayerSketch, line: Str) -> Bool {
+  slack = layer.slack else return false
+  freed = LayerSketch { ..layer, slack: none }
+  freed.choices(sketch.tick()).any(choice => choice.ticks <= sketch.limit())
+    and line.contains("slack frame {slack} would {if_shrunk(layer, slack - 1).words}")
+}
+
+fn if_shrunk(layer: LayerSketch, slack: Int) -> Reason {
+  is_shortest = layer.lengths.all(length => length >= layer.lengths[slack])
+  if is_shortest { :slack_vanishes } else { :slack_too_short }
 }
 
 // Returns what's wrong with the passes that the layer would allow, but for its slack frame.
@@ -172,18 +191,18 @@ fn slack_reasons(layer: LayerSketch, tick: Int) -> List<Reason> {
   slack = (layer.slack else return []) - 1
   rounded = List.filled_by(layer.lengths.size, at => layer.nearest_ticks(at, tick)).sum()
   allowed = layer.choices(tick).map(choice => choice.ticks)
-  is_shortest = layer.lengths.all(length => length >= layer.lengths[slack])
-  if_shrunk: Reason = if is_shortest { :slack_vanishes } else { :slack_too_short }
   var found = List<Reason>()
   for choice in LayerSketch { ..layer, slack: none }.choices(tick) {
     if allowed.has(choice.ticks) { continue }
-    found.push_unique(if choice.ticks > rounded { :slack_too_long } else { if_shrunk })
+    found.push_unique(
+      if choice.ticks > rounded { :slack_too_long } else { if_shrunk(layer, slack) }
+    )
   }
 
   found
 }
 
-test "just the layers that fit nothing are named, and every reason is true of the scene" {
+test "just the layers that fit nothing are named, and every reason is what's in the way" {
   set_time_limit(120s)
   var rng = random.new(1), seen = Set<Reason>()
   for round in 0..8000 {
