@@ -140,6 +140,10 @@ fn describe_obstacle(layer: Layer, obstacle: Obstacle, scene: Scene) -> Text {
       "its loop of {drawn} can't be played once within the limit."
     :longer_than_limit => "its loop of {drawn} passes the limit once it's made of whole {ticks}. "
       + "Try a longer limit, or a finer tick."
+    :more_frames_than_limit => "the limit has too few {ticks} to give one to each frame. "
+      + "Try a finer tick, or a longer limit."
+    :slack_passes_limit => "to fit within the limit, {describe_slack(layer, [:too_short])}. "
+      + "Try another slack frame, or a longer limit."
   }
 
   about_layer(layer, reason)

@@ -65,8 +65,8 @@ test "a list of passes has no commas, though its heading does" {
 }
 
 // Returns the lines that follow "no length fits".
-fn reasons(layers: Str) -> List<Text> {
-  drawn = scene_file.parse("tick 10ms; limit 1s; {layers}".replace(";", "\n"))
+fn reasons(layers: Str, limit: Str = "1s") -> List<Text> {
+  drawn = scene_file.parse("tick 10ms; limit {limit}; {layers}".replace(";", "\n"))
   _ = fit.fit(drawn) catch no_fit {
     return describe_no_fit(drawn, no_fit).lines()[1..].map(line => "{line.trim()}")
   }
@@ -92,7 +92,16 @@ test "each blocked layer gets its own reason" {
 
 test "a loop that's within the limit as drawn isn't called too long for it" {
   expect reasons("layer a; lengths 120x8 ms; stretch 25%") == [
-    "a (may stretch 25%): its loop of 960 ms passes the limit once it's made of whole ticks of 10 ms. Try a longer limit, or a finer tick.",
+    "a (may stretch 25%): the limit has too few ticks of 10 ms to give one to each frame. Try a finer tick, or a longer limit.",
+  ]
+  expect reasons("layer a; lengths 997 ms; stretch 0.5%", limit: "999ms") == [
+    "a (may stretch 0.5%): its loop of 997 ms passes the limit once it's made of whole ticks of 10 ms. Try a longer limit, or a finer tick.",
+  ]
+}
+
+test "if the limit is under a tick, a loop that may shrink to nothing isn't called too long" {
+  expect reasons("layer a; lengths 100 ms; stretch 100%", limit: "5ms") == [
+    "a (may stretch 100%): the limit has too few ticks of 10 ms to give one to each frame. Try a finer tick, or a longer limit.",
   ]
 }
 
@@ -205,14 +214,21 @@ fn slack_reasons(layer: LayerSketch, tick: Int) -> List<Reason> {
 test "just the layers that fit nothing are named, and every reason is what's in the way" {
   set_time_limit(120s)
   var rng = random.new(1), seen = Set<Reason>()
-  for round in 0..8000 {
+  for round in 0..10_000 {
     base = if round < 4000 {
       model.random_sketch(edit rng)
     } else {
       model.random_slack_sketch(edit rng)
     }
 
-    sketch = Sketch { ..base, limit_ms: 1 + rng.below(600) }
+    // Whole ticks seldom take a loop past the limit, unless it only just fits as drawn.
+    limit_ms = if round < 8000 {
+      1 + rng.below(600)
+    } else {
+      base.layers[0].drawn().sum().ceil_div(3)
+    }
+
+    sketch = Sketch { ..base, limit_ms }
     drawn = scene_file.parse(sketch.file())
     _ = fit.fit(drawn) catch no_fit {
       lines = describe_no_fit(drawn, no_fit).lines()[1..].map(line => "{line.trim()}")

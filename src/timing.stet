@@ -20,6 +20,8 @@ pub type Obstacle =
   | more_frames_than_ticks
   | slack_does_not_fit(SlackFault)
   | longer_than_limit
+  | more_frames_than_limit
+  | slack_passes_limit
 
 // A layer's unit and the scene's tick, as whole numbers of a step that divides both.
 data Steps { per_unit: i128, per_tick: i128 } where per_unit >= 1, per_tick >= 1
@@ -300,7 +302,9 @@ fn stretched_periods(layer: Layer, steps: Steps, share: Share, limit: Int) -> (I
     if longest < shortest { fail Obstacle.slack_does_not_fit(:too_long) }
   }
 
-  if shortest > limit { fail Obstacle.longer_than_limit }
+  if most_shrunk > limit { fail Obstacle.longer_than_limit }
+  if layer.frames.size > limit { fail Obstacle.more_frames_than_limit }
+  if shortest > limit { fail Obstacle.slack_passes_limit }
   (Int(shortest), Int(min(longest, i128(limit))))
 }
 
