@@ -1469,6 +1469,20 @@ test "a tick that keeps a loop from shrinking to the limit is named" with scenar
   )
 }
 
+test "when layers that can't stretch clash, another's slack frame isn't blamed" with scenarios {
+  lines = """
+    tick 10ms; limit 20s
+    layer ondas; lengths 1010 ms; stretch 0%
+    layer farol; lengths 1000 ms; stretch 0%
+    layer sapo; lengths 100 110 ms; stretch 20%; slack 1
+    """
+  expect_no_fit(
+    lines,
+    "20 s",
+    "The layers that can't stretch take 1 min 41 s to repeat. Raise the limit, or let one stretch.",
+  )
+}
+
 // The proofs begin after the file is read, and end before the text is written. This goes from the
 // one to the other, and judges the numbers that an artist would copy.
 test "what's printed and saved is the model's fit, frame by frame" (seed: u64) with scenarios {
