@@ -155,6 +155,7 @@ table Reason        | words: Str {
   slack_too_short   | "be shorter than"
   slack_too_long    | "be longer than"
   locked_clash      | "The locked layers alone"
+  rigid_clash       | "The layers that can't stretch"
   clash             | "Each layer fits by itself"
 }
 
@@ -163,6 +164,7 @@ fn Reason.is_true(self, sketch: Sketch, layer: LayerSketch, line: Str) -> Bool {
   limit = sketch.limit_ms * 3
   drawn = layer.drawn().sum()
   locked = Sketch { ..sketch, layers: sketch.layers.filter(other => other.percent is none) }
+  rigid = Sketch { ..sketch, layers: sketch.layers.filter(other => (other.percent else 0) == 0) }
   has_passes = not layer.choices(tick).is_empty()
   can_shrink = layer.stretch_allows_up_to(sketch.limit(), tick)
   match self {
@@ -176,7 +178,8 @@ fn Reason.is_true(self, sketch: Sketch, layer: LayerSketch, line: Str) -> Bool {
     :limit_too_coarse => has_passes and can_shrink and layer.lengths.size > sketch.limit()
     :slack_over_limit => has_passes and is_slack_over_limit(sketch, layer, line)
     :locked_clash => locked.repeat() > limit
-    :clash => locked.repeat() <= limit
+    :rigid_clash => locked.repeat() <= limit < rigid.repeat()
+    :clash => rigid.layers.is_empty() or not rigid.candidates().is_empty()
     :slack_vanishes | :slack_too_short | :slack_too_long =>
       not has_passes and slack_reasons(layer, tick) == [self]
   }
