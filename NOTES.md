@@ -22,6 +22,7 @@
 - A scene needs `tick` and `limit` lines even if options replace them, and each layer needs `lengths`, and `stretch` or `locked`. Nothing has a default.
 - A locked frame that isn't a whole number of ticks means that nothing fits. It's never rounded.
 - If a layer has passes, but none within the limit, its reason is the first that applies: its stretch allows no whole number of ticks within the limit, it has more frames than the limit has ticks, or its slack frame would be too short. A stretch of 100% allows 0 ticks, so it never gets the first.
+- If each layer fits by itself, but the locked layers repeat later than the limit, that's the only reason given. Failing that, the same goes for the locked and 0% layers together.
 - If a frame is much shorter than a tick, it still gets one, and the loop's other frames give up the time, or just its slack frame if it has one.
 - Frames are numbered from 1, and ticks from 0. A row of the sheet begins whenever any layer begins a frame.
 - Printed times are rounded to three places. The tick counts are exact. A year is 365 days.

@@ -116,7 +116,7 @@ examples/lagoa.scene fits that loop to 1.1 s. Without the line it would become 4
 - Like any frame, it needs a tick, and can't be longer than a frame that was drawn longer, or shorter than one that was drawn shorter. A pass that would need that doesn't fit. With `slack 1`, `100 110 ms` may become 110 110, but not 120 110.
 - Stretch still limits the whole pass. Disruption is measured on these timings, and the scene's length and the numbers of passes are chosen as above.
 
-If a slack frame leaves its layer no pass at all, or none within the limit, the message for no fit says why. If the layers only fail to fit together, it names each slack frame that keeps its layer from using all of its stretch, unless the locked layers clash by themselves.
+If a slack frame leaves its layer no pass at all, or none within the limit, the message for no fit says why. If the layers only fail to fit together, it names each slack frame that keeps its layer from using all of its stretch, unless the locked and 0% layers clash by themselves.
 
 `slack` is a mistake before any layer, with anything but one whole number from 1 to the layer's count of frames, twice in a layer, or in a locked one.
 

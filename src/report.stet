@@ -165,17 +165,28 @@ fn describe_slack(layer: Layer, faults: [SlackFault]) -> Text {
   "slack frame {slack + 1} would {outcomes.join(", or ")}"
 }
 
-// Returns how long the locked layers take to repeat, if that's past the limit.
-pub fn locked_clash(scene: Scene) -> Span? {
-  locked = scene.layers.filter(layer => layer.stretch is :locked)
-  if locked.is_empty() { return none }
-  wait = span.repeat_time(locked)
-  if wait.is_longer_than(Span.of(1, scene.limit)) { wait } else { none }
+// Returns how long these layers take to repeat as drawn, if that's past the limit.
+fn wait_past_limit(layers: [Layer], limit: Seconds) -> Span? {
+  if layers.is_empty() { return none }
+  wait = span.repeat_time(layers)
+  if wait.is_longer_than(Span.of(1, limit)) { wait } else { none }
+}
+
+// The same for the layers that can't stretch, which are those that are locked or at 0%.
+pub fn rigid_clash(scene: Scene) -> Span? {
+  wait_past_limit(scene.layers.filter(layer => layer.stretch.share().numerator == 0), scene.limit)
 }
 
 fn describe_clash(scene: Scene) -> List<Text> {
-  if locked_clash(scene) is some(wait) {
+  locked = scene.layers.filter(layer => layer.stretch is :locked)
+  if wait_past_limit(locked, scene.limit) is some(wait) {
     return ["The locked layers alone take {wait} to repeat. Raise the limit, or unlock one."]
+  }
+
+  if rigid_clash(scene) is some(wait) {
+    return [
+      "The layers that can't stretch take {wait} to repeat. Raise the limit, or let one stretch.",
+    ]
   }
 
   var lines: List<Text> = [

@@ -127,6 +127,16 @@ test "locked layers are blamed only when they clash by themselves" {
   ]
 }
 
+test "layers at 0% are blamed along with the locked ones, unless those clash by themselves" {
+  first = each("locked", "stretch 0%", "stretch 0,0%; uneven")
+  rigid = "layer a; lengths 300 ms; {first}; layer b; lengths 700 ms; stretch 0%"
+  expect reasons(rigid)
+    == ["The layers that can't stretch take 2.1 s to repeat. Raise the limit, or let one stretch."]
+  expect reasons(rigid, limit: "2.1s") == []
+  expect reasons("{rigid}; layer c; lengths 400 ms; locked; layer d; lengths 900 ms; locked")
+    == ["The locked layers alone take 3.6 s to repeat. Raise the limit, or unlock one."]
+}
+
 test "when layers clash, I'm told of each slack frame that holds its layer back" {
   expect reasons("""
     layer beat; lengths 1000 ms; locked
