@@ -1483,6 +1483,22 @@ test "when layers that can't stretch clash, another's slack frame isn't blamed" 
   )
 }
 
+// Trying each of these 3.6 billion lengths would take far more steps than a test may.
+test "locked layers that take years to meet are refused at once" with scenarios {
+  lines = """
+    tick 1ms; limit 1000h
+    layer a; lengths 1009 ms; locked
+    layer b; lengths 1013 ms; locked
+    layer c; lengths 1019 ms; locked
+    layer d; lengths 1021 ms; locked
+    """
+  expect_no_fit(
+    lines,
+    "41 days 16 h",
+    "The locked layers alone take 33 years 262 days 23 h 31 min 44.683 s to repeat. Raise the limit, or unlock one.",
+  )
+}
+
 // The proofs begin after the file is read, and end before the text is written. This goes from the
 // one to the other, and judges the numbers that an artist would copy.
 test "what's printed and saved is the model's fit, frame by frame" (seed: u64) with scenarios {
