@@ -1499,6 +1499,43 @@ test "locked layers that take years to meet are refused at once" with scenarios 
   )
 }
 
+// Two loops of this many ms, and of one more, take longer to meet than the longest limit.
+type LongLoop = Int where 1_000_000 <= it < 1_000_000_000
+
+// The limit has 10¹² ticks, and the last of the other layers has 10¹¹ lengths. So this never ends
+// if anything is done for each of either, even to see whether --uneven would help.
+test "if layers that can't stretch rule out every length, no limit makes me wait" (length: LongLoop)
+    with scenarios {
+  first = each("locked", "stretch 0%", "stretch 0%; uneven", "stretch 0%; slack 1")
+  second = each("locked", "stretch 0%")
+  other = each(
+    "",
+    "layer c; lengths 100 110 ms; stretch 20%; slack 1",
+    "layer c; lengths 100000000 at 1fps; stretch 50%",
+  )
+  blocked = each("", "layer d; lengths 1 at 3fps; locked")
+  lines = """
+    tick 1ms; limit 1000000000s
+    {other}
+    layer a; lengths {length} ms; {first}
+    layer b; lengths {length + 1} ms; {second}
+    {blocked}
+    """
+  reason = if not blocked.is_empty() {
+    "d (locked): frame 1 lasts"
+  } else if first == "locked" and second == "locked" {
+    "The locked layers alone take"
+  } else {
+    "The layers that can't stretch take"
+  }
+
+  with_tool(() => {
+    ended = run_command("-", input: lines.replace(";", "\n"))
+    expect ended.exit_code == 1 and ended.stderr.lines().size == 2
+    expect ended.stderr.lines()[1].starts_with("  {reason}")
+  })
+}
+
 // The proofs begin after the file is read, and end before the text is written. This goes from the
 // one to the other, and judges the numbers that an artist would copy.
 test "what's printed and saved is the model's fit, frame by frame" (seed: u64) with scenarios {
