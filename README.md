@@ -147,4 +147,4 @@ The proofs stop where a fit or a row is handed over to be written as text. These
 
 The slow model tries every timing, and never rounds a disruption. It's also compared with the fit on 4,000 scenes of up to 5 layers and 16 frames each, on 4,000 more with uneven layers, and on 4,000 with slack frames. Those tests fail if too few of them reach a rule, such as the drawn bound or a tie. Other tests seek out ties in which one layer gains just what another loses, and each kind of tie between numbers of passes.
 
-Time grows with the number of ticks in the limit, or in the drawn bound if something fits within that. A dozen layers at 1 ms take about 0.2 s for a limit of an hour, and 6 s for a day. If they're all uneven, they take about 1 s and 30 s. A run that finds no fit may take that long too, since it then tries `--uneven`. Very long loops cost more, and memory grows with the ticks that they may stretch by: one that lasts a day, at 1 ms and 5%, takes about 15 s and 190 MB. Slack frames don't add to these costs.
+Time grows with the number of ticks in the limit, or in the drawn bound if something fits within that. A dozen layers at 1 ms take about 0.2 s for a limit of an hour, and 6 s for a day. If they're all uneven, they take about 1 s and 30 s. A run that finds no fit may take that long too, since it then tries `--uneven`. But it ends at once, whatever the limit, if a layer can't fit by itself, or if the locked and 0% layers rule out every length. Very long loops cost more, and memory grows with the ticks that they may stretch by: one that lasts a day, at 1 ms and 5%, takes about 15 s and 190 MB. Slack frames don't add to these costs.

@@ -12,8 +12,8 @@ import ./scene { Layer, Scene }
 import ./search { Menu }
 import ./span { Span, repeat_time }
 import ./timing {
-  Obstacle, allows_period, are_scores, frame_precision, is_best_count, is_score, loops_tie,
-  tie_margin, total_tie_margin,
+  Obstacle, Periods, allows_period, are_allowed, are_scores, frame_precision, is_best_count,
+  is_score, loops_tie, tie_margin, total_tie_margin,
 }
 import ./units { Seconds }
 
@@ -254,7 +254,8 @@ fn limit_in_ticks(scene: Scene) -> Int {
   scene.limit.numerator * scene.tick.denominator / (scene.limit.denominator * scene.tick.numerator)
 }
 
-// Goes on past a blocked layer, so that all of them can be mended at once.
+// Scoring periods and trying lengths both take longer with a longer limit. So this first looks for
+// what would make them pointless.
 fn menus_for(scene: Scene, limit: Int) -> List<Menu> {
   proved require is_limit(scene, limit)
   claim if succeeds { are_menus(scene, limit, result) }
@@ -262,9 +263,31 @@ fn menus_for(scene: Scene, limit: Int) -> List<Menu> {
     every length: Int, timings: List<FittedLayer> { not is_seamless(scene, length, timings) }
   }
 
-  var menus = List<Menu>(), blocked = List<Blocked>()
+  allowed = periods_for(scene, limit)
+  if only_periods_clash(allowed, limit) {
+    prove every length: Int, timings: List<FittedLayer> {
+      not is_seamless(scene, length, timings)
+    } by {
+      only_periods_divide_a_fit(scene, limit, allowed, length, timings)
+    }
+
+    fail NoFit.no_shared_length
+  }
+
+  List.filled_by(allowed.size, at => timing.menu(scene.layers[at], scene.tick, allowed[at]))
+}
+
+// Goes on past a blocked layer, so that all of them can be mended at once.
+fn periods_for(scene: Scene, limit: Int) -> List<Periods> {
+  proved require is_limit(scene, limit)
+  claim if succeeds { are_periods(scene, limit, result) }
+  claim if fails {
+    every length: Int, timings: List<FittedLayer> { not is_seamless(scene, length, timings) }
+  }
+
+  var allowed = List<Periods>(), blocked = List<Blocked>()
   for at, layer in scene.layers {
-    menu = timing.menu(layer, scene.tick, limit) catch obstacle {
+    periods = timing.allowed_periods(layer, scene.tick, limit) catch obstacle {
       prove every length: Int, timings: List<FittedLayer> {
         not is_seamless(scene, length, timings)
       } by {
@@ -275,11 +298,45 @@ fn menus_for(scene: Scene, limit: Int) -> List<Menu> {
       continue
     }
 
-    menus.push(menu)
+    allowed.push(periods)
   }
 
   if not blocked.is_empty() { fail NoFit.layers_blocked(blocked) }
-  menus
+  allowed
+}
+
+// A layer that's locked or at 0% has only one period, and a few others do too. Returns whether the
+// least common multiple of those periods is past the limit.
+fn only_periods_clash(allowed: [Periods], limit: Int) -> Bool {
+  claim if result {
+    every length in 1..=limit { not only_periods_divide(allowed, length) }
+  }
+
+  var common = 1
+  for periods in allowed {
+    invariant common >= 1 and every length in 1..=limit {
+      if only_periods_divide(allowed, length) { length % common == 0 }
+    }
+
+    if periods.shortest != periods.longest { continue }
+    times = periods.shortest / common.gcd(periods.shortest)
+    prove every length in 1..=limit {
+      if only_periods_divide(allowed, length) { length % (common * times) == 0 }
+    } by {
+      span.multiple_of_both(length, common, periods.shortest)
+    }
+
+    if times > limit / common { return true }
+    common *= times
+  }
+
+  false
+}
+
+spec fn only_periods_divide(allowed: [Periods], length: Int) -> Bool {
+  every periods in allowed {
+    if periods.shortest == periods.longest { length % periods.shortest == 0 }
+  }
 }
 
 // `length` is the best of those that compete with it, and is within the drawn bound if any is.
@@ -307,6 +364,12 @@ spec fn is_first_choice(
 spec fn is_limit(scene: Scene, limit: Int) -> Bool {
   limit <= Int.max_value()
     and every length: Int { is_within_limit(scene, length) == (1 <= length <= limit) }
+}
+
+spec fn are_periods(scene: Scene, limit: Int, allowed: [Periods]) -> Bool {
+  allowed.size == scene.layers.size and every at in 0..allowed.size {
+    are_allowed(allowed[at], scene.layers[at], scene.tick, limit)
+  }
 }
 
 spec fn is_menu(layer: Layer, tick: Seconds, limit: Int, menu: Menu) -> Bool {

@@ -92,9 +92,6 @@ fn write_fit(scene: Scene, fitted: Fit, csv: Path?) {
 
 fn explain_no_fit(scene: Scene, reason: NoFit) -> Text {
   message = report.describe_no_fit(scene, reason)
-
-  // Uneven passes can't help a layer that has no pass at all, or rigid ones, so save the search.
-  if reason is :layers_blocked(_) or report.rigid_clash(scene) is not none { return message }
   uneven = scene.with_uneven_passes()
   if uneven == scene { return message }
   fitted = fit.fit(uneven) catch _ { return message }

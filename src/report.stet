@@ -172,18 +172,14 @@ fn wait_past_limit(layers: [Layer], limit: Seconds) -> Span? {
   if wait.is_longer_than(Span.of(1, limit)) { wait } else { none }
 }
 
-// The same for the layers that can't stretch, which are those that are locked or at 0%.
-pub fn rigid_clash(scene: Scene) -> Span? {
-  wait_past_limit(scene.layers.filter(layer => layer.stretch.share().numerator == 0), scene.limit)
-}
-
 fn describe_clash(scene: Scene) -> List<Text> {
   locked = scene.layers.filter(layer => layer.stretch is :locked)
   if wait_past_limit(locked, scene.limit) is some(wait) {
     return ["The locked layers alone take {wait} to repeat. Raise the limit, or unlock one."]
   }
 
-  if rigid_clash(scene) is some(wait) {
+  rigid = scene.layers.filter(layer => layer.stretch.share().numerator == 0)
+  if wait_past_limit(rigid, scene.limit) is some(wait) {
     return [
       "The layers that can't stretch take {wait} to repeat. Raise the limit, or let one stretch.",
     ]

@@ -73,30 +73,57 @@ pub spec fn are_scores(scores: [Score], layer: Layer, tick: Seconds, shortest: I
   every at in 0..scores.size { is_score(scores[at], layer, tick, shortest + at) }
 }
 
-// Lists every period up to `limit` that the layer allows.
-pub fn menu(layer: Layer, tick: Seconds, limit: Int) -> Menu {
+// Every period from `shortest` to `longest`.
+pub data Periods { shortest: Int, longest: Int } where 1 <= shortest <= longest
+
+pub spec fn are_allowed(periods: Periods, layer: Layer, tick: Seconds, limit: Int) -> Bool {
+  every period: Int {
+    (periods.shortest <= period <= periods.longest)
+      == (period <= limit and allows_period(layer, tick, period))
+  }
+}
+
+// Returns the periods up to `limit` that the layer allows. That's quick, however many there are.
+pub fn allowed_periods(layer: Layer, tick: Seconds, limit: Int) -> Periods {
   claim if succeeds {
-    every period: Int {
-      result.offers(period) == (period <= limit and allows_period(layer, tick, period))
-    }
+    are_allowed(result, layer, tick, limit)
   } else {
     every period in 1..=limit { not allows_period(layer, tick, period) }
-  }
-
-  claim if succeeds { are_scores(result.scores, layer, tick, result.shortest) }
-  claim if succeeds {
-    result.has_valley() and (result.passes is :uneven(_)) == layer.is_uneven
   }
 
   steps = steps_for(layer, tick)
   match layer.stretch {
     :locked => {
       period = locked_period(layer, steps, limit)
-      proof locked_scores_nothing(layer, tick, period)
-      Menu { shortest: period, scores: [0] }
+      Periods { shortest: period, longest: period }
     }
     :up_to(share) => {
       (shortest, longest) = stretched_periods(layer, steps, share, limit)
+      Periods { shortest, longest }
+    }
+  }
+}
+
+// Scores each of the layer's periods.
+pub fn menu(layer: Layer, tick: Seconds, periods: Periods) -> Menu {
+  proved require every period in periods.shortest..=periods.longest {
+    allows_period(layer, tick, period)
+  }
+
+  claim every period: Int {
+    result.offers(period) == (periods.shortest <= period <= periods.longest)
+  }
+
+  claim are_scores(result.scores, layer, tick, result.shortest)
+  claim result.has_valley() and (result.passes is :uneven(_)) == layer.is_uneven
+
+  Periods { shortest, longest } = periods
+  match layer.stretch {
+    :locked => {
+      proof locked_scores_nothing(layer, tick, shortest)
+      Menu { shortest, scores: [0] }
+    }
+    :up_to(_) => {
       scores = match layer.slack {
         some(slack) => score_slack_periods(layer, tick, slack, shortest, longest)
         none => score_periods(layer, tick, shortest, longest)

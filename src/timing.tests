@@ -5,7 +5,8 @@ fn layer(lengths: Str, stretch: Str) -> Layer {
 }
 
 fn menu_of(lengths: Str, stretch: Str, tick: Str, limit: Int = 1000) -> Menu {
-  menu(layer(lengths, stretch), units.parse_tick(tick), limit)
+  drawn = layer(lengths, stretch)
+  menu(drawn, units.parse_tick(tick), allowed_periods(drawn, units.parse_tick(tick), limit))
 }
 
 fn periods(lengths: Str, stretch: Str, tick: Str, limit: Int = 1000) -> (Int, Int) {

@@ -15,6 +15,45 @@ proof fn period_of_a_fit(scene: Scene, limit: Int, length: Int, timings: [Fitted
   }
 }
 
+// A layer with only one period can't have long passes, even if it's uneven.
+proof fn only_periods_divide_a_fit(
+  scene: Scene,
+  limit: Int,
+  allowed: [Periods],
+  length: Int,
+  timings: [FittedLayer],
+) {
+  require is_limit(scene, limit),
+    are_periods(scene, limit, allowed),
+    Int.min_value() <= length <= Int.max_value()
+  claim if is_seamless(scene, length, timings) { only_periods_divide(allowed, length) }
+
+  if is_seamless(scene, length, timings) {
+    prove every at, periods in allowed {
+      if periods.shortest == periods.longest { length % periods.shortest == 0 }
+    } by {
+      only_period_divides(scene.layers[at], scene.tick, limit, periods, length, timings[at])
+    }
+  }
+}
+
+proof fn only_period_divides(
+  layer: Layer,
+  tick: Seconds,
+  limit: Int,
+  periods: Periods,
+  length: Int,
+  fitted: FittedLayer,
+) {
+  require are_allowed(periods, layer, tick, limit),
+    1 <= length <= limit <= Int.max_value(),
+    fills(fitted, layer, tick, length)
+  claim if periods.shortest == periods.longest { length % periods.shortest == 0 }
+
+  timing.period_is_allowed(layer, tick, fitted.ticks)
+  if fitted.long_loops > 0 { timing.period_is_allowed(layer, tick, fitted.long_ticks) }
+}
+
 spec fn has_gentlest_passes(layer: Layer, tick: Seconds, fitted: FittedLayer) -> Bool {
   is_gentlest(layer, tick, fitted.ticks)
     and (fitted.long_loops == 0 or is_gentlest(layer, tick, fitted.long_ticks))

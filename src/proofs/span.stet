@@ -45,6 +45,24 @@ proof fn euclid_keeps_divisors(a: Int, b: Int, times: Int, divisor: Int) {
   if b > 0 { euclid_keeps_divisors(b, a % b, times, divisor) }
 }
 
+// A multiple of two whole numbers is a multiple of their least common multiple.
+pub proof fn multiple_of_both(number: Int, a: Int, b: Int) {
+  require number >= 0, 1 <= a <= Int.max_value(), 1 <= b <= Int.max_value()
+  require number % a == 0, number % b == 0
+  claim number % (a * (b / a.gcd(b))) == 0
+
+  spec common = a.gcd(b)
+  spec count = number / a
+  euclid_divides(a, b)
+  euclid_keeps_divisors(a, b, 1, common)
+  prove euclid(a, b) == common
+  euclid_keeps_divisors(a, b, count, b)
+  spec times = b / common
+  spec rest = count * common / b
+  prove count == rest * times
+  prove number == rest * (a * times)
+}
+
 // Over one denominator, a × (b / gcd(a, b)) is the least common multiple of a and b.
 proof fn gcd_gives_least_multiple(a: Time, b: Time, times: Int) {
   require is_positive(a), is_positive(b)
