@@ -336,9 +336,10 @@ test "a file that I may write but not read is left alone" with scenarios {
   })
 }
 
-// A run can take minutes, and an editor doesn't wait for it. This sheet takes several writes.
+// A run can take minutes, and an editor doesn't wait for it. This layer's name is so long that
+// the sheet takes more than one write.
 test "a scene that I save under the sheet's name during a run isn't replaced" with scenarios {
-  input = "tick 1ms\nlimit 20s\nlayer a\nlengths 1 ms\nlocked\nlayer b\nlengths 20000 ms\nlocked"
+  input = pair.replace("mar", "m".repeat(300_000))
   operation = each(1..=50)
   has_old_sheet = each(false, true)
   with_tool(() => {
@@ -365,7 +366,7 @@ test "a scene that I save under the sheet's name during a run isn't replaced" wi
 // The new sheet is written under a hidden name, and then renamed.
 fn has_new_rows() -> Bool {
   names = io.list_names(".") catch _ { panic("the folder can be listed") }
-  names.any(name => read_file(name) is some(text) and text.contains(",a,b\r\n"))
+  names.any(name => read_file(name) is some(text) and text.contains("for ms,mmm"))
 }
 
 test "whatever fails, the saved sheet is the old one or the new one" with scenarios {
