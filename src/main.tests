@@ -1537,6 +1537,18 @@ test "if layers that can't stretch rule out every length, no limit makes me wait
   })
 }
 
+test "a loop that's just past the limit prints as a limit that would work" with scenarios {
+  lines = "tick 60hz; limit 1.033s; layer farol; lengths 62 at 60hz; locked"
+  expect_no_fit(
+    lines,
+    "1.033 s",
+    "farol (locked): its loop of 1.034 s can't be played once within the limit.",
+  )
+  with_tool(() => {
+    expect run_command("- --limit 1.034s", input: lines.replace(";", "\n")).exit_code == 0
+  })
+}
+
 // The proofs begin after the file is read, and end before the text is written. This goes from the
 // one to the other, and judges the numbers that an artist would copy.
 test "what's printed and saved is the model's fit, frame by frame" (seed: u64) with scenarios {
