@@ -291,6 +291,74 @@ fn expect_held_layers(sketch: Sketch, lines: [Text]) {
   expect lines.size == next
 }
 
+table PrintedUnit | microseconds: Int {
+  ms              | 1000
+  s               | 1_000_000
+  min             | 60_000_000
+  h               | 3_600_000_000
+  day             | 86_400_000_000
+  days            | 86_400_000_000
+}
+
+// Reads back the first time in a line, such as "1 min 0.5 s", in microseconds.
+fn printed_time(line: Str) -> Int {
+  words = line.words().list()
+  var total = 0
+  for at in 1..words.size {
+    unit = PrintedUnit.from_name(words[at]) else continue
+    (whole, places) = words[at - 1].cut('.')
+    thousandths = "{whole}{(places else "").pad_end(3, '0')}".to_int() else panic("it's a number")
+    total += thousandths * unit.microseconds / 1000
+  }
+
+  total
+}
+
+// What the last of a time's three places is worth, in microseconds.
+fn last_place(time: Seconds) -> Int {
+  if time.numerator < time.denominator { 1 } else { 1000 }
+}
+
+// Each limit is short of the time that's refused by a tick, or by as little as a 1,000th of one.
+test "a time that's refused prints as the least that works, and the limit as no more than it is" {
+  (first, second) = each<(Stretch, Stretch?)>(
+    (:locked, none),
+    (:up_to(Share { numerator: 0, denominator: 1 }), none),
+    (:locked, :locked),
+    (:locked, :up_to(Share { numerator: 0, denominator: 1 })),
+  )
+  var rng = random.new(1)
+  for _ in 0..4000 {
+    tick = Seconds { numerator: 1, denominator: 1 + rng.below(10.pow(1 + rng.below(6))) }
+    length: Term = 2 + rng.below(10.pow(1 + rng.below(3)) - 2)
+    var layers: List<Layer> = [Layer { name: "a", frames: [length], unit: tick, stretch: first }]
+    if second is some(stretch) {
+      layers.push(Layer { name: "b", frames: [length + 1], unit: tick, stretch })
+    }
+
+    ticks = if second is none { length } else { length * (length + 1) }
+    parts = 10.pow(rng.below(4))
+    limit = Seconds { numerator: ticks * parts - 1, denominator: tick.denominator * parts }
+    expect_rounded_apart(Scene { tick, limit, layers }, Seconds { ..tick, numerator: ticks })
+  }
+}
+
+fn expect_rounded_apart(drawn: Scene, refused: Seconds) {
+  _ = fit.fit(drawn) catch no_fit {
+    lines = describe_no_fit(drawn, no_fit).lines()
+    (limit, time) = (printed_time(lines[0]), printed_time(lines[1]))
+    expect time > limit
+
+    shortfall = drawn.limit.numerator * 1_000_000 - limit * drawn.limit.denominator
+    expect 0 <= shortfall < last_place(drawn.limit) * drawn.limit.denominator
+    excess = time * refused.denominator - refused.numerator * 1_000_000
+    expect 0 <= excess < last_place(refused) * refused.denominator
+    return
+  }
+
+  panic("the limit is too short for a fit")
+}
+
 // Every term is at one end of its range, or is a large prime. The limit is a few ticks, or as near
 // to that as a limit can be, since the time that a fit takes grows with it.
 test "no mix of extreme numbers overflows" {
