@@ -17,6 +17,7 @@
 14. Allowing uneven passes never loses me a fit.
 15. In a layer with a slack frame, every other frame has its nearest whole ticks, and at least one, in every pass, whatever the scene's length. An exact half goes up. The slack frame gets the rest of the pass.
 16. `--csv` never replaces a file that's neither empty nor a sheet.
+17. A time that's refused as longer than the limit prints as longer.
 
 ## Other rules that a user would notice
 - A scene needs `tick` and `limit` lines even if options replace them, and each layer needs `lengths`, and `stretch` or `locked`. Nothing has a default.
@@ -25,7 +26,7 @@
 - If each layer fits by itself, but the locked layers repeat later than the limit, that's the only reason given. Failing that, the same goes for the locked and 0% layers together.
 - If a frame is much shorter than a tick, it still gets one, and the loop's other frames give up the time, or just its slack frame if it has one.
 - Frames are numbered from 1, and ticks from 0. A row of the sheet begins whenever any layer begins a frame.
-- Printed times are rounded to three places. The tick counts are exact. A year is 365 days.
+- Printed times are rounded to three places. In a message for no fit, the limit is rounded down, and a loop or a repeat time that's refused as longer is rounded up. Every other time goes to the nearest. The tick counts are exact. A year is 365 days.
 - In the scene file and the options, a point or a comma in a number is always a decimal mark, and never separates thousands.
 - The file is UTF-8, and `#` starts a comment anywhere, even in a name. Any of Unicode's line breaks ends a line, even a bare carriage return. No two layers may have the same name.
 - To keep the arithmetic exact, a number has at most 12 digits, and as a fraction of a second its terms are at most a billion, as is the sum of a layer's lengths. Stretch is at most 100%.

@@ -103,7 +103,8 @@ fn frame_table(layer: Layer, ticks: [Int], tick: Seconds) -> Text {
   unicode.format_table(rows, [:left, :left, :right, :right, :right, :right])
 }
 
-// Says that nothing fits, and then what's in the way.
+// Says that nothing fits, and then what's in the way. The limit is rounded down and a time that's
+// past it up, so that the two never look equal.
 pub fn describe_no_fit(scene: Scene, no_fit: NoFit) -> Text {
   reasons = match no_fit {
     :layers_blocked(blocked) =>
@@ -111,7 +112,8 @@ pub fn describe_no_fit(scene: Scene, no_fit: NoFit) -> Text {
     :no_shared_length => describe_clash(scene)
   }
 
-  var text = "no length up to {Span.of(1, scene.limit)} fits everyone's allowed stretch"
+  limit = Span.of(1, scene.limit).rounded_text(:down)
+  var text = "no length up to {limit} fits everyone's allowed stretch"
   for reason in reasons { text.add("\n  {reason}") }
   text
 }
@@ -137,7 +139,7 @@ fn describe_obstacle(layer: Layer, obstacle: Obstacle, scene: Scene) -> Text {
       "once its other frames are made of whole {ticks}, {describe_slack(layer, [fault])}. "
         + "Try another slack frame, more stretch or a finer tick."
     :longer_than_limit if drawn.is_longer_than(Span.of(1, scene.limit)) =>
-      "its loop of {drawn} can't be played once within the limit."
+      "its loop of {drawn.rounded_text(:up)} can't be played once within the limit."
     :longer_than_limit => "its loop of {drawn} passes the limit once it's made of whole {ticks}. "
       + "Try a longer limit, or a finer tick."
     :more_frames_than_limit => "the limit has too few {ticks} to give one to each frame. "
@@ -165,11 +167,11 @@ fn describe_slack(layer: Layer, faults: [SlackFault]) -> Text {
   "slack frame {slack + 1} would {outcomes.join(", or ")}"
 }
 
-// Returns how long these layers take to repeat as drawn, if that's past the limit.
-fn wait_past_limit(layers: [Layer], limit: Seconds) -> Span? {
+// Says how long these layers take to repeat as drawn, if that's past the limit.
+fn wait_past_limit(layers: [Layer], limit: Seconds) -> Text? {
   if layers.is_empty() { return none }
   wait = span.repeat_time(layers)
-  if wait.is_longer_than(Span.of(1, limit)) { wait } else { none }
+  if wait.is_longer_than(Span.of(1, limit)) { wait.rounded_text(:up) } else { none }
 }
 
 fn describe_clash(scene: Scene) -> List<Text> {

@@ -105,6 +105,14 @@ test "if the limit is under a tick, a loop that may shrink to nothing isn't call
   ]
 }
 
+test "a time that isn't refused as too long is rounded to the nearest" {
+  expect reasons("layer a; lengths 1 at 12fps; stretch 1%", limit: "84ms") == [
+    "a (may stretch 1%): its loop of 83.333 ms can't be made of whole ticks of 10 ms. Try a finer tick, or more stretch.",
+  ]
+  expect reasons("layer a; lengths 2995 at 3000hz; stretch 0.5%", limit: "999ms")[0]
+    .contains("998.333 ms passes the limit")
+}
+
 test "a slack frame that's in the way is named, with what would become of it" {
   expect reasons("""
     layer a; lengths 4x25 20 ms; stretch 5%; slack 5

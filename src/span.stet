@@ -123,32 +123,48 @@ table LargeUnit | milliseconds: Int | one: Str | many: Str {
   minute        | 60_000            | "min"    | "min"
 }
 
-// Prints as "83.333 ms", "8.4 s" or "2 days 3 h 0.5 s".
+pub type Rounding = down | nearest | up
+
 pub Span is Shown {
-  fn text(self) -> Text {
-    if @numerator.compare(@denominator) < 0 {
-      return "{thousandths(@rounded(1_000_000)).without_trailing_zeros()} ms"
-    }
-
-    var parts = List<Text>(), rest = @rounded(1000)
-    for unit in LargeUnit.all {
-      division = divide(rest, nat(unit.milliseconds))
-      count = division.quotient
-      if not count.is_zero() {
-        parts.push("{count} {if count == nat(1) { unit.one } else { unit.many }}")
-      }
-
-      rest = division.remainder
-    }
-
-    if not rest.is_zero() { parts.push("{thousandths(rest).without_trailing_zeros()} s") }
-    parts.join(" ")
-  }
+  fn text(self) -> Text { @rounded_text(:nearest) }
 }
 
-// Returns the nearest whole number of steps, where a second has `steps_per_second`.
-fn Span.rounded(self, steps_per_second: Int) -> Nat {
-  quotient(@numerator.mul(nat(2 * steps_per_second)).add(@denominator), @denominator.shl(1))
+// Prints as "83.333 ms", "8.4 s" or "2 days 3 h 0.5 s".
+pub fn Span.rounded_text(self, rounding: Rounding) -> Text {
+  if @numerator.compare(@denominator) < 0 {
+    return "{thousandths(@rounded(1_000_000, rounding)).without_trailing_zeros()} ms"
+  }
+
+  var parts = List<Text>(), rest = @rounded(1000, rounding)
+  for unit in LargeUnit.all {
+    division = divide(rest, nat(unit.milliseconds))
+    count = division.quotient
+    if not count.is_zero() {
+      parts.push("{count} {if count == nat(1) { unit.one } else { unit.many }}")
+    }
+
+    rest = division.remainder
+  }
+
+  if not rest.is_zero() { parts.push("{thousandths(rest).without_trailing_zeros()} s") }
+  parts.join(" ")
+}
+
+// Returns a whole number of steps, where a second has `steps_per_second`.
+fn Span.rounded(self, steps_per_second: Int, rounding: Rounding = :nearest) -> Nat {
+  if rounding == :nearest {
+    return quotient(
+      @numerator.mul(nat(2 * steps_per_second)).add(@denominator),
+      @denominator.shl(1),
+    )
+  }
+
+  steps = divide(@numerator.mul(nat(steps_per_second)), @denominator)
+  if rounding == :down or steps.remainder.is_zero() {
+    steps.quotient
+  } else {
+    steps.quotient.add(nat(1))
+  }
 }
 
 fn thousandths(count: Nat) -> Text {
