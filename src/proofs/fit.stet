@@ -51,6 +51,8 @@ proof fn only_period_divides(
   claim if periods.shortest == periods.longest { length % periods.shortest == 0 }
 
   timing.period_is_allowed(layer, tick, fitted.ticks)
+
+  // A long pass would need a second period.
   if fitted.long_loops > 0 { timing.period_is_allowed(layer, tick, fitted.long_ticks) }
 }
 

@@ -57,10 +57,6 @@ pub proof fn multiple_of_both(number: Int, a: Int, b: Int) {
   euclid_keeps_divisors(a, b, 1, common)
   prove euclid(a, b) == common
   euclid_keeps_divisors(a, b, count, b)
-  spec times = b / common
-  spec rest = count * common / b
-  prove count == rest * times
-  prove number == rest * (a * times)
 }
 
 // Over one denominator, a × (b / gcd(a, b)) is the least common multiple of a and b.
