@@ -51,15 +51,15 @@ fn apply_options(edit scene: Scene, options: Options) {
   if options.uneven { scene = scene.with_uneven_passes() }
 }
 
-// A link such as /dev/stdout may lead to a regular file, but a save doesn't replace that file.
-// Comparing it with standard output wouldn't do, since that may be open only for reading.
-fn is_link_to_stream(path: Path) -> Bool {
+// A save doesn't replace the file behind such a link. It adds to /dev/stdout's, and refuses some
+// others. Comparing with standard output wouldn't do, since that may be open only for reading.
+fn is_unfollowed_link(path: Path) -> Bool {
   io.stat_no_follow(path)?.kind == :link and Disk.save_target(path) is :same
 }
 
 // Only a regular file is read, since a pipe or a terminal would wait for input, and isn't replaced.
 fn may_save_to(path: Path) -> Bool {
-  if io.stat(path)?.kind != :file or is_link_to_stream(path) { return true }
+  if io.stat(path)?.kind != :file or is_unfollowed_link(path) { return true }
   var file = io.reader(path)
   file.fill(sheet_text.longest_opening) == 0 or sheet_text.is_sheet(file.buffered())
 }
