@@ -2,8 +2,8 @@ import random
 import ./model { Candidate, LayerSketch, Play, Rate, Sketch }
 import ./report
 import ./scene_file
+import ./shorthand { scene_of }
 
-fn scene_of(lines: Str) -> Scene { scene_file.parse(lines.replace(";", "\n")) }
 fn fit_of(lines: Str) -> Fit { fit(scene_of(lines)) }
 
 const pair = "layer a; lengths 100 210 ms; stretch 5%; layer b; lengths 2x2 at 20fps; locked"

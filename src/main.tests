@@ -7,6 +7,7 @@ import server/scenarios {
 }
 import sim
 import ./model { LayerSketch, Play, Sketch }
+import ./shorthand { scene_text }
 
 const pair = """
   tick 10ms
@@ -1444,8 +1445,7 @@ test "a locked layer can't have a slack frame" with scenarios {
 fn expect_no_fit(lines: Str, limit: Str, reason: Str) {
   stderr = "loopfit: no length up to {limit} fits everyone's allowed stretch\n  {reason}\n"
   with_tool(() => {
-    expect run_command("-", input: lines.replace(";", "\n"))
-      == CommandResult { exit_code: 1, stderr }
+    expect run_command("-", input: scene_text(lines)) == CommandResult { exit_code: 1, stderr }
   })
 }
 
@@ -1531,7 +1531,7 @@ test "if layers that can't stretch rule out every length, no limit makes me wait
   }
 
   with_tool(() => {
-    ended = run_command("-", input: lines.replace(";", "\n"))
+    ended = run_command("-", input: scene_text(lines))
     expect ended.exit_code == 1 and ended.stderr.lines().size == 2
     expect ended.stderr.lines()[1].starts_with("  {reason}")
   })
@@ -1545,7 +1545,7 @@ test "a loop that's just past the limit prints as a limit that would work" with 
     "farol (locked): its loop of 1.034 s can't be played once within the limit.",
   )
   with_tool(() => {
-    expect run_command("- --limit 1.034s", input: lines.replace(";", "\n")).exit_code == 0
+    expect run_command("- --limit 1.034s", input: scene_text(lines)).exit_code == 0
   })
 }
 

@@ -3,6 +3,7 @@ import ./model { LayerSketch, Sketch }
 import ./scene { Frames }
 import ./scene_file
 import ./sheet_text
+import ./shorthand { scene_of }
 import ./units { Share, Term }
 
 test "a report compares each frame with how it was drawn" {
@@ -66,7 +67,7 @@ test "a list of passes has no commas, though its heading does" {
 
 // Returns the lines that follow "no length fits".
 fn reasons(layers: Str, limit: Str = "1s") -> List<Text> {
-  drawn = scene_file.parse("tick 10ms; limit {limit}; {layers}".replace(";", "\n"))
+  drawn = scene_of("tick 10ms; limit {limit}; {layers}")
   _ = fit.fit(drawn) catch no_fit {
     return describe_no_fit(drawn, no_fit).lines()[1..].map(line => "{line.trim()}")
   }

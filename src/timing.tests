@@ -1,7 +1,7 @@
-import ./scene_file
+import ./shorthand { scene_of }
 
 fn layer(lengths: Str, stretch: Str) -> Layer {
-  scene_file.parse("tick 1ms\nlimit 1s\nlayer a\nlengths {lengths}\n{stretch}").layers[0]
+  scene_of("tick 1ms; limit 1s; layer a; lengths {lengths}; {stretch}").layers[0]
 }
 
 fn menu_of(lengths: Str, stretch: Str, tick: Str, limit: Int = 1000) -> Menu {
@@ -57,17 +57,17 @@ test "the same stretch scores the same, however many frames share it" {
 
 test "beside a slack frame, a half goes up and no frame gets less than a tick" {
   period = each(20..=28)
-  drawn = layer("24 25 26 3 160 ms", "stretch 20%\nslack 5")
+  drawn = layer("24 25 26 3 160 ms", "stretch 20%; slack 5")
   expect frame_ticks(drawn, units.parse_tick("10ms"), period) == [2, 3, 3, 1, period - 9]
 }
 
 test "a slack frame keeps a tick, however far it gets from its equals" {
-  expect periods("3x100 ms", "stretch 50%\nslack 2", "10ms") == (21, 45)
-  expect periods("100 ms", "stretch 100%\nslack 1", "10ms") == (1, 20)
+  expect periods("3x100 ms", "stretch 50%; slack 2", "10ms") == (21, 45)
+  expect periods("100 ms", "stretch 100%; slack 1", "10ms") == (1, 20)
 }
 
 test "a slack frame may reach a frame that was drawn shorter or longer, but not pass it" {
-  expect periods("80 100 130 ms", "stretch 50%\nslack 2", "10ms") == (29, 34)
+  expect periods("80 100 130 ms", "stretch 50%; slack 2", "10ms") == (29, 34)
 }
 
 test "the largest numbers don't overflow" {
