@@ -114,20 +114,6 @@ test "however the scene arrives, the sheet isn't saved over any name for it" wit
   })
 }
 
-test "any other file is kept too, whatever its size, unless it's empty" with scenarios {
-  source = each("-", "pair")
-  size = each(0, pair.size - 1, pair.size, pair.size + 1)
-  with_tool(() => {
-    write_file("sheet", "x".repeat(size))
-    ended = run_command("{source} --csv sheet", input: pair)
-    if size == 0 {
-      expect ended == CommandResult { stdout: pair_report } and saved_rows("sheet").size == 7
-    } else {
-      expect ended.exit_code == 2 and read_file("sheet") == "x".repeat(size)
-    }
-  })
-}
-
 test "if I forget the sheet's name, my first scene isn't taken for it" with scenarios {
   with_tool(() => {
     write_file("a.scene", one_fish)
@@ -168,13 +154,17 @@ test "an old sheet is replaced, even if its headings are in quotes" with scenari
 const pieces: List<Text> = ["", "\u{feff}", "\"", "'", " ", "\n", "at tic", "at tick", "At tick"]
 const sheet_openings: List<Text> = ["at tick", "\"at tick", "\u{feff}at tick", "\u{feff}\"at tick"]
 
+// Other files, of about the scene's size.
+const fillers: List<Text> = List.filled_by(3, more => "x".repeat(pair.size - 1 + more))
+
 fn expect_only_a_sheet_is_replaced(contents: [u8]) {
+  source = each("pair", "-")
   target = each("file", "soft", "hard")
   with_tool(() => {
     write_file("file", contents)
     file_details.make_symlink("file", "soft")
     file_details.make_hard_link("file", "hard")
-    ended = run_command("pair --csv {target}")
+    ended = run_command("{source} --csv {target}", input: pair)
     if contents.is_empty() or sheet_openings.any(opening => contents.starts_with(opening)) {
       expect ended == CommandResult { stdout: pair_report }
       expect csv.rows(io.read_text("./{target}"), ',').size == 7
@@ -187,7 +177,8 @@ fn expect_only_a_sheet_is_replaced(contents: [u8]) {
 }
 
 test "however a file begins, it's replaced just if it's empty or a sheet" with scenarios {
-  expect_only_a_sheet_is_replaced(concat([each(pieces), each(pieces), each(pieces)]))
+  openings = pieces.flat_map(a => pieces.flat_map(b => pieces.map(c => a + b + c)))
+  expect_only_a_sheet_is_replaced(each(openings + fillers))
 }
 
 test "whatever bytes a file has, it's replaced just if it's empty or a sheet" (rest: List<u8>)
