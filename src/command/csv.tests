@@ -7,10 +7,12 @@ import server/scenarios { CommandResult, check_all_or_nothing, read_file, run_co
 import ../main { pair, pair_report, with_tool }
 import ./helpers { saved_rows }
 
+with scenarios
+
 const old_sheet = "at tick,at ms,for ticks,for ms,old\n"
 const not_a_sheet = "isn't a sheet, so it won't be replaced\n"
 
-test "--csv saves the sheet in place of printing it" with scenarios {
+test "--csv saves the sheet in place of printing it" {
   with_tool(() => {
     expect run_command("pair --csv sheet") == CommandResult { stdout: pair_report }
     expect saved_rows("sheet") == [
@@ -25,14 +27,14 @@ test "--csv saves the sheet in place of printing it" with scenarios {
   })
 }
 
-test "a layer's name can't split a column or run as a formula" with scenarios {
+test "a layer's name can't split a column or run as a formula" {
   with_tool(() => {
     expect run_command("- --csv sheet", input: pair.replace("mar", "=1,\"2\"")).exit_code == 0
     expect saved_rows("sheet")[0] == "at tick|at ms|for ticks|for ms|'=1,\"2\"|pássaro"
   })
 }
 
-test "numbers are written the English way, even if the scene's aren't" with scenarios {
+test "numbers are written the English way, even if the scene's aren't" {
   input = """
     tick 2,5ms
     limit 20s
@@ -52,7 +54,7 @@ test "numbers are written the English way, even if the scene's aren't" with scen
   })
 }
 
-test "a run that fails leaves the files alone" with scenarios {
+test "a run that fails leaves the files alone" {
   with_tool(() => {
     write_file("sheet", old_sheet)
     expect run_command("- --csv sheet", input: pair.replace("5%", "1%")).exit_code == 1
@@ -62,7 +64,7 @@ test "a run that fails leaves the files alone" with scenarios {
   })
 }
 
-test "a sheet in a folder that I may not enter exits with 3" with scenarios {
+test "a sheet in a folder that I may not enter exits with 3" {
   with_tool(() => {
     write_file("theirs/sheet", old_sheet)
     file_details.chmod("theirs", 0)
@@ -74,7 +76,7 @@ test "a sheet in a folder that I may not enter exits with 3" with scenarios {
 }
 
 // The scene comes from standard input, so every call to the disk is for the sheet.
-test "whichever call to the disk fails, the scene isn't blamed" with scenarios {
+test "whichever call to the disk fails, the scene isn't blamed" {
   failing_call = each(0..30)
   with_tool(() => {
     write_file("sheet", old_sheet)
@@ -92,7 +94,7 @@ test "whichever call to the disk fails, the scene isn't blamed" with scenarios {
   })
 }
 
-test "whatever fails, the saved sheet is the old one or the new one" with scenarios {
+test "whatever fails, the saved sheet is the old one or the new one" {
   with_tool(() => {
     write_file("sheet", old_sheet)
     check_all_or_nothing("pair --csv sheet")
@@ -101,7 +103,7 @@ test "whatever fails, the saved sheet is the old one or the new one" with scenar
 
 const one_fish = "tick 10ms\nlimit 5s\nlayer peixe\n  lengths 4x1 at 12fps\n  stretch 5%\n"
 
-test "however the scene arrives, the sheet isn't saved over any name for it" with scenarios {
+test "however the scene arrives, the sheet isn't saved over any name for it" {
   source = each("-", "pair", "./pair", "soft", "hard")
   target = each("pair", "./pair", "soft", "hard")
   with_tool(() => {
@@ -114,7 +116,7 @@ test "however the scene arrives, the sheet isn't saved over any name for it" wit
   })
 }
 
-test "if I forget the sheet's name, my first scene isn't taken for it" with scenarios {
+test "if I forget the sheet's name, my first scene isn't taken for it" {
   with_tool(() => {
     write_file("a.scene", one_fish)
     write_file("b.scene", "tick 10ms\nlimit 2s\nlayer farol\n  lengths 2x500 ms\n  locked\n")
@@ -124,7 +126,7 @@ test "if I forget the sheet's name, my first scene isn't taken for it" with scen
   })
 }
 
-test "a scene that I change on its way through a pipe isn't replaced" with scenarios {
+test "a scene that I change on its way through a pipe isn't replaced" {
   with_tool(() => {
     expect run_command("- --csv pair", input: pair.replace("1s", "30s"))
       == CommandResult { exit_code: 2, stderr: "loopfit: --csv: pair {not_a_sheet}" }
@@ -132,7 +134,7 @@ test "a scene that I change on its way through a pipe isn't replaced" with scena
   })
 }
 
-test "an old sheet is replaced, even if its headings are in quotes" with scenarios {
+test "an old sheet is replaced, even if its headings are in quotes" {
   stdout = """
     As drawn, the scene repeats every 333.333 ms.
     Fitted, it repeats every 320 ms (32 ticks of 10 ms).
@@ -176,17 +178,16 @@ fn expect_only_a_sheet_is_replaced(contents: [u8]) {
   })
 }
 
-test "however a file begins, it's replaced just if it's empty or a sheet" with scenarios {
+test "however a file begins, it's replaced just if it's empty or a sheet" {
   openings = pieces.flat_map(a => pieces.flat_map(b => pieces.map(c => a + b + c)))
   expect_only_a_sheet_is_replaced(each(openings + fillers))
 }
 
-test "whatever bytes a file has, it's replaced just if it's empty or a sheet" (rest: List<u8>)
-    with scenarios {
+test "whatever bytes a file has, it's replaced just if it's empty or a sheet" (rest: List<u8>) {
   expect_only_a_sheet_is_replaced(concat([each("", "\u{feff}\"", "at tick"), rest]))
 }
 
-test "whichever call to the disk fails, my scene isn't replaced" with scenarios {
+test "whichever call to the disk fails, my scene isn't replaced" {
   failing_call = each(0..30)
   target = each("pair", "soft")
   with_tool(() => {
@@ -197,13 +198,13 @@ test "whichever call to the disk fails, my scene isn't replaced" with scenarios 
   })
 }
 
-test "a file that isn't a sheet is refused before any fit is tried" with scenarios {
+test "a file that isn't a sheet is refused before any fit is tried" {
   with_tool(() => {
     expect run_command("- --limit 1ms --csv pair", input: one_fish).exit_code == 2
   })
 }
 
-test "a file that I may write but not read is left alone" with scenarios {
+test "a file that I may write but not read is left alone" {
   contents = each("", old_sheet, pair)
   with_tool(() => {
     write_file("sheet", contents)
@@ -217,7 +218,7 @@ test "a file that I may write but not read is left alone" with scenarios {
 
 // A run can take minutes, and an editor doesn't wait for it. This layer's name is so long that
 // the sheet takes more than one write.
-test "a scene that I save under the sheet's name during a run isn't replaced" with scenarios {
+test "a scene that I save under the sheet's name during a run isn't replaced" {
   input = pair.replace("mar", "m".repeat(300_000))
   operation = each(1..=50)
   has_old_sheet = each(false, true)
