@@ -1,6 +1,24 @@
 // Helpers for the tests in this folder, which run the real main on a simulated machine.
 import csv
-import server/scenarios { read_file }
+import server/scenarios { CommandResult, read_file, run_command }
+import ../main { with_tool }
+import ../shorthand { scene_text }
+
+fn expect_run(scene: Str, options: Str, expected: CommandResult) {
+  with_tool(() => {
+    expect run_command("- {options}", input: scene_text(scene)) == expected
+  })
+}
+
+// Expects the report, and then the sheet.
+pub fn expect_output(scene: Str, output: Str, options: Str = "") {
+  expect_run(scene, options, CommandResult { stdout: output })
+}
+
+// Saves the sheet, so that only the report is printed.
+pub fn expect_report(scene: Str, report: Str, options: Str = "") {
+  expect_output(scene, report, "{options} --csv sheet.csv")
+}
 
 // Returns the rows of a saved sheet, with bars between their cells.
 pub fn saved_rows(path: Str) -> List<Text> {
