@@ -3,7 +3,6 @@ import random
 import server/scenarios { CommandResult, read_file, run_command, start_command }
 import ./command/helpers { saved_rows }
 import ./model
-import ./shorthand { scene_text }
 
 pub const pair = """
   tick 10ms
@@ -69,18 +68,6 @@ test "options replace the file's tick and limit" with scenarios {
   })
 }
 
-test "a scene that nothing fits exits with 1" with scenarios {
-  with_tool(() => {
-    stderr = """
-      loopfit: no length up to 1 s fits everyone's allowed stretch
-        Each layer fits by itself, but not all together. Try a longer limit, more stretch or a finer tick.
-
-      """
-    expect run_command("-", input: pair.replace("5%", "1%"))
-      == CommandResult { exit_code: 1, stderr }
-  })
-}
-
 test "input that can't be used exits with 2" with scenarios {
   with_tool(() => {
     expect run_command("x")
@@ -115,320 +102,6 @@ test "a reader that goes away ends the tool with 141" with scenarios {
     process = start_command("pair")
     process.close_output()
     expect process.wait_for_exit(1m) == 141
-  })
-}
-
-test "a scene that fits as drawn isn't made longer for a gentler fit" with scenarios {
-  input = """
-    tick 10ms
-    limit 20s
-    layer farol
-      lengths 500 500 ms
-      locked
-    layer gaivota
-      lengths 6x1 at 12fps
-      stretch 5%
-    """
-  stdout = """
-    As drawn, the scene repeats every 1 s.
-    Fitted, it repeats every 1 s (100 ticks of 10 ms).
-
-    farol: 1 loop of 1 s (locked)
-      frame  was ms  now ms  ticks  change
-      1-2       500     500     50
-
-    gaivota: 2 loops of 500 ms (may stretch 5%)
-      frame  was ms  now ms  ticks  change
-      1      83.333      90      9  +8.00%
-      2-3    83.333      80      8  -4.00%
-      4      83.333      90      9  +8.00%
-      5-6    83.333      80      8  -4.00%
-
-    Which frames show when:
-      at tick  at ms  for ticks  for ms  farol  gaivota
-            0      0          9      90      1        1
-            9     90          8      80      1        2
-           17    170          8      80      1        3
-           25    250          9      90      1        4
-           34    340          8      80      1        5
-           42    420          8      80      1        6
-           50    500          9      90      2        1
-           59    590          8      80      2        2
-           67    670          8      80      2        3
-           75    750          9      90      2        4
-           84    840          8      80      2        5
-           92    920          8      80      2        6
-
-    """
-  with_tool(() => {
-    expect run_command("-", input: input) == CommandResult { stdout }
-  })
-}
-
-test "a fit may end exactly on the drawn bound" with scenarios {
-  input = """
-    tick 10ms
-    limit 30s
-    layer vela
-      lengths 2x1 at 12fps
-      stretch 2%
-    layer gaivota
-      lengths 6x1 at 12fps
-      stretch 5%
-    """
-  stdout = """
-    As drawn, the scene repeats every 500 ms.
-    Fitted, it repeats every 510 ms (51 ticks of 10 ms).
-
-    vela: 3 loops of 170 ms, was 166.667 ms (+2.00%, may stretch 2%)
-      frame  was ms  now ms  ticks  change
-      1      83.333      90      9  +8.00%
-      2      83.333      80      8  -4.00%
-
-    gaivota: 1 loop of 510 ms, was 500 ms (+2.00%, may stretch 5%)
-      frame  was ms  now ms  ticks  change
-      1      83.333      90      9  +8.00%
-      2      83.333      80      8  -4.00%
-      3      83.333      90      9  +8.00%
-      4      83.333      80      8  -4.00%
-      5      83.333      90      9  +8.00%
-      6      83.333      80      8  -4.00%
-
-    Which frames show when:
-      at tick  at ms  for ticks  for ms  vela  gaivota
-            0      0          9      90     1        1
-            9     90          8      80     2        2
-           17    170          9      90     1        3
-           26    260          8      80     2        4
-           34    340          9      90     1        5
-           43    430          8      80     2        6
-
-    """
-  with_tool(() => {
-    expect run_command("-", input: input) == CommandResult { stdout }
-  })
-}
-
-test "a fit shorter than the drawn scene beats a gentler one past the bound" with scenarios {
-  input = """
-    tick 10ms
-    limit 30s
-    layer vela
-      lengths 2x1 at 12fps
-      stretch 10%
-    layer ondas
-      lengths 2x250 ms
-      stretch 10%
-    """
-  stdout = """
-    As drawn, the scene repeats every 500 ms.
-    Fitted, it repeats every 480 ms (48 ticks of 10 ms).
-
-    vela: 3 loops of 160 ms, was 166.667 ms (-4.00%, may stretch 10%)
-      frame  was ms  now ms  ticks  change
-      1-2    83.333      80      8  -4.00%
-
-    ondas: 1 loop of 480 ms, was 500 ms (-4.00%, may stretch 10%)
-      frame  was ms  now ms  ticks  change
-      1-2       250     240     24  -4.00%
-
-    Which frames show when:
-      at tick  at ms  for ticks  for ms  vela  ondas
-            0      0          8      80     1      1
-            8     80          8      80     2      1
-           16    160          8      80     1      1
-           24    240          8      80     2      2
-           32    320          8      80     1      2
-           40    400          8      80     2      2
-
-    """
-  with_tool(() => {
-    expect run_command("-", input: input) == CommandResult { stdout }
-  })
-}
-
-test "a locked layer leaves the drawn bound no slack" with scenarios {
-  input = """
-    tick 10ms
-    limit 8s
-    layer luz
-      lengths 2x100 ms
-      locked
-    layer ondas
-      lengths 3x1 at 12fps
-      stretch 20%
-    """
-  stdout = """
-    As drawn, the scene repeats every 1 s.
-    Fitted, it repeats every 1 s (100 ticks of 10 ms).
-
-    luz: 5 loops of 200 ms (locked)
-      frame  was ms  now ms  ticks  change
-      1-2       100     100     10
-
-    ondas: 4 loops of 250 ms (may stretch 20%)
-      frame  was ms  now ms  ticks  change
-      1      83.333      90      9  +8.00%
-      2-3    83.333      80      8  -4.00%
-
-    """
-  with_tool(() => {
-    expect run_command("- --csv sheet.csv", input: input) == CommandResult { stdout }
-  })
-}
-
-test "within the drawn bound, a gentler fit beats a shorter one" with scenarios {
-  input = """
-    tick 60hz
-    limit 10s
-    layer rede
-      lengths 4x110 ms
-      stretch 10%
-    """
-  stdout = """
-    As drawn, the scene repeats every 440 ms.
-    Fitted, it repeats every 466.667 ms (28 ticks of 16.667 ms).
-
-    rede: 1 loop of 466.667 ms, was 440 ms (+6.06%, may stretch 10%)
-      frame  was ms   now ms  ticks  change
-      1-4       110  116.667      7  +6.06%
-
-    Which frames show when:
-      at tick    at ms  for ticks   for ms  rede
-            0    0.000          7  116.667     1
-            7  116.667          7  116.667     2
-           14  233.333          7  116.667     3
-           21  350.000          7  116.667     4
-
-    """
-  with_tool(() => {
-    expect run_command("-", input: input) == CommandResult { stdout }
-  })
-}
-
-test "a fit past the drawn bound says that nothing shorter fits" with scenarios {
-  input = """
-    tick 10ms
-    limit 30s
-    layer folhas
-      lengths 2x1 at 8fps
-      stretch 2%
-    layer peixe
-      lengths 4x1 at 12fps
-      stretch 5%
-    """
-  stdout = """
-    As drawn, the scene repeats every 1 s.
-    Fitted, it repeats every 8 s (800 ticks of 10 ms).
-    Nothing as short as the drawn scene fits in whole ticks.
-
-    folhas: 32 loops of 250 ms (may stretch 2%)
-      frame  was ms  now ms  ticks  change
-      1         125     130     13  +4.00%
-      2         125     120     12  -4.00%
-
-    peixe: 25 loops of 320 ms, was 333.333 ms (-4.00%, may stretch 5%)
-      frame  was ms  now ms  ticks  change
-      1-4    83.333      80      8  -4.00%
-
-    """
-  with_tool(() => {
-    expect run_command("- --csv sheet.csv", input: input) == CommandResult { stdout }
-    expect run_command("-", input: input).stdout.starts_with("{stdout}\nWhich frames show when:\n")
-
-    stderr = """
-      loopfit: no length up to 1.5 s fits everyone's allowed stretch
-        Each layer fits by itself, but not all together. Try a longer limit, more stretch or a finer tick.
-        With --uneven, it would repeat every 1 s.
-
-      """
-    expect run_command("- --limit 1500ms", input: input) == CommandResult { exit_code: 1, stderr }
-  })
-}
-
-test "a scene isn't a tick longer than one that's exactly as gentle" with scenarios {
-  input = """
-    tick 60hz
-    limit 1067ms
-    layer vela
-      lengths 2 2 5 at 12fps
-      stretch 50%
-    layer rede
-      lengths 6 4 3 at 12fps
-      stretch 50%
-    """
-  stdout = """
-    As drawn, the scene repeats every 9.75 s.
-    Fitted, it repeats every 850 ms (51 ticks of 16.667 ms).
-
-    vela: 1 loop of 850 ms, was 750 ms (+13.33%, may stretch 50%)
-      frame   was ms   now ms  ticks   change
-      1-2    166.667  183.333     11  +10.00%
-      3      416.667  483.333     29  +16.00%
-
-    rede: 1 loop of 850 ms, was 1.083 s (-21.54%, may stretch 50%)
-      frame   was ms   now ms  ticks   change
-      1      500.000  383.333     23  -23.33%
-      2      333.333  266.667     16  -20.00%
-      3      250.000  200.000     12  -20.00%
-
-    """
-  with_tool(() => {
-    expect run_command("- --csv sheet.csv", input: input) == CommandResult { stdout }
-  })
-}
-
-test "a scene isn't half as long again as one that's exactly as gentle" with scenarios {
-  input = """
-    tick 20ms
-    limit 8s
-    layer farol
-      lengths 25 25 2x5 at 50hz
-      stretch 25%
-    layer gaivota
-      lengths 1 1 3x2 1 1 1 at 12fps
-      stretch 10%
-    layer raio
-      lengths 200 80 4x3 ms
-      stretch 50%
-    layer ondas
-      lengths 50 50 100 500 50 4x500 ms
-      stretch 5%
-    """
-  stdout = """
-    As drawn, the scene repeats every 1 h 20 min 18 s.
-    Fitted, it repeats every 5.4 s (270 ticks of 20 ms).
-
-    farol: 5 loops of 1.08 s, was 1.2 s (-10.00%, may stretch 25%)
-      frame  was ms  now ms  ticks   change
-      1-2       500     460     23   -8.00%
-      3-4       100      80      4  -20.00%
-
-    gaivota: 6 loops of 900 ms, was 916.667 ms (-1.82%, may stretch 10%)
-      frame   was ms  now ms  ticks  change
-      1-2     83.333      80      4  -4.00%
-      3      166.667     180      9  +8.00%
-      4-5    166.667     160      8  -4.00%
-      6-8     83.333      80      4  -4.00%
-
-    raio: 15 loops of 360 ms, was 292 ms (+23.29%, may stretch 50%)
-      frame  was ms  now ms  ticks    change
-      1         200     200     10
-      2          80      80      4
-      3-6         3      20      1  +566.67%
-
-    ondas: 2 loops of 2.7 s, was 2.75 s (-1.82%, may stretch 5%)
-      frame  was ms  now ms  ticks   change
-      1-2        50      40      2  -20.00%
-      3         100     100      5
-      4         500     500     25
-      5          50      40      2  -20.00%
-      6-8       500     500     25
-      9         500     480     24   -4.00%
-
-    """
-  with_tool(() => {
-    expect run_command("- --csv sheet.csv", input: input) == CommandResult { stdout }
   })
 }
 
@@ -1007,113 +680,5 @@ test "a locked layer can't have a slack frame" with scenarios {
   stderr = "loopfit: line 6: a `locked` layer can't have a `slack` frame\n"
   with_tool(() => {
     expect run_command("-", input: input) == CommandResult { exit_code: 2, stderr }
-  })
-}
-
-// Takes a scene with semicolons between its lines, and expects one reason for its having no fit.
-fn expect_no_fit(lines: Str, limit: Str, reason: Str) {
-  stderr = "loopfit: no length up to {limit} fits everyone's allowed stretch\n  {reason}\n"
-  with_tool(() => {
-    expect run_command("-", input: scene_text(lines)) == CommandResult { exit_code: 1, stderr }
-  })
-}
-
-test "a slack frame that keeps its loop from shrinking to the limit is named" with scenarios {
-  expect_no_fit(
-    "tick 10ms; limit 900ms; layer sapo; lengths 4x100 600 ms; stretch 20%; slack 1",
-    "900 ms",
-    "sapo (may stretch 20%): to fit within the limit, slack frame 1 would get no tick. Try another slack frame, or a longer limit.",
-  )
-  expect_no_fit(
-    "tick 10ms; limit 500ms; layer pulo; lengths 4x110 160 ms; stretch 20%; slack 5",
-    "500 ms",
-    "pulo (may stretch 20%): to fit within the limit, slack frame 5 would be shorter than a frame that was drawn shorter. Try another slack frame, or a longer limit.",
-  )
-}
-
-test "a tick that keeps a loop from shrinking to the limit is named" with scenarios {
-  expect_no_fit(
-    "tick 50ms; limit 550ms; layer roda; lengths 12x50 ms; stretch 20%",
-    "550 ms",
-    "roda (may stretch 20%): the limit has too few ticks of 50 ms to give one to each frame. Try a finer tick, or a longer limit.",
-  )
-}
-
-test "when layers that can't stretch clash, another's slack frame isn't blamed" with scenarios {
-  lines = """
-    tick 10ms; limit 20s
-    layer ondas; lengths 1010 ms; stretch 0%
-    layer farol; lengths 1000 ms; stretch 0%
-    layer sapo; lengths 100 110 ms; stretch 20%; slack 1
-    """
-  expect_no_fit(
-    lines,
-    "20 s",
-    "The layers that can't stretch take 1 min 41 s to repeat. Raise the limit, or let one stretch.",
-  )
-}
-
-// Trying each of these 3.6 billion lengths would take far more steps than a test may.
-test "locked layers that take years to meet are refused at once" with scenarios {
-  lines = """
-    tick 1ms; limit 1000h
-    layer a; lengths 1009 ms; locked
-    layer b; lengths 1013 ms; locked
-    layer c; lengths 1019 ms; locked
-    layer d; lengths 1021 ms; locked
-    """
-  expect_no_fit(
-    lines,
-    "41 days 16 h",
-    "The locked layers alone take 33 years 262 days 23 h 31 min 44.683 s to repeat. Raise the limit, or unlock one.",
-  )
-}
-
-// Two loops of this many ms, and of one more, take longer to meet than the longest limit.
-type LongLoop = Int where 1_000_000 <= it < 1_000_000_000
-
-// The limit has 10¹² ticks, and the last of the other layers has 10¹¹ lengths. So this never ends
-// if anything is done for each of either, even to see whether --uneven would help.
-test "if layers that can't stretch rule out every length, no limit makes me wait" (length: LongLoop)
-    with scenarios {
-  first = each("locked", "stretch 0%", "stretch 0%; uneven", "stretch 0%; slack 1")
-  second = each("locked", "stretch 0%")
-  other = each(
-    "",
-    "layer c; lengths 100 110 ms; stretch 20%; slack 1",
-    "layer c; lengths 100000000 at 1fps; stretch 50%",
-  )
-  blocked = each("", "layer d; lengths 1 at 3fps; locked")
-  lines = """
-    tick 1ms; limit 1000000000s
-    {other}
-    layer a; lengths {length} ms; {first}
-    layer b; lengths {length + 1} ms; {second}
-    {blocked}
-    """
-  reason = if not blocked.is_empty() {
-    "d (locked): frame 1 lasts"
-  } else if first == "locked" and second == "locked" {
-    "The locked layers alone take"
-  } else {
-    "The layers that can't stretch take"
-  }
-
-  with_tool(() => {
-    ended = run_command("-", input: scene_text(lines))
-    expect ended.exit_code == 1 and ended.stderr.lines().size == 2
-    expect ended.stderr.lines()[1].starts_with("  {reason}")
-  })
-}
-
-test "a loop that's just past the limit prints as a limit that would work" with scenarios {
-  lines = "tick 60hz; limit 1.033s; layer farol; lengths 62 at 60hz; locked"
-  expect_no_fit(
-    lines,
-    "1.033 s",
-    "farol (locked): its loop of 1.034 s can't be played once within the limit.",
-  )
-  with_tool(() => {
-    expect run_command("- --limit 1.034s", input: scene_text(lines)).exit_code == 0
   })
 }

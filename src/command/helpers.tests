@@ -20,6 +20,15 @@ pub fn expect_report(scene: Str, report: Str, options: Str = "") {
   expect_output(scene, report, "{options} --csv sheet.csv")
 }
 
+// Expects the message for no fit, with these lines after its first.
+pub fn expect_no_fit(scene: Str, limit: Str, lines: [Str], options: Str = "") {
+  var stderr = "loopfit: no length up to {limit} fits everyone's allowed stretch\n"
+  for line in lines { stderr.add("  {line}\n") }
+  expect_run(scene, options, CommandResult { exit_code: 1, stderr })
+}
+
+pub const not_together = "Each layer fits by itself, but not all together. Try a longer limit, more stretch or a finer tick."
+
 // Returns the rows of a saved sheet, with bars between their cells.
 pub fn saved_rows(path: Str) -> List<Text> {
   text = read_file(path) else panic("the sheet wasn't saved")
