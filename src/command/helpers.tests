@@ -1,12 +1,16 @@
 // Helpers for the tests in this folder, which run the real main on a simulated machine.
 import csv
+import io
 import server/scenarios { CommandResult, read_file, run_command }
 import ../main { with_tool }
 import ../shorthand { scene_text }
 
+// A run that fails has to save nothing.
 fn expect_run(scene: Str, options: Str, expected: CommandResult) {
   with_tool(() => {
+    names = io.list_names(".")
     expect run_command("- {options}", input: scene_text(scene)) == expected
+    if expected.exit_code != 0 { expect io.list_names(".") == names }
   })
 }
 
@@ -18,6 +22,10 @@ pub fn expect_output(scene: Str, output: Str, options: Str = "") {
 // Saves the sheet, so that only the report is printed.
 pub fn expect_report(scene: Str, report: Str, options: Str = "") {
   expect_output(scene, report, "{options} --csv sheet.csv")
+}
+
+pub fn expect_mistake(scene: Str, message: Str) {
+  expect_run(scene, "", CommandResult { exit_code: 2, stderr: "loopfit: {message}\n" })
 }
 
 // Expects the message for no fit, with these lines after its first.
