@@ -202,6 +202,17 @@ test "matches the model on larger scenes" (seed: u64) {
   expect_as_model(model.random_slack_sketch(edit rng))
 }
 
+// Agreeing with the model says nothing of a rule that no scene reaches. So each situation also has
+// to come up 20 times among those that `situations_in` finds.
+fn expect_as_model_in_each<S: Equal + Copy + Owned>(
+  situations: [S],
+  sketches: [Sketch],
+  situations_in: fn(Sketch, [Candidate]) -> List<S>,
+) {
+  seen = sketches.flat_map(sketch => situations_in(sketch, expect_as_model(sketch)))
+  expect situations.filter(situation => seen.count(other => other == situation) < 20) == []
+}
+
 // What a scene has to be like, for a mistake in one of the rules to show.
 type Situation =
   | a_layer_fits_nothing
@@ -253,25 +264,19 @@ fn Situation.is_in(self, sketch: Sketch, candidates: [Candidate]) -> Bool {
   }
 }
 
-// Agreeing with the model says nothing of a rule that no scene reaches, so this counts them.
 test "the model is matched on many scenes in which each rule decides" {
   set_time_limit(120s)
   is_uneven = each(false, true)
-  var rng = random.new(1), counts = Map<Situation, Int>()
-  for _ in 0..4000 {
-    sketch = if is_uneven {
-      model.random_uneven_sketch(edit rng)
-    } else {
-      model.random_sketch(edit rng)
-    }
+  var rng = random.new(1)
+  sketches = List.filled_by(4000, _ => if is_uneven {
+    model.random_uneven_sketch(edit rng)
+  } else {
+    model.random_sketch(edit rng)
+  })
 
-    candidates = expect_as_model(sketch)
-    for situation in Situation.all {
-      if situation.is_in(sketch, candidates) { counts.increment(situation) }
-    }
-  }
-
-  expect Situation.all.filter(situation => (counts.get(situation) else 0) < 20) == []
+  expect_as_model_in_each(Situation.all, sketches, (sketch, candidates) => {
+    Situation.all.filter(situation => situation.is_in(sketch, candidates))
+  })
 }
 
 // What a fit has to be like, for a mistake in one of a slack frame's rules to show.
@@ -302,21 +307,22 @@ fn SlackSituation.is_in(self, layer: LayerSketch, play: Play, tick: Int) -> Bool
   }
 }
 
-test "the model is matched on many scenes in which each rule of a slack frame decides" {
-  set_time_limit(120s)
-  var rng = random.new(1), counts = Map<SlackSituation, Int>()
-  for _ in 0..4000 {
-    sketch = model.random_slack_sketch(edit rng)
-    candidates = expect_as_model(sketch)
-    best = candidates.first() else continue
-    for at, layer in sketch.layers {
-      for situation in SlackSituation.all {
-        if situation.is_in(layer, best.loops[at][0], sketch.tick()) { counts.increment(situation) }
-      }
-    }
+fn slack_situations(sketch: Sketch, candidates: [Candidate]) -> List<SlackSituation> {
+  best = candidates.first() else return []
+  var found = List<SlackSituation>()
+  for at, layer in sketch.layers {
+    play = best.loops[at][0]
+    found += SlackSituation.all.filter(situation => situation.is_in(layer, play, sketch.tick()))
   }
 
-  expect SlackSituation.all.filter(situation => (counts.get(situation) else 0) < 20) == []
+  found
+}
+
+test "the model is matched on many scenes in which each rule of a slack frame decides" {
+  set_time_limit(120s)
+  var rng = random.new(1)
+  sketches = List.filled_by(4000, _ => model.random_slack_sketch(edit rng))
+  expect_as_model_in_each(SlackSituation.all, sketches, slack_situations)
 }
 
 // What decides how many passes an uneven layer plays.
@@ -334,20 +340,20 @@ fn decider(layer: LayerSketch, tied: [Play], scene_steps: Int) -> Decider? {
 // The last frame moves the drawn loop by twelfths of a tick, and a locked layer sets the length.
 test "the model is matched on many scenes in which each rule picks the number of passes" {
   set_time_limit(120s)
-  var counts = Map<Decider, Int>()
+  var sketches = List<Sketch>()
   for last in 12..30 {
     for frames in 1..=12 {
       lengths = List.filled(frames, 18) + [last]
       layer = LayerSketch { lengths, rate: 3000, percent: 40, is_uneven: true }
       for ticks in 1..=100 {
         beat = LayerSketch { lengths: [ticks], rate: 250, percent: none }
-        sketch = Sketch { layers: [layer, beat], tick_rate: 250, limit_ms: ticks * 4 }
-        candidates = expect_as_model(sketch)
-        best = candidates.first() else continue
-        counts.increment(decider(layer, best.loops[0], ticks * sketch.tick()) else continue)
+        sketches.push(Sketch { layers: [layer, beat], tick_rate: 250, limit_ms: ticks * 4 })
       }
     }
   }
 
-  expect Decider.all.filter(rule => (counts.get(rule) else 0) < 20) == []
+  expect_as_model_in_each(Decider.all, sketches, (sketch, candidates) => {
+    best = candidates.first() else return []
+    [decider(sketch.layers[0], best.loops[0], best.length * sketch.tick()) else return []]
+  })
 }
