@@ -1,7 +1,8 @@
 // The command's input, options and exit codes. These tests run the real main on a simulated
 // machine, and so do those in command/, which has a file for each group of rules.
 import random
-import server/scenarios { CommandResult, run_command, start_command }
+import server/scenarios { CommandResult, run_command, start_command, write_file }
+import ./command/helpers { expect_mistake }
 import ./model
 
 pub const pair = """
@@ -55,6 +56,48 @@ test "a scene comes from a file or from standard input" with scenarios {
   })
 }
 
+test "a scene from a Brazilian editor on Windows is read as it was meant" with scenarios {
+  lines = """
+    # Fim de tarde
+    tick 29,97fps
+    limit 1s
+
+    layer pássaro azul  # da praia
+      stretch 2,5%
+      lengths 2x100 200 ms
+    layer sol
+      locked
+      lengths 9 3 at 29.97 fps
+
+    """
+  stdout = """
+    As drawn, the scene repeats every 6 min 40 s.
+    Fitted, it repeats every 400.4 ms (12 ticks of 33.367 ms).
+
+    pássaro azul: 1 loop of 400.4 ms, was 400 ms (+0.10%, may stretch 2.5%)
+      frame  was ms   now ms  ticks  change
+      1-2       100  100.100      3  +0.10%
+      3         200  200.200      6  +0.10%
+
+    sol: 1 loop of 400.4 ms (locked)
+      frame   was ms   now ms  ticks  change
+      1      300.300  300.300      9
+      2      100.100  100.100      3
+
+    Which frames show when:
+      at tick    at ms  for ticks   for ms  pássaro azul  sol
+            0    0.000          3  100.100             1    1
+            3  100.100          3  100.100             2    1
+            6  200.200          3  100.100             3    1
+            9  300.300          3  100.100             3    2
+
+    """
+  with_tool(() => {
+    write_file("a.scene", "\u{feff}" + lines.replace("\n", "\r\n"))
+    expect run_command("a.scene") == CommandResult { stdout }
+  })
+}
+
 test "options replace the file's tick and limit" with scenarios {
   with_tool(() => {
     expect run_command("pair --limit 1min").stdout.contains("every 6.2 s (620 ticks of 10 ms)")
@@ -77,6 +120,15 @@ test "input that can't be used exits with 2" with scenarios {
     expect run_command("-", input: "tick 1ms\nlimit 1s")
       == CommandResult { exit_code: 2, stderr: "loopfit: the scene needs at least one layer\n" }
   })
+}
+
+test "a comment begins even in a layer's name" with scenarios {
+  scene = """
+    tick 10ms; limit 1s
+    layer peixe #1; lengths 2x100 ms; locked
+    layer peixe #2; lengths 2x200 ms; locked
+    """
+  expect_mistake(scene, `line 6: there's already a layer named "peixe"`)
 }
 
 test "a bad length can't turn my terminal's text invisible" with scenarios {

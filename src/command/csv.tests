@@ -5,6 +5,7 @@ import io
 import sim
 import server/scenarios { CommandResult, check_all_or_nothing, read_file, run_command, write_file }
 import ../main { pair, pair_report, with_tool }
+import ../shorthand { scene_text }
 import ./helpers { saved_rows }
 
 with scenarios
@@ -54,6 +55,33 @@ test "numbers are written the English way, even if the scene's aren't" {
   })
 }
 
+test "only the report's sentences separate thousands" {
+  scene = """
+    tick 10ms; limit 2min
+    layer faísca; lengths 2x30 ms; stretch 0%
+    layer lua; lengths 60000 15000 ms; locked
+    """
+  stdout = """
+    As drawn, the scene repeats every 1 min 15 s.
+    Fitted, it repeats every 1 min 15 s (7,500 ticks of 10 ms).
+
+    faísca: 1,250 loops of 60 ms (may stretch 0%)
+      frame  was ms  now ms  ticks  change
+      1-2        30      30      3
+
+    lua: 1 loop of 1 min 15 s (locked)
+      frame  was ms  now ms  ticks  change
+      1       60000   60000   6000
+      2       15000   15000   1500
+
+    """
+  with_tool(() => {
+    write_file("a.scene", scene_text(scene))
+    expect run_command("a.scene --csv sheet.csv") == CommandResult { stdout }
+    expect saved_rows("sheet.csv").last() == "7497|74970|3|30|2|2"
+  })
+}
+
 test "a run that fails leaves the files alone" {
   with_tool(() => {
     write_file("sheet", old_sheet)
@@ -61,6 +89,15 @@ test "a run that fails leaves the files alone" {
     expect run_command("pair --csv ./pair").exit_code == 2
     expect run_command("pair --csv nowhere/sheet").exit_code == 3
     expect read_file("sheet") == old_sheet and read_file("pair") == pair
+  })
+}
+
+test "a sheet in a folder that isn't there exits with 3, and nothing is printed or saved" {
+  scene = "tick 10ms; limit 1s; layer luz; lengths 2x100 ms; locked"
+  with_tool(() => {
+    ended = run_command("- --csv nowhere/sheet.csv", input: scene_text(scene))
+    expect ended.exit_code == 3 and ended.stderr.starts_with("loopfit: can't write: ")
+    expect ended.stdout == "" and not io.exists("nowhere")
   })
 }
 

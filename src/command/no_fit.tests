@@ -10,6 +10,39 @@ test "a scene that nothing fits exits with 1" {
   expect_no_fit(pair.replace("5%", "1%"), "1 s", [not_together])
 }
 
+test "every layer that can't fit by itself is named, in the scene's order" {
+  scene = """
+    tick 10ms; limit 1s
+    layer farol; lengths 3 1 at 12fps; locked
+    layer luz; lengths 100 ms; locked
+    layer vela; lengths 105 ms; stretch 1%
+    layer raio; lengths 10x5 ms; stretch 20%
+    layer sapo; lengths 4x25 20 ms; stretch 5%; slack 5
+    layer lua; lengths 2000 ms; stretch 5%
+    """
+  expect_no_fit(scene, "1 s", [
+    "farol (locked): frame 2 lasts 83.333 ms, which can't be made of whole ticks of 10 ms. Try another tick.",
+    "vela (may stretch 1%): its loop of 105 ms can't be made of whole ticks of 10 ms. Try a finer tick, or more stretch.",
+    "raio (may stretch 20%): its loop of 50 ms has too few ticks of 10 ms to give one to each frame. Try a finer tick.",
+    "sapo (may stretch 5%): once its other frames are made of whole ticks of 10 ms, slack frame 5 would get no tick. Try another slack frame, more stretch or a finer tick.",
+    "lua (may stretch 5%): its loop of 2 s can't be played once within the limit.",
+  ])
+}
+
+test "if the layers only fail together, the slack frames that hold theirs back are named" {
+  scene = """
+    tick 10ms; limit 1s
+    layer farol; lengths 1000 ms; locked
+    layer gato; lengths 450 460 ms; stretch 20%; slack 1
+    layer rede; lengths 290 300 310 ms; stretch 20%; slack 2
+    """
+  expect_no_fit(scene, "1 s", [
+    not_together,
+    "gato (may stretch 20%): it can't use all of that stretch, since slack frame 1 would be longer than a frame that was drawn longer.",
+    "rede (may stretch 20%): it can't use all of that stretch, since slack frame 2 would be shorter than a frame that was drawn shorter, or be longer than a frame that was drawn longer.",
+  ])
+}
+
 test "a slack frame that keeps its loop from shrinking to the limit is named" {
   frog = "tick 10ms; limit 900ms; layer sapo; lengths 4x100 600 ms; stretch 20%; slack 1"
   expect_no_fit(frog, "900 ms", [

@@ -117,6 +117,34 @@ test "a slack frame may end up several ticks from its equals" {
   })
 }
 
+// The comma is a decimal mark, so the limit is 1 s.
+test "a slack frame may fall to one tick" {
+  scene = """
+    tick 10ms; limit 20s
+    layer sapo; lengths 4x100 690 ms; stretch 20%; slack 1
+    """
+  output = """
+    As drawn, the scene repeats every 1.09 s.
+    Fitted, it repeats every 1 s (100 ticks of 10 ms).
+
+    sapo: 1 loop of 1 s, was 1.09 s (-8.26%, may stretch 20%)
+      frame  was ms  now ms  ticks   change
+      1         100      10      1  -90.00%
+      2-4       100     100     10
+      5         690     690     69
+
+    Which frames show when:
+      at tick  at ms  for ticks  for ms  sapo
+            0      0          1      10     1
+            1     10         10     100     2
+           11    110         10     100     3
+           21    210         10     100     4
+           31    310         69     690     5
+
+    """
+  expect_output(scene, output, options: "--limit 1,000s")
+}
+
 test "the scene's length is chosen by the disruption that a slack frame gives" {
   scene = """
     tick 10ms; limit 1500ms

@@ -218,6 +218,51 @@ test "--uneven is for every layer that isn't locked" {
   expect_report(beach, report, options: "--uneven --limit 12s")
 }
 
+test "a tick of 20 ms with --uneven leaves a GIF no row of 10 ms" {
+  scene = """
+    tick 10ms; limit 5s
+    layer peixe; lengths 4x1 at 12fps; stretch 5%
+    layer farol; lengths 2x500 ms; locked
+    """
+  output = """
+    As drawn, the scene repeats every 1 s.
+    Fitted, it repeats every 1 s (50 ticks of 20 ms).
+
+    peixe: 2 loops of 340 ms, was 333.333 ms (+2.00%, may stretch 5%)
+      passes 1-2
+      frame  was ms  now ms  ticks   change
+      1      83.333     100      5  +20.00%
+      2-4    83.333      80      4   -4.00%
+
+    peixe: 1 loop of 320 ms, was 333.333 ms (-4.00%, may stretch 5%)
+      passes 3
+      frame  was ms  now ms  ticks  change
+      1-4    83.333      80      4  -4.00%
+
+    farol: 1 loop of 1 s (locked)
+      frame  was ms  now ms  ticks  change
+      1-2       500     500     25
+
+    Which frames show when:
+      at tick  at ms  for ticks  for ms  peixe  farol
+            0      0          5     100      1      1
+            5    100          4      80      2      1
+            9    180          4      80      3      1
+           13    260          4      80      4      1
+           17    340          5     100      1      1
+           22    440          3      60      2      1
+           25    500          1      20      2      2
+           26    520          4      80      3      2
+           30    600          4      80      4      2
+           34    680          4      80      1      2
+           38    760          4      80      2      2
+           42    840          4      80      3      2
+           46    920          4      80      4      2
+
+    """
+  expect_output(scene, output, options: "--tick 20ms --uneven")
+}
+
 test "if only uneven passes fit, I'm told their length, and nothing is saved" {
   scene = each(beach, beach.replace("5%", "5%; uneven"))
   options = each("--limit 12s", "--limit 12s --csv sheet")
