@@ -13,13 +13,15 @@ import ./search { Menu }
 import ./span { Span, repeat_time }
 import ./timing {
   Obstacle, Periods, allows_period, are_allowed, are_scores, frame_precision, is_best_count,
-  is_score, loops_tie, tie_margin, total_tie_margin,
+  is_score, count_ties, tie_margin, total_tie_margin,
 }
 import ./units { Seconds }
 
 // `length` is in ticks, and `layers` is in the scene's order.
 pub data Fit { length: Int, layers: List<FittedLayer> }
-  where every layer in layers { layer.loops * layer.ticks.sum() + layer.long_loops == length }
+  where every layer in layers {
+    layer.passes * layer.ticks.sum() + layer.long_passes == length
+  }
 
 pub type NoFit = layers_blocked(List<Blocked>) | no_shared_length
 
@@ -42,7 +44,7 @@ spec fn shares_every_pass_well(layer: Layer, tick: Seconds, fitted: FittedLayer)
   opaque
 
   is_well_shared(layer, tick, fitted.ticks)
-    and (fitted.long_loops == 0 or is_well_shared(layer, tick, fitted.long_ticks))
+    and (fitted.long_passes == 0 or is_well_shared(layer, tick, fitted.long_ticks))
 }
 
 // A length past the drawn bound competes only with a `chosen` one that's past it too.
@@ -86,7 +88,7 @@ pub fn fit(scene: Scene) -> Fit {
   // frame disappears, or ends up shorter than one that was drawn shorter.
   claim if succeeds {
     every at, layer in scene.layers {
-      every pass in 0..result.layers[at].loops {
+      every pass in 0..result.layers[at].passes {
         ticks = pass_timing(result.layers[at], pass)
         rounds_all_but_slack(layer, scene.tick, ticks)
           and keeps_rank(layer, ticks)
@@ -100,7 +102,7 @@ pub fn fit(scene: Scene) -> Fit {
     every layer in result.layers { spaces_long_passes(layer, result.length) }
   }
 
-  // It passes the drawn bound only if nothing within that fits.
+  // It exceeds the drawn bound only if nothing within that fits.
   claim if succeeds {
     every length: Int, timings: List<FittedLayer> {
       if is_seamless(scene, length, timings)
@@ -135,7 +137,7 @@ pub fn fit(scene: Scene) -> Fit {
     every at, layer in scene.layers {
       every rival: FittedLayer {
         if fills_best(rival, layer, scene.tick, result.length) {
-          wins_tie(result.length, layer, scene.tick, result.layers[at].loops, rival.loops)
+          wins_tie(result.length, layer, scene.tick, result.layers[at].passes, rival.passes)
         }
       }
     }
@@ -153,7 +155,7 @@ pub fn fit(scene: Scene) -> Fit {
           scene.tick,
           menus[at],
           result.length,
-          result.layers[at].loops,
+          result.layers[at].passes,
         )
       }
   }
@@ -179,9 +181,9 @@ pub fn fit(scene: Scene) -> Fit {
   for at, layer in scene.layers {
     invariant layers.size == at
 
-    loops = timing.best_loops(layer, scene.tick, menus[at], length)
+    passes = timing.best_pass_count(layer, scene.tick, menus[at], length)
       else panic("every layer can fill the chosen length")
-    layers.push(fit_layer(layer, scene.tick, length, loops))
+    layers.push(fit_layer(layer, scene.tick, length, passes))
   }
 
   fitted = Fit { length, layers }
@@ -200,11 +202,11 @@ pub fn fit(scene: Scene) -> Fit {
   prove every at, layer in scene.layers {
     every rival: FittedLayer {
       if fills_best(rival, layer, scene.tick, length) {
-        wins_tie(length, layer, scene.tick, fitted.layers[at].loops, rival.loops)
+        wins_tie(length, layer, scene.tick, fitted.layers[at].passes, rival.passes)
       }
     }
   } by {
-    best_loop_ties(layer, scene.tick, limit, menus[at], length)
+    best_count_ties(layer, scene.tick, limit, menus[at], length)
   }
 
   prove every layer in fitted.layers { spaces_long_passes(layer, length) } by {
@@ -214,26 +216,26 @@ pub fn fit(scene: Scene) -> Fit {
   fitted
 }
 
-spec fn allows_passes(layer: Layer, tick: Seconds, length: Int, loops: Int) -> Bool {
-  1 <= loops <= length
-    and allows_period(layer, tick, length / loops)
-    and (length % loops == 0
-      or (layer.is_uneven and allows_period(layer, tick, length / loops + 1)))
+spec fn allows_passes(layer: Layer, tick: Seconds, length: Int, passes: Int) -> Bool {
+  1 <= passes <= length
+    and allows_period(layer, tick, length / passes)
+    and (length % passes == 0
+      or (layer.is_uneven and allows_period(layer, tick, length / passes + 1)))
 }
 
-fn fit_layer(layer: Layer, tick: Seconds, length: Int, loops: Int) -> FittedLayer {
-  proved require allows_passes(layer, tick, length, loops)
-  claim result.loops == loops and fills(result, layer, tick, length)
+fn fit_layer(layer: Layer, tick: Seconds, length: Int, passes: Int) -> FittedLayer {
+  proved require allows_passes(layer, tick, length, passes)
+  claim result.passes == passes and fills(result, layer, tick, length)
   claim shares_every_pass_well(layer, tick, result)
 
-  ticks = timing.frame_ticks(layer, tick, length / loops)
-  long_loops = length % loops
-  if long_loops == 0 { return FittedLayer { ticks, loops } }
-  long_ticks = timing.frame_ticks(layer, tick, length / loops + 1)
-  FittedLayer { ticks, loops, long_ticks, long_loops }
+  ticks = timing.frame_ticks(layer, tick, length / passes)
+  long_passes = length % passes
+  if long_passes == 0 { return FittedLayer { ticks, passes } }
+  long_ticks = timing.frame_ticks(layer, tick, length / passes + 1)
+  FittedLayer { ticks, passes, long_ticks, long_passes }
 }
 
-// A gentler fit is never a reason to pass the drawn bound.
+// A gentler fit is never a reason to exceed the drawn bound.
 fn choose_length(scene: Scene, menus: [Menu], limit: Int) -> Int? {
   require limit >= 0, not scene.layers.is_empty()
   claim if result is some(length) {
@@ -264,11 +266,11 @@ fn menus_for(scene: Scene, limit: Int) -> List<Menu> {
   }
 
   allowed = periods_for(scene, limit)
-  if only_periods_clash(allowed, limit) {
+  if single_periods_clash(allowed, limit) {
     prove every length: Int, timings: List<FittedLayer> {
       not is_seamless(scene, length, timings)
     } by {
-      only_periods_divide_a_fit(scene, limit, allowed, length, timings)
+      single_periods_divide_a_fit(scene, limit, allowed, length, timings)
     }
 
     fail NoFit.no_shared_length
@@ -307,21 +309,21 @@ fn periods_for(scene: Scene, limit: Int) -> List<Periods> {
 
 // A layer that's locked or at 0% has only one period, and a few others do too. Returns whether the
 // least common multiple of those periods is past the limit.
-fn only_periods_clash(allowed: [Periods], limit: Int) -> Bool {
+fn single_periods_clash(allowed: [Periods], limit: Int) -> Bool {
   claim if result {
-    every length in 1..=limit { not only_periods_divide(allowed, length) }
+    every length in 1..=limit { not single_periods_divide(allowed, length) }
   }
 
   var common = 1
   for periods in allowed {
     invariant common >= 1 and every length in 1..=limit {
-      if only_periods_divide(allowed, length) { length % common == 0 }
+      if single_periods_divide(allowed, length) { length % common == 0 }
     }
 
     if periods.shortest != periods.longest { continue }
     times = periods.shortest / common.gcd(periods.shortest)
     prove every length in 1..=limit {
-      if only_periods_divide(allowed, length) { length % (common * times) == 0 }
+      if single_periods_divide(allowed, length) { length % (common * times) == 0 }
     } by {
       span.multiple_of_both(length, common, periods.shortest)
     }
@@ -333,7 +335,7 @@ fn only_periods_clash(allowed: [Periods], limit: Int) -> Bool {
   false
 }
 
-spec fn only_periods_divide(allowed: [Periods], length: Int) -> Bool {
+spec fn single_periods_divide(allowed: [Periods], length: Int) -> Bool {
   every periods in allowed {
     if periods.shortest == periods.longest { length % periods.shortest == 0 }
   }
@@ -375,7 +377,7 @@ spec fn are_periods(scene: Scene, limit: Int, allowed: [Periods]) -> Bool {
 spec fn is_menu(layer: Layer, tick: Seconds, limit: Int, menu: Menu) -> Bool {
   are_scores(menu.scores, layer, tick, menu.shortest)
     and menu.has_valley()
-    and (menu.passes is :uneven(_)) == layer.is_uneven
+    and (menu.evenness is :uneven(_)) == layer.is_uneven
     and every period: Int {
       menu.offers(period) == (period <= limit and allows_period(layer, tick, period))
     }

@@ -11,7 +11,10 @@ const pair = "layer a; lengths 100 210 ms; stretch 5%; layer b; lengths 2x2 at 2
 test "a flexible layer gives way to a locked one" {
   expect fit_of("tick 10ms; limit 1s; {pair}") == Fit {
     length: 60,
-    layers: [FittedLayer { ticks: [10, 20], loops: 2 }, FittedLayer { ticks: [10, 10], loops: 3 }],
+    layers: [
+      FittedLayer { ticks: [10, 20], passes: 2 },
+      FittedLayer { ticks: [10, 10], passes: 3 },
+    ],
   }
 }
 
@@ -19,8 +22,8 @@ test "a scene that already repeats within the limit is left alone" {
   expect fit_of("tick 10ms; limit {each("6.2s", "1000h")}; {pair}") == Fit {
     length: 620,
     layers: [
-      FittedLayer { ticks: [10, 21], loops: 20 },
-      FittedLayer { ticks: [10, 10], loops: 31 },
+      FittedLayer { ticks: [10, 21], passes: 20 },
+      FittedLayer { ticks: [10, 10], passes: 31 },
     ],
   }
 }
@@ -78,9 +81,9 @@ fn expect_as_model(sketch: Sketch) -> ignorable List<Candidate> {
   found = fit(drawn)
   expect found.length == best.length and found.layers.size == sketch.layers.size
   for at, layer in found.layers {
-    play = best.loops[at][0]
-    expect layer.ticks.sum() * layer.loops + layer.long_loops == best.length
-    expect layer.loops == play.count and layer.long_loops == play.long_count
+    play = best.plays[at][0]
+    expect layer.ticks.sum() * layer.passes + layer.long_passes == best.length
+    expect layer.passes == play.count and layer.long_passes == play.long_count
     expect sketch.layers[at].is_timed_right(layer.ticks, play.short, sketch.tick())
     if play.long_count > 0 {
       expect sketch.layers[at].is_timed_right(layer.long_ticks, play.long, sketch.tick())
@@ -187,7 +190,7 @@ fn lengths_that_tie_by_trading(sketch: Sketch) -> List<Int> {
   for at, next in candidates {
     best = candidates[leader]
     if next.score.compare(best.score) < 0 { leader = at }
-    if next.score.compare(best.score) == 0 and next.loops[0][0].compare(best.loops[0][0]) != 0 {
+    if next.score.compare(best.score) == 0 and next.plays[0][0].compare(best.plays[0][0]) != 0 {
       lengths.push(next.length)
     }
   }
@@ -223,7 +226,7 @@ type Situation =
   | gentler_fit_is_past_bound
   | shorter_fit_is_rougher
   | lengths_tie
-  | loops_tie
+  | pass_counts_tie
   | loop_is_at_its_full_stretch
   | layer_is_locked
   | frame_is_under_half_a_tick
@@ -249,12 +252,12 @@ fn Situation.is_in(self, sketch: Sketch, candidates: [Candidate]) -> Bool {
     :lengths_tie => candidates.get(1) is some(next)
       and next.score.compare(best.score) == 0
       and sketch.is_past_drawn_bound(next.length) == is_past_bound
-    :loops_tie => best.loops.any(choices => choices.size > 1)
+    :pass_counts_tie => best.plays.any(choices => choices.size > 1)
     :loop_is_at_its_full_stretch => any at, layer in sketch.layers {
       drawn = layer.drawn().sum()
       layer.percent is some(percent)
         and percent > 0
-        and (best.loops[at][0].long.ticks * tick - drawn).abs() * 100 == drawn * percent
+        and (best.plays[at][0].long.ticks * tick - drawn).abs() * 100 == drawn * percent
     }
     :layer_is_locked => sketch.layers.any(layer => layer.percent is none)
     :frame_is_under_half_a_tick =>
@@ -311,7 +314,7 @@ fn slack_situations(sketch: Sketch, candidates: [Candidate]) -> List<SlackSituat
   best = candidates.first() else return []
   var found = List<SlackSituation>()
   for at, layer in sketch.layers {
-    play = best.loops[at][0]
+    play = best.plays[at][0]
     found += SlackSituation.all.filter(situation => situation.is_in(layer, play, sketch.tick()))
   }
 
@@ -354,6 +357,6 @@ test "the model is matched on many scenes in which each rule picks the number of
 
   expect_as_model_in_each(Decider.all, sketches, (sketch, candidates) => {
     best = candidates.first() else return []
-    [decider(sketch.layers[0], best.loops[0], best.length * sketch.tick()) else return []]
+    [decider(sketch.layers[0], best.plays[0], best.length * sketch.tick()) else return []]
   })
 }

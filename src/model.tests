@@ -1,5 +1,5 @@
 // A slow model of the spec, which shares nothing with the program. It counts in steps of 1/3000 s,
-// and tries every length, every number of loops and every way to share the ticks. It never rounds
+// and tries every length, every number of passes and every way to share the ticks. It never rounds
 // a disruption, so that it sees every tie.
 import big { Integer }
 import random
@@ -24,9 +24,9 @@ pub data Choice { ticks: Int, score: Int }
 // One way for a layer to fill a scene, with `count` passes in all.
 pub data Play { count: Int, short: Choice, long: Choice, long_count: Int }
 
-// `loops` has each layer's gentlest plays for a scene of this length. Any but the first is a tie.
+// `plays` has each layer's gentlest plays for a scene of this length. Any but the first is a tie.
 // `score` is the scene's disruption.
-pub data Candidate { length: Int, score: Fraction, loops: List<List<Play>> }
+pub data Candidate { length: Int, score: Fraction, plays: List<List<Play>> }
 
 pub type Fraction { numerator: Integer, denominator: Integer }
 
@@ -211,14 +211,14 @@ pub fn Sketch.candidates(self) -> List<Candidate> {
   denominators = @layers.map(layer => layer.denominator())
   var found = List<Candidate>()
   for length in 1..=@limit() {
-    loops = List.filled_by(menus.size, at => @layers[at].best_plays(menus[at], length, @tick()))
-    if loops.any(best => best.is_empty()) { continue }
+    plays = List.filled_by(menus.size, at => @layers[at].best_plays(menus[at], length, @tick()))
+    if plays.any(best => best.is_empty()) { continue }
     var score = Fraction(0, 1)
-    for at, best in loops {
+    for at, best in plays {
       score = score.add(Fraction(best[0].total_score(), best[0].count * denominators[at]))
     }
 
-    found.push(Candidate { length, score, loops })
+    found.push(Candidate { length, score, plays })
   }
 
   // Both sorts are stable, so the shortest of any that tie stays first.

@@ -45,23 +45,23 @@ fn describe_layers(scene: Scene, fitted: Fit) -> Text {
 
 // A layer whose passes differ gets a block for the long ones, and then one for the others.
 fn describe_layer(layer: Layer, fitted: FittedLayer, tick: Seconds) -> Text {
-  if fitted.long_loops == 0 { return block(layer, fitted.ticks, fitted.loops, tick, "") }
-  short_loops = fitted.loops - fitted.long_loops
-  block(layer, fitted.long_ticks, fitted.long_loops, tick, list_passes(fitted, are_long: true))
-    + block(layer, fitted.ticks, short_loops, tick, list_passes(fitted, are_long: false))
+  if fitted.long_passes == 0 { return block(layer, fitted.ticks, fitted.passes, tick, "") }
+  short_passes = fitted.passes - fitted.long_passes
+  block(layer, fitted.long_ticks, fitted.long_passes, tick, list_passes(fitted, are_long: true))
+    + block(layer, fitted.ticks, short_passes, tick, list_passes(fitted, are_long: false))
 }
 
-fn block(layer: Layer, ticks: [Int], loops: Int, tick: Seconds, passes: Str) -> Text {
-  "\n{layer_heading(layer, ticks.sum(), loops, tick)}\n{passes}{frame_table(layer, ticks, tick)}"
+fn block(layer: Layer, ticks: [Int], passes: Int, tick: Seconds, pass_list: Str) -> Text {
+  "\n{layer_heading(layer, ticks.sum(), passes, tick)}\n{pass_list}{frame_table(layer, ticks, tick)}"
 }
 
 // Neighboring passes are joined as a range.
 fn list_passes(fitted: FittedLayer, are_long: Bool) -> Text {
   var line = "  passes", first = 0
-  for pass in 0..fitted.loops {
+  for pass in 0..fitted.passes {
     if fitted.is_long(pass) != are_long {
       first = pass + 1
-    } else if pass + 1 == fitted.loops or fitted.is_long(pass + 1) != are_long {
+    } else if pass + 1 == fitted.passes or fitted.is_long(pass + 1) != are_long {
       line.add(" {numbered_range(first, pass)}")
     }
   }
@@ -74,12 +74,12 @@ fn numbered_range(first: Int, last: Int) -> Text {
   if first == last { "{last + 1}" } else { "{first + 1}-{last + 1}" }
 }
 
-fn layer_heading(layer: Layer, period: Int, count: Int, tick: Seconds) -> Text {
+fn layer_heading(layer: Layer, period: Int, passes: Int, tick: Seconds) -> Text {
   drawn = layer.frames.sum()
-  loops = "{layer.name}: {count.with_noun("loop")} of {Span.of(period, tick)}"
+  fitted = "{layer.name}: {passes.with_noun("loop")} of {Span.of(period, tick)}"
   change = timing.relative_change(layer, tick, drawn, period)
-  if change == 0.0 { return "{loops} ({allowance(layer.stretch)})" }
-  "{loops}, was {Span.of(drawn, layer.unit)} ({signed_percent(change)}, {allowance(layer.stretch)})"
+  if change == 0.0 { return "{fitted} ({allowance(layer.stretch)})" }
+  "{fitted}, was {Span.of(drawn, layer.unit)} ({signed_percent(change)}, {allowance(layer.stretch)})"
 }
 
 // Neighboring frames with the same timing share a row.
@@ -144,7 +144,7 @@ fn describe_obstacle(layer: Layer, obstacle: Obstacle, scene: Scene) -> Text {
       + "Try a longer limit, or a finer tick."
     :more_frames_than_limit => "the limit has too few {ticks} to give one to each frame. "
       + "Try a finer tick, or a longer limit."
-    :slack_passes_limit => "to fit within the limit, {describe_slack(layer, [:too_short])}. "
+    :slack_prevents_shrinking => "to fit within the limit, {describe_slack(layer, [:too_short])}. "
       + "Try another slack frame, or a longer limit."
   }
 

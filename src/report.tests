@@ -36,14 +36,14 @@ test "a report compares each frame with how it was drawn" {
 
 const blink = "tick 10ms\nlimit 1s\nlayer luz\nlengths 2x100 ms\nstretch 5%"
 
-fn blinking(loops: Int, long_loops: Int) -> Text {
+fn blinking(passes: Int, long_passes: Int) -> Text {
   drawn = scene_file.parse(blink)
-  fitted = FittedLayer { ticks: [10, 10], loops, long_ticks: [11, 10], long_loops }
+  fitted = FittedLayer { ticks: [10, 10], passes, long_ticks: [11, 10], long_passes }
   describe_layer(drawn.layers[0], fitted, drawn.tick)
 }
 
 test "passes that differ get two blocks, with the long ones first" {
-  expect blinking(loops: 13, long_loops: 5) == """
+  expect blinking(passes: 13, long_passes: 5) == """
 
     luz: 5 loops of 210 ms, was 200 ms (+5.00%, may stretch 5%)
       passes 1 3 6 8 11
@@ -60,7 +60,7 @@ test "passes that differ get two blocks, with the long ones first" {
 }
 
 test "a list of passes has no commas, though its heading does" {
-  text = blinking(loops: 3000, long_loops: 2)
+  text = blinking(passes: 3000, long_passes: 2)
   expect text.contains("\n  passes 1 1501\n")
   expect text.contains("2,998 loops of 200 ms (may stretch 5%)\n  passes 2-1500 1502-3000\n")
 }

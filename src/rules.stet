@@ -41,8 +41,8 @@ pub spec fn rounds_all_but_slack(layer: Layer, tick: Seconds, ticks: [Int]) -> B
   }
 }
 
-// `count` ticks fall short of `length` units by less than half a tick. They pass it by half a tick
-// at most, unless there's only one.
+// `count` ticks fall short of `length` units by less than half a tick. They exceed it by half a
+// tick at most, unless there's only one.
 pub spec fn is_nearest(count: Int, tick: Seconds, length: Int, unit: Seconds) -> Bool {
   opaque
 
@@ -92,9 +92,9 @@ pub spec fn rounding(layer: Layer) -> Int { 5_000_000_000 + 3 * layer.frames.siz
 // The mean disruption of the layer's passes, rounded down.
 pub spec fn mean_disruption(layer: Layer, tick: Seconds, fitted: FittedLayer) -> Int {
   short = fine_disruption(layer, tick, fitted.ticks)
-  if fitted.long_loops == 0 { return short }
+  if fitted.long_passes == 0 { return short }
   long = fine_disruption(layer, tick, fitted.long_ticks)
-  (short * (fitted.loops - fitted.long_loops) + long * fitted.long_loops) / fitted.loops
+  (short * (fitted.passes - fitted.long_passes) + long * fitted.long_passes) / fitted.passes
 }
 
 // The mean of an uneven layer's scores is rounded once more.
@@ -127,8 +127,8 @@ pub spec fn uneven_count(layers: [Layer]) -> Int { layers.count(layer => layer.i
 // Each pass is one that the layer's artist allows, and together they take exactly `length` ticks.
 pub spec fn fills(fitted: FittedLayer, layer: Layer, tick: Seconds, length: Int) -> Bool {
   allows(layer, tick, fitted.ticks)
-    and (fitted.long_loops == 0 or (layer.is_uneven and allows(layer, tick, fitted.long_ticks)))
-    and fitted.loops * fitted.ticks.sum() + fitted.long_loops == length
+    and (fitted.long_passes == 0 or (layer.is_uneven and allows(layer, tick, fitted.long_ticks)))
+    and fitted.passes * fitted.ticks.sum() + fitted.long_passes == length
 }
 
 // No way to fill a scene of this length is less disruptive. Rounding is let off, so this holds for
@@ -144,17 +144,17 @@ pub spec fn fills_best(fitted: FittedLayer, layer: Layer, tick: Seconds, length:
 
 // In a tie, equal passes win, and the most of those. Among uneven ones, the mean that's nearest the
 // drawn loop's length wins, and then the most.
-pub spec fn wins_tie(length: Int, layer: Layer, tick: Seconds, loops: Int, other: Int) -> Bool {
-  if loops < 1 or other < 1 { return false }
-  if length % other == 0 { return length % loops == 0 and loops >= other }
-  gap = total_gap(length, layer, tick, loops) * other
-  other_gap = total_gap(length, layer, tick, other) * loops
-  length % loops == 0 or gap < other_gap or (gap == other_gap and loops >= other)
+pub spec fn wins_tie(length: Int, layer: Layer, tick: Seconds, passes: Int, other: Int) -> Bool {
+  if passes < 1 or other < 1 { return false }
+  if length % other == 0 { return length % passes == 0 and passes >= other }
+  gap = total_gap(length, layer, tick, passes) * other
+  other_gap = total_gap(length, layer, tick, other) * passes
+  length % passes == 0 or gap < other_gap or (gap == other_gap and passes >= other)
 }
 
-// How far `length` ticks are from this many loops as drawn.
-pub spec fn total_gap(length: Int, layer: Layer, tick: Seconds, loops: Int) -> Int {
-  drawn = loops * (layer.frames.sum() * (layer.unit.numerator * tick.denominator))
+// How far `length` ticks are from this many passes as drawn.
+pub spec fn total_gap(length: Int, layer: Layer, tick: Seconds, passes: Int) -> Int {
+  drawn = passes * (layer.frames.sum() * (layer.unit.numerator * tick.denominator))
   fitted = length * (tick.numerator * layer.unit.denominator)
   max(fitted - drawn, drawn - fitted)
 }
@@ -255,7 +255,7 @@ pub spec fn has_spare(equals: [Int], at: Int) -> Bool {
 
 // If k of a layer's n passes are long, they're those at j × n / k.
 pub spec fn is_long_pass(fitted: FittedLayer, pass: Int) -> Bool {
-  any long in 0..fitted.long_loops { long * fitted.loops / fitted.long_loops == pass }
+  any long in 0..fitted.long_passes { long * fitted.passes / fitted.long_passes == pass }
 }
 
 pub spec fn pass_timing(fitted: FittedLayer, pass: Int) -> [Int] {
@@ -275,7 +275,7 @@ pub spec fn pass_lengths(fitted: FittedLayer, count: Int) -> [Int] {
 pub spec fn spaces_long_passes(fitted: FittedLayer, length: Int) -> Bool {
   opaque
 
-  lengths = pass_lengths(fitted, fitted.loops)
+  lengths = pass_lengths(fitted, fitted.passes)
   lengths.sum() == length and has_spares_in_place(lengths) and has_even_steps(lengths)
 }
 

@@ -9,11 +9,13 @@ pub type Score = i128 where it >= 0
 
 type Period = Int where it >= 1
 
-// Uneven passes may mix two neighboring periods. `gentlest` is a period that has the least score.
-pub type Passes = equal | uneven(gentlest: Period)
+// Whether a layer's passes all have one period, or may mix two neighboring ones. `gentlest` is a
+// period that has the least score.
+pub type Evenness = equal | uneven(gentlest: Period)
 
 // The periods that one layer's loop may have. `scores[i]` is for the period `shortest + i`.
-pub data Menu { shortest: Int, scores: List<Score>, passes: Passes = :equal } where shortest >= 1
+pub data Menu { shortest: Int, scores: List<Score>, evenness: Evenness = :equal }
+  where shortest >= 1
 
 pub spec fn Menu.offers(self, period: Int) -> Bool {
   @shortest <= period < @shortest + @scores.size
@@ -30,28 +32,28 @@ pub spec fn has_no_peak(scores: [Score]) -> Bool {
 
 // The search for uneven passes relies on this.
 pub spec fn Menu.has_valley(self) -> Bool {
-  :uneven(gentlest) = @passes else return true
+  :uneven(gentlest) = @evenness else return true
   @offers(gentlest)
     and has_no_peak(@scores)
     and every score in @scores { @scores[gentlest - @shortest] <= score }
 }
 
-// The mean score of `loops` passes that fill `length`, or none if the menu doesn't allow those.
-pub spec fn score_of(menu: Menu, length: Int, loops: Int) -> Int? {
-  if loops < 1 or not menu.offers(length / loops) { return none }
-  at = length / loops - menu.shortest
-  if length % loops == 0 { return menu.scores[at] }
-  if menu.passes is :equal or not menu.offers(length / loops + 1) { return none }
-  rounded_mean(menu.scores[at], menu.scores[at + 1], length % loops, loops)
+// The mean score of `passes` passes that fill `length`, or none if the menu doesn't allow those.
+pub spec fn score_of(menu: Menu, length: Int, passes: Int) -> Int? {
+  if passes < 1 or not menu.offers(length / passes) { return none }
+  at = length / passes - menu.shortest
+  if length % passes == 0 { return menu.scores[at] }
+  if menu.evenness is :equal or not menu.offers(length / passes + 1) { return none }
+  rounded_mean(menu.scores[at], menu.scores[at + 1], length % passes, passes)
 }
 
-pub spec fn rounded_mean(short: Int, long: Int, long_loops: Int, loops: Int) -> Int {
-  claim if short >= 0 and long >= 0 and 0 <= long_loops < loops {
+pub spec fn rounded_mean(short: Int, long: Int, long_passes: Int, passes: Int) -> Int {
+  claim if short >= 0 and long >= 0 and 0 <= long_passes < passes {
     min(short, long) <= result <= max(short, long)
   }
 
-  if loops < 1 { return 0 }
-  (2 * (short * (loops - long_loops) + long * long_loops) + loops) / (2 * loops)
+  if passes < 1 { return 0 }
+  (2 * (short * (passes - long_passes) + long * long_passes) + passes) / (2 * passes)
 }
 
 // The least score that any number of passes has. Scores only rise on either side of the gentlest
@@ -61,7 +63,7 @@ pub spec fn least_score(menu: Menu, length: Int) -> Int? {
     any score in menu.scores { score <= least }
   }
 
-  :uneven(gentlest) = menu.passes else return least_equal_score(menu, length, menu.scores.size)
+  :uneven(gentlest) = menu.evenness else return least_equal_score(menu, length, menu.scores.size)
   above = score_of(menu, length, length / gentlest)
   below = score_of(menu, length, length / gentlest + 1) else return above
   min(above else below, below)
@@ -251,7 +253,7 @@ pub fn Menu.least_scores(self, first: Int, count: Size) -> List<Score?> {
   claim result.size == count
   claim every i in 0..count { result[i] == least_score(self, first + i) }
 
-  if @passes is :uneven(gentlest) {
+  if @evenness is :uneven(gentlest) {
     return List.filled_by(count, at => @least_uneven_score(first + at, gentlest))
   }
 
@@ -264,35 +266,35 @@ pub fn Menu.least_scores(self, first: Int, count: Size) -> List<Score?> {
 
 fn Menu.least_uneven_score(self, length: Int, gentlest: Period) -> Score? {
   require length >= 1
-  claim if @passes == :uneven(gentlest) { result == least_score(self, length) }
+  claim if @evenness == :uneven(gentlest) { result == least_score(self, length) }
 
   above = @score(length, length / gentlest)
   below = @score(length, length / gentlest + 1) else return above
   lower(above, below)
 }
 
-pub fn Menu.score(self, length: Int, loops: Int) -> Score? {
+pub fn Menu.score(self, length: Int, passes: Int) -> Score? {
   require length >= 1
-  claim result == score_of(self, length, loops)
+  claim result == score_of(self, length, passes)
 
-  if loops < 1 { return none }
-  at = length / loops - @shortest
+  if passes < 1 { return none }
+  at = length / passes - @shortest
   short = try @scores.get(at)
-  long_loops = length % loops
-  if long_loops == 0 { return short }
-  if @passes is :equal { return none }
+  long_passes = length % passes
+  if long_passes == 0 { return short }
+  if @evenness is :equal { return none }
   rise = (try @scores.get(at + 1)) - short
-  if Int.of(rise) is none { return short + steep_rise(rise, long_loops, loops) }
-  short + (2 * rise * long_loops + loops).floor_div(2 * i128(loops))
+  if Int.of(rise) is none { return short + steep_rise(rise, long_passes, passes) }
+  short + (2 * rise * long_passes + passes).floor_div(2 * i128(passes))
 }
 
 // One tick on a tiny slack frame can disrupt so much that `rise` times the passes would overflow.
 // This avoids that, but is slower.
-fn steep_rise(rise: i128, long_loops: Int, loops: Int) -> i128 {
-  require 0 <= long_loops < loops
-  claim -loops < 2 * (result * loops - rise * long_loops) <= loops
+fn steep_rise(rise: i128, long_passes: Int, passes: Int) -> i128 {
+  require 0 <= long_passes < passes
+  claim -passes < 2 * (result * passes - rise * long_passes) <= passes
 
-  halves = rise.mul_div(2 * i128(long_loops), loops, :floor)
+  halves = rise.mul_div(2 * i128(long_passes), passes, :floor)
     else panic("the mean is between the two scores")
   (halves + 1).floor_div(2)
 }

@@ -50,21 +50,21 @@ test "matches a trial of every combination" (a: SmallMenu, b: SmallMenu, limit: 
     == tied.map(fit => fit.1).min()
 }
 
-const valley = Menu { shortest: 4, scores: [90, 10, 40], passes: :uneven(5) }
+const valley = Menu { shortest: 4, scores: [90, 10, 40], evenness: :uneven(5) }
 
 test "uneven passes score their mean, and each has to be on the menu" {
-  expect valley.score(16, loops: 3) == 20
-  expect valley.score(14, loops: 3) == 37
-  expect valley.score(18, loops: 3) == 40
-  expect valley.score(each(11, 19), loops: 3) is none
-  expect Menu { ..valley, passes: :equal }.score(16, loops: 3) is none
+  expect valley.score(16, passes: 3) == 20
+  expect valley.score(14, passes: 3) == 37
+  expect valley.score(18, passes: 3) == 40
+  expect valley.score(each(11, 19), passes: 3) is none
+  expect Menu { ..valley, evenness: :equal }.score(16, passes: 3) is none
 }
 
 // A tiny slack frame in a long loop gives scores like these.
 test "the mean of very many passes doesn't overflow, however much one tick disrupts" {
   rough: Score = 1_000_000_000_000_000_000_000_000_000
-  steep = Menu { shortest: 3, scores: [rough, 0, rough], passes: :uneven(4) }
-  expect steep.score(each(3_750_000_000_000, 4_250_000_000_000), loops: 1_000_000_000_000)
+  steep = Menu { shortest: 3, scores: [rough, 0, rough], evenness: :uneven(4) }
+  expect steep.score(each(3_750_000_000_000, 4_250_000_000_000), passes: 1_000_000_000_000)
     == rough / 4
 }
 
@@ -81,10 +81,10 @@ test "the least uneven score matches a trial of every number of passes" (
   scores = (falling.sorted().reversed() + [0] + rising.sorted()).map(score => Score(score * 7))
   for at, score in scores {
     if score > 0 { continue }
-    uneven = Menu { shortest, scores, passes: :uneven(shortest + at) }
+    uneven = Menu { shortest, scores, evenness: :uneven(shortest + at) }
     for before, least in uneven.least_scores(1, 90) {
       tried =
-        List.filled_by(91, loops => loops).filter_map(loops => uneven.score(before + 1, loops))
+        List.filled_by(91, passes => passes).filter_map(passes => uneven.score(before + 1, passes))
       expect least == tried.min()
     }
   }

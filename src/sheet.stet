@@ -17,19 +17,19 @@ spec fn frame_start(layer: FittedLayer, pass: Int, frame: Int) -> Int {
 
 // That pass shows `frame` for all of the `count` ticks from `start`.
 spec fn pass_shows(layer: FittedLayer, pass: Int, frame: Int, start: Int, count: Int) -> Bool {
-  0 <= pass < layer.loops
+  0 <= pass < layer.passes
     and 0 <= frame < layer.ticks.size
     and frame_start(layer, pass, frame) <= start
     and start + count <= frame_start(layer, pass, frame + 1)
 }
 
 spec fn shows(layer: FittedLayer, frame: Int, start: Int, count: Int) -> Bool {
-  any pass in 0..layer.loops { pass_shows(layer, pass, frame, start, count) }
+  any pass in 0..layer.passes { pass_shows(layer, pass, frame, start, count) }
 }
 
 // The layer shows `frame` for those ticks, and then moves on.
 spec fn ends(layer: FittedLayer, frame: Int, start: Int, count: Int) -> Bool {
-  any pass in 0..layer.loops {
+  any pass in 0..layer.passes {
     pass_shows(layer, pass, frame, start, count)
       and start + count == frame_start(layer, pass, frame + 1)
   }
@@ -141,7 +141,7 @@ fn Playhead.after(self, elapsed: Int, layer: FittedLayer) -> Playhead {
 
 proof fn stays_in_step(playhead: Playhead, now: Int, elapsed: Int, layer: FittedLayer) {
   require playhead.is_at(now, layer), 1 <= elapsed <= playhead.left
-  claim now + elapsed == layer.loops * layer.ticks.sum() + layer.long_loops
+  claim now + elapsed == layer.passes * layer.ticks.sum() + layer.long_passes
     or playhead.after(elapsed, layer).is_at(now + elapsed, layer)
 
   passes.passes_add_up(layer, playhead.pass + 1)
@@ -150,7 +150,7 @@ proof fn stays_in_step(playhead: Playhead, now: Int, elapsed: Int, layer: Fitted
 proof fn stops_with_the_scene(playhead: Playhead, now: Int, layer: FittedLayer) {
   require playhead.is_at(now, layer)
 
-  spec length = layer.loops * layer.ticks.sum() + layer.long_loops
+  spec length = layer.passes * layer.ticks.sum() + layer.long_passes
   claim now + playhead.left <= length
   claim if now + playhead.left == length { playhead.frame == layer.ticks.size - 1 }
 

@@ -1,5 +1,5 @@
 fn rows_of(length: Int, layers: [List<Int>]) -> List<Row> {
-  fitted = layers.map(ticks => FittedLayer { ticks, loops: length / ticks.sum() })
+  fitted = layers.map(ticks => FittedLayer { ticks, passes: length / ticks.sum() })
   var rows = List<Row>()
   each_row(Fit { length, layers: fitted }, row => rows.push(row))
   rows
@@ -16,7 +16,7 @@ test "a row lasts until any layer moves on" {
 }
 
 test "each pass is played by its own timing" {
-  uneven = FittedLayer { ticks: [1, 2], loops: 5, long_ticks: [1, 3], long_loops: 2 }
+  uneven = FittedLayer { ticks: [1, 2], passes: 5, long_ticks: [1, 3], long_passes: 2 }
   var lengths = List<Int>()
   each_row(Fit { length: 17, layers: [uneven] }, row => lengths.push(row.ticks))
   expect lengths == [1, 3, 1, 2, 1, 3, 1, 2, 1, 2]

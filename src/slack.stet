@@ -37,7 +37,7 @@ fn nearest_ticks(length: Term, steps: Steps) -> i128 {
 }
 
 // Returns the shortest period that the slack frame can make, and the longest if there is one. Like
-// any frame, it needs a tick, and may not pass a frame that was drawn shorter or longer.
+// any frame, it needs a tick, and may not overtake a frame that was drawn shorter or longer.
 fn slack_range(frames: Frames, slack: Size, steps: Steps) -> (i128, i128?) {
   require slack < frames.size
   claim every period: Int {

@@ -21,7 +21,7 @@ pub type Obstacle =
   | slack_does_not_fit(SlackFault)
   | longer_than_limit
   | more_frames_than_limit
-  | slack_passes_limit
+  | slack_prevents_shrinking
 
 // A layer's unit and the scene's tick, as whole numbers of a step that divides both.
 data Steps { per_unit: i128, per_tick: i128 } where per_unit >= 1, per_tick >= 1
@@ -115,7 +115,7 @@ pub fn menu(layer: Layer, tick: Seconds, periods: Periods) -> Menu {
   }
 
   claim are_scores(result.scores, layer, tick, result.shortest)
-  claim result.has_valley() and (result.passes is :uneven(_)) == layer.is_uneven
+  claim result.has_valley() and (result.evenness is :uneven(_)) == layer.is_uneven
 
   Periods { shortest, longest } = periods
   match layer.stretch {
@@ -131,14 +131,14 @@ pub fn menu(layer: Layer, tick: Seconds, periods: Periods) -> Menu {
 
       if not layer.is_uneven { return Menu { shortest, scores } }
       gentlest = scores.find_min_by(score => score) else panic("some period is allowed")
-      Menu { shortest, scores, passes: :uneven(shortest + gentlest) }
+      Menu { shortest, scores, evenness: :uneven(shortest + gentlest) }
     }
   }
 }
 
 // No other number of passes beats this one by more than `margin`.
-pub spec fn loops_tie(offered: Menu, length: Int, margin: Int, loops: Int) -> Bool {
-  score_of(offered, length, loops) is some(score)
+pub spec fn count_ties(offered: Menu, length: Int, margin: Int, passes: Int) -> Bool {
+  score_of(offered, length, passes) is some(score)
     and least_score(offered, length) is some(least)
     and score <= least + margin
 }
@@ -148,9 +148,9 @@ pub spec fn is_best_count(
   tick: Seconds,
   offered: Menu,
   length: Int,
-  loops: Int,
+  passes: Int,
 ) -> Bool {
-  is_best_below(layer, tick, offered, length, loops, length + 1)
+  is_best_below(layer, tick, offered, length, passes, length + 1)
 }
 
 // It ties for the least score, and wins against every number below `end` that does too.
@@ -159,69 +159,75 @@ spec fn is_best_below(
   tick: Seconds,
   offered: Menu,
   length: Int,
-  loops: Int,
+  passes: Int,
   end: Int,
 ) -> Bool {
-  1 <= loops < end
-    and loops_tie(offered, length, tie_margin(layer), loops)
+  1 <= passes < end
+    and count_ties(offered, length, tie_margin(layer), passes)
     and every other in 1..end {
-      if loops_tie(offered, length, tie_margin(layer), other) {
-        wins_tie(length, layer, tick, loops, other)
+      if count_ties(offered, length, tie_margin(layer), other) {
+        wins_tie(length, layer, tick, passes, other)
       }
     }
 }
 
 // Returns how many passes the layer plays in a scene of `length`, or none if it can't fill that.
-pub fn best_loops(layer: Layer, tick: Seconds, offered: Menu, length: Int) -> Int? {
+pub fn best_pass_count(layer: Layer, tick: Seconds, offered: Menu, length: Int) -> Int? {
   require length >= 1
   claim match result {
-    some(loops) => is_best_count(layer, tick, offered, length, loops)
-    none => every loops in 1..=length { not loops_tie(offered, length, tie_margin(layer), loops) }
+    some(passes) => is_best_count(layer, tick, offered, length, passes)
+    none => every passes in 1..=length {
+      not count_ties(offered, length, tie_margin(layer), passes)
+    }
   }
 
   period = offered.best_period(length, tie_margin(layer))
-    else return nearest_loops(layer, tick, offered, length)
+    else return nearest_pass_count(layer, tick, offered, length)
   length / period
 }
 
 // Of the numbers of passes that tie, returns the one whose mean pass is nearest the drawn loop.
-fn nearest_loops(layer: Layer, tick: Seconds, offered: Menu, length: Int) -> Int? {
+fn nearest_pass_count(layer: Layer, tick: Seconds, offered: Menu, length: Int) -> Int? {
   require length >= 1
-  proved require every loops in 1..=length {
-    if loops_tie(offered, length, tie_margin(layer), loops) { length % loops != 0 }
+  proved require every passes in 1..=length {
+    if count_ties(offered, length, tie_margin(layer), passes) { length % passes != 0 }
   }
 
   claim match result {
-    some(loops) => is_best_count(layer, tick, offered, length, loops)
-    none => every loops in 1..=length { not loops_tie(offered, length, tie_margin(layer), loops) }
+    some(passes) => is_best_count(layer, tick, offered, length, passes)
+    none => every passes in 1..=length {
+      not count_ties(offered, length, tie_margin(layer), passes)
+    }
   }
 
   least = try offered.least_scores(length, 1)[0]
   margin = tie_margin(layer)
   fewest = length / (offered.shortest + offered.scores.size) + 1
   too_many = length / offered.shortest + 1
-  prove every loops in 1..=length {
-    if offered.offers(length / loops) { fewest <= loops < too_many }
+  prove every passes in 1..=length {
+    if offered.offers(length / passes) { fewest <= passes < too_many }
   }
 
   prove fewest <= too_many <= length + 1
   var best: Int? = none
-  for loops in fewest..too_many {
+  for passes in fewest..too_many {
     invariant match best {
-      some(leader) => is_best_below(layer, tick, offered, length, leader, loops)
-      none => every other in 1..loops { not loops_tie(offered, length, margin, other) }
+      some(leader) => is_best_below(layer, tick, offered, length, leader, passes)
+      none => every other in 1..passes { not count_ties(offered, length, margin, other) }
     }
 
-    score = offered.score(length, loops) else continue
+    score = offered.score(length, passes) else continue
     if score - margin > least { continue }
     if best is some(leader) {
-      if is_nearer(layer, tick, length, leader, loops) { continue }
-      prove every other in 1..loops {
-        if loops_tie(offered, length, margin, other) { wins_tie(length, layer, tick, loops, other) }
+      if is_nearer(layer, tick, length, leader, passes) { continue }
+      prove every other in 1..passes {
+        if count_ties(offered, length, margin, other) {
+          wins_tie(length, layer, tick, passes, other)
+        }
       }
     }
 
-    best = loops
+    best = passes
   }
 
   best
@@ -331,7 +337,7 @@ fn stretched_periods(layer: Layer, steps: Steps, share: Share, limit: Int) -> (I
 
   if most_shrunk > limit { fail Obstacle.longer_than_limit }
   if layer.frames.size > limit { fail Obstacle.more_frames_than_limit }
-  if shortest > limit { fail Obstacle.slack_passes_limit }
+  if shortest > limit { fail Obstacle.slack_prevents_shrinking }
   (Int(shortest), Int(min(longest, i128(limit))))
 }
 

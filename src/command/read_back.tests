@@ -31,7 +31,7 @@ test "what's printed and saved of a slack frame is the model's fit" (seed: u64) 
 }
 
 fn has_long_passes(sketch: Sketch) -> Bool {
-  sketch.candidates().first() is some(best) and best.loops.any(tied => tied[0].long_count > 0)
+  sketch.candidates().first() is some(best) and best.plays.any(tied => tied[0].long_count > 0)
 }
 
 fn expect_printed_as_model(sketch: Sketch) {
@@ -45,7 +45,7 @@ fn expect_printed_as_model(sketch: Sketch) {
 
     var timings = List<List<List<Int>>>(), next = 1
     for at, layer in sketch.layers {
-      play = best.loops[at][0]
+      play = best.plays[at][0]
       end = next + if play.long_count > 0 { 2 } else { 1 }
       timings.push(read_passes(sections[next..end], "l{at}", layer, play, sketch.tick()))
       next = end

@@ -16,7 +16,7 @@ proof fn period_of_a_fit(scene: Scene, limit: Int, length: Int, timings: [Fitted
 }
 
 // A layer with only one period can't have long passes, even if it's uneven.
-proof fn only_periods_divide_a_fit(
+proof fn single_periods_divide_a_fit(
   scene: Scene,
   limit: Int,
   allowed: [Periods],
@@ -26,18 +26,18 @@ proof fn only_periods_divide_a_fit(
   require is_limit(scene, limit),
     are_periods(scene, limit, allowed),
     Int.min_value() <= length <= Int.max_value()
-  claim if is_seamless(scene, length, timings) { only_periods_divide(allowed, length) }
+  claim if is_seamless(scene, length, timings) { single_periods_divide(allowed, length) }
 
   if is_seamless(scene, length, timings) {
     prove every at, periods in allowed {
       if periods.shortest == periods.longest { length % periods.shortest == 0 }
     } by {
-      only_period_divides(scene.layers[at], scene.tick, limit, periods, length, timings[at])
+      single_period_divides(scene.layers[at], scene.tick, limit, periods, length, timings[at])
     }
   }
 }
 
-proof fn only_period_divides(
+proof fn single_period_divides(
   layer: Layer,
   tick: Seconds,
   limit: Int,
@@ -53,12 +53,12 @@ proof fn only_period_divides(
   timing.period_is_allowed(layer, tick, fitted.ticks)
 
   // A long pass would need a second period.
-  if fitted.long_loops > 0 { timing.period_is_allowed(layer, tick, fitted.long_ticks) }
+  if fitted.long_passes > 0 { timing.period_is_allowed(layer, tick, fitted.long_ticks) }
 }
 
 spec fn has_gentlest_passes(layer: Layer, tick: Seconds, fitted: FittedLayer) -> Bool {
   is_gentlest(layer, tick, fitted.ticks)
-    and (fitted.long_loops == 0 or is_gentlest(layer, tick, fitted.long_ticks))
+    and (fitted.long_passes == 0 or is_gentlest(layer, tick, fitted.long_ticks))
 }
 
 proof fn pass_scores_its_own(
@@ -96,25 +96,25 @@ proof fn passes_score_their_own(
     fills(fitted, layer, tick, length)
 
   spec mean = mean_disruption(layer, tick, fitted)
-  claim fitted.loops <= length
-  claim search.score_of(menu, length, fitted.loops) is some(score)
+  claim fitted.passes <= length
+  claim search.score_of(menu, length, fitted.passes) is some(score)
     and score * frame_precision <= mean + mean_rounding(layer)
     and if has_gentlest_passes(layer, tick, fitted) {
       mean <= score * frame_precision + mean_rounding(layer)
     }
 
   spec period = fitted.ticks.sum()
-  prove length / fitted.loops == period and length % fitted.loops == fitted.long_loops
+  prove length / fitted.passes == period and length % fitted.passes == fitted.long_passes
   pass_scores_its_own(layer, tick, limit, menu, fitted.ticks)
-  if fitted.long_loops > 0 {
+  if fitted.long_passes > 0 {
     pass_scores_its_own(layer, tick, limit, menu, fitted.long_ticks)
     means_are_close(
       fine_disruption(layer, tick, fitted.ticks),
       menu.scores[period - menu.shortest],
       fine_disruption(layer, tick, fitted.long_ticks),
       menu.scores[period + 1 - menu.shortest],
-      fitted.long_loops,
-      fitted.loops,
+      fitted.long_passes,
+      fitted.passes,
       rounding(layer),
     )
   }
@@ -125,26 +125,27 @@ proof fn means_are_close(
   short_score: Int,
   long: Int,
   long_score: Int,
-  long_loops: Int,
-  loops: Int,
+  long_passes: Int,
+  passes: Int,
   error: Int,
 ) {
-  require short_score >= 0, long_score >= 0, 0 <= long_loops < loops
+  require short_score >= 0, long_score >= 0, 0 <= long_passes < passes
 
   spec short_excess = short - short_score * frame_precision
   spec long_excess = long - long_score * frame_precision
-  spec score = search.rounded_mean(short_score, long_score, long_loops, loops)
-  spec excess = (short * (loops - long_loops) + long * long_loops) / loops - score * frame_precision
+  spec score = search.rounded_mean(short_score, long_score, long_passes, passes)
+  spec excess =
+    (short * (passes - long_passes) + long * long_passes) / passes - score * frame_precision
   claim if short_excess <= error and long_excess <= error { excess <= error + frame_precision / 2 }
   claim if short_excess >= -error and long_excess >= -error {
     excess >= -error - frame_precision / 2
   }
 
-  spec total_excess = short_excess * (loops - long_loops) + long_excess * long_loops
-  prove -loops
-    <= 2 * (score * loops - short_score * (loops - long_loops) - long_score * long_loops)
-    <= loops
-  prove if short_excess >= -error and long_excess >= -error { total_excess >= -error * loops }
+  spec total_excess = short_excess * (passes - long_passes) + long_excess * long_passes
+  prove -passes
+    <= 2 * (score * passes - short_score * (passes - long_passes) - long_score * long_passes)
+    <= passes
+  prove if short_excess >= -error and long_excess >= -error { total_excess >= -error * passes }
 }
 
 proof fn menus_miss_nothing(
@@ -164,7 +165,7 @@ proof fn menus_miss_nothing(
   if is_seamless(scene, length, timings) {
     prove every at in 0..menus.size { search.least_score(menus[at], length) is not none } by {
       passes_score_their_own(scene.layers[at], scene.tick, limit, menus[at], length, timings[at])
-      search.least_is_least(menus[at], length, timings[at].loops)
+      search.least_is_least(menus[at], length, timings[at].passes)
     }
   }
 }
@@ -198,17 +199,17 @@ proof fn rival_scores_its_own(
     spec at = count - 1
     rival_scores_its_own(scene, limit, menus, length, timings, at)
     passes_score_their_own(scene.layers[at], scene.tick, limit, menus[at], length, timings[at])
-    search.least_is_least(menus[at], length, timings[at].loops)
+    search.least_is_least(menus[at], length, timings[at].passes)
   }
 }
 
 // The fit that's handed out is no more disruptive than its length's score says, but for each
-// loop's margin.
+// layer's margin.
 proof fn picks_score_their_own(scene: Scene, limit: Int, menus: [Menu], fitted: Fit, count: Int) {
   require are_menus(scene, limit, menus), fitted.layers.size == menus.size, 0 <= count <= menus.size
   require 1 <= fitted.length <= limit <= Int.max_value()
   require every at in 0..menus.size {
-    is_best_count(scene.layers[at], scene.tick, menus[at], fitted.length, fitted.layers[at].loops)
+    is_best_count(scene.layers[at], scene.tick, menus[at], fitted.length, fitted.layers[at].passes)
       and fills(fitted.layers[at], scene.layers[at], scene.tick, fitted.length)
       and shares_every_pass_well(scene.layers[at], scene.tick, fitted.layers[at])
   }

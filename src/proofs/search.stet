@@ -4,19 +4,19 @@
 // periods. So it falls and rises with the mean pass, just as the menu's scores do with the period.
 part of search
 
-pub proof fn least_is_least(menu: Menu, length: Int, loops: Int) {
+pub proof fn least_is_least(menu: Menu, length: Int, passes: Int) {
   require menu.has_valley(), length >= 1
-  claim if score_of(menu, length, loops) is some(score) {
+  claim if score_of(menu, length, passes) is some(score) {
     least_score(menu, length) is some(least) and least <= score
   }
 
-  if score_of(menu, length, loops) is not none {
-    match menu.passes {
-      :equal => quotient_divides(length, loops)
-      :uneven(gentlest) => if loops <= length / gentlest {
-        shorter_is_gentler(menu, gentlest, length, loops, length / gentlest)
+  if score_of(menu, length, passes) is not none {
+    match menu.evenness {
+      :equal => quotient_divides(length, passes)
+      :uneven(gentlest) => if passes <= length / gentlest {
+        shorter_is_gentler(menu, gentlest, length, passes, length / gentlest)
       } else {
-        longer_is_gentler(menu, gentlest, length, length / gentlest + 1, loops)
+        longer_is_gentler(menu, gentlest, length, length / gentlest + 1, passes)
       }
     }
   }
@@ -24,13 +24,13 @@ pub proof fn least_is_least(menu: Menu, length: Int, loops: Int) {
 
 pub proof fn least_is_a_score(menu: Menu, length: Int, least: Int) {
   require length >= 1, least_score(menu, length) == least
-  claim any loops in 1..=length { score_of(menu, length, loops) == least }
+  claim any passes in 1..=length { score_of(menu, length, passes) == least }
 
-  match menu.passes {
+  match menu.evenness {
     :equal => {
       prove every at, score in menu.scores {
         if length % (menu.shortest + at) == 0 {
-          any loops in 1..=length { score_of(menu, length, loops) == score }
+          any passes in 1..=length { score_of(menu, length, passes) == score }
         }
       } by {
         prove score_of(menu, length, length / (menu.shortest + at)) == score
@@ -48,7 +48,7 @@ proof fn quotient_divides(length: Int, divisor: Int) {
 }
 
 proof fn shorter_is_gentler(menu: Menu, gentlest: Period, length: Int, fewer: Int, more: Int) {
-  require menu.has_valley(), menu.passes == :uneven(gentlest), length >= 1, 1 <= fewer <= more
+  require menu.has_valley(), menu.evenness == :uneven(gentlest), length >= 1, 1 <= fewer <= more
   require length / more >= gentlest
   claim if score_of(menu, length, fewer) is some(rougher) {
     score_of(menu, length, more) is some(gentler) and gentler <= rougher
@@ -74,7 +74,7 @@ proof fn shorter_is_gentler(menu: Menu, gentlest: Period, length: Int, fewer: In
 }
 
 proof fn longer_is_gentler(menu: Menu, gentlest: Period, length: Int, fewer: Int, more: Int) {
-  require menu.has_valley(), menu.passes == :uneven(gentlest), length >= 1, 1 <= fewer <= more
+  require menu.has_valley(), menu.evenness == :uneven(gentlest), length >= 1, 1 <= fewer <= more
   require length / fewer < gentlest
   claim if score_of(menu, length, more) is some(rougher) {
     score_of(menu, length, fewer) is some(gentler) and gentler <= rougher

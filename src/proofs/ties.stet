@@ -4,7 +4,7 @@
 // than that timing, so its score is higher by no more than the rounding of both.
 part of fit
 
-spec fn loop_reaches(
+spec fn layer_reaches(
   score: Int,
   length: Int,
   layer: Layer,
@@ -15,9 +15,9 @@ spec fn loop_reaches(
     and mean_disruption(layer, tick, fitted) <= score * frame_precision + mean_rounding(layer)
 }
 
-spec fn has_gentlest_fill(layer: Layer, tick: Seconds, length: Int, loops: Int) -> Bool {
+spec fn has_gentlest_fill(layer: Layer, tick: Seconds, length: Int, passes: Int) -> Bool {
   any fitted: FittedLayer {
-    fitted.loops == loops
+    fitted.passes == passes
       and fills(fitted, layer, tick, length)
       and has_gentlest_passes(layer, tick, fitted)
   }
@@ -27,22 +27,22 @@ proof fn gentlest_passes_fill(
   layer: Layer,
   tick: Seconds,
   period: Int,
-  loops: Int,
-  long_loops: Int,
+  passes: Int,
+  long_passes: Int,
 ) {
-  require 0 <= long_loops < loops <= Int.max_value(), timing.has_gentlest(layer, tick, period)
-  require long_loops == 0 or (layer.is_uneven and timing.has_gentlest(layer, tick, period + 1))
+  require 0 <= long_passes < passes <= Int.max_value(), timing.has_gentlest(layer, tick, period)
+  require long_passes == 0 or (layer.is_uneven and timing.has_gentlest(layer, tick, period + 1))
 
-  spec length = loops * period + long_loops
-  claim has_gentlest_fill(layer, tick, length, loops)
+  spec length = passes * period + long_passes
+  claim has_gentlest_fill(layer, tick, length, passes)
 
-  if long_loops == 0 {
+  if long_passes == 0 {
     prove every ticks: List<Int> {
       if is_gentlest(layer, tick, ticks) and ticks.sum() == period {
-        has_gentlest_fill(layer, tick, length, loops)
+        has_gentlest_fill(layer, tick, length, passes)
       }
     } by {
-      spec fitted = FittedLayer { ticks, loops }
+      spec fitted = FittedLayer { ticks, passes }
       prove fills(fitted, layer, tick, length) and has_gentlest_passes(layer, tick, fitted)
     }
   } else {
@@ -51,10 +51,10 @@ proof fn gentlest_passes_fill(
           and ticks.sum() == period
           and is_gentlest(layer, tick, long_ticks)
           and long_ticks.sum() == period + 1 {
-        has_gentlest_fill(layer, tick, length, loops)
+        has_gentlest_fill(layer, tick, length, passes)
       }
     } by {
-      spec fitted = FittedLayer { ticks, loops, long_ticks, long_loops }
+      spec fitted = FittedLayer { ticks, passes, long_ticks, long_passes }
       prove fills(fitted, layer, tick, length) and has_gentlest_passes(layer, tick, fitted)
     }
   }
@@ -66,20 +66,20 @@ proof fn score_is_reached(
   limit: Int,
   menu: Menu,
   length: Int,
-  loops: Int,
+  passes: Int,
   score: Int,
 ) {
-  require is_menu(layer, tick, limit, menu), 1 <= loops <= length <= limit <= Int.max_value()
-  require search.score_of(menu, length, loops) == score
-  claim any fitted: FittedLayer { loop_reaches(score, length, layer, tick, fitted) }
+  require is_menu(layer, tick, limit, menu), 1 <= passes <= length <= limit <= Int.max_value()
+  require search.score_of(menu, length, passes) == score
+  claim any fitted: FittedLayer { layer_reaches(score, length, layer, tick, fitted) }
 
-  spec period = length / loops
-  gentlest_passes_fill(layer, tick, period, loops, length % loops)
+  spec period = length / passes
+  gentlest_passes_fill(layer, tick, period, passes, length % passes)
   prove every fitted: FittedLayer {
-    if fitted.loops == loops
+    if fitted.passes == passes
         and fills(fitted, layer, tick, length)
         and has_gentlest_passes(layer, tick, fitted) {
-      loop_reaches(score, length, layer, tick, fitted)
+      layer_reaches(score, length, layer, tick, fitted)
     }
   } by {
     passes_score_their_own(layer, tick, limit, menu, length, fitted)
@@ -96,35 +96,35 @@ proof fn least_is_reached(
 ) {
   require is_menu(layer, tick, limit, menu), 1 <= length <= limit <= Int.max_value()
   require search.least_score(menu, length) == least
-  claim any fitted: FittedLayer { loop_reaches(least, length, layer, tick, fitted) }
+  claim any fitted: FittedLayer { layer_reaches(least, length, layer, tick, fitted) }
 
   search.least_is_a_score(menu, length, least)
-  prove every loops in 1..=length {
-    if search.score_of(menu, length, loops) == least {
-      any fitted: FittedLayer { loop_reaches(least, length, layer, tick, fitted) }
+  prove every passes in 1..=length {
+    if search.score_of(menu, length, passes) == least {
+      any fitted: FittedLayer { layer_reaches(least, length, layer, tick, fitted) }
     }
   } by {
-    score_is_reached(layer, tick, limit, menu, length, loops, least)
+    score_is_reached(layer, tick, limit, menu, length, passes, least)
   }
 }
 
-proof fn best_loop_ties(layer: Layer, tick: Seconds, limit: Int, menu: Menu, length: Int) {
+proof fn best_count_ties(layer: Layer, tick: Seconds, limit: Int, menu: Menu, length: Int) {
   require is_menu(layer, tick, limit, menu), 1 <= length <= limit <= Int.max_value()
   claim every fitted: FittedLayer {
     if fills_best(fitted, layer, tick, length) {
-      fitted.loops <= length and loops_tie(menu, length, tie_margin(layer), fitted.loops)
+      fitted.passes <= length and count_ties(menu, length, tie_margin(layer), fitted.passes)
     }
   } by {
     passes_score_their_own(layer, tick, limit, menu, length, fitted)
-    search.least_is_least(menu, length, fitted.loops)
+    search.least_is_least(menu, length, fitted.passes)
     spec least = search.least_score(menu, length) else 0
     least_is_reached(layer, tick, limit, menu, length, least)
     prove layer.frames.size <= layer.frames.sum()
   }
 }
 
-// `timings` has loops for the first `count` layers, and is as gentle as their scores say.
-spec fn loops_reach(
+// `timings` has passes for the first `count` layers, and is as gentle as their scores say.
+spec fn layers_reach(
   scene: Scene,
   menus: [Menu],
   length: Int,
@@ -144,7 +144,7 @@ proof fn total_is_reached(scene: Scene, limit: Int, menus: [Menu], length: Int, 
     0 <= count <= menus.size,
     1 <= length <= limit <= Int.max_value(),
     search.total_score(menus, length, count) is not none
-  claim any timings: List<FittedLayer> { loops_reach(scene, menus, length, count, timings) }
+  claim any timings: List<FittedLayer> { layers_reach(scene, menus, length, count, timings) }
 
   if count > 0 {
     spec at = count - 1
@@ -152,16 +152,16 @@ proof fn total_is_reached(scene: Scene, limit: Int, menus: [Menu], length: Int, 
     total_is_reached(scene, limit, menus, length, at)
     least_is_reached(scene.layers[at], scene.tick, limit, menus[at], length, least)
     prove every earlier: List<FittedLayer>, next: FittedLayer {
-      if loops_reach(scene, menus, length, at, earlier)
-          and loop_reaches(least, length, scene.layers[at], scene.tick, next) {
-        any timings: List<FittedLayer> { loops_reach(scene, menus, length, count, timings) }
+      if layers_reach(scene, menus, length, at, earlier)
+          and layer_reaches(least, length, scene.layers[at], scene.tick, next) {
+        any timings: List<FittedLayer> { layers_reach(scene, menus, length, count, timings) }
       }
     } by {
       spec longer = earlier + [next]
       last_layer_adds(scene, longer, count)
     }
   } else {
-    prove loops_reach(scene, menus, length, 0, [])
+    prove layers_reach(scene, menus, length, 0, [])
   }
 }
 
@@ -198,7 +198,7 @@ proof fn least_disruptive_ties(
   } by {
     total_is_reached(scene, limit, menus, other, menus.size)
     prove every rivals: List<FittedLayer> {
-      if loops_reach(scene, menus, other, menus.size, rivals) { is_seamless(scene, other, rivals) }
+      if layers_reach(scene, menus, other, menus.size, rivals) { is_seamless(scene, other, rivals) }
     }
   }
 }
