@@ -5,6 +5,7 @@ import ./passes { FittedLayer }
 import ./rules { is_within_drawn_bound }
 import ./scene { Layer, Scene, Stretch }
 import ./span { Span }
+import ./steps { steps_for }
 import ./timing { Obstacle, SlackFault }
 import ./units { Seconds }
 
@@ -77,7 +78,7 @@ fn numbered_range(first: Int, last: Int) -> Text {
 fn layer_heading(layer: Layer, period: Int, passes: Int, tick: Seconds) -> Text {
   drawn = layer.frames.sum()
   fitted = "{layer.name}: {passes.with_noun("loop")} of {Span.of(period, tick)}"
-  change = timing.relative_change(layer, tick, drawn, period)
+  change = relative_change(layer, tick, drawn, period)
   if change == 0.0 { return "{fitted} ({allowance(layer.stretch)})" }
   "{fitted}, was {Span.of(drawn, layer.unit)} ({signed_percent(change)}, {allowance(layer.stretch)})"
 }
@@ -87,7 +88,7 @@ fn frame_table(layer: Layer, ticks: [Int], tick: Seconds) -> Text {
   var rows: List<List<Text>> = [["", "frame", "was ms", "now ms", "ticks", "change"]], first = 0
   for at, length in layer.frames {
     if layer.frames.get(at + 1) == length and ticks[at + 1] == ticks[at] { continue }
-    change = timing.relative_change(layer, tick, length, ticks[at])
+    change = relative_change(layer, tick, length, ticks[at])
     rows.push([
       "",
       numbered_range(first, at),
@@ -211,4 +212,12 @@ fn allowance(stretch: Stretch) -> Text {
 
 fn signed_percent(change: F64) -> Text {
   "{if change < 0.0 { "-" } else { "+" }}{(change.abs() * 100.0).to_fixed(2)}%"
+}
+
+// Returns how much longer `ticks` is than `length` of the layer's units, as 0.05 for 5% longer.
+// It's 0 only if they're exactly the same.
+fn relative_change(layer: Layer, tick: Seconds, length: Int, ticks: Int) -> F64 {
+  steps = steps_for(layer, tick)
+  drawn = length * steps.per_unit
+  F64(ticks * steps.per_tick - drawn) / F64(drawn)
 }

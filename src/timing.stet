@@ -11,6 +11,7 @@ import ./rules {
 import ./scene { Frames, Layer }
 import ./search { Menu, Score, has_no_peak, least_score, score_of }
 import ./spacing
+import ./steps { Steps, nearest, steps_for }
 import ./units { Seconds, Share, Term }
 
 // Why a layer fits no scene at all, whatever the other layers do.
@@ -22,16 +23,6 @@ pub type Obstacle =
   | longer_than_limit
   | more_frames_than_limit
   | slack_prevents_shrinking
-
-// A layer's unit and the scene's tick, as whole numbers of a step that divides both.
-data Steps { per_unit: i128, per_tick: i128 } where per_unit >= 1, per_tick >= 1
-
-fn steps_for(layer: Layer, tick: Seconds) -> Steps {
-  Steps {
-    per_unit: i128(layer.unit.numerator) * tick.denominator,
-    per_tick: i128(tick.numerator) * layer.unit.denominator,
-  }
-}
 
 // Some timing that the layer allows adds up to `period`.
 pub spec fn allows_period(layer: Layer, tick: Seconds, period: Int) -> Bool {
@@ -459,14 +450,6 @@ fn layer_score(frames_total: i128) -> Score {
   }
 
   (frames_total + frame_precision / 2) / frame_precision
-}
-
-// Returns how much longer `ticks` is than `length` of the layer's units, as 0.05 for 5% longer.
-// It's 0 only if they're exactly the same.
-pub fn relative_change(layer: Layer, tick: Seconds, length: Int, ticks: Int) -> F64 {
-  steps = steps_for(layer, tick)
-  drawn = length * steps.per_unit
-  F64(ticks * steps.per_tick - drawn) / F64(drawn)
 }
 
 // Timings that last equally long frame by frame last equally long in all.

@@ -1,10 +1,6 @@
 // Why a score is the disruption that rules.stet defines, but for rounding.
 part of timing
 
-spec fn nearest(dividend: Int, divisor: Int) -> Int {
-  if divisor >= 1 { (2 * dividend + divisor) / (2 * divisor) } else { 0 }
-}
-
 // What `frame_score` works out, with every length in steps.
 spec fn rounded_twice(drawn: Int, fitted: Int, whole: Int) -> Int {
   opaque
