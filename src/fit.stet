@@ -1,6 +1,7 @@
 // Fits a whole scene.
 part proofs/fit, proofs/ties
 
+import ./pass_count { best_pass_count, count_ties, is_best_count }
 import ./passes { FittedLayer }
 import ./rules {
   allows, favors_longer_frames, fills, fills_best, fine_disruption, is_as_gentle, is_gentlest,
@@ -12,8 +13,8 @@ import ./scene { Layer, Scene }
 import ./search { Menu }
 import ./span { Span, repeat_time }
 import ./timing {
-  Obstacle, Periods, allows_period, are_allowed, are_scores, frame_precision, is_best_count,
-  is_score, count_ties, tie_margin, total_tie_margin,
+  Obstacle, Periods, allows_period, are_allowed, are_scores, frame_precision, tie_margin,
+  total_tie_margin,
 }
 import ./units { Seconds }
 
@@ -181,7 +182,7 @@ pub fn fit(scene: Scene) -> Fit {
   for at, layer in scene.layers {
     invariant layers.size == at
 
-    passes = timing.best_pass_count(layer, scene.tick, menus[at], length)
+    passes = best_pass_count(layer, scene.tick, menus[at], length)
       else panic("every layer can fill the chosen length")
     layers.push(fit_layer(layer, scene.tick, length, passes))
   }

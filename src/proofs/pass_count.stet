@@ -1,5 +1,5 @@
 // Why the middle of two mean passes tells which of them is nearer to the drawn loop.
-part of timing
+part of pass_count
 
 proof fn midpoint_decides(length: Int, layer: Layer, tick: Seconds, fewer: Int, more: Int) {
   require length >= 1, 1 <= fewer < more
