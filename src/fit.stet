@@ -10,12 +10,10 @@ import ./rules {
   spaces_spare_ticks, uneven_count, wins_tie,
 }
 import ./scene { Layer, Scene }
+import ./scoring { are_scores, frame_precision, tie_margin, total_tie_margin }
 import ./search { Menu }
 import ./span { Span, repeat_time }
-import ./timing {
-  Obstacle, Periods, allows_period, are_allowed, are_scores, frame_precision, tie_margin,
-  total_tie_margin,
-}
+import ./timing { Obstacle, Periods, allows_period, are_allowed }
 import ./units { Seconds }
 
 // `length` is in ticks, and `layers` is in the scene's order.
@@ -277,7 +275,7 @@ fn menus_for(scene: Scene, limit: Int) -> List<Menu> {
     fail NoFit.no_shared_length
   }
 
-  List.filled_by(allowed.size, at => timing.menu(scene.layers[at], scene.tick, allowed[at]))
+  List.filled_by(allowed.size, at => scoring.menu(scene.layers[at], scene.tick, allowed[at]))
 }
 
 // Goes on past a blocked layer, so that all of them can be mended at once.

@@ -3,9 +3,9 @@ part proofs/pass_count
 
 import ./rules { total_gap, wins_tie }
 import ./scene { Layer }
+import ./scoring { tie_margin }
 import ./search { Menu, least_score, score_of }
 import ./steps { steps_for }
-import ./timing { tie_margin }
 import ./units { Seconds }
 
 // No other number of passes beats this one by more than `margin`.

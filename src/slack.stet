@@ -82,7 +82,7 @@ pub fn slack_faults(layer: Layer, tick: Seconds) -> List<SlackFault> {
   faults
 }
 
-fn ticks_with_slack(frames: Frames, slack: Size, steps: Steps, period: Int) -> List<Int> {
+pub fn ticks_with_slack(frames: Frames, slack: Size, steps: Steps, period: Int) -> List<Int> {
   claim is_slack_timing(frames, slack, steps, result) and result.sum() == period
 
   var ticks = List.filled_by(frames.size, at => if at == slack {
@@ -93,42 +93,4 @@ fn ticks_with_slack(frames: Frames, slack: Size, steps: Steps, period: Int) -> L
 
   ticks[slack] = period - ticks.sum()
   ticks
-}
-
-// Only the slack frame differs from one period to the next.
-fn score_slack_periods(
-  layer: Layer,
-  tick: Seconds,
-  slack: Size,
-  shortest: Int,
-  longest: Int,
-) -> List<Score> {
-  require shortest <= longest
-  proved require layer.slack == slack
-    and every period in shortest..=longest { allows_period(layer, tick, period) }
-  claim result.size == longest - shortest + 1 and are_scores(result, layer, tick, shortest)
-  claim has_no_peak(result)
-
-  steps = steps_for(layer, tick)
-  drawn = layer.frames.sum()
-  ticks = ticks_with_slack(layer.frames, slack, steps, shortest)
-  by_frame = List.filled_by(
-    layer.frames.size,
-    frame => frame_score(layer.frames[frame], ticks[frame], drawn, steps),
-  )
-  others = by_frame.sum() - by_frame[slack]
-  scores = List.filled_by(longest - shortest + 1, more => {
-    layer_score(others + frame_score(layer.frames[slack], ticks[slack] + more, drawn, steps))
-  })
-
-  prove every more in 0..scores.size {
-    scores[more] == slack_score(layer.frames, slack, steps, others, ticks[slack] + more)
-  }
-
-  prove every more in 0..scores.size { is_score(scores[more], layer, tick, shortest + more) } by {
-    slack_score_is_score(layer, tick, slack, ticks, by_frame, more)
-  }
-
-  proof slack_scores_have_no_peak(layer.frames, slack, steps, others, ticks[slack], scores)
-  scores
 }

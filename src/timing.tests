@@ -1,11 +1,9 @@
-import ./shorthand { scene_of }
-
-fn layer(lengths: Str, stretch: Str) -> Layer {
-  scene_of("tick 1ms; limit 1s; layer a; lengths {lengths}; {stretch}").layers[0]
-}
+import ./scoring { menu }
+import ./search { Menu }
+import ./shorthand { layer_of }
 
 fn menu_of(lengths: Str, stretch: Str, tick: Str, limit: Int = 1000) -> Menu {
-  drawn = layer(lengths, stretch)
+  drawn = layer_of(lengths, stretch)
   menu(drawn, units.parse_tick(tick), allowed_periods(drawn, units.parse_tick(tick), limit))
 }
 
@@ -27,12 +25,13 @@ test "a period has room for every frame, and is within the limit" {
 
 test "a locked layer has one timing" {
   expect menu_of("1 2 at 12fps", "locked", "60hz") == Menu { shortest: 15, scores: [0] }
-  expect frame_ticks(layer("1 2 at 12fps", "locked"), units.parse_tick("60hz"), 15) == [5, 10]
+  expect frame_ticks(layer_of("1 2 at 12fps", "locked"), units.parse_tick("60hz"), 15) == [5, 10]
 }
 
 test "a stretch of 0% keeps the loop's length, but lets frames be rounded" {
   expect periods("3x1 at 12fps", "stretch 0%", "10ms") == (25, 25)
-  expect frame_ticks(layer("3x1 at 12fps", "stretch 0%"), units.parse_tick("10ms"), 25) == [9, 8, 8]
+  expect frame_ticks(layer_of("3x1 at 12fps", "stretch 0%"), units.parse_tick("10ms"), 25)
+    == [9, 8, 8]
 }
 
 test "a layer that can't fit says why" {
@@ -42,22 +41,9 @@ test "a layer that can't fit says why" {
   expect menu_of("200 ms", each("locked", "stretch 1%"), "10ms", limit: 19) fails :longer_than_limit
 }
 
-test "a score is the mean squared relative change" {
-  percent_squared = score_scale / 10_000
-  expect menu_of("100 ms", "stretch 10%", "10ms").scores
-    == [100 * percent_squared, 0, 100 * percent_squared]
-  expect menu_of("100 100 ms", "stretch 5%", "10ms").scores
-    == [50 * percent_squared, 0, 50 * percent_squared]
-}
-
-test "the same stretch scores the same, however many frames share it" {
-  expect menu_of("7x30 ms", "stretch 33.4%", "10ms").scores[0]
-    == menu_of("210 ms", "stretch 33.4%", "10ms").scores[0]
-}
-
 test "beside a slack frame, a half goes up and no frame gets less than a tick" {
   period = each(20..=28)
-  drawn = layer("24 25 26 3 160 ms", "stretch 20%; slack 5")
+  drawn = layer_of("24 25 26 3 160 ms", "stretch 20%; slack 5")
   expect frame_ticks(drawn, units.parse_tick("10ms"), period) == [2, 3, 3, 1, period - 9]
 }
 

@@ -1,5 +1,5 @@
 // Why a score is the disruption that rules.stet defines, but for rounding.
-part of timing
+part of scoring
 
 // What `frame_score` works out, with every length in steps.
 spec fn rounded_twice(drawn: Int, fitted: Int, whole: Int) -> Int {

@@ -154,7 +154,7 @@ proof fn frames_pay(
   }
 }
 
-proof fn last_frame_adds(layer: Layer, tick: Seconds, ticks: [Int], parts: Int) {
+pub proof fn last_frame_adds(layer: Layer, tick: Seconds, ticks: [Int], parts: Int) {
   require ticks.size >= 1
   claim disruption(layer, tick, ticks, parts)
     == disruption(layer, tick, ticks[..ticks.size - 1], parts)
@@ -166,7 +166,7 @@ proof fn last_frame_adds(layer: Layer, tick: Seconds, ticks: [Int], parts: Int) 
     == range_list(0, last).sum(at => frame_disruption(layer, tick, at, ticks.get(at) else 0, parts))
 }
 
-proof fn fair_is_gentlest(layer: Layer, tick: Seconds, ticks: [Int]) {
+pub proof fn fair_is_gentlest(layer: Layer, tick: Seconds, ticks: [Int]) {
   require allows(layer, tick, ticks), is_fair(layer.frames, ticks)
   claim is_gentlest(layer, tick, ticks)
 
@@ -186,7 +186,7 @@ proof fn fair_is_gentlest(layer: Layer, tick: Seconds, ticks: [Int]) {
   }
 }
 
-proof fn exact_is_fair(layer: Layer, tick: Seconds, ticks: [Int]) {
+pub proof fn exact_is_fair(layer: Layer, tick: Seconds, ticks: [Int]) {
   require layer.stretch is :locked, allows(layer, tick, ticks)
   claim is_fair(layer.frames, ticks)
 

@@ -30,8 +30,8 @@ proof fn gentlest_passes_fill(
   passes: Int,
   long_passes: Int,
 ) {
-  require 0 <= long_passes < passes <= Int.max_value(), timing.has_gentlest(layer, tick, period)
-  require long_passes == 0 or (layer.is_uneven and timing.has_gentlest(layer, tick, period + 1))
+  require 0 <= long_passes < passes <= Int.max_value(), scoring.has_gentlest(layer, tick, period)
+  require long_passes == 0 or (layer.is_uneven and scoring.has_gentlest(layer, tick, period + 1))
 
   spec length = passes * period + long_passes
   claim has_gentlest_fill(layer, tick, length, passes)

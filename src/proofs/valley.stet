@@ -2,7 +2,7 @@
 //
 // A tick raises the score only if it takes its frame further from the drawn length. The frame that
 // gets it is the most deserving, so from then on, no tick brings any frame nearer.
-part of timing
+part of scoring
 
 // One more tick wouldn't bring the frame nearer to its drawn length.
 spec fn is_full(length: Int, count: Int, steps: Steps) -> Bool {
