@@ -3,6 +3,9 @@ part proofs/fit, proofs/ties
 
 import ./pass_count { best_pass_count, count_ties, is_best_count }
 import ./passes { FittedLayer }
+import ./periods {
+  Obstacle, Periods, allowed_periods, allows_period, are_allowed, period_is_allowed,
+}
 import ./rules {
   allows, favors_longer_frames, fills, fills_best, fine_disruption, is_as_gentle, is_gentlest,
   is_seamless, is_within_drawn_bound, is_within_limit, keeps_rank, keeps_rhythm, mean_disruption,
@@ -13,7 +16,7 @@ import ./scene { Layer, Scene }
 import ./scoring { are_scores, frame_precision, tie_margin, total_tie_margin }
 import ./search { Menu }
 import ./span { Span, repeat_time }
-import ./timing { Obstacle, Periods, allows_period, are_allowed }
+import ./timing
 import ./units { Seconds }
 
 // `length` is in ticks, and `layers` is in the scene's order.
@@ -288,7 +291,7 @@ fn periods_for(scene: Scene, limit: Int) -> List<Periods> {
 
   var allowed = List<Periods>(), blocked = List<Blocked>()
   for at, layer in scene.layers {
-    periods = timing.allowed_periods(layer, scene.tick, limit) catch obstacle {
+    periods = allowed_periods(layer, scene.tick, limit) catch obstacle {
       prove every length: Int, timings: List<FittedLayer> {
         not is_seamless(scene, length, timings)
       } by {

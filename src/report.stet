@@ -2,11 +2,11 @@
 import unicode
 import ./fit { Fit, NoFit }
 import ./passes { FittedLayer }
+import ./periods { Obstacle, SlackFault, slack_faults }
 import ./rules { is_within_drawn_bound }
 import ./scene { Layer, Scene, Stretch }
 import ./span { Span }
 import ./steps { steps_for }
-import ./timing { Obstacle, SlackFault }
 import ./units { Seconds }
 
 const nothing_as_short = "Nothing as short as the drawn scene fits in whole ticks.\n"
@@ -194,7 +194,7 @@ fn describe_clash(scene: Scene) -> List<Text> {
 
   // More stretch may be of no use to these layers.
   for layer in scene.layers {
-    faults = timing.slack_faults(layer, scene.tick)
+    faults = slack_faults(layer, scene.tick)
     if faults.is_empty() { continue }
     reason = "it can't use all of that stretch, since {describe_slack(layer, faults)}."
     lines.push(about_layer(layer, reason))

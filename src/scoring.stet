@@ -2,14 +2,13 @@
 part proofs/scores, proofs/slack_scores, proofs/valley
 
 import ./dealing { Dealer, is_fair }
+import ./periods { Periods, allows_period, sums_agree }
 import ./rules { allows, fine_disruption, frame_disruption, is_gentlest, is_near, rounding }
 import ./scene { Frames, Layer }
 import ./search { Menu, Score, has_no_peak }
+import ./slack { is_slack_timing, slack_timing_is_gentlest, ticks_with_slack }
 import ./steps { Steps, nearest, steps_for }
-import ./timing {
-  Periods, allows_period, exact_is_fair, fair_is_gentlest, is_slack_timing, last_frame_adds,
-  slack_timing_is_gentlest, sums_agree, ticks_with_slack,
-}
+import ./timing { exact_is_fair, fair_is_gentlest, last_frame_adds }
 import ./units { Seconds, Share, Term }
 
 // A score is a layer's disruption times this.

@@ -1,9 +1,12 @@
 // Times a layer that has a slack frame. Each other frame gets its nearest whole ticks, and the
 // slack frame gets the rest of the pass.
-part of timing
+part proofs/slack
 
-// Which way a slack frame would leave the lengths that it may have.
-pub type SlackFault = too_short | too_long
+import ./periods { allows_period }
+import ./rules { allows, is_gentlest, is_nearest }
+import ./scene { Frames, Layer }
+import ./steps { Steps, nearest, steps_for }
+import ./units { Seconds, Term }
 
 spec fn rounded_ticks(length: Int, steps: Steps) -> Int {
   opaque
@@ -20,7 +23,7 @@ spec fn others_ticks(frames: [Term], slack: Int, steps: Steps, count: Int) -> In
   if count - 1 == slack { earlier } else { earlier + rounded_ticks(frames[count - 1], steps) }
 }
 
-spec fn slack_can_make(frames: [Term], slack: Int, steps: Steps, period: Int) -> Bool {
+pub spec fn slack_can_make(frames: [Term], slack: Int, steps: Steps, period: Int) -> Bool {
   drawn = frames.get(slack) else return false
   rest = period - others_ticks(frames, slack, steps, frames.size)
   rest >= 1 and every length in frames {
@@ -38,7 +41,7 @@ fn nearest_ticks(length: Term, steps: Steps) -> i128 {
 
 // Returns the shortest period that the slack frame can make, and the longest if there is one. Like
 // any frame, it needs a tick, and may not overtake a frame that was drawn shorter or longer.
-fn slack_range(frames: Frames, slack: Size, steps: Steps) -> (i128, i128?) {
+pub fn slack_range(frames: Frames, slack: Size, steps: Steps) -> (i128, i128?) {
   require slack < frames.size
   claim every period: Int {
     slack_can_make(frames, slack, steps, period)
@@ -68,18 +71,6 @@ fn slack_range(frames: Frames, slack: Size, steps: Steps) -> (i128, i128?) {
   }
 
   (others + fewest, most.map(ticks => others + ticks))
-}
-
-// Returns the ways in which a slack frame keeps the layer from using all of its stretch.
-pub fn slack_faults(layer: Layer, tick: Seconds) -> List<SlackFault> {
-  slack = layer.slack else return []
-  steps = steps_for(layer, tick)
-  (most_shrunk, most_stretched) = stretch_range(layer.frames, steps, layer.stretch.share())
-  (low, high) = slack_range(layer.frames, slack, steps)
-  var faults = List<SlackFault>()
-  if low > max(most_shrunk, i128(layer.frames.size)) { faults.push(:too_short) }
-  if high is some(longest) and longest < most_stretched { faults.push(:too_long) }
-  faults
 }
 
 pub fn ticks_with_slack(frames: Frames, slack: Size, steps: Steps, period: Int) -> List<Int> {

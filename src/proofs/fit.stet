@@ -11,7 +11,7 @@ proof fn period_of_a_fit(scene: Scene, limit: Int, length: Int, timings: [Fitted
   }
 
   if is_seamless(scene, length, timings) {
-    timing.period_is_allowed(scene.layers[at], scene.tick, timings[at].ticks)
+    period_is_allowed(scene.layers[at], scene.tick, timings[at].ticks)
   }
 }
 
@@ -50,10 +50,10 @@ proof fn single_period_divides(
     fills(fitted, layer, tick, length)
   claim if periods.shortest == periods.longest { length % periods.shortest == 0 }
 
-  timing.period_is_allowed(layer, tick, fitted.ticks)
+  period_is_allowed(layer, tick, fitted.ticks)
 
   // A long pass would need a second period.
-  if fitted.long_passes > 0 { timing.period_is_allowed(layer, tick, fitted.long_ticks) }
+  if fitted.long_passes > 0 { period_is_allowed(layer, tick, fitted.long_ticks) }
 }
 
 spec fn has_gentlest_passes(layer: Layer, tick: Seconds, fitted: FittedLayer) -> Bool {
@@ -79,7 +79,7 @@ proof fn pass_scores_its_own(
   claim excess >= -rounding(layer)
     and if is_gentlest(layer, tick, ticks) { excess <= rounding(layer) }
 
-  timing.period_is_allowed(layer, tick, ticks)
+  period_is_allowed(layer, tick, ticks)
 }
 
 // Passes are no less disruptive than their score says, and the gentlest are no more.

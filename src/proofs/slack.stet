@@ -1,7 +1,7 @@
 // Why a layer with a slack frame has just one timing for each period.
 //
 // The other frames' ticks are settled, so the period settles the slack frame's.
-part of timing
+part of slack
 
 pub spec fn is_slack_timing(frames: [Term], slack: Int, steps: Steps, ticks: [Int]) -> Bool {
   0 <= slack < frames.size
@@ -23,7 +23,7 @@ proof fn slack_gets_the_rest(frames: [Term], slack: Int, steps: Steps, ticks: [I
   if count > 0 { slack_gets_the_rest(frames, slack, steps, ticks, count - 1) }
 }
 
-proof fn allowed_is_slack_timing(layer: Layer, tick: Seconds, slack: Size, ticks: [Int]) {
+pub proof fn allowed_is_slack_timing(layer: Layer, tick: Seconds, slack: Size, ticks: [Int]) {
   require layer.slack == slack, allows(layer, tick, ticks)
 
   spec steps = steps_for(layer, tick)
