@@ -3,7 +3,7 @@ part proofs/periods
 
 import ./rules { allows, is_near, is_within_stretch, lasts_exactly }
 import ./scene { Frames, Layer }
-import ./slack { allowed_is_slack_timing, slack_can_make, slack_range }
+import ./slack { allowed_is_slack_timing, narrow_by_slack, slack_can_make }
 import ./steps { Steps, steps_for }
 import ./units { Seconds, Share, Term }
 
@@ -43,10 +43,17 @@ pub spec fn is_on_ticks(layer: Layer, tick: Seconds) -> Bool {
 // Every period from `shortest` to `longest`.
 pub data Periods { shortest: Int, longest: Int } where 1 <= shortest <= longest
 
+pub fn Periods.count(self) -> Int { @longest - @shortest + 1 }
+
+pub spec fn Periods.has(self, period: Int) -> Bool { @shortest <= period <= @longest }
+
+pub spec fn allows_each(layer: Layer, tick: Seconds, periods: Periods) -> Bool {
+  every period in periods.shortest..=periods.longest { allows_period(layer, tick, period) }
+}
+
 pub spec fn are_allowed(periods: Periods, layer: Layer, tick: Seconds, limit: Int) -> Bool {
   every period: Int {
-    (periods.shortest <= period <= periods.longest)
-      == (period <= limit and allows_period(layer, tick, period))
+    periods.has(period) == (period <= limit and allows_period(layer, tick, period))
   }
 }
 
@@ -60,18 +67,12 @@ pub fn allowed_periods(layer: Layer, tick: Seconds, limit: Int) -> Periods {
 
   steps = steps_for(layer, tick)
   match layer.stretch {
-    :locked => {
-      period = locked_period(layer, steps, limit)
-      Periods { shortest: period, longest: period }
-    }
-    :up_to(share) => {
-      (shortest, longest) = stretched_periods(layer, steps, share, limit)
-      Periods { shortest, longest }
-    }
+    :locked => locked_period(layer, steps, limit)
+    :up_to(share) => stretched_periods(layer, steps, share, limit)
   }
 }
 
-fn locked_period(layer: Layer, steps: Steps, limit: Int) -> Int {
+fn locked_period(layer: Layer, steps: Steps, limit: Int) -> Periods {
   for frame, length in layer.frames {
     if length * steps.per_unit % steps.per_tick != 0 { fail Obstacle.locked_between_ticks(frame) }
   }
@@ -79,7 +80,7 @@ fn locked_period(layer: Layer, steps: Steps, limit: Int) -> Int {
   proof sum_is_multiple(layer.frames, steps.per_unit, steps.per_tick)
   period = layer.frames.sum() * steps.per_unit / steps.per_tick
   if period > limit { fail Obstacle.longer_than_limit }
-  Int(period)
+  Periods { shortest: Int(period), longest: Int(period) }
 }
 
 spec fn can_stretch_to(period: Int, layer: Layer, steps: Steps, share: Share) -> Bool {
@@ -88,58 +89,67 @@ spec fn can_stretch_to(period: Int, layer: Layer, steps: Steps, share: Share) ->
     and if layer.slack is some(slack) { slack_can_make(layer.frames, slack, steps, period) }
 }
 
-// Returns the shortest period and the longest, as far as the stretch alone decides.
-fn stretch_range(frames: Frames, steps: Steps, share: Share) -> (i128, i128) {
-  claim every period: Int {
-    (result.0 <= period <= result.1)
-      == is_near(period * steps.per_tick, frames.sum() * steps.per_unit, share)
-  }
+// The periods that are left while a layer's rules are applied in turn. Unlike `Periods`, they may
+// be none at all, or too long for an Int, since the limit comes last.
+pub data Bounds { shortest: i128, longest: i128 }
 
-  drawn = frames.sum() * steps.per_unit
-  divisor = steps.per_tick * share.denominator
-  most_shrunk = (drawn * (share.denominator - share.numerator) + divisor - 1) / divisor
-  most_stretched = drawn * (share.denominator + share.numerator) / divisor
-  (most_shrunk, most_stretched)
-}
+pub spec fn Bounds.has(self, period: Int) -> Bool { @shortest <= period <= @longest }
 
-// Returns the shortest period and the longest.
-fn stretched_periods(layer: Layer, steps: Steps, share: Share, limit: Int) -> (Int, Int) {
+fn Bounds.is_empty(self) -> Bool { @longest < @shortest }
+
+// Each rule narrows the bounds, and the obstacle is the first that leaves nothing.
+fn stretched_periods(layer: Layer, steps: Steps, share: Share, limit: Int) -> Periods {
   claim if succeeds {
-    1 <= result.0 <= result.1 and every period: Int {
-      (result.0 <= period <= result.1)
-        == (period <= limit and can_stretch_to(period, layer, steps, share))
+    every period: Int {
+      result.has(period) == (period <= limit and can_stretch_to(period, layer, steps, share))
     }
   } else {
     every period in 1..=limit { not can_stretch_to(period, layer, steps, share) }
   }
 
-  (most_shrunk, most_stretched) = stretch_range(layer.frames, steps, share)
-  if most_stretched < layer.frames.size { fail Obstacle.more_frames_than_ticks }
-  if most_stretched < most_shrunk { fail Obstacle.no_whole_period }
+  by_stretch = stretch_bounds(layer.frames, steps, share)
+  by_frames = Bounds { ..by_stretch, shortest: max(by_stretch.shortest, i128(layer.frames.size)) }
+  if by_stretch.longest < layer.frames.size { fail Obstacle.more_frames_than_ticks }
+  if by_stretch.is_empty() { fail Obstacle.no_whole_period }
 
-  var shortest = max(most_shrunk, i128(layer.frames.size)), longest = most_stretched
-  if layer.slack is some(slack) {
-    (low, high) = slack_range(layer.frames, slack, steps)
-    if low > longest { fail Obstacle.slack_does_not_fit(:too_short) }
-    shortest = max(shortest, low)
-    longest = min(longest, high else longest)
-    if longest < shortest { fail Obstacle.slack_does_not_fit(:too_long) }
+  by_slack = match layer.slack {
+    some(slack) => narrow_by_slack(by_frames, layer.frames, slack, steps)
+    none => by_frames
   }
 
-  if most_shrunk > limit { fail Obstacle.longer_than_limit }
-  if layer.frames.size > limit { fail Obstacle.more_frames_than_limit }
-  if shortest > limit { fail Obstacle.slack_prevents_shrinking }
-  (Int(shortest), Int(min(longest, i128(limit))))
+  if by_slack.shortest > by_frames.longest { fail Obstacle.slack_does_not_fit(:too_short) }
+  if by_slack.is_empty() { fail Obstacle.slack_does_not_fit(:too_long) }
+
+  if by_stretch.shortest > limit { fail Obstacle.longer_than_limit }
+  if by_frames.shortest > limit { fail Obstacle.more_frames_than_limit }
+  if by_slack.shortest > limit { fail Obstacle.slack_prevents_shrinking }
+  Periods { shortest: Int(by_slack.shortest), longest: Int(min(by_slack.longest, i128(limit))) }
+}
+
+fn stretch_bounds(frames: Frames, steps: Steps, share: Share) -> Bounds {
+  claim every period: Int {
+    result.has(period) == is_near(period * steps.per_tick, frames.sum() * steps.per_unit, share)
+  }
+
+  drawn = frames.sum() * steps.per_unit
+  divisor = steps.per_tick * share.denominator
+  Bounds {
+    shortest: (drawn * (share.denominator - share.numerator) + divisor - 1) / divisor,
+    longest: drawn * (share.denominator + share.numerator) / divisor,
+  }
 }
 
 // Returns the ways in which a slack frame keeps the layer from using all of its stretch.
 pub fn slack_faults(layer: Layer, tick: Seconds) -> List<SlackFault> {
   slack = layer.slack else return []
   steps = steps_for(layer, tick)
-  (most_shrunk, most_stretched) = stretch_range(layer.frames, steps, layer.stretch.share())
-  (low, high) = slack_range(layer.frames, slack, steps)
+  by_stretch = stretch_bounds(layer.frames, steps, layer.stretch.share())
+  by_slack = narrow_by_slack(by_stretch, layer.frames, slack, steps)
   var faults = List<SlackFault>()
-  if low > max(most_shrunk, i128(layer.frames.size)) { faults.push(:too_short) }
-  if high is some(longest) and longest < most_stretched { faults.push(:too_long) }
+  if by_slack.shortest > max(by_stretch.shortest, i128(layer.frames.size)) {
+    faults.push(:too_short)
+  }
+
+  if by_slack.longest < by_stretch.longest { faults.push(:too_long) }
   faults
 }

@@ -2,7 +2,7 @@
 part proofs/scores, proofs/slack_scores, proofs/valley
 
 import ./dealing { Dealer, is_fair }
-import ./periods { Periods, allows_period, sums_agree }
+import ./periods { Periods, allows_each, allows_period, sums_agree }
 import ./rules { allows, fine_disruption, frame_disruption, is_gentlest, is_near, rounding }
 import ./scene { Frames, Layer }
 import ./search { Menu, Score, has_no_peak }
@@ -53,18 +53,12 @@ pub spec fn are_scores(scores: [Score], layer: Layer, tick: Seconds, shortest: I
 
 // Scores each of the layer's periods.
 pub fn menu(layer: Layer, tick: Seconds, periods: Periods) -> Menu {
-  proved require every period in periods.shortest..=periods.longest {
-    allows_period(layer, tick, period)
-  }
-
-  claim every period: Int {
-    result.offers(period) == (periods.shortest <= period <= periods.longest)
-  }
-
+  proved require allows_each(layer, tick, periods)
+  claim every period: Int { result.offers(period) == periods.has(period) }
   claim are_scores(result.scores, layer, tick, result.shortest)
   claim result.has_valley() and (result.evenness is :uneven(_)) == layer.is_uneven
 
-  Periods { shortest, longest } = periods
+  shortest = periods.shortest
   match layer.stretch {
     :locked => {
       proof locked_scores_nothing(layer, tick, shortest)
@@ -72,8 +66,8 @@ pub fn menu(layer: Layer, tick: Seconds, periods: Periods) -> Menu {
     }
     :up_to(_) => {
       scores = match layer.slack {
-        some(slack) => score_slack_periods(layer, tick, slack, shortest, longest)
-        none => score_periods(layer, tick, shortest, longest)
+        some(slack) => score_slack_periods(layer, tick, slack, periods)
+        none => score_periods(layer, tick, periods)
       }
 
       if not layer.is_uneven { return Menu { shortest, scores } }
@@ -84,15 +78,15 @@ pub fn menu(layer: Layer, tick: Seconds, periods: Periods) -> Menu {
 }
 
 // Each period's ticks differ from the last one's in a single frame, so only that is scored again.
-fn score_periods(layer: Layer, tick: Seconds, shortest: Int, longest: Int) -> List<Score> {
-  require shortest <= longest
+fn score_periods(layer: Layer, tick: Seconds, periods: Periods) -> List<Score> {
   proved require layer.stretch is :up_to(_)
     and layer.slack is none
-    and shortest >= layer.frames.size
-    and every period in shortest..=longest { allows_period(layer, tick, period) }
-  claim result.size == longest - shortest + 1 and are_scores(result, layer, tick, shortest)
+    and periods.shortest >= layer.frames.size
+    and allows_each(layer, tick, periods)
+  claim result.size == periods.count() and are_scores(result, layer, tick, periods.shortest)
   claim has_no_peak(result)
 
+  shortest = periods.shortest
   var dealer = Dealer.new(layer.frames)
   for dealt in layer.frames.size..shortest {
     invariant dealer.frames == layer.frames and dealer.ticks.sum() == dealt
@@ -110,7 +104,7 @@ fn score_periods(layer: Layer, tick: Seconds, shortest: Int, longest: Int) -> Li
   var scores: List<Score> = [layer_score(total)]
   proof fair_is_gentlest(layer, tick, dealer.ticks)
   proof total_is_score(layer, tick, dealer.ticks, by_frame, scores[0])
-  for period in shortest..longest {
+  for period in shortest..periods.longest {
     invariant dealer.frames == layer.frames and dealer.ticks.sum() == period
     invariant are_frame_scores(by_frame, layer, tick, dealer.ticks) and total == by_frame.sum()
     invariant scores.size == period - shortest + 1 and are_scores(scores, layer, tick, shortest)
@@ -154,28 +148,20 @@ fn score_periods(layer: Layer, tick: Seconds, shortest: Int, longest: Int) -> Li
 }
 
 // Only the slack frame differs from one period to the next.
-fn score_slack_periods(
-  layer: Layer,
-  tick: Seconds,
-  slack: Size,
-  shortest: Int,
-  longest: Int,
-) -> List<Score> {
-  require shortest <= longest
-  proved require layer.slack == slack
-    and every period in shortest..=longest { allows_period(layer, tick, period) }
-  claim result.size == longest - shortest + 1 and are_scores(result, layer, tick, shortest)
+fn score_slack_periods(layer: Layer, tick: Seconds, slack: Size, periods: Periods) -> List<Score> {
+  proved require layer.slack == slack and allows_each(layer, tick, periods)
+  claim result.size == periods.count() and are_scores(result, layer, tick, periods.shortest)
   claim has_no_peak(result)
 
   steps = steps_for(layer, tick)
   drawn = layer.frames.sum()
-  ticks = ticks_with_slack(layer.frames, slack, steps, shortest)
+  ticks = ticks_with_slack(layer.frames, slack, steps, periods.shortest)
   by_frame = List.filled_by(
     layer.frames.size,
     frame => frame_score(layer.frames[frame], ticks[frame], drawn, steps),
   )
   others = by_frame.sum() - by_frame[slack]
-  scores = List.filled_by(longest - shortest + 1, more => {
+  scores = List.filled_by(periods.count(), more => {
     layer_score(others + frame_score(layer.frames[slack], ticks[slack] + more, drawn, steps))
   })
 
@@ -183,7 +169,9 @@ fn score_slack_periods(
     scores[more] == slack_score(layer.frames, slack, steps, others, ticks[slack] + more)
   }
 
-  prove every more in 0..scores.size { is_score(scores[more], layer, tick, shortest + more) } by {
+  prove every more in 0..scores.size {
+    is_score(scores[more], layer, tick, periods.shortest + more)
+  } by {
     slack_score_is_score(layer, tick, slack, ticks, by_frame, more)
   }
 

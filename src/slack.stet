@@ -2,7 +2,7 @@
 // slack frame gets the rest of the pass.
 part proofs/slack
 
-import ./periods { allows_period }
+import ./periods { Bounds, allows_period }
 import ./rules { allows, is_gentlest, is_nearest }
 import ./scene { Frames, Layer }
 import ./steps { Steps, nearest, steps_for }
@@ -39,13 +39,12 @@ fn nearest_ticks(length: Term, steps: Steps) -> i128 {
   max((2 * length * steps.per_unit + steps.per_tick) / (2 * steps.per_tick), 1)
 }
 
-// Returns the shortest period that the slack frame can make, and the longest if there is one. Like
-// any frame, it needs a tick, and may not overtake a frame that was drawn shorter or longer.
-pub fn slack_range(frames: Frames, slack: Size, steps: Steps) -> (i128, i128?) {
+// Keeps just the periods that the slack frame can make. Like any frame, it needs a tick, and has to
+// keep its rank among the frames that were drawn shorter or longer.
+pub fn narrow_by_slack(bounds: Bounds, frames: Frames, slack: Size, steps: Steps) -> Bounds {
   require slack < frames.size
   claim every period: Int {
-    slack_can_make(frames, slack, steps, period)
-      == (result.0 <= period and if result.1 is some(longest) { period <= longest })
+    result.has(period) == (bounds.has(period) and slack_can_make(frames, slack, steps, period))
   }
 
   var others: i128 = 0, fewest: i128 = 1, most: i128? = none
@@ -70,7 +69,10 @@ pub fn slack_range(frames: Frames, slack: Size, steps: Steps) -> (i128, i128?) {
     if length > frames[slack] { most = min(most else ticks, ticks) }
   }
 
-  (others + fewest, most.map(ticks => others + ticks))
+  Bounds {
+    shortest: max(bounds.shortest, others + fewest),
+    longest: if most is some(ticks) { min(bounds.longest, others + ticks) } else { bounds.longest },
+  }
 }
 
 pub fn ticks_with_slack(frames: Frames, slack: Size, steps: Steps, period: Int) -> List<Int> {
