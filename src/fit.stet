@@ -291,7 +291,7 @@ fn periods_for(scene: Scene, limit: Int) -> List<Periods> {
 
   var allowed = List<Periods>(), blocked = List<Blocked>()
   for at, layer in scene.layers {
-    periods = allowed_periods(layer, scene.tick, limit) catch obstacle {
+    periods = allowed_periods(layer, scene.tick, limit, scene.limit) catch obstacle {
       prove every length: Int, timings: List<FittedLayer> {
         not is_seamless(scene, length, timings)
       } by {

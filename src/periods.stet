@@ -14,6 +14,7 @@ pub type Obstacle =
   | more_frames_than_ticks
   | slack_does_not_fit(SlackFault)
   | longer_than_limit
+  | longer_than_limit_in_ticks
   | more_frames_than_limit
   | slack_prevents_shrinking
 
@@ -58,7 +59,8 @@ pub spec fn are_allowed(periods: Periods, layer: Layer, tick: Seconds, limit: In
 }
 
 // Returns the periods up to `limit` that the layer allows. That's quick, however many there are.
-pub fn allowed_periods(layer: Layer, tick: Seconds, limit: Int) -> Periods {
+// `exact_limit` is the limit before it's rounded down to ticks, and only decides the obstacle.
+pub fn allowed_periods(layer: Layer, tick: Seconds, limit: Int, exact_limit: Seconds) -> Periods {
   claim if succeeds {
     are_allowed(result, layer, tick, limit)
   } else {
@@ -68,7 +70,7 @@ pub fn allowed_periods(layer: Layer, tick: Seconds, limit: Int) -> Periods {
   steps = steps_for(layer, tick)
   match layer.stretch {
     :locked => locked_period(layer, steps, limit)
-    :up_to(share) => stretched_periods(layer, steps, share, limit)
+    :up_to(share) => stretched_periods(layer, steps, share, limit, exact_limit)
   }
 }
 
@@ -98,7 +100,13 @@ pub spec fn Bounds.has(self, period: Int) -> Bool { @shortest <= period <= @long
 fn Bounds.is_empty(self) -> Bool { @longest < @shortest }
 
 // Each rule narrows the bounds, and the obstacle is the first that leaves nothing.
-fn stretched_periods(layer: Layer, steps: Steps, share: Share, limit: Int) -> Periods {
+fn stretched_periods(
+  layer: Layer,
+  steps: Steps,
+  share: Share,
+  limit: Int,
+  exact_limit: Seconds,
+) -> Periods {
   claim if succeeds {
     every period: Int {
       result.has(period) == (period <= limit and can_stretch_to(period, layer, steps, share))
@@ -120,10 +128,19 @@ fn stretched_periods(layer: Layer, steps: Steps, share: Share, limit: Int) -> Pe
   if by_slack.shortest > by_frames.longest { fail Obstacle.slack_does_not_fit(:too_short) }
   if by_slack.is_empty() { fail Obstacle.slack_does_not_fit(:too_long) }
 
-  if by_stretch.shortest > limit { fail Obstacle.longer_than_limit }
+  if by_stretch.shortest > limit {
+    if is_drawn_longer(layer, exact_limit) { fail Obstacle.longer_than_limit }
+    fail Obstacle.longer_than_limit_in_ticks
+  }
+
   if by_frames.shortest > limit { fail Obstacle.more_frames_than_limit }
   if by_slack.shortest > limit { fail Obstacle.slack_prevents_shrinking }
   Periods { shortest: Int(by_slack.shortest), longest: Int(min(by_slack.longest, i128(limit))) }
+}
+
+fn is_drawn_longer(layer: Layer, time: Seconds) -> Bool {
+  i128(layer.frames.sum()) * layer.unit.numerator * time.denominator
+    > i128(time.numerator) * layer.unit.denominator
 }
 
 fn stretch_bounds(frames: Frames, steps: Steps, share: Share) -> Bounds {

@@ -5,7 +5,11 @@ import ./shorthand { layer_of }
 // Scores the periods too, so that an overflow there would show.
 pub fn menu_of(lengths: Str, stretch: Str, tick: Str, limit: Int = 1000) -> Menu {
   drawn = layer_of(lengths, stretch)
-  menu(drawn, units.parse_tick(tick), allowed_periods(drawn, units.parse_tick(tick), limit))
+  unit = units.parse_tick(tick)
+
+  // The largest ticks here make a limit that's longer than any Seconds.
+  exact_limit = Seconds { ..unit, numerator: min(unit.numerator * limit, units.max_term) }
+  menu(drawn, unit, allowed_periods(drawn, unit, limit, exact_limit))
 }
 
 pub fn periods_of(lengths: Str, stretch: Str, tick: Str, limit: Int = 1000) -> (Int, Int) {

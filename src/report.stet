@@ -109,7 +109,7 @@ fn frame_table(layer: Layer, ticks: [Int], tick: Seconds) -> Text {
 pub fn describe_no_fit(scene: Scene, no_fit: NoFit) -> Text {
   reasons = match no_fit {
     :layers_blocked(blocked) =>
-      blocked.map(each => describe_obstacle(scene.layers[each.layer], each.obstacle, scene))
+      blocked.map(each => describe_obstacle(scene.layers[each.layer], each.obstacle, scene.tick))
     :no_shared_length => describe_clash(scene)
   }
 
@@ -124,9 +124,9 @@ pub fn suggest_uneven(length: Int, tick: Seconds) -> Text {
   "\n  With --uneven, it would repeat every {Span.of(length, tick)}."
 }
 
-fn describe_obstacle(layer: Layer, obstacle: Obstacle, scene: Scene) -> Text {
+fn describe_obstacle(layer: Layer, obstacle: Obstacle, tick: Seconds) -> Text {
   drawn = Span.of(layer.frames.sum(), layer.unit)
-  ticks = "ticks of {Span.of(1, scene.tick)}"
+  ticks = "ticks of {Span.of(1, tick)}"
   reason = match obstacle {
     :locked_between_ticks(frame) => {
       length = Span.of(layer.frames[frame], layer.unit)
@@ -139,10 +139,11 @@ fn describe_obstacle(layer: Layer, obstacle: Obstacle, scene: Scene) -> Text {
     :slack_does_not_fit(fault) =>
       "once its other frames are made of whole {ticks}, {describe_slack(layer, [fault])}. "
         + "Try another slack frame, more stretch or a finer tick."
-    :longer_than_limit if drawn.is_longer_than(Span.of(1, scene.limit)) =>
+    :longer_than_limit =>
       "its loop of {drawn.rounded_text(:up)} can't be played once within the limit."
-    :longer_than_limit => "its loop of {drawn} passes the limit once it's made of whole {ticks}. "
-      + "Try a longer limit, or a finer tick."
+    :longer_than_limit_in_ticks =>
+      "its loop of {drawn} passes the limit once it's made of whole {ticks}. "
+        + "Try a longer limit, or a finer tick."
     :more_frames_than_limit => "the limit has too few {ticks} to give one to each frame. "
       + "Try a finer tick, or a longer limit."
     :slack_prevents_shrinking => "to fit within the limit, {describe_slack(layer, [:too_short])}. "
