@@ -1,11 +1,10 @@
 // Fits a whole scene.
 part proofs/fit, proofs/ties
 
+import ./no_fit { Blocked, NoFit, blame_clash, single_periods_clash, single_periods_divide }
 import ./pass_count { best_pass_count, count_ties, is_best_count }
 import ./passes { FittedLayer }
-import ./periods {
-  Obstacle, Periods, allowed_periods, allows_period, are_allowed, period_is_allowed,
-}
+import ./periods { Periods, allowed_periods, allows_period, are_allowed, period_is_allowed }
 import ./rules {
   allows, favors_longer_frames, fills, fills_best, fine_disruption, is_as_gentle, is_gentlest,
   is_seamless, is_within_drawn_bound, is_within_limit, keeps_rank, keeps_rhythm, mean_disruption,
@@ -24,11 +23,6 @@ pub data Fit { length: Int, layers: List<FittedLayer> }
   where every layer in layers {
     layer.passes * layer.ticks.sum() + layer.long_passes == length
   }
-
-pub type NoFit = layers_blocked(List<Blocked>) | no_shared_length
-
-// `layer` is a position in the scene.
-pub data Blocked { layer: Size, obstacle: Obstacle }
 
 // Each length goes to the right frame. Spare ticks go to longer frames first, and are spaced evenly
 // among equal ones. A slack frame leaves no spare ticks.
@@ -149,7 +143,7 @@ pub fn fit(scene: Scene) -> Fit {
   // count.
   claim if succeeds {
     limit = limit_in_ticks(scene)
-    menus = menus_for(scene, limit)
+    menus = menus_for(scene, periods_for(scene, limit))
     is_first_choice(scene, repeat_time(scene.layers), menus, limit, result.length)
       and every at in 0..menus.size {
         is_best_count(
@@ -168,7 +162,8 @@ pub fn fit(scene: Scene) -> Fit {
   }
 
   limit = limit_in_ticks(scene)
-  menus = menus_for(scene, limit)
+  allowed = periods_for(scene, limit)
+  menus = menus_for(scene, allowed)
   length = choose_length(scene, menus, limit) else {
     prove every other: Int, timings: List<FittedLayer> {
       not is_seamless(scene, other, timings)
@@ -176,7 +171,7 @@ pub fn fit(scene: Scene) -> Fit {
       menus_miss_nothing(scene, limit, menus, other, timings)
     }
 
-    fail NoFit.no_shared_length
+    fail blame_clash(scene, allowed, limit)
   }
 
   var layers = List<FittedLayer>()
@@ -258,30 +253,8 @@ fn limit_in_ticks(scene: Scene) -> Int {
   scene.limit.numerator * scene.tick.denominator / (scene.limit.denominator * scene.tick.numerator)
 }
 
-// Scoring periods and trying lengths both take longer with a longer limit. So this first looks for
-// what would make them pointless.
-fn menus_for(scene: Scene, limit: Int) -> List<Menu> {
-  proved require is_limit(scene, limit)
-  claim if succeeds { are_menus(scene, limit, result) }
-  claim if fails {
-    every length: Int, timings: List<FittedLayer> { not is_seamless(scene, length, timings) }
-  }
-
-  allowed = periods_for(scene, limit)
-  if single_periods_clash(allowed, limit) {
-    prove every length: Int, timings: List<FittedLayer> {
-      not is_seamless(scene, length, timings)
-    } by {
-      single_periods_divide_a_fit(scene, limit, allowed, length, timings)
-    }
-
-    fail NoFit.no_shared_length
-  }
-
-  List.filled_by(allowed.size, at => scoring.menu(scene.layers[at], scene.tick, allowed[at]))
-}
-
-// Goes on past a blocked layer, so that all of them can be mended at once.
+// Scoring periods and trying lengths both take longer with a longer limit. So this first refuses a
+// scene for which they would be pointless.
 fn periods_for(scene: Scene, limit: Int) -> List<Periods> {
   proved require is_limit(scene, limit)
   claim if succeeds { are_periods(scene, limit, result) }
@@ -289,6 +262,7 @@ fn periods_for(scene: Scene, limit: Int) -> List<Periods> {
     every length: Int, timings: List<FittedLayer> { not is_seamless(scene, length, timings) }
   }
 
+  // This goes on past a blocked layer, so that all of them can be mended at once.
   var allowed = List<Periods>(), blocked = List<Blocked>()
   for at, layer in scene.layers {
     periods = allowed_periods(layer, scene.tick, limit, scene.limit) catch obstacle {
@@ -306,41 +280,25 @@ fn periods_for(scene: Scene, limit: Int) -> List<Periods> {
   }
 
   if not blocked.is_empty() { fail NoFit.layers_blocked(blocked) }
+  if single_periods_clash(allowed, limit) {
+    prove every length: Int, timings: List<FittedLayer> {
+      not is_seamless(scene, length, timings)
+    } by {
+      single_periods_divide_a_fit(scene, limit, allowed, length, timings)
+    }
+
+    fail blame_clash(scene, allowed, limit)
+  }
+
   allowed
 }
 
-// A layer that's locked or at 0% has only one period, and a few others do too. Returns whether the
-// least common multiple of those periods is past the limit.
-fn single_periods_clash(allowed: [Periods], limit: Int) -> Bool {
-  claim if result {
-    every length in 1..=limit { not single_periods_divide(allowed, length) }
-  }
+fn menus_for(scene: Scene, allowed: [Periods]) -> List<Menu> {
+  spec limit = limit_in_ticks(scene)
+  proved require are_periods(scene, limit, allowed)
+  claim are_menus(scene, limit, result)
 
-  var common = 1
-  for periods in allowed {
-    invariant common >= 1 and every length in 1..=limit {
-      if single_periods_divide(allowed, length) { length % common == 0 }
-    }
-
-    if periods.shortest != periods.longest { continue }
-    times = periods.shortest / common.gcd(periods.shortest)
-    prove every length in 1..=limit {
-      if single_periods_divide(allowed, length) { length % (common * times) == 0 }
-    } by {
-      span.multiple_of_both(length, common, periods.shortest)
-    }
-
-    if times > limit / common { return true }
-    common *= times
-  }
-
-  false
-}
-
-spec fn single_periods_divide(allowed: [Periods], length: Int) -> Bool {
-  every periods in allowed {
-    if periods.shortest == periods.longest { length % periods.shortest == 0 }
-  }
+  List.filled_by(allowed.size, at => scoring.menu(scene.layers[at], scene.tick, allowed[at]))
 }
 
 // `length` is the best of those that compete with it, and is within the drawn bound if any is.

@@ -30,7 +30,7 @@ test "a scene that already repeats within the limit is left alone" {
 
 test "the limit is reached but never passed" {
   expect fit_of("tick 10ms; limit 600ms; {pair}").length == 60
-  expect fit_of("tick 10ms; limit 599.9ms; {pair}") fails :no_shared_length
+  expect fit_of("tick 10ms; limit 599.9ms; {pair}") fails :layers_clash([])
 }
 
 test "every blocked layer is reported" {
@@ -74,7 +74,10 @@ fn expect_as_model(sketch: Sketch) -> ignorable List<Candidate> {
   drawn = scene_file.parse(sketch.file())
   candidates = sketch.candidates()
   best = candidates.first() else {
-    expect fit(drawn) fails :layers_blocked(_) | :no_shared_length
+    expect fit(drawn) fails :layers_blocked(_)
+      | :locked_layers_clash(_)
+      | :rigid_layers_clash(_)
+      | :layers_clash(_)
     return []
   }
 

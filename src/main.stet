@@ -2,7 +2,8 @@
 import cli
 import io
 import system { Disk }
-import ./fit { Fit, NoFit }
+import ./fit { Fit }
+import ./no_fit { NoFit }
 import ./report
 import ./scene { Scene }
 import ./scene_file

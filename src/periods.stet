@@ -12,7 +12,7 @@ pub type Obstacle =
   | locked_between_ticks(frame: Size)
   | no_whole_period
   | more_frames_than_ticks
-  | slack_does_not_fit(SlackFault)
+  | slack_leaves_no_period(List<SlackFault>)
   | longer_than_limit
   | longer_than_limit_in_ticks
   | more_frames_than_limit
@@ -41,8 +41,10 @@ pub spec fn is_on_ticks(layer: Layer, tick: Seconds) -> Bool {
   }
 }
 
-// Every period from `shortest` to `longest`.
-pub data Periods { shortest: Int, longest: Int } where 1 <= shortest <= longest
+// Every period from `shortest` to `longest`. `slack_faults` has the ways in which a slack frame
+// keeps the layer from using all of its stretch.
+pub data Periods { shortest: Int, longest: Int, slack_faults: List<SlackFault> = [] }
+  where 1 <= shortest <= longest
 
 pub fn Periods.count(self) -> Int { @longest - @shortest + 1 }
 
@@ -125,8 +127,12 @@ fn stretched_periods(
     none => by_frames
   }
 
-  if by_slack.shortest > by_frames.longest { fail Obstacle.slack_does_not_fit(:too_short) }
-  if by_slack.is_empty() { fail Obstacle.slack_does_not_fit(:too_long) }
+  // A slack frame is at fault wherever it costs the layer a period, but is an obstacle only if it
+  // costs all of them.
+  var slack_faults = List<SlackFault>()
+  if by_slack.shortest > by_frames.shortest { slack_faults.push(:too_short) }
+  if by_slack.longest < by_frames.longest { slack_faults.push(:too_long) }
+  if by_slack.is_empty() { fail Obstacle.slack_leaves_no_period(slack_faults) }
 
   if by_stretch.shortest > limit {
     if is_drawn_longer(layer, exact_limit) { fail Obstacle.longer_than_limit }
@@ -135,7 +141,11 @@ fn stretched_periods(
 
   if by_frames.shortest > limit { fail Obstacle.more_frames_than_limit }
   if by_slack.shortest > limit { fail Obstacle.slack_prevents_shrinking }
-  Periods { shortest: Int(by_slack.shortest), longest: Int(min(by_slack.longest, i128(limit))) }
+  Periods {
+    shortest: Int(by_slack.shortest),
+    longest: Int(min(by_slack.longest, i128(limit))),
+    slack_faults,
+  }
 }
 
 fn is_drawn_longer(layer: Layer, time: Seconds) -> Bool {
@@ -154,19 +164,4 @@ fn stretch_bounds(frames: Frames, steps: Steps, share: Share) -> Bounds {
     shortest: (drawn * (share.denominator - share.numerator) + divisor - 1) / divisor,
     longest: drawn * (share.denominator + share.numerator) / divisor,
   }
-}
-
-// Returns the ways in which a slack frame keeps the layer from using all of its stretch.
-pub fn slack_faults(layer: Layer, tick: Seconds) -> List<SlackFault> {
-  slack = layer.slack else return []
-  steps = steps_for(layer, tick)
-  by_stretch = stretch_bounds(layer.frames, steps, layer.stretch.share())
-  by_slack = narrow_by_slack(by_stretch, layer.frames, slack, steps)
-  var faults = List<SlackFault>()
-  if by_slack.shortest > max(by_stretch.shortest, i128(layer.frames.size)) {
-    faults.push(:too_short)
-  }
-
-  if by_slack.longest < by_stretch.longest { faults.push(:too_long) }
-  faults
 }

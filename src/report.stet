@@ -1,8 +1,9 @@
 // Puts a fit, or the lack of one, into words.
 import unicode
-import ./fit { Fit, NoFit }
+import ./fit { Fit }
+import ./no_fit { HeldBack, NoFit }
 import ./passes { FittedLayer }
-import ./periods { Obstacle, SlackFault, slack_faults }
+import ./periods { Obstacle, SlackFault }
 import ./rules { is_within_drawn_bound }
 import ./scene { Layer, Scene, Stretch }
 import ./span { Span }
@@ -106,11 +107,19 @@ fn frame_table(layer: Layer, ticks: [Int], tick: Seconds) -> Text {
 
 // Says that nothing fits, and then what's in the way. The limit is rounded down and a time that's
 // past it up, so that the two never look equal.
-pub fn describe_no_fit(scene: Scene, no_fit: NoFit) -> Text {
-  reasons = match no_fit {
+pub fn describe_no_fit(scene: Scene, cause: NoFit) -> Text {
+  reasons: List<Text> = match cause {
     :layers_blocked(blocked) =>
       blocked.map(each => describe_obstacle(scene.layers[each.layer], each.obstacle, scene.tick))
-    :no_shared_length => describe_clash(scene)
+    :locked_layers_clash(layers) => [
+      "The locked layers alone take {wait_for(layers, scene)} to repeat. "
+        + "Raise the limit, or unlock one.",
+    ]
+    :rigid_layers_clash(layers) => [
+      "The layers that can't stretch take {wait_for(layers, scene)} to repeat. "
+        + "Raise the limit, or let one stretch.",
+    ]
+    :layers_clash(held_back) => describe_clash(held_back, scene)
   }
 
   limit = Span.of(1, scene.limit).rounded_text(:down)
@@ -136,8 +145,8 @@ fn describe_obstacle(layer: Layer, obstacle: Obstacle, tick: Seconds) -> Text {
       "its loop of {drawn} can't be made of whole {ticks}. Try a finer tick, or more stretch."
     :more_frames_than_ticks =>
       "its loop of {drawn} has too few {ticks} to give one to each frame. Try a finer tick."
-    :slack_does_not_fit(fault) =>
-      "once its other frames are made of whole {ticks}, {describe_slack(layer, [fault])}. "
+    :slack_leaves_no_period(faults) =>
+      "once its other frames are made of whole {ticks}, {describe_slack(layer, faults)}. "
         + "Try another slack frame, more stretch or a finer tick."
     :longer_than_limit =>
       "its loop of {drawn.rounded_text(:up)} can't be played once within the limit."
@@ -169,35 +178,19 @@ fn describe_slack(layer: Layer, faults: [SlackFault]) -> Text {
   "slack frame {slack + 1} would {outcomes.join(", or ")}"
 }
 
-// Says how long these layers take to repeat as drawn, if that's past the limit.
-fn wait_past_limit(layers: [Layer], limit: Seconds) -> Text? {
-  if layers.is_empty() { return none }
-  wait = span.repeat_time(layers)
-  if wait.is_longer_than(Span.of(1, limit)) { wait.rounded_text(:up) } else { none }
+// Says how long the layers at these positions take to repeat as drawn.
+fn wait_for(layers: [Size], scene: Scene) -> Text {
+  span.repeat_time(layers.map(at => scene.layers[at])).rounded_text(:up)
 }
 
-fn describe_clash(scene: Scene) -> List<Text> {
-  locked = scene.layers.filter(layer => layer.stretch is :locked)
-  if wait_past_limit(locked, scene.limit) is some(wait) {
-    return ["The locked layers alone take {wait} to repeat. Raise the limit, or unlock one."]
-  }
-
-  rigid = scene.layers.filter(layer => layer.stretch.share().numerator == 0)
-  if wait_past_limit(rigid, scene.limit) is some(wait) {
-    return [
-      "The layers that can't stretch take {wait} to repeat. Raise the limit, or let one stretch.",
-    ]
-  }
-
+fn describe_clash(held_back: [HeldBack], scene: Scene) -> List<Text> {
   var lines: List<Text> = [
     "Each layer fits by itself, but not all together. Try a longer limit, more stretch or a finer tick.",
   ]
 
-  // More stretch may be of no use to these layers.
-  for layer in scene.layers {
-    faults = slack_faults(layer, scene.tick)
-    if faults.is_empty() { continue }
-    reason = "it can't use all of that stretch, since {describe_slack(layer, faults)}."
+  for held in held_back {
+    layer = scene.layers[held.layer]
+    reason = "it can't use all of that stretch, since {describe_slack(layer, held.faults)}."
     lines.push(about_layer(layer, reason))
   }
 

@@ -68,8 +68,8 @@ test "a list of passes has no commas, though its heading does" {
 // Returns the lines that follow "no length fits".
 fn reasons(layers: Str, limit: Str = "1s") -> List<Text> {
   drawn = scene_of("tick 10ms; limit {limit}; {layers}")
-  _ = fit.fit(drawn) catch no_fit {
-    return describe_no_fit(drawn, no_fit).lines()[1..].map(line => "{line.trim()}")
+  _ = fit.fit(drawn) catch cause {
+    return describe_no_fit(drawn, cause).lines()[1..].map(line => "{line.trim()}")
   }
 
   []
@@ -252,8 +252,8 @@ test "just the layers that fit nothing are named, and every reason is what's in 
 
     sketch = Sketch { ..base, limit_ms }
     drawn = scene_file.parse(sketch.file())
-    _ = fit.fit(drawn) catch no_fit {
-      lines = describe_no_fit(drawn, no_fit).lines()[1..].map(line => "{line.trim()}")
+    _ = fit.fit(drawn) catch cause {
+      lines = describe_no_fit(drawn, cause).lines()[1..].map(line => "{line.trim()}")
       seen.extend(expect_true_reasons(sketch, lines))
     }
   }
@@ -353,8 +353,8 @@ test "a time that's refused prints as the least that works, and the limit as no 
 }
 
 fn expect_rounded_apart(drawn: Scene, refused: Seconds) {
-  _ = fit.fit(drawn) catch no_fit {
-    lines = describe_no_fit(drawn, no_fit).lines()
+  _ = fit.fit(drawn) catch cause {
+    lines = describe_no_fit(drawn, cause).lines()
     (limit, time) = (printed_time(lines[0]), printed_time(lines[1]))
     expect time > limit
 
@@ -394,8 +394,8 @@ test "no mix of extreme numbers overflows" {
     for unit in times {
       layer = Layer { name: "a", frames, unit, stretch, is_uneven, slack }
       drawn = Scene { tick, limit, layers: [layer, Layer { ..layer, frames: frames.reversed() }] }
-      fitted = fit.fit(drawn) catch no_fit {
-        expect describe_no_fit(drawn, no_fit).starts_with("no length up to")
+      fitted = fit.fit(drawn) catch cause {
+        expect describe_no_fit(drawn, cause).starts_with("no length up to")
         continue
       }
 
