@@ -93,6 +93,9 @@ fn write_fit(scene: Scene, fitted: Fit, csv: Path?) {
 
 fn explain_no_fit(scene: Scene, reason: NoFit) -> Text {
   message = report.describe_no_fit(scene, reason)
+
+  // Uneven passes give no layer a new period, so they can't help one that's blocked or rigid.
+  if reason is not :layers_clash(_) { return message }
   uneven = scene.with_uneven_passes()
   if uneven == scene { return message }
   fitted = fit.fit(uneven) catch _ { return message }
