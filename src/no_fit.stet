@@ -20,17 +20,21 @@ pub data HeldBack { layer: Size, faults: List<SlackFault> }
 // Finds the cause, for a scene in which each layer has its `allowed` periods but no length suits
 // all.
 pub fn blame_clash(scene: Scene, allowed: [Periods], limit: Int) -> NoFit {
-  layers = List.filled_by(allowed.size, at => Size(at))
-  locked = layers.filter(at => scene.layers[at].stretch is :locked)
-  if single_periods_clash(locked.map(at => allowed[at]), limit) {
-    return :locked_layers_clash(locked)
+  var locked = List<Size>(), rigid = List<Size>(), held_back = List<HeldBack>()
+  for at, layer in scene.layers {
+    if layer.stretch is :locked { locked.push(at) }
+    if layer.stretch.share().numerator == 0 { rigid.push(at) }
+    faults = allowed[at].slack_faults
+    if not faults.is_empty() { held_back.push(HeldBack { layer: at, faults }) }
   }
 
-  rigid = layers.filter(at => scene.layers[at].stretch.share().numerator == 0)
-  if single_periods_clash(rigid.map(at => allowed[at]), limit) { return :rigid_layers_clash(rigid) }
-
-  held_back = layers.filter(at => not allowed[at].slack_faults.is_empty())
-  :layers_clash(held_back.map(at => HeldBack { layer: at, faults: allowed[at].slack_faults }))
+  if single_periods_clash(locked.map(at => allowed[at]), limit) {
+    :locked_layers_clash(locked)
+  } else if single_periods_clash(rigid.map(at => allowed[at]), limit) {
+    :rigid_layers_clash(rigid)
+  } else {
+    :layers_clash(held_back)
+  }
 }
 
 // A rigid layer has a single period, and a few others do too. Returns whether the least common
