@@ -6,10 +6,10 @@ import ./pass_count { best_pass_count, count_ties, is_best_count }
 import ./passes { FittedLayer }
 import ./periods { Periods, allowed_periods, allows_period, are_allowed, period_is_allowed }
 import ./rules {
-  allows, favors_longer_frames, fills, fills_best, fine_disruption, is_as_gentle, is_gentlest,
-  is_seamless, is_within_drawn_bound, is_within_limit, keeps_rank, keeps_rhythm, mean_disruption,
-  mean_rounding, pass_timing, rounding, rounds_all_but_slack, scene_disruption, spaces_long_passes,
-  spaces_spare_ticks, uneven_count, wins_tie,
+  allows, fills, fills_best, fine_disruption, is_as_gentle, is_gentlest, is_least_disruptive,
+  is_rival, is_seamless, is_within_drawn_bound, is_within_limit, keeps_rank, mean_disruption,
+  mean_rounding, pass_timing, rounding, rounds_all_but_slack, scene_disruption,
+  shares_every_pass_well, spaces_long_passes, uneven_count, wins_tie,
 }
 import ./scene { Layer, Scene }
 import ./scoring { are_scores, frame_precision, tie_margin, total_tie_margin }
@@ -24,86 +24,49 @@ pub data Fit { length: Int, layers: List<FittedLayer> }
     layer.passes * layer.ticks.sum() + layer.long_passes == length
   }
 
-// Each length goes to the right frame. Spare ticks go to longer frames first, and are spaced evenly
-// among equal ones. A slack frame leaves no spare ticks.
-spec fn is_well_shared(layer: Layer, tick: Seconds, ticks: [Int]) -> Bool {
-  is_gentlest(layer, tick, ticks)
-    and keeps_rank(layer, ticks)
-    and if layer.slack is none {
-      keeps_rhythm(layer, ticks)
-        and favors_longer_frames(layer, tick, ticks)
-        and spaces_spare_ticks(layer.frames, ticks)
-    }
-}
-
-spec fn shares_every_pass_well(layer: Layer, tick: Seconds, fitted: FittedLayer) -> Bool {
-  opaque
-
-  is_well_shared(layer, tick, fitted.ticks)
-    and (fitted.long_passes == 0 or is_well_shared(layer, tick, fitted.long_ticks))
-}
-
-// A length past the drawn bound competes only with a `chosen` one that's past it too.
-spec fn is_rival(scene: Scene, repeat: Span, length: Int, chosen: Int) -> Bool {
-  is_within_drawn_bound(scene, repeat, length) or not is_within_drawn_bound(scene, repeat, chosen)
-}
-
-// No fit that competes with this one is less disruptive. Rounding is let off, so this holds for
-// every fit that has exactly the least disruption.
-spec fn is_least_disruptive(
-  scene: Scene,
-  repeat: Span,
-  length: Int,
-  timings: [FittedLayer],
-) -> Bool {
-  opaque
-
-  is_seamless(scene, length, timings) and every other: Int, rivals: List<FittedLayer> {
-    if is_seamless(scene, other, rivals) and is_rival(scene, repeat, other, length) {
-      scene_disruption(scene, timings)
-        <= scene_disruption(scene, rivals) + scene.layers.sum(layer => layer.frames.size + 1)
-    }
-  }
-}
-
+// The claims come in the order of README.md's list, and rules.stet defines their terms.
 pub fn fit(scene: Scene) -> Fit {
   require not scene.layers.is_empty()
-  claim if succeeds {
-    is_within_limit(scene, result.length)
-      and result.layers.size == scene.layers.size
-      and every at in 0..scene.layers.size {
-        fills(result.layers[at], scene.layers[at], scene.tick, result.length)
-      }
-  }
 
-  claim if succeeds {
-    every at, layer in scene.layers { shares_every_pass_well(layer, scene.tick, result.layers[at]) }
-  }
+  spec repeat = repeat_time(scene.layers)
 
-  // In every pass, a slack frame leaves the others their nearest ticks. With one or without, no
-  // frame disappears, or ends up shorter than one that was drawn shorter.
-  claim if succeeds {
-    every at, layer in scene.layers {
-      every pass in 0..result.layers[at].passes {
-        ticks = pass_timing(result.layers[at], pass)
-        rounds_all_but_slack(layer, scene.tick, ticks)
-          and keeps_rank(layer, ticks)
-          and every count in ticks { count >= 1 }
-      }
-    }
-  }
+  // The scene is within the limit, and each layer fills it with whole passes that its artist
+  // allows.
+  claim if succeeds { is_seamless(scene, result.length, result.layers) }
 
   // Played one after another, a layer's passes fill the scene, and the long ones don't bunch up.
   claim if succeeds {
     every layer in result.layers { spaces_long_passes(layer, result.length) }
   }
 
+  // In every pass, no frame disappears, or ends up shorter than one that was drawn shorter. A slack
+  // frame leaves the others their nearest ticks.
+  claim if succeeds {
+    every at, layer in scene.layers {
+      every pass in 0..result.layers[at].passes {
+        ticks = pass_timing(result.layers[at], pass)
+        (every count in ticks { count >= 1 })
+          and keeps_rank(layer, ticks)
+          and rounds_all_but_slack(layer, scene.tick, ticks)
+      }
+    }
+  }
+
+  // Each pass's ticks are shared in the least disruptive way, and by the rules for spare ticks.
+  claim if succeeds {
+    every at, layer in scene.layers { shares_every_pass_well(layer, scene.tick, result.layers[at]) }
+  }
+
+  // It gives up only if there's no fit at all.
+  claim if fails {
+    every length: Int, timings: List<FittedLayer> { not is_seamless(scene, length, timings) }
+  }
+
   // It exceeds the drawn bound only if nothing within that fits.
   claim if succeeds {
     every length: Int, timings: List<FittedLayer> {
-      if is_seamless(scene, length, timings)
-          and is_within_drawn_bound(scene, repeat_time(scene.layers), length) {
-        is_within_drawn_bound(scene, repeat_time(scene.layers), result.length)
+      if is_seamless(scene, length, timings) and is_within_drawn_bound(scene, repeat, length) {
+        is_within_drawn_bound(scene, repeat, result.length)
       }
     }
   }
@@ -111,8 +74,7 @@ pub fn fit(scene: Scene) -> Fit {
   // Within the drawn bound, or else within the limit, no fit is less disruptive.
   claim if succeeds {
     every length: Int, timings: List<FittedLayer> {
-      if is_seamless(scene, length, timings)
-          and is_rival(scene, repeat_time(scene.layers), length, result.length) {
+      if is_seamless(scene, length, timings) and is_rival(scene, repeat, length, result.length) {
         is_as_gentle(scene, result.layers, timings)
       }
     }
@@ -121,8 +83,8 @@ pub fn fit(scene: Scene) -> Fit {
   // The scene is no longer than any of the least disruptive fits that compete.
   claim if succeeds {
     every length: Int, timings: List<FittedLayer> {
-      if is_least_disruptive(scene, repeat_time(scene.layers), length, timings)
-          and is_rival(scene, repeat_time(scene.layers), length, result.length) {
+      if is_least_disruptive(scene, repeat, length, timings)
+          and is_rival(scene, repeat, length, result.length) {
         result.length <= length
       }
     }
@@ -139,26 +101,12 @@ pub fn fit(scene: Scene) -> Fit {
     }
   }
 
-  // Of the lengths that tie for the least score, it has the shortest, and each layer its best
-  // count.
+  // This one isn't a rule of README.md's, and its terms are the code's own. Those above leave the
+  // choice open among fits that differ by less than the margin but don't tie exactly. This settles
+  // it: they go by the same rules as exact ties, applied to the rounded scores.
   claim if succeeds {
-    limit = limit_in_ticks(scene)
-    menus = menus_for(scene, periods_for(scene, limit))
-    is_first_choice(scene, repeat_time(scene.layers), menus, limit, result.length)
-      and every at in 0..menus.size {
-        is_best_count(
-          scene.layers[at],
-          scene.tick,
-          menus[at],
-          result.length,
-          result.layers[at].passes,
-        )
-      }
-  }
-
-  // It gives up only if there's no fit at all.
-  claim if fails {
-    every length: Int, timings: List<FittedLayer> { not is_seamless(scene, length, timings) }
+    allowed = periods_for(scene, limit_in_ticks(scene))
+    follows_scores(scene, repeat, menus_for(scene, allowed), result)
   }
 
   limit = limit_in_ticks(scene)
@@ -185,8 +133,7 @@ pub fn fit(scene: Scene) -> Fit {
 
   fitted = Fit { length, layers }
   prove every other: Int, timings: List<FittedLayer> {
-    if is_seamless(scene, other, timings)
-        and is_rival(scene, repeat_time(scene.layers), other, length) {
+    if is_seamless(scene, other, timings) and is_rival(scene, repeat, other, length) {
       is_as_gentle(scene, fitted.layers, timings)
     }
   } by {
@@ -195,7 +142,7 @@ pub fn fit(scene: Scene) -> Fit {
     rounding_is_small(scene.layers)
   }
 
-  proof first_choice_is_shortest(scene, repeat_time(scene.layers), limit, menus, length)
+  proof first_choice_is_shortest(scene, repeat, limit, menus, length)
   prove every at, layer in scene.layers {
     every rival: FittedLayer {
       if fills_best(rival, layer, scene.tick, length) {
@@ -224,6 +171,8 @@ fn fit_layer(layer: Layer, tick: Seconds, length: Int, passes: Int) -> FittedLay
   proved require allows_passes(layer, tick, length, passes)
   claim result.passes == passes and fills(result, layer, tick, length)
   claim shares_every_pass_well(layer, tick, result)
+  claim keeps_rank(layer, result.ticks)
+    and (result.long_passes == 0 or keeps_rank(layer, result.long_ticks))
 
   ticks = timing.frame_ticks(layer, tick, length / passes)
   long_passes = length % passes
@@ -299,6 +248,18 @@ fn menus_for(scene: Scene, allowed: [Periods]) -> List<Menu> {
   claim are_menus(scene, limit, result)
 
   List.filled_by(allowed.size, at => scoring.menu(scene.layers[at], scene.tick, allowed[at]))
+}
+
+// Of the lengths that tie for the least score, the fit has the shortest, and each layer its best
+// number of passes.
+spec fn follows_scores(scene: Scene, repeat: Span, menus: [Menu], fitted: Fit) -> Bool {
+  limit = limit_in_ticks(scene)
+  is_first_choice(scene, repeat, menus, limit, fitted.length)
+    and menus.size == scene.layers.size
+    and menus.size == fitted.layers.size
+    and every at, layer in scene.layers {
+      is_best_count(layer, scene.tick, menus[at], fitted.length, fitted.layers[at].passes)
+    }
 }
 
 // `length` is the best of those that compete with it, and is within the drawn bound if any is.

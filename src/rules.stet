@@ -168,9 +168,9 @@ pub spec fn keeps_rank(layer: Layer, ticks: [Int]) -> Bool {
   }
 }
 
-// Besides that, frames that were drawn alike stay within a tick of each other.
+// Frames that were drawn alike stay within a tick of each other.
 pub spec fn keeps_rhythm(layer: Layer, ticks: [Int]) -> Bool {
-  keeps_rank(layer, ticks) and every one in 0..ticks.size {
+  ticks.size == layer.frames.size and every one in 0..ticks.size {
     every other in 0..ticks.size {
       if layer.frames[one] == layer.frames[other] { ticks[one] <= ticks[other] + 1 }
     }
@@ -253,6 +253,24 @@ pub spec fn has_spare(equals: [Int], at: Int) -> Bool {
   (equals + equals).get(at) is some(count) and any other in equals { other < count }
 }
 
+// No other sharing of the pass's ticks is less disruptive. Its spare ticks go to longer frames
+// first, and are spaced evenly among equal ones. A slack frame leaves no spare ticks.
+pub spec fn is_well_shared(layer: Layer, tick: Seconds, ticks: [Int]) -> Bool {
+  is_gentlest(layer, tick, ticks)
+    and if layer.slack is none {
+      keeps_rhythm(layer, ticks)
+        and favors_longer_frames(layer, tick, ticks)
+        and spaces_spare_ticks(layer.frames, ticks)
+    }
+}
+
+pub spec fn shares_every_pass_well(layer: Layer, tick: Seconds, fitted: FittedLayer) -> Bool {
+  opaque
+
+  is_well_shared(layer, tick, fitted.ticks)
+    and (fitted.long_passes == 0 or is_well_shared(layer, tick, fitted.long_ticks))
+}
+
 // If k of a layer's n passes are long, they're those at j × n / k.
 pub spec fn is_long_pass(fitted: FittedLayer, pass: Int) -> Bool {
   any long in 0..fitted.long_passes { long * fitted.passes / fitted.long_passes == pass }
@@ -326,9 +344,32 @@ pub spec fn is_within_drawn_bound(scene: Scene, repeat: Span, length: Int) -> Bo
   }
 }
 
-// A scene of `length` ticks loops cleanly, if each layer plays its entry in `timings`.
+// A scene of `length` ticks is a fit, if each layer plays its entry in `timings`.
 pub spec fn is_seamless(scene: Scene, length: Int, timings: [FittedLayer]) -> Bool {
   is_within_limit(scene, length)
     and timings.size == scene.layers.size
     and every at in 0..timings.size { fills(timings[at], scene.layers[at], scene.tick, length) }
+}
+
+// A length past the drawn bound competes only with a `chosen` one that's past it too.
+pub spec fn is_rival(scene: Scene, repeat: Span, length: Int, chosen: Int) -> Bool {
+  is_within_drawn_bound(scene, repeat, length) or not is_within_drawn_bound(scene, repeat, chosen)
+}
+
+// No fit that competes with this one is less disruptive. Rounding is let off, so this holds for
+// every fit that has exactly the least disruption.
+pub spec fn is_least_disruptive(
+  scene: Scene,
+  repeat: Span,
+  length: Int,
+  timings: [FittedLayer],
+) -> Bool {
+  opaque
+
+  is_seamless(scene, length, timings) and every other: Int, rivals: List<FittedLayer> {
+    if is_seamless(scene, other, rivals) and is_rival(scene, repeat, other, length) {
+      scene_disruption(scene, timings)
+        <= scene_disruption(scene, rivals) + scene.layers.sum(layer => layer.frames.size + 1)
+    }
+  }
 }
