@@ -52,8 +52,13 @@ fn apply_options(edit scene: Scene, options: Options) {
   if options.uneven { scene = scene.with_uneven_passes() }
 }
 
-// A save doesn't replace the file behind such a link. It adds to /dev/stdout's, and refuses some
-// others. Comparing with standard output wouldn't do, since that may be open only for reading.
+// Whether this is a symbolic link that a save doesn't follow, and so can't replace the file behind.
+// Mostly that's /dev/stdout, /dev/stderr, /dev/fd/1 or a link to one, when the stream is redirected
+// to a file, and the save then adds to that file. Any other such link makes the save fail.
+//
+// `Disk.save_target` is a low-level operation that Stet calls experimental, so a new release may
+// change it, and test/run.sh would show that. Comparing with standard output's file wouldn't do:
+// after `1< file`, that's open only for reading, and a save through a link does replace it.
 fn is_unfollowed_link(path: Path) -> Bool {
   io.stat_no_follow(path)?.kind == :link and Disk.save_target(path) is :same
 }
