@@ -7,16 +7,16 @@ import ./passes { FittedLayer }
 import ./periods { Periods, allowed_periods, allows_period, are_allowed, period_is_allowed }
 import ./rules {
   allows, fills, fills_best, fine_disruption, is_as_gentle, is_gentlest, is_least_disruptive,
-  is_rival, is_seamless, is_within_drawn_bound, is_within_limit, keeps_rank, mean_disruption,
-  mean_rounding, pass_timing, rounding, rounds_all_but_slack, scene_disruption,
+  is_rival, is_seamless, is_within_drawn_bound, is_within_limit, keeps_rank, last_place,
+  mean_disruption, mean_rounding, pass_timing, rounding, rounds_all_but_slack, scene_disruption,
   shares_every_pass_well, spaces_long_passes, uneven_count, wins_tie,
 }
 import ./scene { Layer, Scene }
-import ./scoring { are_scores, frame_precision, tie_margin, total_tie_margin }
+import ./scoring { are_scores, frame_precision, is_real_list, tie_margin, total_tie_margin }
 import ./search { Menu }
 import ./span { Span, repeat_time }
 import ./timing
-import ./units { Seconds }
+import ./units { Seconds, max_term }
 
 // `length` is in ticks, and `layers` is in the scene's order.
 pub data Fit { length: Int, layers: List<FittedLayer> }

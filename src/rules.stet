@@ -81,13 +81,19 @@ pub spec fn is_gentlest(layer: Layer, tick: Seconds, ticks: [Int]) -> Bool {
   }
 }
 
-// The layer's disruption to 28 decimal places, which is ten more than fits are compared to.
+// Fits are compared to 18 decimal places, so the claims count disruption to 28. These are a whole 1
+// and a 1 in the 18th place, in those fine parts. The code has its own, so that a slip there shows.
+const fine_whole: i128 = 10_000_000_000_000_000_000_000_000_000
+pub const last_place: i128 = 10_000_000_000
+
+// The layer's disruption, in fine parts.
 pub spec fn fine_disruption(layer: Layer, tick: Seconds, ticks: [Int]) -> Int {
-  disruption(layer, tick, ticks, 10_000_000_000_000_000_000_000_000_000)
+  disruption(layer, tick, ticks, fine_whole)
 }
 
-// How far that may be from the layer's score: half of the 18th place, and a little for each frame.
-pub spec fn rounding(layer: Layer) -> Int { 5_000_000_000 + 3 * layer.frames.size }
+// How far that may be from the layer's score: half of the last place, and 3 fine parts for each
+// frame.
+pub spec fn rounding(layer: Layer) -> Int { last_place / 2 + 3 * layer.frames.size }
 
 // The mean disruption of the layer's passes, rounded down.
 pub spec fn mean_disruption(layer: Layer, tick: Seconds, fitted: FittedLayer) -> Int {
@@ -97,9 +103,9 @@ pub spec fn mean_disruption(layer: Layer, tick: Seconds, fitted: FittedLayer) ->
   (short * (fitted.passes - fitted.long_passes) + long * fitted.long_passes) / fitted.passes
 }
 
-// The mean of an uneven layer's scores is rounded once more.
+// The mean of an uneven layer's scores is rounded to the last place once more.
 pub spec fn mean_rounding(layer: Layer) -> Int {
-  rounding(layer) + if layer.is_uneven { 5_000_000_000 } else { 0 }
+  rounding(layer) + if layer.is_uneven { last_place / 2 } else { 0 }
 }
 
 // The sum of the layers' disruption, if each plays its entry in `timings`.
@@ -118,8 +124,7 @@ pub spec fn scene_disruption(scene: Scene, timings: [FittedLayer]) -> Int {
 pub spec fn is_as_gentle(scene: Scene, timings: [FittedLayer], rivals: [FittedLayer]) -> Bool {
   scene_disruption(scene, timings)
     <= scene_disruption(scene, rivals)
-      + 50_000_000_000 * scene.layers.size
-      + 30_000_000_000 * uneven_count(scene.layers)
+      + (5 * scene.layers.size + 3 * uneven_count(scene.layers)) * last_place
 }
 
 pub spec fn uneven_count(layers: [Layer]) -> Int { layers.count(layer => layer.is_uneven) }

@@ -71,7 +71,7 @@ proof fn pass_scores_its_own(
   require is_menu(layer, tick, limit, menu),
     allows(layer, tick, ticks),
     1 <= ticks.sum() <= limit <= Int.max_value()
-  require ticks.size <= 1 << 48, every count in ticks { count <= Int.max_value() }
+  require is_real_list(ticks)
 
   spec score = menu.scores.get(ticks.sum() - menu.shortest) else 0
   spec excess = fine_disruption(layer, tick, ticks) - score * frame_precision
@@ -235,10 +235,15 @@ proof fn picks_score_their_own(scene: Scene, limit: Int, menus: [Menu], fitted: 
   }
 }
 
+// In fine parts, the most that `rounding` can be for one layer, and the most that
+// `is_least_disruptive` lets one off. A layer has `max_term` frames at most, since none is empty.
+spec fn most_rounding() -> Int { last_place / 2 + 3 * max_term }
+spec fn most_let_off() -> Int { max_term + 1 }
+
 proof fn rounding_is_small(layers: [Layer]) {
   claim layers.sum(layer => mean_rounding(layer))
-    <= 8_000_000_000 * layers.size + 5_000_000_000 * uneven_count(layers)
-  claim layers.sum(layer => layer.frames.size + 1) <= 1_000_000_001 * layers.size
+    <= most_rounding() * layers.size + last_place / 2 * uneven_count(layers)
+  claim layers.sum(layer => layer.frames.size + 1) <= most_let_off() * layers.size
 
   if layers.last() is some(last) { rounding_is_small(layers[..layers.size - 1]) }
 }

@@ -98,6 +98,12 @@ proof fn frames_are_close(layer: Layer, tick: Seconds, ticks: [Int], scores: [In
   }
 }
 
+// A lemma's lists and numbers may be of any size, but `every ticks: List<Int>` in `is_score` covers
+// only those that code could hold: 2⁴⁸ items at most, of 64 bits each.
+pub spec fn is_real_list(ticks: [Int]) -> Bool {
+  ticks.size <= 1 << 48 and every count in ticks { count <= Int.max_value() }
+}
+
 proof fn total_is_score(
   layer: Layer,
   tick: Seconds,
@@ -107,7 +113,7 @@ proof fn total_is_score(
 ) {
   require layer.stretch is :up_to(_), is_gentlest(layer, tick, ticks)
   require are_frame_scores(by_frame, layer, tick, ticks)
-  require ticks.size <= 1 << 48, every count in ticks { count <= Int.max_value() }
+  require is_real_list(ticks)
   require -frame_precision / 2 <= score * frame_precision - by_frame.sum() <= frame_precision / 2
   claim is_score(score, layer, tick, ticks.sum())
 

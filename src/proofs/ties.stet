@@ -192,8 +192,8 @@ proof fn least_disruptive_ties(
         and search.total_score(menus, other, menus.size) is some(rival) {
       scene_disruption(scene, timings)
         <= rival * frame_precision
-          + 9_000_000_001 * menus.size
-          + 5_000_000_000 * uneven_count(scene.layers)
+          + (most_rounding() + most_let_off()) * menus.size
+          + last_place / 2 * uneven_count(scene.layers)
     }
   } by {
     total_is_reached(scene, limit, menus, other, menus.size)
