@@ -104,7 +104,7 @@ fn LayerSketch.frame_cost(self, at: Int, count: Int, tick: Int, common: Int) -> 
   (fitted - drawn) * (fitted - drawn) * (common / drawn)
 }
 
-// A slack frame may not pass a shorter or a longer frame, and the others have their nearest ticks.
+// A slack frame may not cross a shorter or a longer frame, and the others have their nearest ticks.
 fn LayerSketch.suits_slack(self, at: Int, count: Int, tick: Int) -> Bool {
   slack = @slack else return true
   if slack != at + 1 { return count == @nearest_ticks(at, tick) }

@@ -40,7 +40,7 @@ test "a slack frame keeps a tick, however far it gets from its equals" {
   expect periods_of("100 ms", "stretch 100%; slack 1", "10ms") == (1, 20)
 }
 
-test "a slack frame may reach a frame that was drawn shorter or longer, but not pass it" {
+test "a slack frame may reach a frame that was drawn shorter or longer, but not cross it" {
   expect periods_of("80 100 130 ms", "stretch 50%; slack 2", "10ms") == (29, 34)
 }
 
