@@ -19,8 +19,6 @@ README.md defines a pass, disruption and the drawn bound.
 ### The scene file
 - A scene needs `tick` and `limit` lines even if options replace them, and each layer needs `lengths`, and `stretch` or `locked`. Nothing has a default.
 - The file is UTF-8, and any of Unicode's line breaks ends a line, even a bare carriage return. No two layers may have the same name.
-- `#` starts a comment anywhere, even in a name.
-- In the scene file and the options, a point or a comma in a number is always a decimal mark, and never separates thousands.
 - To keep the arithmetic exact, a number has at most 12 digits, and as a fraction of a second its terms are at most a billion, as is the sum of a layer's lengths. Stretch is at most 100%.
 - One repeat, such as `8x100`, makes at most 9,999 frames. A layer may have any number of repeats.
 
