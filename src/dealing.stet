@@ -46,7 +46,6 @@ pub fn Dealer.new(frames: Frames) -> Dealer {
   claim result.frames == frames and result.ticks.sum() == frames.size
 
   turns = List.filled_by(frames.size, frame => Turn { frame, length: frames[frame], ticks: 1 })
-  proof turns_are_ordered(turns)
   Dealer {
     ticks: List.filled(frames.size, 1),
     frames: proof_only(frames),

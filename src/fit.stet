@@ -218,6 +218,7 @@ fn periods_for(scene: Scene, limit: Int) -> List<Periods> {
       prove every length: Int, timings: List<FittedLayer> {
         not is_seamless(scene, length, timings)
       } by {
+        // Any fit would give this layer a period that it allows.
         period_of_a_fit(scene, limit, length, timings, at)
       }
 
