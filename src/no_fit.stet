@@ -1,5 +1,5 @@
 // Works out why nothing fits. The report only puts that into words.
-import ./periods { Obstacle, Periods, SlackFault }
+import ./periods { Obstacle, Periods, SlackFaults }
 import ./scene { Scene }
 import ./span
 
@@ -15,7 +15,7 @@ pub type NoFit =
 pub data Blocked { layer: Size, obstacle: Obstacle }
 
 // A layer whose slack frame keeps it from using all of its stretch, so that more may not help.
-pub data HeldBack { layer: Size, faults: List<SlackFault> }
+pub data HeldBack { layer: Size, faults: SlackFaults }
 
 // Finds the cause, for a scene in which each layer has its `allowed` periods but no length suits
 // all.
@@ -25,7 +25,7 @@ pub fn blame_clash(scene: Scene, allowed: [Periods], limit: Int) -> NoFit {
     if layer.stretch is :locked { locked.push(at) }
     if layer.stretch.share().numerator == 0 { rigid.push(at) }
     faults = allowed[at].slack_faults
-    if not faults.is_empty() { held_back.push(HeldBack { layer: at, faults }) }
+    if faults.too_short or faults.too_long { held_back.push(HeldBack { layer: at, faults }) }
   }
 
   if single_periods_clash(locked.map(at => allowed[at]), limit) {

@@ -12,14 +12,14 @@ pub type Obstacle =
   | locked_between_ticks(frame: Size)
   | no_whole_period
   | more_frames_than_ticks
-  | slack_leaves_no_period(List<SlackFault>)
+  | slack_leaves_no_period(SlackFaults)
   | longer_than_limit
   | longer_than_limit_in_ticks
   | more_frames_than_limit
   | slack_prevents_shrinking
 
-// Which way a slack frame would leave the lengths that it may have.
-pub type SlackFault = too_short | too_long
+// The ways in which a slack frame would leave the lengths that it may have.
+pub data SlackFaults { too_short: Bool = false, too_long: Bool = false }
 
 // Some timing that the layer allows adds up to `period`.
 pub spec fn allows_period(layer: Layer, tick: Seconds, period: Int) -> Bool {
@@ -43,7 +43,7 @@ pub spec fn is_on_ticks(layer: Layer, tick: Seconds) -> Bool {
 
 // Every period from `shortest` to `longest`. `slack_faults` has the ways in which a slack frame
 // keeps the layer from using all of its stretch.
-pub data Periods { shortest: Int, longest: Int, slack_faults: List<SlackFault> = [] }
+pub data Periods { shortest: Int, longest: Int, slack_faults: SlackFaults = SlackFaults {} }
   where 1 <= shortest <= longest
 
 pub fn Periods.count(self) -> Int { @longest - @shortest + 1 }
@@ -129,9 +129,11 @@ fn stretched_periods(
 
   // A slack frame is at fault wherever it costs the layer a period, but is an obstacle only if it
   // costs all of them.
-  var slack_faults = List<SlackFault>()
-  if by_slack.shortest > by_frames.shortest { slack_faults.push(:too_short) }
-  if by_slack.longest < by_frames.longest { slack_faults.push(:too_long) }
+  slack_faults = SlackFaults {
+    too_short: by_slack.shortest > by_frames.shortest,
+    too_long: by_slack.longest < by_frames.longest,
+  }
+
   if by_slack.is_empty() { fail Obstacle.slack_leaves_no_period(slack_faults) }
 
   if by_stretch.shortest > limit {

@@ -3,7 +3,7 @@ import unicode
 import ./fit { Fit }
 import ./no_fit { HeldBack, NoFit }
 import ./passes { FittedLayer }
-import ./periods { Obstacle, SlackFault }
+import ./periods { Obstacle, SlackFaults }
 import ./rules { is_within_drawn_bound }
 import ./scene { Layer, Scene, Stretch }
 import ./span { Span }
@@ -155,8 +155,9 @@ fn describe_obstacle(layer: Layer, obstacle: Obstacle, tick: Seconds) -> Text {
         + "Try a longer limit, or a finer tick."
     :more_frames_than_limit => "the limit has too few {ticks} to give one to each frame. "
       + "Try a finer tick, or a longer limit."
-    :slack_prevents_shrinking => "to fit within the limit, {describe_slack(layer, [:too_short])}. "
-      + "Try another slack frame, or a longer limit."
+    :slack_prevents_shrinking =>
+      "to fit within the limit, {describe_slack(layer, SlackFaults { too_short: true })}. "
+        + "Try another slack frame, or a longer limit."
   }
 
   about_layer(layer, reason)
@@ -166,14 +167,19 @@ fn about_layer(layer: Layer, reason: Str) -> Text {
   "{layer.name} ({allowance(layer.stretch)}): {reason}"
 }
 
-fn describe_slack(layer: Layer, faults: [SlackFault]) -> Text {
+fn describe_slack(layer: Layer, faults: SlackFaults) -> Text {
   slack = layer.slack else panic("only a slack frame has these faults")
   is_shortest = layer.frames.min() == layer.frames[slack]
-  outcomes = faults.map(fault => match fault {
-    :too_short if is_shortest => "get no tick"
-    :too_short => "be shorter than a frame that was drawn shorter"
-    :too_long => "be longer than a frame that was drawn longer"
-  })
+  var outcomes = List<Str>()
+  if faults.too_short {
+    outcomes.push(
+      if is_shortest { "get no tick" } else { "be shorter than a frame that was drawn shorter" }
+    )
+  }
+
+  if faults.too_long {
+    outcomes.push("be longer than a frame that was drawn longer")
+  }
 
   "slack frame {slack + 1} would {outcomes.join(", or ")}"
 }
